@@ -1,0 +1,47 @@
+# Notes
+
+## Open questions
+The brief is silent on these. Each has today's answer.
+
+- **Do officers write notes?** No. The "three different people" are trainees on the same voyage.
+- **What about a watch of one, or a crew of three?** The rule has no exceptions, so that book can't open. The officer is told why, and can move people between watches.
+- **What if a trainee leaves early?** An officer takes them off the voyage, and the book no longer waits for their page. An officer could misuse that to skip someone, so the app warns them first.
+- **What if a hurtful note is noticed after the book has opened?** An officer can take it off the page, but not if that would leave the page short. Another shipmate has to write first.
+
+## Rules that must always hold
+
+### Who may see and do what
+- **A visitor** can sign in or reset their password, and nothing else. Accounts are by invitation.
+- **A trainee** sees the voyages that they're aboard, their shipmates' names and watches, and the notes that they wrote. Once the book is open, they see their own page.
+- **An officer** sets up voyages, watches and trainees, reads every note, approves it or sends it back, and opens the book.
+- **An admin** is an officer who also decides who the officers are.
+- Someone who has been a trainee on a voyage is never its officer, even if they're promoted later.
+
+### The book
+- The book can't open until every trainee has approved notes from three different people, including someone in their own watch and someone outside it.
+- A book with no trainees can't open.
+- Once the book is open it stays open, its crew and watches are settled, and no page in it ever falls short.
+
+### Notes
+- Nobody can read a note about themselves before the book opens, or tell whether there is one.
+- A trainee never sees anyone else's page, or any note about someone else but the one that they wrote.
+- A page shows only approved notes.
+- Only its writer can write, change or withdraw a note. An officer never changes its words.
+- Nobody writes about themselves, or about someone who isn't their shipmate.
+- Only an officer approves a note, and only the words that they read. A note that's changed has to be approved again.
+
+### Suggestions
+- The shipmate who is suggested first has the fewest notes, of those that the writer hasn't written about.
+
+## Other rules
+- A trainee writes one note about each shipmate, of up to 1,000 characters. It's signed with their name and watch.
+- For suggestions, a note that's waiting counts, and one that was sent back doesn't. A tie goes to the page that lacks a note from the writer's side (their own watch, or another). After that it's different for each writer, so that they don't all pick the same person.
+- Two more shipmates are offered after the first. For those, a page that the writer could help to complete comes before one that they couldn't.
+- Trainees are never shown how many notes anyone has.
+- An officer who sends a note back says why, and only its writer and the officers see that. The writer can send it again, and an officer can still approve it.
+- Notes that are waiting don't hold the book shut. Trainees can still write after it opens, and a late note joins the page once it's approved. A writer can't change or withdraw a note that's in the open book.
+- An officer adds a trainee by name and email address, which invites them if they have no account. They need a page whether or not they ever sign in. An officer's account can't be added as a trainee.
+- No two trainees aboard have the same name, and no two watches do.
+- A trainee who is taken off a voyage can't see it. Notes by and about them are set aside, and count again if they're put back.
+- Only an empty watch can be removed, and only a voyage with no notes can be deleted.
+- The arrival date is only a countdown. Nothing opens or locks when it passes.
