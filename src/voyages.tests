@@ -1,0 +1,32 @@
+import test_tabs { css }
+import time
+import server/scenarios
+import ./account { joined, signed_in }
+import ./main { play }
+
+pub fn details(title: Str, arrives: Str = "2027-03-04") -> Details {
+  day = time.Date.parse(arrives) else panic("that isn't a date")
+  Details { title, ship: "Halcyon", port_name: "Falmouth", arrives: day }
+}
+
+test "an officer starts a voyage, and the latest to arrive is listed first"
+    with scenarios, test_tabs {
+  play(() => {
+    officer = signed_in("admin")
+    _ = officer.send(Server.voyages.create(details("Summer Isles", arrives: "2027-07-01")))
+    tab = officer.open_tab("/")
+    tab.type("Voyage", "Biscay Crossing")
+    tab.type("Ship", "Halcyon")
+    tab.type("Last port", "Falmouth")
+    tab.type("Arrives", "2027-03-04")
+    tab.click("Start the book")
+    expect tab.texts(css("li")) == ["Summer Isles, Jul 1, 2027", "Biscay Crossing, Mar 4, 2027"]
+  })
+}
+
+test "a trainee can't start a voyage" with scenarios {
+  play(() => {
+    expect joined("ann").send(Server.voyages.create(details("Mutiny"))) fails e
+      and e.message == "Only an officer can do that."
+  })
+}
