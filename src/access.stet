@@ -5,7 +5,7 @@ import server/backend { User }
 import ./roles { Role }
 import ./state { State, Voyage }
 
-fn has_officers_rank(user: User) -> Bool { user.role >= Role.staff.rank() }
+fn has_officers_rank(user: User) -> Bool { user.role >= Role.officer.rank() }
 
 pub fn check_officers_rank(user: User) {
   if not has_officers_rank(user) { fail calls.forbidden("Only an officer can do that.") }

@@ -13,12 +13,12 @@ fn is_allowed(user_id: Str, role: Int = 0, make_edit: fn(edit State)) -> Bool {
 test "only staff can set someone else's name" {
   expect is_allowed("ann", current => current.names.put("ann", "Ann"))
   expect not is_allowed("bo", current => current.names.put("ann", "Ann"))
-  expect is_allowed("bo", Role.staff.rank(), current => current.names.put("ann", "Ann"))
+  expect is_allowed("bo", Role.officer.rank(), current => current.names.put("ann", "Ann"))
 }
 
 test "only an officer changes a voyage" {
   arrives = time.date(Moment.epoch())
   voyage = Voyage { details: VoyageDetails { title: "T", ship: "S", port_name: "P", arrives } }
-  expect is_allowed("mate", Role.staff.rank(), db => db.voyages.put("v", voyage))
+  expect is_allowed("mate", Role.officer.rank(), db => db.voyages.put("v", voyage))
   expect not is_allowed("ann", db => db.voyages.put("v", voyage))
 }

@@ -1,8 +1,9 @@
 import test_tabs { css }
 import time
 import server/scenarios
-import ./account { joined, signed_in }
+import ./account { signed_in }
 import ./main { play }
+import ./people { invited }
 
 pub fn details(title: Str, arrives: Str = "2027-03-04") -> Details {
   day = time.Date.parse(arrives) else panic("that isn't a date")
@@ -26,7 +27,7 @@ test "an officer starts a voyage, and the latest to arrive is listed first"
 
 test "a trainee can't start a voyage" with scenarios {
   play(() => {
-    expect joined("ann").send(Server.voyages.create(details("Mutiny"))) fails e
+    expect invited("ann").0.send(Server.voyages.create(details("Mutiny"))) fails e
       and e.message == "Only an officer can do that."
   })
 }

@@ -2,22 +2,21 @@
 import locale
 import ../../src/account
 import ../../src/voyages
-import ./layout { Field, Layout }
+import ./layout { Field, ShipLayout }
 
-view HomeScreen() at "/" in Layout {
+view HomeScreen() at "/" in ShipLayout {
   live listed = await Server.voyages.list()
-  live is_officer = await Server.account.is_staff()
+  live me = await Server.account.me()
 
   <header>
     <h1>"Voyages"</h1>
-    <button on.click={Server.sign_out("/")}>"Sign out"</button>
   </header>
   <ul class="list">
     for voyage in @listed {
       <li>"{voyage.details.title}, {locale.date(voyage.details.arrives)}"</li>
     }
   </ul>
-  if @is_officer {
+  if @me.role is not :trainee {
     <form
       on.submit={
         _ = await Server.voyages.create(form)
