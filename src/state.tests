@@ -1,24 +1,47 @@
 // These tests break each rule in `State.rules` on purpose. The mutations never do, so nothing else
-// would notice if a rule were weakened or removed. The same works for a rule that you add.
+// would notice if a rule were weakened or removed.
 
-// Returns whether the rules let `user_id` make this edit.
-fn is_allowed(user_id: Str, role: Int = 0, make_edit: fn(edit State)) -> Bool {
-  before = State {}
-  var after = copy before, tx = saved_state.fake_tx(user_id, Moment.epoch(), role)
+// Ann and Bo are in the fore watch of voyage "v", and Cy and Di are in its main watch.
+fn sample() -> State {
+  var db = State {}
+  arrives = time.date(Moment.epoch())
+  db.voyages.put("v", Voyage {
+    details: VoyageDetails { title: "T", ship: "S", port_name: "P", arrives },
+  })
+
+  for id in ["fore", "main"] { db.watches.put(("v", id), "A watch") }
+  for id in ["ann", "bo"] { place(edit db, id, "fore") }
+  for id in ["cy", "di"] { place(edit db, id, "main") }
+  db
+}
+
+fn place(edit db: State, id: Str, watch_id: Text?) {
+  db.trainees.put(("v", id), Trainee { name: "Someone", watch_id })
+}
+
+// Returns the name of the rule that this edit would break. The mate has an officer's rank, and so
+// has Di, who has been promoted since the voyage.
+fn broken_by(user_id: Str, before: State = sample(), make_edit: fn(edit State)) -> Text? {
+  role = if user_id is "mate" | "di" { Role.officer } else { Role.trainee }
+  var after = copy before, tx = saved_state.fake_tx(user_id, Moment.epoch(), role.rank())
   make_edit(edit after)
   saved_state.run_rules(before, after, edit tx)
-  tx.broken_rule is none  // It's an Error, whose text() is the rule's message, or else its name.
+  tx.broken_rule.map(rule => "{rule.text()}")
 }
 
 test "only staff can set someone else's name" {
-  expect is_allowed("ann", current => current.names.put("ann", "Ann"))
-  expect not is_allowed("bo", current => current.names.put("ann", "Ann"))
-  expect is_allowed("bo", Role.officer.rank(), current => current.names.put("ann", "Ann"))
+  expect broken_by(each("ann", "mate"), db => db.names.put("ann", "Ann")) is none
+  expect broken_by("bo", db => db.names.put("ann", "Ann")) is not none
 }
 
-test "only an officer changes a voyage" {
-  arrives = time.date(Moment.epoch())
-  voyage = Voyage { details: VoyageDetails { title: "T", ship: "S", port_name: "P", arrives } }
-  expect is_allowed("mate", Role.officer.rank(), db => db.voyages.put("v", voyage))
-  expect not is_allowed("ann", db => db.voyages.put("v", voyage))
+test "only its officers change a voyage or its crew" {
+  (user, is_allowed) = each(("mate", true), ("ann", false), ("di", false), ("", false))
+  expect (broken_by(user, db => db.voyages.remove("v")) is none) == is_allowed
+  expect (broken_by(user, db => db.watches.put(("v", "fore"), "Red")) is none) == is_allowed
+  expect (broken_by(user, db => place(edit db, "bo", none)) is none) == is_allowed
+}
+
+test "a voyage never forgets who its trainees were" {
+  expect broken_by("mate", db => db.trainees.remove(("v", "di")))
+    == "a voyage never forgets who its trainees were"
 }

@@ -5,19 +5,23 @@ import ./state { State, Voyage }
 
 pub type Details = state.VoyageDetails
 
-pub data ListedVoyage { key id: Text, details: Details }
+pub data ListedVoyage { key id: Text, details: Details, part: access.Part }
 
 // The latest to arrive comes first.
 export query list(user: User, db: State) -> List<ListedVoyage> {
   access.voyages(db, user)
-    .map(((id, voyage)) => ListedVoyage { id, details: voyage.details })
+    .map(((id, voyage, part)) => ListedVoyage { id, details: voyage.details, part })
     .sorted_by(voyage => voyage.details.arrives)
     .reversed()
 }
 
+// A three-masted ship names its watches after its masts. An officer can change them.
+const usual_watches: List<state.Title> = ["Fore Watch", "Main Watch", "Mizzen Watch"]
+
 export mutation create(user: User, edit db: State, edit tx: Tx, details: Details) -> Text {
-  access.check_officers_rank(user)
   id = tx.new_id()
   db.voyages.insert(id, Voyage { details })
+  _ = access.officer(db, user, id)  // A refusal undoes the line above.
+  for name in usual_watches { db.watches.insert((id, tx.new_id()), name) }
   id
 }

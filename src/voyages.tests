@@ -1,14 +1,9 @@
 import test_tabs { css }
-import time
 import server/scenarios
 import ./account { signed_in }
 import ./main { play }
 import ./people { invited }
-
-pub fn details(title: Str, arrives: Str = "2027-03-04") -> Details {
-  day = time.Date.parse(arrives) else panic("that isn't a date")
-  Details { title, ship: "Halcyon", port_name: "Falmouth", arrives: day }
-}
+import ./sailing { details }
 
 test "an officer starts a voyage, and the latest to arrive is listed first"
     with scenarios, test_tabs {

@@ -1,0 +1,119 @@
+// An officer says who the trainees are, and which watch each is in.
+import calls { Edit }
+import unicode
+import server/backend { After, Staff, Tx, User }
+import server/members
+import server/password_reset
+import ./access
+import ./account_mail
+import ./crew_list
+import ./roles { Role }
+import ./state { database, State, Trainee }
+import ./watches
+
+// What an officer can change about a trainee. They have no watch once they're off the voyage.
+pub data Berth { name: state.UserName, watch_id: Text? }
+
+fn Berth.new(trainee: Trainee) -> Berth { Berth { name: trainee.name, watch_id: trainee.watch_id } }
+
+pub data CrewMember { key id: Text, berth: Berth, email: Text, is_invited: Bool }
+pub data Watch { key id: Text, name: watches.WatchName }
+
+// `trainees` includes those who have been taken off the voyage.
+pub data Crew { watches: List<Watch>, trainees: List<CrewMember> }
+
+// This reads the State by itself, since a query that takes `db` can't read the accounts.
+export query list(user: User, voyage_id: Text) -> Crew {
+  db = database.state()
+  _ = access.officer(db, user, voyage_id)
+  var trainees = List<CrewMember>()
+  for (key, trainee) in db.trainees.all().under(voyage_id).to_list() {
+    account = database.members().get(key.1)
+    trainees.push(CrewMember {
+      id: key.1,
+      berth: Berth(trainee),
+      email: account?.name else "",
+      is_invited: account?.invited == true,
+    })
+  }
+
+  Crew {
+    watches: db.watches.all()
+      .under(voyage_id)
+      .map(row => Watch { id: row.key().1, name: row.value() }),
+    trainees: trainees.sorted_by(trainee => unicode.name_key(trainee.berth.name)),
+  }
+}
+
+// Writers go by names, so two that are the same would send a note to the wrong page.
+fn save_berth(edit db: State, voyage_id: Str, id: Str, berth: Berth) {
+  if berth.watch_id is some(watch_id) {
+    _ = watches.name_of(db, voyage_id, watch_id)
+    for (key, other) in db.trainees.all().under(voyage_id).to_list() {
+      is_namesake = unicode.name_key(other.name) == unicode.name_key(berth.name)
+      if is_namesake and key.1 != id and other.watch_id is not none {
+        fail calls.invalid(
+          "Someone called {other.name} is already aboard. Add a surname or a nickname."
+        )
+      }
+    }
+  }
+
+  db.trainees.put((voyage_id, id), Trainee { name: berth.name, watch_id: berth.watch_id })
+}
+
+// Adds everyone in the list to a watch, or nobody if any of them is refused. Checking the mail
+// settings needs a port, so Boarding's `save` is the transaction.
+export mutation add(_: Staff, voyage_id: Text, watch_id: Text, list: Text) -> After<Boarding, ()> {
+  account_mail.check_can_send()
+  After(Boarding { voyage_id, watch_id, newcomers: crew_list.read(list) })
+}
+
+data Boarding { voyage_id: Text, watch_id: Text, newcomers: List<crew_list.Newcomer> }
+
+Boarding is backend.Change {
+  fn save(self, staff: Staff, edit db: State, edit tx: Tx) {
+    _ = access.acting_officer(db, tx, @voyage_id)
+    for newcomer in @newcomers {
+      id = find_or_invite(edit tx, staff, newcomer.address)
+      if db.trainees.get((@voyage_id, id)) is some(trainee) and trainee.watch_id is not none {
+        fail crew_list.refusal("{newcomer.address} is already aboard, as {trainee.name}.")
+      }
+
+      if not db.names.has(id) { db.names.put(id, newcomer.name) }
+      save_berth(edit db, @voyage_id, id, Berth { name: newcomer.name, watch_id: @watch_id })
+    }
+  }
+}
+
+// Returns the id of the trainee's account. Anyone who has no password yet is mailed a new link.
+fn find_or_invite(edit tx: Tx, staff: Staff, address: Str) -> Text {
+  if tx.members.by_name(address) is some(account) {
+    if account.role >= Role.officer.rank() {
+      fail crew_list.refusal("{address} is an officer, and can't be a trainee too.")
+    }
+
+    if account.disabled {
+      fail crew_list.refusal("{address} has been disabled. Enable it under People first.")
+    }
+
+    if not account.invited { return account.id }
+  }
+
+  password_reset.invite(edit tx, address, members.as_staff(staff), database).id
+}
+
+// Corrects a name, moves someone to another watch, takes them off the voyage or puts them back.
+export mutation update(
+  user: User,
+  edit db: State,
+  voyage_id: Text,
+  id: Text,
+  change: Edit<Berth>,
+) -> Berth {
+  _ = access.officer(db, user, voyage_id)
+  saved = db.trainees.get((voyage_id, id)) else fail calls.not_found("They aren't on this voyage.")
+  berth = change.over(Berth(saved))
+  save_berth(edit db, voyage_id, id, berth)
+  berth
+}

@@ -1,0 +1,83 @@
+import server/scenarios { checkpoint, wait }
+import ./main { play }
+import ./people { invited }
+import ./sailing { empty_voyage, set_sail }
+import ./voyages
+
+with scenarios
+
+test "a trainee sees a voyage only while they're aboard" {
+  play(() => {
+    (voyage, _) = (set_sail(), empty_voyage("Another voyage"))
+    ann = voyage.trainee("Ann")
+    expect ann.send(Server.voyages.list()).map(it => it.details.title) == ["Biscay Crossing"]
+    voyage.move("Ann", none)
+    expect ann.send(Server.voyages.list()).is_empty()
+    voyage.move("Ann", "Main Watch")
+    expect ann.send(Server.voyages.list()).size == 1
+  })
+}
+
+test "someone who has sailed before keeps their account, and gets no invitation" {
+  play(() => {
+    (first, second, since) = (set_sail(), empty_voyage("Second voyage"), checkpoint())
+    second.add("Main Watch", "Annie ANN@example.com")
+    wait(1m)
+    expect since.outgoing_calls("MAIL").is_empty()
+    expect second.id_of("Annie") == first.id_of("Ann")
+  })
+}
+
+test "a list with one bad line adds and invites nobody" {
+  (line, refusal) = each(
+    ("Annie ann@example.com", "ann@example.com is already aboard, as Ann."),
+    ("Florence flo@example.com", "flo@example.com is already aboard, as Flo."),
+    ("ANN other@example.com", "Someone called Ann is already aboard. Add a surname or a nickname."),
+    ("Skipper admin@example.com", "admin@example.com is an officer, and can't be a trainee too."),
+  )
+
+  play(() => {
+    (voyage, since) = (set_sail(), checkpoint())
+    expect voyage.add("Main Watch", "Flo flo@example.com\n{line}") fails e and e.message == refusal
+    wait(1m)
+    expect voyage.crew().trainees.size == 5 and since.outgoing_calls("MAIL").is_empty()
+  })
+}
+
+test "an officer whose screen is behind can't undo another's move" {
+  play(() => {
+    (voyage, (mate, _)) = (set_sail(), invited("mate", :officer))
+    ann = voyage.member("Ann")
+    voyage.move("Ann", "Main Watch")
+    renaming = Edit.of(ann.berth, Berth { ..ann.berth, name: "Annie" })
+    expect mate.send(Server.crew.update(voyage.id, ann.id, renaming)) fails e
+      and e.code == "changed_elsewhere"
+  })
+}
+
+test "a watch has a name of its own, and is only removed when it's empty" {
+  play(() => {
+    voyage = set_sail()
+    (officer, main_id) = (copy voyage.officer, voyage.watch_id("Main Watch"))
+    expect officer.send(Server.watches.add(voyage.id, " fore watch")) fails e
+      and e.message == "There's already a watch called Fore Watch."
+    expect officer.send(Server.watches.remove(voyage.id, main_id)) fails e
+      and e.message.starts_with("Main Watch still has trainees in it.")
+
+    for name in ["Di", "Ed"] { voyage.move(name, "Mizzen Watch") }
+    officer.send(Server.watches.remove(voyage.id, main_id))
+    expect officer.send(Server.crew.add(voyage.id, main_id, "Flo flo@example.com")) fails e
+      and e.message == "That watch has been removed."
+  })
+}
+
+test "a trainee who is promoted isn't an officer of their own voyage, even once they're off it" {
+  play(() => {
+    (voyage, next) = (set_sail(), empty_voyage("Next voyage"))
+    voyage.officer.send(Server.people.set_role(voyage.id_of("Ann"), :officer))
+    if each(true, false) { voyage.move("Ann", none) }
+    ann = voyage.trainee("Ann")
+    expect ann.send(Server.crew.list(voyage.id)) fails e and e.kind is :forbidden
+    expect ann.send(Server.crew.list(next.id)).trainees.is_empty()
+  })
+}

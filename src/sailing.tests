@@ -1,0 +1,69 @@
+// A voyage for scenes to start from.
+import calls { Edit }
+import time
+import server/scenarios { TestClient, anonymous, checkpoint }
+import ./account { mailed_code, signed_in }
+import ./crew { Berth, Crew, CrewMember }
+import ./reset
+import ./voyages { Details }
+
+pub fn details(title: Str, arrives: Str = "2027-03-04") -> Details {
+  day = time.Date.parse(arrives) else panic("that isn't a date")
+  Details { title, ship: "Halcyon", port_name: "Falmouth", arrives: day }
+}
+
+// `clients` has each trainee, signed in, by name.
+pub data Sailing { id: Text, officer: TestClient, clients: Map<Text, TestClient> = Map() }
+
+// A voyage that has the usual three watches, and nobody in them.
+pub fn empty_voyage(title: Str = "Biscay Crossing") -> Sailing {
+  officer = signed_in("admin")
+  Sailing { id: officer.send(Server.voyages.create(details(title))), officer }
+}
+
+// Ann, Bo and Cy are in Fore Watch, and Di and Ed are in Main Watch. Mizzen Watch is empty.
+pub fn set_sail() -> Sailing {
+  var voyage = empty_voyage()
+  voyage.board("Fore Watch", ["Ann", "Bo", "Cy"])
+  voyage.board("Main Watch", ["Di", "Ed"])
+  voyage
+}
+
+// Adds trainees who have no account yet. Each then chooses a password and signs in.
+pub fn Sailing.board(edit self, watch: Str, names: [Str]) {
+  since = checkpoint()
+  @add(watch, names.map(name => "{name} {login_of(name)}@example.com").join("\n"))
+  for name in names {
+    anonymous().send(Server.reset.set_password(mailed_code(login_of(name), since), "a-password"))
+    @clients[name] = signed_in(login_of(name))
+  }
+}
+
+fn login_of(name: Str) -> Text { name.cut(' ').0.lower_ascii() }
+
+pub fn Sailing.add(self, watch: Str, list: Str) {
+  @officer.send(Server.crew.add(@id, @watch_id(watch), list))
+}
+
+pub fn Sailing.trainee(self, name: Str) -> TestClient {
+  @clients.get(name) else panic("they haven't signed in")
+}
+
+pub fn Sailing.crew(self) -> Crew { @officer.send(Server.crew.list(@id)) }
+
+pub fn Sailing.member(self, name: Str) -> CrewMember {
+  copy (@crew().trainees.first_where(it => it.berth.name == name) else panic("no such trainee"))
+}
+
+pub fn Sailing.id_of(self, name: Str) -> Text { @member(name).id }
+
+pub fn Sailing.watch_id(self, name: Str) -> Text {
+  copy (@crew().watches.first_where(it => it.name == name) else panic("no such watch")).id
+}
+
+// With no watch, this takes them off the voyage.
+pub fn Sailing.move(self, name: Str, watch: Str?) {
+  CrewMember { id, berth, .. } = @member(name)
+  moved = Berth { ..berth, watch_id: watch.map(it => @watch_id(it)) }
+  _ = @officer.send(Server.crew.update(@id, id, Edit.of(berth, moved)))
+}
