@@ -17,6 +17,9 @@ h2 { font-size: 1.35rem }
 h1, h2, h3 { overflow-wrap: anywhere }
 .brand { font-family: var(--font-heading); font-size: 1.2rem }
 .short-form { max-width: 28rem }
+.voyage-heading { display: flex; flex-wrap: wrap; gap: 0 .75rem; margin-bottom: -1rem; font-size: .9rem; overflow-wrap: anywhere }
+.voyage-heading strong { color: var(--brass) }
+@media print { .screen-only { display: none } }
 
 .welcome {
   display: grid;

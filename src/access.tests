@@ -48,7 +48,10 @@ fn set_up_users(name: Str) -> Customer {
     people: [user],
     staff: [copy admin, copy clerk],  // They may see every user's data.
     staff_only: [
-      "/_calls/people/*", "/_calls/voyages/create", "/_calls/watches/*", "/_calls/crew/*",
+      "/_calls/people/*",
+      "/_calls/voyages/* except /_calls/voyages/list",
+      "/_calls/watches/*",
+      "/_calls/crew/*",
     ],
     refused: [(signed_out, "/_calls/account/me"), (clerk, only_for_admins)],
     leavers: [(leaver, admin.new_call(Server.people.set_disabled(leaver_id, true)))],

@@ -1,4 +1,5 @@
 // The list of voyages, and setting one up.
+import calls { Edit }
 import server/backend { Tx, User }
 import ./access
 import ./state { State, Voyage }
@@ -24,4 +25,18 @@ export mutation create(user: User, edit db: State, edit tx: Tx, details: Details
   _ = access.officer(db, user, id)  // A refusal undoes the line above.
   for name in usual_watches { db.watches.insert((id, tx.new_id()), name) }
   id
+}
+
+// What's at the top of each of an officer's screens.
+pub data Heading { details: Details }
+
+export query heading(user: User, db: State, id: Text) -> Heading {
+  Heading { details: access.officer(db, user, id).voyage.details }
+}
+
+export mutation update(user: User, edit db: State, id: Text, change: Edit<Details>) -> Details {
+  voyage = access.officer(db, user, id).voyage
+  details = change.over(voyage.details)
+  db.voyages.put(id, Voyage { ..voyage, details })
+  details
 }

@@ -1,33 +1,74 @@
 // The first screen lists someone's voyages. An officer starts a new one here.
-import locale
+import editing { Draft }
+import icons { Icon }
+import router
+import widgets/dialog
 import ../../src/account
-import ../../src/voyages
-import ./layout { Field, ShipLayout }
+import ../../src/voyages { Details, ListedVoyage }
+import ./layout { ShipLayout }
+import ./voyage_parts { DetailsFields, Passage }
+
+fn address_of(voyage: ListedVoyage) -> Href {
+  match voyage.part {
+    :officer => "/voyages/{voyage.id}/details"
+    :trainee => "/aboard/{voyage.id}"
+  }
+}
 
 view HomeScreen() at "/" in ShipLayout {
   live listed = await Server.voyages.list()
   live me = await Server.account.me()
+  live is_officer = @me.role is not :trainee
+  var is_adding = false
 
   <header>
     <h1>"Voyages"</h1>
-  </header>
-  <ul class="list">
-    for voyage in @listed {
-      <li>"{voyage.details.title}, {locale.date(voyage.details.arrives)}"</li>
+    if @is_officer {
+      <button class="primary" on.click={@is_adding = true}>
+        <Icon name={icons.plus}/>"New voyage"
+      </button>
     }
-  </ul>
-  if @me.role is not :trainee {
+  </header>
+  if @listed.is_empty() {
+    <p class="empty">
+      if @is_officer {
+        "Each voyage gets a book. Start one, and then add its trainees to their watches."
+      } else {
+        "You aren't aboard a voyage just now. An officer can add you to one."
+      }
+    </p>
+  }
+  <div class="voyages">
+    for voyage in @listed { <VoyageCard voyage={voyage}/> }
+  </div>
+  if @is_adding { <NewVoyageDialog on.close={@is_adding = false}/> }
+}
+
+view VoyageCard(voyage: ListedVoyage) {
+  <a class="card" href={address_of(voyage)} aria-label={voyage.details.title}>
+    <h2>{voyage.details.title}</h2>
+    <Passage details={voyage.details}/>
+  </a>
+}
+
+view NewVoyageDialog(on.close) {
+  var draft = Draft<Details>.blank()
+
+  <dialog.Dialog aria-label="A new voyage" on.close={on.close()}>
     <form
+      edits={edit @draft}
+      key={1}
       on.submit={
-        _ = await Server.voyages.create(form)
-        form.reset()
+        id = await Server.voyages.create(form)
+        router.push("/voyages/{id}/details")
       }
     >
-      <Field label="Voyage" name="title" required/>
-      <Field label="Ship" name="ship" required/>
-      <Field label="Last port" name="port_name" required/>
-      <Field label="Arrives" name="arrives" type="date" required/>
-      <button class="primary">"Start the book"</button>
+      <h2>"A new voyage"</h2>
+      <DetailsFields details={edit @draft}/>
+      <footer>
+        <button type="button" on.click={on.close()}>"Cancel"</button>
+        <button class="primary">"Start the book"</button>
+      </footer>
     </form>
-  }
+  </dialog.Dialog>
 }

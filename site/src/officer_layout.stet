@@ -1,0 +1,24 @@
+// Goes around an officer's screens for one voyage.
+import icons { Icon }
+import router
+import ../../src/account
+import ../../src/voyages
+import ./layout { Frame, Layout, NavLink }
+import ./voyage_parts { VoyageHeading }
+
+pub view OfficerLayout(id: Text, children: view()) at "/voyages/{id}" in Layout {
+  live me = await Server.account.me()
+  live heading = await Server.voyages.heading(id)
+  live section = router.segments().get(2) else ""
+
+  <Frame me={@me}>
+    view links() {
+      <NavLink to="/voyages/{id}/details" is_current={@section == "details"}>
+        <Icon name={icons.map}/>
+        "Details"
+      </NavLink>
+    }
+    <VoyageHeading details={@heading.details}/>
+    children()
+  </Frame>
+}
