@@ -45,6 +45,10 @@ export query list(user: User, voyage_id: Text) -> Crew {
   }
 }
 
+fn saved_trainee(db: State, voyage_id: Str, id: Str) -> Trainee {
+  db.trainees.get((voyage_id, id)) else fail calls.not_found("They aren't on this voyage.")
+}
+
 // Writers go by names, so two that are the same would send a note to the wrong page.
 fn save_berth(edit db: State, voyage_id: Str, id: Str, berth: Berth) {
   if berth.watch_id is some(watch_id) {
@@ -112,8 +116,28 @@ export mutation update(
   change: Edit<Berth>,
 ) -> Berth {
   _ = access.officer(db, user, voyage_id)
-  saved = db.trainees.get((voyage_id, id)) else fail calls.not_found("They aren't on this voyage.")
-  berth = change.over(Berth(saved))
+  berth = change.over(Berth(saved_trainee(db, voyage_id, id)))
   save_berth(edit db, voyage_id, id, berth)
   berth
+}
+
+// Mails a new link to a trainee whose invitation was lost or has expired.
+export mutation invite_again(_: Staff, voyage_id: Text, id: Text) -> After<Reminder, ()> {
+  account_mail.check_can_send()
+  After(Reminder { voyage_id, id })
+}
+
+data Reminder { voyage_id: Text, id: Text }
+
+Reminder is backend.Change {
+  fn save(self, staff: Staff, edit db: State, edit tx: Tx) {
+    _ = access.acting_officer(db, tx, @voyage_id)
+    _ = saved_trainee(db, @voyage_id, @id)
+    account = tx.members.get(@id) else fail calls.not_found("Their account has been deleted.")
+    if not account.invited {
+      fail calls.invalid("They've already accepted their invitation.")
+    }
+
+    _ = find_or_invite(edit tx, staff, account.name)
+  }
 }

@@ -1,8 +1,11 @@
-import server/scenarios { checkpoint, wait }
+import test_tabs { css }
+import server/scenarios { anonymous, checkpoint, wait }
+import ./account { mailed_code }
 import ./main { play }
 import ./people { invited }
 import ./sailing { empty_voyage, set_sail }
 import ./voyages
+import ./reset
 
 with scenarios
 
@@ -79,5 +82,70 @@ test "a trainee who is promoted isn't an officer of their own voyage, even once 
     ann = voyage.trainee("Ann")
     expect ann.send(Server.crew.list(voyage.id)) fails e and e.kind is :forbidden
     expect ann.send(Server.crew.list(next.id)).trainees.is_empty()
+  })
+}
+
+// ## Through the page
+
+fn names_in(watch: Str) -> Text { css("[aria-label='{watch}'] .name") }
+
+test "an officer pastes in a watch, and invites one of them again" with test_tabs {
+  play(() => {
+    voyage = empty_voyage()
+    tab = voyage.officer.open_tab("/voyages/{voyage.id}/crew")
+    tab.click("Add trainees to Main Watch")
+    tab.type("Names and email addresses", "Zoë, zoe@example.com\nAnn")
+    tab.click("Add them")
+    expect tab.is_visible("“Ann” needs one name and one email address.")
+    tab.type("Names and email addresses", "Zoë, zoe@example.com\nAnn, ann@example.com")
+    tab.click("Add them")
+    expect tab.texts(names_in("Main Watch")) == ["Ann", "Zoë"]
+    expect tab.texts(css(".watch .badge")) == ["0 trainees", "2 trainees", "0 trainees"]
+    expect tab.count(css("small", text: "Hasn't signed in yet")) == 2
+
+    // An invitation lasts a week. The tab is hidden so that it doesn't follow changes all that
+    // time.
+    tab.hide()
+    wait(200h)
+    tab.show()
+    since = checkpoint()
+    tab.click("Options for Ann")
+    tab.click("Invite again")
+    anonymous().send(Server.reset.set_password(mailed_code("ann", since), "a-password"))
+    expect voyage.officer.send(Server.crew.invite_again(voyage.id, voyage.id_of("Ann"))) fails e
+      and e.message == "They've already accepted their invitation."
+  })
+}
+
+test "an officer moves a trainee, renames them, takes them off and puts them back" with test_tabs {
+  play(() => {
+    voyage = set_sail()
+    tab = voyage.officer.open_tab("/voyages/{voyage.id}/crew")
+    for step in ["Options for Bo", "Move to Main Watch", "Options for Bo", "Correct their name"] {
+      tab.click(step)
+    }
+
+    tab.type("What their shipmates call them", "Robert")
+    tab.click("Save")
+    expect tab.texts(names_in("Fore Watch")) == ["Ann", "Cy"]
+    expect tab.texts(names_in("Main Watch")) == ["Di", "Ed", "Robert"]
+
+    for step in ["Options for Di", "Take off the voyage", "Take them off"] { tab.click(step) }
+    expect tab.texts(css(".ashore .name")) == ["Di"]
+    for step in ["Options for Di", "Put back in Mizzen Watch"] { tab.click(step) }
+    expect tab.texts(names_in("Mizzen Watch")) == ["Di"] and tab.count(css(".ashore")) == 0
+  })
+}
+
+test "an officer adds, renames and removes watches" with test_tabs {
+  play(() => {
+    voyage = empty_voyage()
+    tab = voyage.officer.open_tab("/voyages/{voyage.id}/crew")
+    tab.click("Add a watch")
+    tab.type("Name", "Galley")
+    for step in ["Add it", "Options for Fore Watch", "Rename the watch"] { tab.click(step) }
+    tab.type("Name", "Port Watch")
+    for step in ["Save", "Options for Mizzen Watch", "Remove the watch"] { tab.click(step) }
+    expect tab.texts(css(".watch h2")) == ["Port Watch", "Main Watch", "Galley"]
   })
 }

@@ -5,7 +5,7 @@ import router
 import widgets/dialog
 import ../../src/account
 import ../../src/voyages { Details, ListedVoyage }
-import ./layout { ShipLayout }
+import ./layout { DialogButtons, ShipLayout }
 import ./voyage_parts { DetailsFields, Passage }
 
 fn address_of(voyage: ListedVoyage) -> Href {
@@ -60,15 +60,12 @@ view NewVoyageDialog(on.close) {
       key={1}
       on.submit={
         id = await Server.voyages.create(form)
-        router.push("/voyages/{id}/details")
+        router.push("/voyages/{id}/crew")
       }
     >
       <h2>"A new voyage"</h2>
       <DetailsFields details={edit @draft}/>
-      <footer>
-        <button type="button" on.click={on.close()}>"Cancel"</button>
-        <button class="primary">"Start the book"</button>
-      </footer>
+      <DialogButtons accept="Start the book" on.cancel={on.close()}/>
     </form>
   </dialog.Dialog>
 }

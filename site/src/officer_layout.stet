@@ -13,6 +13,10 @@ pub view OfficerLayout(id: Text, children: view()) at "/voyages/{id}" in Layout 
 
   <Frame me={@me}>
     view links() {
+      <NavLink to="/voyages/{id}/crew" is_current={@section == "crew"}>
+        <Icon name={icons.users}/>
+        "Crew"
+      </NavLink>
       <NavLink to="/voyages/{id}/details" is_current={@section == "details"}>
         <Icon name={icons.map}/>
         "Details"

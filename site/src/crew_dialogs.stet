@@ -1,0 +1,87 @@
+// The crew screen's forms.
+import editing { Draft }
+import widgets/dialog { Dialog }
+import ../../src/crew { CrewMember, Watch }
+import ../../src/watches
+import ./layout { DialogButtons, Field }
+
+pub view AddTrainees(voyage_id: Str, watch: Watch, on.close) {
+  <Dialog aria-label="New trainees" on.close={on.close()}>
+    <form
+      on.submit={
+        await Server.crew.add(voyage_id, watch.id, form)
+        on.close()
+      }
+    >
+      <h2>"Add trainees to {watch.name}"</h2>
+      <label>
+        "Names and email addresses"
+        <textarea
+          name="list"
+          rows="6"
+          placeholder="Maya Okafor, maya@example.com"
+          spellcheck="false"
+          required
+          autofocus
+        ></textarea>
+      </label>
+      <p class="muted">
+        "Put each trainee on a line of their own, or paste two columns from a spreadsheet. Anyone who is new gets an email with a link to sign in."
+      </p>
+      <DialogButtons accept="Add them" on.cancel={on.close()}/>
+    </form>
+  </Dialog>
+}
+
+pub view RenameTrainee(voyage_id: Str, trainee: CrewMember, on.close) {
+  var draft = Draft.of(trainee.berth)
+
+  <Dialog aria-label="Correct a name" on.close={on.close()}>
+    <form
+      edits={edit @draft}
+      key={trainee.id}
+      on.submit={
+        await Server.crew.update(voyage_id, trainee.id, form)
+        on.close()
+      }
+    >
+      <h2>"Correct a name"</h2>
+      <Field label="What their shipmates call them" value={edit @draft.name} required autofocus/>
+      <DialogButtons accept="Save" on.cancel={on.close()}/>
+    </form>
+  </Dialog>
+}
+
+pub view AddWatch(voyage_id: Str, on.close) {
+  <Dialog aria-label="A new watch" on.close={on.close()}>
+    <form
+      on.submit={
+        await Server.watches.add(voyage_id, form)
+        on.close()
+      }
+    >
+      <h2>"A new watch"</h2>
+      <Field label="Name" name="name" placeholder="Starboard Watch" required autofocus/>
+      <DialogButtons accept="Add it" on.cancel={on.close()}/>
+    </form>
+  </Dialog>
+}
+
+pub view RenameWatch(voyage_id: Str, watch: Watch, on.close) {
+  var draft = Draft.of(watch.name)
+
+  <Dialog aria-label="Rename a watch" on.close={on.close()}>
+    <form
+      edits={edit @draft}
+      key={watch.id}
+      on.submit={
+        await Server.watches.rename(voyage_id, watch.id, form)
+        on.close()
+      }
+    >
+      <h2>"Rename a watch"</h2>
+      <Field label="Name" value={edit @draft} required autofocus/>
+      <DialogButtons accept="Save" on.cancel={on.close()}/>
+    </form>
+  </Dialog>
+}

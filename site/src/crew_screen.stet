@@ -1,0 +1,137 @@
+// An officer puts the trainees in their watches.
+import avatar { Avatar }
+import calls { Edit }
+import icons { Icon }
+import widgets/dialog
+import widgets/menus { Menu, MenuItem }
+import widgets/toasts
+import ../../src/crew { Berth, Crew, CrewMember, Watch }
+import ../../src/watches
+import ./crew_dialogs { AddTrainees, AddWatch, RenameTrainee, RenameWatch }
+import ./officer_layout { OfficerLayout }
+
+view CrewScreen(id: Text) at "/voyages/{id}/crew" in OfficerLayout {
+  live company = await Server.crew.list(id)
+  live ashore = @company.trainees.filter(trainee => trainee.berth.watch_id is none)
+  var is_adding = false
+
+  <title>"Crew"</title>
+  <header>
+    <hgroup>
+      <h1>"Crew"</h1>
+      <p>"Everyone here gets a page, whether or not they sign in."</p>
+    </hgroup>
+    <button on.click={@is_adding = true}><Icon name={icons.plus}/>"Add a watch"</button>
+  </header>
+  <div class="watches">
+    for watch in @company.watches {
+      <WatchCard voyage_id={id} watch={watch} company={@company}/>
+    }
+  </div>
+  if not @ashore.is_empty() {
+    <section class="ashore short-form">
+      <h2>"Taken off the voyage"</h2>
+      <ul class="list">
+        for trainee in @ashore {
+          <TraineeRow voyage_id={id} trainee={trainee} company={@company}/>
+        }
+      </ul>
+    </section>
+  }
+  if @is_adding { <AddWatch voyage_id={id} on.close={@is_adding = false}/> }
+}
+
+view WatchCard(voyage_id: Str, watch: Watch, company: Crew) {
+  live trainees = company.trainees.filter(trainee => trainee.berth.watch_id == watch.id)
+  var is_adding = false
+  var is_renaming = false
+
+  <div class="card stack watch" role="group" aria-label={watch.name}>
+    <div class="row">
+      <h2>{watch.name}</h2>
+      <span class="badge">{@trainees.size.with_noun("trainee", "trainees")}</span>
+      <Menu class="ghost icon end" aria-label="Options for {watch.name}">
+        view label() { <Icon name={icons.ellipsis}/> }
+        <MenuItem on.click={@is_renaming = true}>"Rename the watch"</MenuItem>
+        <MenuItem
+          disabled={not @trainees.is_empty()}
+          on.click={await Server.watches.remove(voyage_id, watch.id)}
+        >
+          "Remove the watch"
+        </MenuItem>
+      </Menu>
+    </div>
+    if @trainees.is_empty() { <p class="empty">"Nobody is in this watch yet."</p> }
+    <ul class="list">
+      for trainee in @trainees {
+        <TraineeRow voyage_id={voyage_id} trainee={trainee} company={company}/>
+      }
+    </ul>
+    <button aria-label="Add trainees to {watch.name}" on.click={@is_adding = true}>
+      <Icon name={icons.user_plus}/>
+      "Add trainees"
+    </button>
+  </div>
+  if @is_adding {
+    <AddTrainees voyage_id={voyage_id} watch={watch} on.close={@is_adding = false}/>
+  }
+  if @is_renaming {
+    <RenameWatch voyage_id={voyage_id} watch={watch} on.close={@is_renaming = false}/>
+  }
+}
+
+view TraineeRow(voyage_id: Str, trainee: CrewMember, company: Crew) {
+  live name = trainee.berth.name
+  live is_aboard = trainee.berth.watch_id is not none
+  var is_renaming = false
+
+  fn move_to(watch_id: Text?) {
+    change = Edit.of(trainee.berth, Berth { ..trainee.berth, watch_id })
+    _ = await Server.crew.update(voyage_id, trainee.id, change)
+  }
+
+  fn take_off() {
+    detail = "Only do this if they've left the ship, or were added by mistake. They'll get no page, and the notes by and about them are set aside unless you put them back."
+    question = "Take {@name} off the voyage?"
+    if await dialog.confirm(
+      question,
+      detail: detail,
+      accept: "Take them off",
+      is_destructive: true,
+    ) {
+      await move_to(none)
+    }
+  }
+
+  fn invite_again() {
+    await Server.crew.invite_again(voyage_id, trainee.id)
+    toasts.show("A new link is on its way to {trainee.email}.", kind: :success)
+  }
+
+  <li>
+    <Avatar name={@name}/>
+    <div>
+      <span class="name">{@name}</span>
+      <small>{trainee.email}</small>
+      if trainee.is_invited and @is_aboard { <small class="warning">"Hasn't signed in yet"</small> }
+    </div>
+    <Menu class="ghost icon" aria-label="Options for {@name}">
+      view label() { <Icon name={icons.ellipsis}/> }
+      for watch in company.watches if watch.id != trainee.berth.watch_id {
+        <MenuItem on.click={await move_to(watch.id)}>
+          if @is_aboard { "Move to {watch.name}" } else { "Put back in {watch.name}" }
+        </MenuItem>
+      }
+      if @is_aboard {
+        <MenuItem on.click={@is_renaming = true}>"Correct their name"</MenuItem>
+        if trainee.is_invited {
+          <MenuItem on.click={await invite_again()}>"Invite again"</MenuItem>
+        }
+        <MenuItem class="danger" on.click={await take_off()}>"Take off the voyage"</MenuItem>
+      }
+    </Menu>
+    if @is_renaming {
+      <RenameTrainee voyage_id={voyage_id} trainee={trainee} on.close={@is_renaming = false}/>
+    }
+  </li>
+}
