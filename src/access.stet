@@ -2,8 +2,9 @@
 // doesn't test the user itself.
 import calls
 import server/backend { Tx, User }
+import server/private_rows
 import ./roles { Role }
-import ./state { State, Voyage }
+import ./state { Advice, NoteKey, NoteText, State, Voyage }
 
 pub type Part = officer | trainee
 
@@ -46,4 +47,40 @@ fn find_officer(db: State, user_id: Str, rank: Int, voyage_id: Str) -> Officer {
   }
 
   Officer { voyage_id, voyage }
+}
+
+// The caller, as a trainee who is aboard one voyage. Only this module can make one.
+pub check Trainee {
+  pub readonly voyage_id: Text,
+  pub readonly voyage: Voyage,
+  pub readonly id: Text,
+}
+
+pub fn trainee(db: State, user: User, voyage_id: Str) -> Trainee {
+  if part_in(db, user, voyage_id) != :trainee { fail no_such_voyage() }
+  voyage = db.voyages.get(voyage_id) else fail no_such_voyage()
+  Trainee { voyage_id, voyage, id: user.id }
+}
+
+pub type Status = waiting | approved | sent_back(Advice)
+pub data Reading { text: NoteText, status: Status }
+
+// The one way to a note's words. Returns none if there's no such note, or the user may not read it.
+pub fn read_note(db: State, user: User, key: NoteKey) -> Reading? {
+  (voyage_id, about_id, writer_id) = key
+  note = try db.notes.get(key)
+  may_read = match try part_in(db, user, voyage_id) {
+    :officer => true
+    :trainee => writer_id == user.id and about_id != user.id
+  }
+
+  if not may_read { return none }
+  reader = private_rows.read_as(writer_id)
+  status: Status = match note.verdict {
+    :waiting => :waiting
+    :approved => :approved
+    :sent_back(advice) => :sent_back(try advice.read(reader))
+  }
+
+  Reading { text: try note.words.read(reader), status }
 }

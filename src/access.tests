@@ -39,7 +39,8 @@ const only_for_admins = """
 // prints a line to add here, and a release waits for that.
 fn set_up_users(name: Str) -> Customer {
   var voyage = empty_voyage("The {name} voyage")
-  voyage.board("Fore Watch", [name])
+  voyage.board("Fore Watch", [name, "mate-of-{name}"])
+  voyage.write(name, "mate-of-{name}")
   (user, signed_out, admin) = (voyage.trainee(name), invited("old-{name}").0, signed_in("admin"))
   expect signed_out.post("/_calls/sign_out", "").status() == 204
   ((clerk, _), (leaver, leaver_id)) =

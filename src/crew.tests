@@ -1,5 +1,5 @@
 import test_tabs { css }
-import server/scenarios { anonymous, checkpoint, wait }
+import server/scenarios { anonymous, checkpoint, move_clock, wait }
 import ./account { mailed_code }
 import ./main { play }
 import ./people { invited }
@@ -103,11 +103,7 @@ test "an officer pastes in a watch, and invites one of them again" with test_tab
     expect tab.texts(css(".watch .badge")) == ["0 trainees", "2 trainees", "0 trainees"]
     expect tab.count(css("small", text: "Hasn't signed in yet")) == 2
 
-    // An invitation lasts a week. The tab is hidden so that it doesn't follow changes all that
-    // time.
-    tab.hide()
-    wait(200h)
-    tab.show()
+    move_clock(200h)  // An invitation lasts a week.
     since = checkpoint()
     tab.click("Options for Ann")
     tab.click("Invite again")

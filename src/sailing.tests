@@ -1,11 +1,13 @@
 // A voyage for scenes to start from.
-import calls { Edit }
+import calls { Edit, Seen }
 import time
 import server/scenarios { TestClient, anonymous, checkpoint }
 import ./account { mailed_code, signed_in }
 import ./crew { Berth, Crew, CrewMember }
 import ./reset
+import ./state { NoteText }
 import ./voyages { Details }
+import ./writing { OwnNote }
 
 pub fn details(title: Str, arrives: Str = "2027-03-04") -> Details {
   day = time.Date.parse(arrives) else panic("that isn't a date")
@@ -66,4 +68,19 @@ pub fn Sailing.move(self, name: Str, watch: Str?) {
   CrewMember { id, berth, .. } = @member(name)
   moved = Berth { ..berth, watch_id: watch.map(it => @watch_id(it)) }
   _ = @officer.send(Server.crew.update(@id, id, Edit.of(berth, moved)))
+}
+
+pub fn Sailing.note(self, writer: Str, about: Str) -> OwnNote {
+  @trainee(writer).send(Server.writing.note(@id, @id_of(about)))
+}
+
+// Writes a note, or changes it. With no text, it says who it's from and who it's about.
+pub fn Sailing.write(self, writer: Str, about: Str, text: NoteText? = none) {
+  change: Edit<NoteText?> = Edit.of(@note(writer, about).text, text else "{writer} thanks {about}.")
+  _ = @trainee(writer).send(Server.writing.send(@id, @id_of(about), change))
+}
+
+pub fn Sailing.withdraw(self, writer: Str, about: Str) {
+  seen = Seen.of(@note(writer, about).text)
+  @trainee(writer).send(Server.writing.withdraw(@id, @id_of(about), seen))
 }

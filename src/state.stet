@@ -2,9 +2,11 @@
 // synced to a log on disk before the reply is sent.
 import time
 import server/members
+import server/private_rows { Private }
 import server/saved_state
 import server/store
 import ./roles { Role }
+import ./rules
 
 // A form shows the message that follows each `where`.
 pub type UserName = Text
@@ -21,15 +23,36 @@ pub data Voyage { details: VoyageDetails }
 // put back, and can't come back as its officer.
 pub data Trainee { name: UserName, watch_id: Text? }
 
+pub type NoteText = Text
+  where not it.is_blank() and it.char_count() <= 1_000, "Write a note of up to 1,000 characters."
+
+pub type Advice = Text
+  where not it.is_blank() and it.char_count() <= 300, "Say what to change, in up to 300 characters."
+
+pub type Verdict = waiting | approved | sent_back(Private<Advice>)
+
+// Only `access.read_note` can look inside the private parts, which belong to the note's writer.
+pub data Note { words: Private<NoteText>, verdict: Verdict = :waiting }
+
+// The voyage, the trainee that it's about, and its writer. So nobody has two notes on one page.
+pub type NoteKey = (Text, Text, Text)
+
 pub type State {
   // By user id. Show these to others, and not email addresses.
   pub names: store.Table<Text, UserName> = store.Table(),
   pub voyages: store.Table<Text, Voyage> = store.Table(),            // by id
   pub watches: store.Table<(Text, Text), Title> = store.Table(),     // by voyage and id
   pub trainees: store.Table<(Text, Text), Trainee> = store.Table(),  // by voyage and user id
+  pub notes: store.Table<NoteKey, Note> = store.Table(),
 }
 
 pub State is store.Tables
+
+// This is none for anyone who isn't aboard as a trainee.
+pub fn State.watch_of(self, voyage_id: Str, user_id: Str) -> Text? {
+  trainee = try @trainees.get((voyage_id, user_id))
+  trainee.watch_id
+}
 
 pub const database = saved_state.Database<State>.new()
 
@@ -49,11 +72,11 @@ pub State is saved_state.Stored {
   keeps_jobs = true
   staff_role = Role.officer.rank()  // The lowest rank for an export that takes `Staff`.
 
-  // This runs after every change, whichever mutation, job or sign-up made it. If a rule is broken,
-  // nothing is saved. To add a rule, copy one of these, and test it in state.tests.
+  // This runs after every change, whichever mutation or job made it, and nothing is saved if a rule
+  // is broken. `stet prove` shows that no change can break one. They're written out in rules.stet.
   fn rules(before: State, after: State, edit tx: saved_state.Tx) {
     // A new table won't compile until it's listed here.
-    State { names, voyages, watches, trainees } = after
+    State { names, voyages: _, watches: _, trainees: _, notes: _ } = after
 
     only_own_name = names.all_changes(before.names, (member_id, _, _) => member_id == tx.user_id)
     tx.guard_rule(
@@ -61,22 +84,34 @@ pub State is saved_state.Stored {
       only_own_name or tx.role >= Role.officer.rank(),
     )
 
-    by_officers = voyages.all_changes(before.voyages, (id, _, _) => before.is_by_officer(tx, id))
-      and watches.all_changes(before.watches, (key, _, _) => before.is_by_officer(tx, key.0))
-      and trainees.all_changes(before.trainees, (key, _, _) => before.is_by_officer(tx, key.0))
-    kept_by_officers = tx.keeps_rule("only its officers change a voyage or its crew", by_officers)
-    proved require kept_by_officers
+    kept_crew = tx.keeps_rule(
+      "only its officers change a voyage or its crew",
+      rules.officers_keep_the_crew(before, after, tx),
+    )
+    proved require kept_crew
 
-    stay_trainees = trainees.all_changes(before.trainees, (key, _, trainee) => {
-      trainee is not none or not voyages.has(key.0)
-    })
-
-    kept_trainees = tx.keeps_rule("a voyage never forgets who its trainees were", stay_trainees)
+    kept_trainees = tx.keeps_rule(
+      "a voyage never forgets who its trainees were",
+      rules.trainees_stay_listed(before, after),
+    )
     proved require kept_trainees
-  }
-}
 
-// The rules don't ask access.stet, so that one mistake can't get past both.
-fn State.is_by_officer(self, tx: saved_state.Tx, voyage_id: Str) -> Bool {
-  tx.role >= Role.officer.rank() and not @trainees.has((voyage_id, tx.user_id))
+    kept_words = tx.keeps_rule(
+      "only its writer writes, changes or withdraws a note",
+      rules.words_are_the_writers(before, after, tx),
+    )
+    proved require kept_words
+
+    kept_subjects = tx.keeps_rule(
+      "a note is from one trainee about another",
+      rules.notes_are_about_shipmates(before, after),
+    )
+    proved require kept_subjects
+
+    kept_verdicts = tx.keeps_rule(
+      "only an officer decides on a note, and new words wait for that",
+      rules.verdicts_are_an_officers(before, after, tx),
+    )
+    proved require kept_verdicts
+  }
 }

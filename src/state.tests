@@ -1,7 +1,8 @@
 // These tests break each rule in `State.rules` on purpose. The mutations never do, so nothing else
 // would notice if a rule were weakened or removed.
 
-// Ann and Bo are in the fore watch of voyage "v", and Cy and Di are in its main watch.
+// Ann and Bo are in the fore watch of voyage "v", and Cy and Di are in its main watch. Bo has
+// written about Ann.
 fn sample() -> State {
   var db = State {}
   arrives = time.date(Moment.epoch())
@@ -12,7 +13,18 @@ fn sample() -> State {
   for id in ["fore", "main"] { db.watches.put(("v", id), "A watch") }
   for id in ["ann", "bo"] { place(edit db, id, "fore") }
   for id in ["cy", "di"] { place(edit db, id, "main") }
+  put_note(edit db, "bo", "ann")
   db
+}
+
+fn put_note(
+  edit db: State,
+  writer: Str,
+  about: Str,
+  verdict: Verdict = :waiting,
+  text: NoteText = "Thanks",
+) {
+  db.notes.put(("v", about, writer), Note { words: Private(writer, text), verdict })
 }
 
 fn place(edit db: State, id: Str, watch_id: Text?) {
@@ -44,4 +56,27 @@ test "only its officers change a voyage or its crew" {
 test "a voyage never forgets who its trainees were" {
   expect broken_by("mate", db => db.trainees.remove(("v", "di")))
     == "a voyage never forgets who its trainees were"
+}
+
+test "only its writer writes, changes or withdraws a note" {
+  (user, is_allowed) = each(("bo", true), ("ann", false), ("mate", false))
+  expect (broken_by(user, db => put_note(edit db, "bo", "cy")) is none) == is_allowed
+  expect (broken_by(user, db => put_note(edit db, "bo", "ann", text: "Hm")) is none) == is_allowed
+  expect (broken_by(user, db => db.notes.remove(("v", "ann", "bo"))) is none) == is_allowed
+}
+
+test "a note is from one trainee about another" {
+  (writer, about) = each(("bo", "bo"), ("bo", "mate"), ("mate", "bo"))
+  expect broken_by(writer, db => put_note(edit db, writer, about))
+    == "a note is from one trainee about another"
+}
+
+test "only an officer decides on a note, and new words wait for that" {
+  rule = "only an officer decides on a note, and new words wait for that"
+  expect broken_by("mate", db => put_note(edit db, "bo", "ann", :approved)) is none
+  expect broken_by(each("ann", "bo", "di"), db => put_note(edit db, "bo", "ann", :approved)) == rule
+
+  var approved = sample()
+  put_note(edit approved, "bo", "ann", :approved)
+  expect broken_by("bo", approved, db => put_note(edit db, "bo", "ann", :approved, "Hm")) == rule
 }

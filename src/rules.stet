@@ -1,0 +1,48 @@
+// The rules that every change has to keep, which `State.rules` lists. They don't ask access.stet
+// who may do what, so that one mistake can't get past both. They're `inline` so that a proof can
+// follow them through a mutation's loops.
+import server/saved_state { Tx }
+import ./roles { Role }
+import ./state { State }
+
+fn is_by_officer(db: State, tx: Tx, voyage_id: Str) -> Bool {
+  tx.role >= Role.officer.rank() and not db.trainees.has((voyage_id, tx.user_id))
+}
+
+// ## The crew
+
+pub inline fn officers_keep_the_crew(before: State, after: State, tx: Tx) -> Bool {
+  after.voyages.all_changes(before.voyages, (id, _, _) => is_by_officer(before, tx, id))
+    and after.watches.all_changes(before.watches, (key, _, _) => is_by_officer(before, tx, key.0))
+    and after.trainees.all_changes(before.trainees, (key, _, _) => is_by_officer(before, tx, key.0))
+}
+
+pub inline fn trainees_stay_listed(before: State, after: State) -> Bool {
+  after.trainees.all_changes(before.trainees, (key, _, trainee) => {
+    trainee is not none or not after.voyages.has(key.0)
+  })
+}
+
+// ## Notes
+
+pub inline fn words_are_the_writers(before: State, after: State, tx: Tx) -> Bool {
+  after.notes.all_changes(before.notes, ((_, _, writer_id), old_note, new_note) => {
+    old_note?.words == new_note?.words or writer_id == tx.user_id
+  })
+}
+
+pub inline fn notes_are_about_shipmates(before: State, after: State) -> Bool {
+  after.notes.all_changes(before.notes, ((voyage_id, about_id, writer_id), _, new_note) => {
+    new_note is none
+      or (about_id != writer_id
+        and after.watch_of(voyage_id, about_id) is not none
+        and after.watch_of(voyage_id, writer_id) is not none)
+  })
+}
+
+pub inline fn verdicts_are_an_officers(before: State, after: State, tx: Tx) -> Bool {
+  after.notes.all_changes(before.notes, (key, old_note, new_note) => {
+    note = new_note else return true
+    note.verdict is :waiting or (is_by_officer(before, tx, key.0) and old_note?.words == note.words)
+  })
+}

@@ -1,0 +1,60 @@
+// A trainee's own notes about their shipmates. Nothing here depends on what's been written about
+// the caller, so no answer or refusal can give that away.
+import calls { Edit, Seen }
+import server/backend { User }
+import server/private_rows { Private }
+import ./access { Status, Trainee }
+import ./roster { Shipmate }
+import ./state { Note, NoteKey, State }
+
+pub type NoteText = state.NoteText
+
+// `text` and `status` are none until the note is written.
+pub data OwnNote { about: Shipmate, text: NoteText?, status: Status? }
+
+fn key_of(writer: Trainee, about_id: Str) -> NoteKey { (writer.voyage_id, about_id, writer.id) }
+
+fn own_note(db: State, user: User, writer: Trainee, about_id: Str) -> OwnNote {
+  if about_id == writer.id {
+    fail calls.forbidden("You can't write about yourself. Leave that to your shipmates.")
+  }
+
+  about = roster.shipmate(db, writer.voyage_id, about_id)
+  reading = access.read_note(db, user, key_of(writer, about_id))
+  OwnNote { about, text: reading?.text, status: reading?.status }
+}
+
+export query note(user: User, db: State, voyage_id: Text, about_id: Text) -> OwnNote {
+  own_note(db, user, access.trainee(db, user, voyage_id), about_id)
+}
+
+// Writes a note or changes it, and sends it to the officers.
+export mutation send(
+  user: User,
+  edit db: State,
+  voyage_id: Text,
+  about_id: Text,
+  change: Edit<NoteText?>,
+) -> NoteText? {
+  writer = access.trainee(db, user, voyage_id)
+  saved = own_note(db, user, writer, about_id)
+  text = change.over(saved.text) else fail calls.invalid("Write a few words first.")
+
+  // Pressing Send on an approved note that hasn't changed mustn't cost it its approval.
+  if saved.status == :approved and saved.text == text { return text }
+
+  db.notes.put(key_of(writer, about_id), Note { words: Private(writer.id, text) })
+  text
+}
+
+export mutation withdraw(
+  user: User,
+  edit db: State,
+  voyage_id: Text,
+  about_id: Text,
+  seen: Seen<NoteText?>,
+) {
+  writer = access.trainee(db, user, voyage_id)
+  seen.check_unchanged(own_note(db, user, writer, about_id).text)
+  db.notes.remove(key_of(writer, about_id))
+}
