@@ -6,6 +6,7 @@ import server/private_rows { Private }
 import ./access { Status, Trainee }
 import ./roster { Shipmate }
 import ./state { Note, NoteKey, State }
+import ./suggestions
 
 pub type NoteText = state.NoteText
 
@@ -57,4 +58,22 @@ export mutation withdraw(
   writer = access.trainee(db, user, voyage_id)
   seen.check_unchanged(own_note(db, user, writer, about_id).text)
   db.notes.remove(key_of(writer, about_id))
+}
+
+// A shipmate, and what's become of the caller's note about them.
+pub data Entry { shipmate: Shipmate, status: Status? }
+
+pub data Desk { me: Shipmate, suggested: List<Shipmate>, entries: List<Entry> }
+
+export query desk(user: User, db: State, voyage_id: Text) -> Desk {
+  writer = access.trainee(db, user, voyage_id)
+  shipmates = roster.aboard(db, voyage_id).filter(it => it.id != writer.id)
+  Desk {
+    me: roster.shipmate(db, voyage_id, writer.id),
+    suggested: suggestions.for_writer(db, writer),
+    entries: shipmates.map(shipmate => Entry {
+      shipmate,
+      status: access.read_note(db, user, key_of(writer, shipmate.id))?.status,
+    }),
+  }
 }

@@ -1,0 +1,17 @@
+// What a page still lacks. It needs notes from three different people, including someone in the
+// trainee's own watch and someone outside it.
+
+const least_notes = 3
+
+pub data Gaps { notes: Int, own_watch: Bool, other_watch: Bool }
+
+// `writers_watches` has the watch of each person who has written for the page.
+pub fn of(watch_id: Str, writers_watches: [Text]) -> Gaps {
+  Gaps {
+    notes: max(0, least_notes - writers_watches.size),
+    own_watch: not writers_watches.any(it => it == watch_id),
+    other_watch: not writers_watches.any(it => it != watch_id),
+  }
+}
+
+pub fn Gaps.is_empty(self) -> Bool { @notes == 0 and not @own_watch and not @other_watch }

@@ -1,0 +1,69 @@
+import server/scenarios
+import ./main { play }
+import ./sailing { Sailing, set_sail }
+import ./writing
+
+with scenarios
+
+pub fn suggested(voyage: Sailing, writer: Str) -> List<Text> {
+  voyage.trainee(writer).send(Server.writing.desk(voyage.id)).suggested.map(it => copy it.name)
+}
+
+test "before anyone has written, everyone is sent to someone different" {
+  play(() => {
+    voyage = set_sail()
+    firsts = ["Ann", "Bo", "Cy", "Di", "Ed"].map(name => copy suggested(voyage, name)[0])
+    expect firsts == ["Bo", "Cy", "Di", "Ed", "Ann"]
+  })
+}
+
+test "those with the fewest notes come first, and nobody is suggested twice" {
+  play(() => {
+    voyage = set_sail()
+    for writer in ["Cy", "Di", "Ed"] { voyage.write(writer, "Bo") }
+    for writer in ["Bo", "Di"] { voyage.write(writer, "Cy") }
+    voyage.write("Bo", "Di")
+    expect suggested(voyage, "Ann") == ["Ed", "Di", "Cy"]
+
+    for about in ["Ed", "Di"] { voyage.write("Ann", about) }
+    expect suggested(voyage, "Ann") == ["Cy", "Bo"]
+    for about in ["Cy", "Bo"] { voyage.write("Ann", about) }
+    expect suggested(voyage, "Ann").is_empty()
+  })
+}
+
+test "a tie goes to the page that has nothing from the writer's side" {
+  play(() => {
+    voyage = set_sail()
+    for (writer, about) in [("Cy", "Bo"), ("Bo", "Cy"), ("Bo", "Di"), ("Di", "Ed")] {
+      voyage.write(writer, about)
+    }
+
+    expect suggested(voyage, "Ann")[0] == "Ed"
+  })
+}
+
+test "a full page that lacks the writer's side is offered before pages that are complete" {
+  play(() => {
+    var voyage = set_sail()
+    voyage.board("Mizzen Watch", ["Flo", "Gus"])
+    for about in ["Di", "Ed", "Flo", "Gus"] { voyage.write("Bo", about) }
+    for (writer, about) in [("Ed", "Di"), ("Di", "Ed"), ("Gus", "Flo"), ("Flo", "Gus")] {
+      voyage.write(writer, about)
+      voyage.write("Cy", about)
+    }
+
+    for writer in ["Di", "Ed", "Flo", "Gus"] { voyage.write(writer, "Cy") }
+    expect suggested(voyage, "Ann") == ["Bo", "Cy", "Di"]
+  })
+}
+
+test "someone who is off the voyage isn't suggested, and their notes don't count" {
+  play(() => {
+    voyage = set_sail()
+    voyage.write("Ed", "Bo")
+    expect suggested(voyage, "Ann") == ["Cy", "Di", "Ed"]
+    voyage.move("Ed", none)
+    expect suggested(voyage, "Ann") == ["Bo", "Cy", "Di"]
+  })
+}
