@@ -19,6 +19,28 @@ h1, h2, h3 { overflow-wrap: anywhere }
 .short-form { max-width: 28rem }
 .voyage-heading { display: flex; flex-wrap: wrap; gap: 0 .75rem; margin-bottom: -1rem; font-size: .9rem; overflow-wrap: anywhere }
 .voyage-heading strong { color: var(--brass) }
+
+/* A note's own words, wherever they're shown. */
+.words { font-family: var(--font-heading); font-size: 1.2rem; line-height: 1.55; white-space: pre-wrap; overflow-wrap: anywhere }
+.paper { background: var(--paper); border-color: var(--paper-edge) }
+.eyebrow { font-size: .8rem; font-weight: 600; letter-spacing: .09em; text-transform: uppercase; color: var(--brass) }
+
+/* The one thing on a screen to do next. */
+.banner {
+  --brass: #e6c67f;
+  display: grid;
+  gap: .9rem;
+  justify-items: start;
+  padding: clamp(1.25rem, 4vw, 2.5rem);
+  border-radius: calc(var(--radius) * 2);
+  background: linear-gradient(160deg, var(--night), #1d4f91);
+  color: #fdf8ec;
+}
+.banner h2 { font-size: clamp(1.7rem, 5vw, 2.75rem); line-height: 1.1; color: inherit }
+.banner p { max-width: 40rem }
+.banner a:not(.button) { color: inherit; text-decoration: underline; text-underline-offset: .2em }
+.banner .primary { background: #f2c230; border-color: #f2c230; color: #1b1d22 }
+
 @media print { .screen-only { display: none } }
 
 .welcome {

@@ -63,12 +63,18 @@ export mutation withdraw(
 // A shipmate, and what's become of the caller's note about them.
 pub data Entry { shipmate: Shipmate, status: Status? }
 
-pub data Desk { me: Shipmate, suggested: List<Shipmate>, entries: List<Entry> }
+pub data Desk {
+  details: state.VoyageDetails,
+  me: Shipmate,
+  suggested: List<Shipmate>,
+  entries: List<Entry>,
+}
 
 export query desk(user: User, db: State, voyage_id: Text) -> Desk {
   writer = access.trainee(db, user, voyage_id)
   shipmates = roster.aboard(db, voyage_id).filter(it => it.id != writer.id)
   Desk {
+    details: writer.voyage.details,
     me: roster.shipmate(db, voyage_id, writer.id),
     suggested: suggestions.for_writer(db, writer),
     entries: shipmates.map(shipmate => Entry {

@@ -1,5 +1,6 @@
 import calls { ExportCall }
-import server/scenarios
+import test_tabs { css }
+import server/scenarios { wait }
 import ./main { play }
 import ./sailing { Sailing, empty_voyage, set_sail }
 
@@ -56,5 +57,65 @@ test "a device that's behind can't replace or withdraw a note" {
     expect ann.send(first_note(voyage, bo_id)) fails e and e.code == "changed_elsewhere"
     expect ann.send(Server.writing.withdraw(voyage.id, bo_id, Seen.of("An older note"))) fails e
       and e.code == "changed_elsewhere"
+  })
+}
+
+// ## Through the page
+
+test "a trainee follows the suggestion, and is then sent to someone else" with test_tabs {
+  play(() => {
+    voyage = set_sail()
+    voyage.write("Cy", "Bo")
+    tab = voyage.trainee("Ann").open_tab("/")
+    expect tab.texts(css(".suggestion h2")) == ["Cy"]
+    expect tab.texts(css(".others")) == ["Or write about Di or Ed"]
+    expect tab.texts(css(".watch h3")) == ["Fore Watch (yours)", "Main Watch"]
+    expect tab.texts(css(".shipmate .name")) == ["Bo", "Cy", "Di", "Ed"]
+
+    tab.click("Write a note")
+    tab.type("Dear Cy,", "You took the helm in the rain.")
+    expect tab.is_visible("30 of 1,000")
+    tab.click("Send")
+    expect voyage.note("Ann", "Cy").text == "You took the helm in the rain."
+    expect tab.texts(css(".suggestion h2")) == ["Di"]
+    expect tab.is_visible("You've written about 1 of 4")
+    expect tab.texts(css(".shipmate:has(.badge) .name")) == ["Cy"]
+
+    for about in ["Bo", "Di", "Ed"] { voyage.write("Ann", about) }
+    wait(2s)
+    expect tab.is_visible("You've written about everyone")
+  })
+}
+
+test "a note that's blank or too long is explained, and stays to be mended" with test_tabs {
+  text = each(" ", "é".repeat(1_001))
+  play(() => {
+    voyage = set_sail()
+    tab = voyage.trainee("Ann").open_tab("/aboard/{voyage.id}/about/{voyage.id_of("Bo")}")
+    tab.type("Dear Bo,", text)
+    tab.click("Send")
+    expect tab.has_text(css("form"), "Write a") and tab.value("Dear Bo,") == text
+    tab.type("Dear Bo,", "é".repeat(1_000))
+    tab.click("Send")
+    expect voyage.note("Ann", "Bo").status == :waiting
+  })
+}
+
+test "a note is sent whatever the network loses, and can be withdrawn" with test_tabs {
+  play(() => {
+    voyage = set_sail()
+    address: Text = "/aboard/{voyage.id}/about/{voyage.id_of("Bo")}"
+    tab = voyage.trainee("Ann").open_tab(address)
+    tab.type("Dear Bo,", "Thank you.")
+    tab.set_network(each(:lost_request(1), :lost_reply(1), :repeat(5s)))
+    tab.click("Send")
+    wait(45s)
+    expect tab.is_visible("You've written about 1 of 4")
+
+    tab.set_network(:ok)
+    tab.visit(address)
+    expect tab.value("Dear Bo,") == "Thank you."
+    for step in ["Withdraw", "Withdraw it"] { tab.click(step) }
+    expect tab.is_visible("You've written about 0 of 4")
   })
 }

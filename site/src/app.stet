@@ -5,8 +5,10 @@ import site
 import ./layout { Layout }
 import ./account_screen
 import ./crew_screen
+import ./desk_screen
 import ./details_screen
 import ./home_screen
+import ./note_screen
 import ./people_screen
 import ./reset_screens
 import ./sign_in { Welcome }

@@ -21,6 +21,11 @@ view HomeScreen() at "/" in ShipLayout {
   live is_officer = @me.role is not :trainee
   var is_adding = false
 
+  // Most trainees have one voyage, and no need of a list.
+  task go_aboard {
+    if not @is_officer and @listed is [only] { router.replace(address_of(only)) }
+  }
+
   <header>
     <h1>"Voyages"</h1>
     if @is_officer {
