@@ -53,6 +53,7 @@ fn set_up_users(name: Str) -> Customer {
       "/_calls/voyages/* except /_calls/voyages/list",
       "/_calls/watches/*",
       "/_calls/crew/*",
+      "/_calls/review/*",
     ],
     refused: [(signed_out, "/_calls/account/me"), (clerk, only_for_admins)],
     leavers: [(leaver, admin.new_call(Server.people.set_disabled(leaver_id, true)))],

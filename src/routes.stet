@@ -6,6 +6,7 @@ import ./account_mail
 import ./crew
 import ./people
 import ./reset
+import ./review
 import ./state { database }
 import ./voyages
 import ./watches
@@ -24,6 +25,7 @@ pub fn add(edit router: backend.Router) {
   crew.add_routes(edit router)
   people.add_routes(edit router)
   reset.add_routes(edit router)
+  review.add_routes(edit router)
   voyages.add_routes(edit router)
   watches.add_routes(edit router)
   writing.add_routes(edit router)

@@ -5,6 +5,7 @@ import server/scenarios { TestClient, anonymous, checkpoint }
 import ./account { mailed_code, signed_in }
 import ./crew { Berth, Crew, CrewMember }
 import ./reset
+import ./review { ReadNote, Tray }
 import ./state { NoteText }
 import ./voyages { Details }
 import ./writing { OwnNote }
@@ -83,4 +84,27 @@ pub fn Sailing.write(self, writer: Str, about: Str, text: NoteText? = none) {
 pub fn Sailing.withdraw(self, writer: Str, about: Str) {
   seen = Seen.of(@note(writer, about).text)
   @trainee(writer).send(Server.writing.withdraw(@id, @id_of(about), seen))
+}
+
+// Has the officer read a note, for a decision to pass back.
+pub fn Sailing.read(self, writer: Str, about: Str, tray: Tray = :waiting) -> Seen<ReadNote> {
+  notes = @officer.send(Server.review.notes(@id, tray))
+  found = notes.first_where(note => note.writer.name == writer and note.about.name == about)
+  Seen.of(found else panic("that note isn't in that tray"))
+}
+
+pub fn Sailing.approve(self, writer: Str, about: Str) {
+  @officer.send(Server.review.approve(@id, @read(writer, about)))
+}
+
+pub fn Sailing.send_back(self, writer: Str, about: Str, tray: Tray = :waiting) {
+  @officer.send(Server.review.send_back(@id, @read(writer, about, tray), "Say more."))
+}
+
+// Has each of them write about one trainee, and approves the notes.
+pub fn Sailing.fill(self, about: Str, writers: [Str]) {
+  for writer in writers {
+    @write(writer, about)
+    @approve(writer, about)
+  }
 }

@@ -67,3 +67,14 @@ test "someone who is off the voyage isn't suggested, and their notes don't count
     expect suggested(voyage, "Ann") == ["Bo", "Cy", "Di"]
   })
 }
+
+test "an approved note counts, and one that was sent back doesn't" {
+  play(() => {
+    voyage = set_sail()
+    voyage.fill("Bo", ["Ed"])
+    voyage.write("Ed", "Cy")
+    expect suggested(voyage, "Ann") == ["Di", "Ed", "Bo"]
+    voyage.send_back("Ed", "Cy")
+    expect suggested(voyage, "Ann") == ["Cy", "Di", "Ed"]
+  })
+}

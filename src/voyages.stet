@@ -2,6 +2,7 @@
 import calls { Edit }
 import server/backend { Tx, User }
 import ./access
+import ./review
 import ./state { State, Voyage }
 
 pub type Details = state.VoyageDetails
@@ -28,10 +29,11 @@ export mutation create(user: User, edit db: State, edit tx: Tx, details: Details
 }
 
 // What's at the top of each of an officer's screens.
-pub data Heading { details: Details }
+pub data Heading { details: Details, waiting: Size }
 
 export query heading(user: User, db: State, id: Text) -> Heading {
-  Heading { details: access.officer(db, user, id).voyage.details }
+  officer = access.officer(db, user, id)
+  Heading { details: officer.voyage.details, waiting: review.keys_in(db, officer, :waiting).size }
 }
 
 export mutation update(user: User, edit db: State, id: Text, change: Edit<Details>) -> Details {

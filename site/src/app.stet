@@ -11,6 +11,7 @@ import ./home_screen
 import ./note_screen
 import ./people_screen
 import ./reset_screens
+import ./review_screen
 import ./sign_in { Welcome }
 
 // Trainees may share a ship's tablet, so a half-written note mustn't stay on it.

@@ -13,6 +13,13 @@ pub view OfficerLayout(id: Text, children: view()) at "/voyages/{id}" in Layout 
 
   <Frame me={@me}>
     view links() {
+      <NavLink to="/voyages/{id}/notes" is_current={@section == "notes"}>
+        <Icon name={icons.inbox}/>
+        <span>
+          "Notes"
+          if @heading.waiting > 0 { <span class="tally">"{@heading.waiting}"</span> }
+        </span>
+      </NavLink>
       <NavLink to="/voyages/{id}/crew" is_current={@section == "crew"}>
         <Icon name={icons.users}/>
         "Crew"

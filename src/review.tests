@@ -1,0 +1,128 @@
+import tasks
+import test_tabs { css }
+import server/scenarios { wait }
+import ./main { play }
+import ./people { invited }
+import ./sailing { set_sail }
+
+with scenarios
+
+test "a note loses its approval if its words change, and only then" {
+  play(() => {
+    voyage = set_sail()
+    voyage.fill("Bo", ["Ann"])
+    voyage.write("Ann", "Bo")
+    expect voyage.note("Ann", "Bo").status == :approved
+    voyage.write("Ann", "Bo", "Something else")
+    expect voyage.note("Ann", "Bo").status == :waiting
+  })
+}
+
+test "an officer can't approve words that they haven't read" {
+  play(() => {
+    voyage = set_sail()
+    voyage.write("Ann", "Bo")
+    approval = Server.review.approve(voyage.id, voyage.read("Ann", "Bo"))
+    voyage.write("Ann", "Bo", "Something unkind")
+    expect voyage.officer.send(approval) fails e and e.code == "changed_elsewhere"
+    voyage.withdraw("Ann", "Bo")
+    expect voyage.officer.send(approval) fails e
+      and e.message == "Its writer has withdrawn that note."
+  })
+}
+
+test "of two officers who decide at once, one is told that the other has" {
+  play(() => {
+    (voyage, (mate, _)) = (set_sail(), invited("mate", :officer))
+    voyage.write("Ann", "Bo")
+    seen = voyage.read("Ann", "Bo")
+    simulate(only: [], () => {
+      replies = tasks.map_index(2, i => match i {
+        0 => voyage.officer.post_call(Server.review.approve(voyage.id, seen))
+        else => mate.post_call(Server.review.send_back(voyage.id, seen, "Say more."))
+      })
+
+      expect replies.count(reply => reply.status() == 200) == 1
+      expect (voyage.note("Ann", "Bo").status == :approved) == (replies[0].status() == 200)
+    })
+  })
+}
+
+test "a trainee can't read the trays or decide on a note, even once they're promoted" {
+  play(() => {
+    voyage = set_sail()
+    voyage.write("Ann", "Bo")
+    (seen, name) = (voyage.read("Ann", "Bo"), each("Ann", "Bo"))
+    if each(false, true) {
+      voyage.officer.send(Server.people.set_role(voyage.id_of(name), :officer))
+    }
+
+    trainee = voyage.trainee(name)
+    expect trainee.send(Server.review.notes(voyage.id, :waiting)) fails e and e.kind is :forbidden
+    expect trainee.send(Server.review.approve(voyage.id, seen)) fails e and e.kind is :forbidden
+    expect trainee.send(Server.review.send_back(voyage.id, seen, "No")) fails e
+      and e.kind is :forbidden
+  })
+}
+
+// ## Through the page
+
+test "each tray has its own notes, without those that are set aside" with test_tabs {
+  play(() => {
+    voyage = set_sail()
+    for (writer, about) in [
+      ("Ann", "Di"), ("Di", "Bo"), ("Cy", "Bo"), ("Ed", "Ann"), ("Bo", "Ed"),
+    ] {
+      voyage.write(writer, about)
+    }
+
+    voyage.move("Ed", none)
+    tab = voyage.officer.open_tab("/voyages/{voyage.id}/notes")
+    expect tab.texts(css(".words")) == ["Cy thanks Bo.", "Di thanks Bo.", "Ann thanks Di."]
+    expect tab.texts(css(".signature"))[1] == "From Di, Main Watch"
+    expect tab.texts(css(".tally")) == ["3"]
+
+    tab.click("Approve Di's note for Bo")
+    expect tab.texts(css(".tally")) == ["2"]
+    tab.click("Approved")
+    expect tab.texts(css(".words")) == ["Di thanks Bo."]
+    tab.click("Sent back")
+    expect tab.is_visible("No note is back with its writer.")
+  })
+}
+
+test "a note is sent back with advice, and its writer sends it again" with test_tabs {
+  play(() => {
+    voyage = set_sail()
+    voyage.write("Ann", "Bo", "Not bad.")
+    ann = voyage.trainee("Ann").open_tab("/")
+    officer = voyage.officer.open_tab("/voyages/{voyage.id}/notes")
+    officer.click("Send back Ann's note for Bo")
+    officer.type("What should they change?", "Name one thing that Bo did.")
+    officer.click("Send it back")
+    wait(2s)
+
+    ann.click("See what to change")
+    expect ann.is_visible("An officer sent this back: “Name one thing that Bo did.”")
+    ann.type("Dear Bo,", "You coiled every line.")
+    ann.click("Send")
+    expect ann.texts(css(".shipmate .badge")) == ["Waiting"]
+    wait(2s)
+    officer.click("Approve Ann's note for Bo")
+    wait(2s)
+    expect ann.texts(css(".shipmate .badge")) == ["Approved"]
+  })
+}
+
+test "Approve is stopped once if the words have changed on the officer's screen" with test_tabs {
+  play(() => {
+    voyage = set_sail()
+    voyage.write("Ann", "Bo")
+    tab = voyage.officer.open_tab("/voyages/{voyage.id}/notes")
+    voyage.write("Ann", "Bo", "Something unkind")
+    wait(2s)
+    tab.click("Approve Ann's note for Bo")
+    expect tab.has_text(css("body"), "has changed since")
+    expect voyage.note("Ann", "Bo").status == :waiting
+  })
+}
