@@ -20,7 +20,7 @@ The brief is silent on these. Each has today's answer.
 ### The book
 - The book can't open until every trainee has approved notes from three different people, including someone in their own watch and someone outside it.
 - A book with no trainees can't open.
-- Once the book is open it stays open, its crew and watches are settled, and no page in it ever falls short.
+- Once the book is open it stays open, nobody joins, leaves or changes watch, and no page in it ever falls short.
 
 ### Notes
 - Nobody can read a note about themselves before the book opens, or tell whether there is one.

@@ -54,6 +54,7 @@ fn set_up_users(name: Str) -> Customer {
       "/_calls/watches/*",
       "/_calls/crew/*",
       "/_calls/review/*",
+      "/_calls/book/*",
     ],
     refused: [(signed_out, "/_calls/account/me"), (clerk, only_for_admins)],
     leavers: [(leaver, admin.new_call(Server.people.set_disabled(leaver_id, true)))],

@@ -8,6 +8,7 @@ import ./access
 import ./account_mail
 import ./crew_list
 import ./roles { Role }
+import ./roster
 import ./state { database, State, Trainee }
 import ./watches
 
@@ -50,17 +51,24 @@ fn saved_trainee(db: State, voyage_id: Str, id: Str) -> Trainee {
 }
 
 // Writers go by names, so two that are the same would send a note to the wrong page.
+fn check_name_is_free(db: State, voyage_id: Str, id: Str, name: Str) {
+  for other in roster.aboard(db, voyage_id) {
+    if other.id != id and unicode.name_key(other.name) == unicode.name_key(name) {
+      fail calls.invalid(
+        "Someone called {other.name} is already aboard. Add a surname or a nickname."
+      )
+    }
+  }
+}
+
 fn save_berth(edit db: State, voyage_id: Str, id: Str, berth: Berth) {
+  if db.is_open(voyage_id) and berth.watch_id != db.watch_of(voyage_id, id) {
+    fail calls.invalid("The book is open, so the crew and their watches can't change.")
+  }
+
   if berth.watch_id is some(watch_id) {
     _ = watches.name_of(db, voyage_id, watch_id)
-    for (key, other) in db.trainees.all().under(voyage_id).to_list() {
-      is_namesake = unicode.name_key(other.name) == unicode.name_key(berth.name)
-      if is_namesake and key.1 != id and other.watch_id is not none {
-        fail calls.invalid(
-          "Someone called {other.name} is already aboard. Add a surname or a nickname."
-        )
-      }
-    }
+    check_name_is_free(db, voyage_id, id, berth.name)
   }
 
   db.trainees.put((voyage_id, id), Trainee { name: berth.name, watch_id: berth.watch_id })

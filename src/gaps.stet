@@ -6,7 +6,7 @@ const least_notes = 3
 pub data Gaps { notes: Int, own_watch: Bool, other_watch: Bool }
 
 // `writers_watches` has the watch of each person who has written for the page.
-pub fn of(watch_id: Str, writers_watches: [Text]) -> Gaps {
+pub fn of(watch_id: Text?, writers_watches: [Text?]) -> Gaps {
   Gaps {
     notes: max(0, least_notes - writers_watches.size),
     own_watch: not writers_watches.any(it => it == watch_id),

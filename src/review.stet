@@ -3,6 +3,7 @@ import calls { Seen }
 import server/backend { User }
 import server/private_rows { Private }
 import ./access { Officer, Reading }
+import ./readiness
 import ./roster { Shipmate }
 import ./state { Note, NoteKey, State, Verdict }
 
@@ -61,6 +62,13 @@ fn decide(edit db: State, user: User, voyage_id: Str, seen: Seen<ReadNote>, verd
   seen.check_unchanged(read_note(db, user, key))
   saved = db.notes.get(key) else panic("it has just been read")
   db.notes.put(key, Note { ..saved, verdict })
+
+  is_taken_off = db.is_open(voyage_id) and saved.verdict is :approved and verdict is not :approved
+  if is_taken_off and not readiness.gaps_in_page(db, voyage_id, key.1).is_empty() {
+    fail calls.invalid(
+      "{seen.value.about.name}'s page would fall short without this note. Ask another shipmate to write one, and approve that first."
+    )
+  }
 }
 
 export mutation approve(user: User, edit db: State, voyage_id: Text, seen: Seen<ReadNote>) {

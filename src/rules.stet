@@ -2,6 +2,7 @@
 // who may do what, so that one mistake can't get past both. They're `inline` so that a proof can
 // follow them through a mutation's loops.
 import server/saved_state { Tx }
+import ./readiness
 import ./roles { Role }
 import ./state { State }
 
@@ -32,8 +33,9 @@ pub inline fn words_are_the_writers(before: State, after: State, tx: Tx) -> Bool
 }
 
 pub inline fn notes_are_about_shipmates(before: State, after: State) -> Bool {
-  after.notes.all_changes(before.notes, ((voyage_id, about_id, writer_id), _, new_note) => {
+  after.notes.all_changes(before.notes, ((voyage_id, about_id, writer_id), old_note, new_note) => {
     new_note is none
+      or old_note?.words == new_note?.words
       or (about_id != writer_id
         and after.watch_of(voyage_id, about_id) is not none
         and after.watch_of(voyage_id, writer_id) is not none)
@@ -44,5 +46,37 @@ pub inline fn verdicts_are_an_officers(before: State, after: State, tx: Tx) -> B
   after.notes.all_changes(before.notes, (key, old_note, new_note) => {
     note = new_note else return true
     note.verdict is :waiting or (is_by_officer(before, tx, key.0) and old_note?.words == note.words)
+  })
+}
+
+// ## The book
+
+pub inline fn book_opens_complete(before: State, after: State) -> Bool {
+  after.voyages.all_changes(before.voyages, (id, _, _) => {
+    before.is_open(id) or not after.is_open(id) or readiness.is_ready(after, id)
+  })
+}
+
+// A name can still be corrected.
+pub inline fn open_book_is_settled(before: State, after: State) -> Bool {
+  after.voyages.all_changes(
+    before.voyages,
+    (id, _, _) => after.is_open(id) or not before.is_open(id),
+  )
+    and after.trainees.all_changes(before.trainees, ((voyage_id, id), _, _) => {
+      not before.is_open(voyage_id)
+        or after.watch_of(voyage_id, id) == before.watch_of(voyage_id, id)
+    })
+}
+
+// Only an officer can take a note off an open page, and only if the page can spare it.
+pub inline fn open_pages_stay_complete(before: State, after: State, tx: Tx) -> Bool {
+  after.notes.all_changes(before.notes, (key, _, _) => {
+    (voyage_id, about_id, _) = key
+    is_taken_off =
+      before.is_open(voyage_id) and before.is_approved(key) and not after.is_approved(key)
+    not is_taken_off
+      or (is_by_officer(before, tx, voyage_id)
+        and readiness.gaps_in_page(after, voyage_id, about_id).is_empty())
   })
 }

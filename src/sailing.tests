@@ -3,6 +3,7 @@ import calls { Edit, Seen }
 import time
 import server/scenarios { TestClient, anonymous, checkpoint }
 import ./account { mailed_code, signed_in }
+import ./book
 import ./crew { Berth, Crew, CrewMember }
 import ./reset
 import ./review { ReadNote, Tray }
@@ -108,3 +109,21 @@ pub fn Sailing.fill(self, about: Str, writers: [Str]) {
     @approve(writer, about)
   }
 }
+
+// Gives everyone but Ann just enough notes.
+pub fn Sailing.fill_all_but_anns(self) {
+  @fill("Bo", ["Ann", "Cy", "Di"])
+  @fill("Cy", ["Bo", "Di", "Ed"])
+  @fill("Di", ["Ann", "Bo", "Ed"])
+  @fill("Ed", ["Ann", "Cy", "Di"])
+}
+
+// A voyage whose book is ready to open. Ann's notes are from Bo, Cy and Di.
+pub fn ready_voyage() -> Sailing {
+  voyage = set_sail()
+  voyage.fill_all_but_anns()
+  voyage.fill("Ann", ["Bo", "Cy", "Di"])
+  voyage
+}
+
+pub fn Sailing.open_book(self) { @officer.send(Server.book.open(@id)) }

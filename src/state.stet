@@ -17,7 +17,7 @@ pub type Title = Text
 
 pub data VoyageDetails { title: Title, ship: Title, port_name: Title, arrives: time.Date }
 
-pub data Voyage { details: VoyageDetails }
+pub data Voyage { details: VoyageDetails, is_open: Bool = false }
 
 // `watch_id` is none once they've been taken off the voyage. Their row stays, so that they can be
 // put back, and can't come back as its officer.
@@ -53,6 +53,10 @@ pub fn State.watch_of(self, voyage_id: Str, user_id: Str) -> Text? {
   trainee = try @trainees.get((voyage_id, user_id))
   trainee.watch_id
 }
+
+pub fn State.is_open(self, voyage_id: Str) -> Bool { @voyages.get(voyage_id)?.is_open == true }
+
+pub fn State.is_approved(self, key: NoteKey) -> Bool { @notes.get(key)?.verdict is some(:approved) }
 
 pub const database = saved_state.Database<State>.new()
 
@@ -113,5 +117,23 @@ pub State is saved_state.Stored {
       rules.verdicts_are_an_officers(before, after, tx),
     )
     proved require kept_verdicts
+
+    kept_shut = tx.keeps_rule(
+      "the book only opens when every page is complete",
+      rules.book_opens_complete(before, after),
+    )
+    proved require kept_shut
+
+    kept_open = tx.keeps_rule(
+      "an open book stays open, with the same crew",
+      rules.open_book_is_settled(before, after),
+    )
+    proved require kept_open
+
+    kept_pages = tx.keeps_rule(
+      "no page of an open book falls short",
+      rules.open_pages_stay_complete(before, after, tx),
+    )
+    proved require kept_pages
   }
 }

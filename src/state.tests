@@ -80,3 +80,41 @@ test "only an officer decides on a note, and new words wait for that" {
   put_note(edit approved, "bo", "ann", :approved)
   expect broken_by("bo", approved, db => put_note(edit db, "bo", "ann", :approved, "Hm")) == rule
 }
+
+// Everyone has an approved note from each of the other three.
+fn full_book(is_open: Bool) -> State {
+  var db = sample()
+  ids = ["ann", "bo", "cy", "di"]
+  for about in ids {
+    for writer in ids.filter(id => id != about) { put_note(edit db, writer, about, :approved) }
+  }
+
+  set_open(edit db, is_open)
+  db
+}
+
+fn set_open(edit db: State, is_open: Bool) {
+  _ = db.voyages.update("v", voyage => { voyage.is_open = is_open })
+}
+
+test "the book only opens when every page is complete" {
+  var before = full_book(false)
+  expect broken_by("mate", before, db => set_open(edit db, true)) is none
+  put_note(edit before, "bo", "ann", :waiting)
+  expect broken_by("mate", before, db => set_open(edit db, true))
+    == "the book only opens when every page is complete"
+}
+
+test "an open book stays open, with the same crew" {
+  (before, rule) = (full_book(true), "an open book stays open, with the same crew")
+  expect broken_by("mate", before, db => set_open(edit db, false)) == rule
+  expect broken_by("mate", before, db => db.voyages.remove("v")) == rule
+  expect broken_by("mate", before, db => place(edit db, each("ann", "ed"), "main")) == rule
+  expect broken_by("mate", before, db => place(edit db, "ann", none)) == rule
+}
+
+test "no page of an open book falls short" {
+  (before, rule) = (full_book(true), "no page of an open book falls short")
+  expect broken_by("mate", before, db => put_note(edit db, "bo", "ann", :waiting)) == rule
+  expect broken_by("bo", before, db => db.notes.remove(("v", "ann", "bo"))) == rule
+}

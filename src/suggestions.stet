@@ -51,7 +51,7 @@ fn candidates(db: State, writer: Trainee) -> List<Candidate> {
 
 // A note that's waiting counts, or everyone would be sent to the same page until an officer came.
 fn candidate(db: State, voyage_id: Str, shipmate: Shipmate, writers_watch: Str) -> Candidate {
-  var watches = List<Text>()
+  var watches = List<Text?>()
   for row in db.notes.all().under((voyage_id, shipmate.id)) {
     if row.read(note => note.verdict is :sent_back(_)) { continue }
     if db.watch_of(voyage_id, row.key().2) is some(watch_id) { watches.push(watch_id) }

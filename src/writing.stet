@@ -11,7 +11,7 @@ import ./suggestions
 pub type NoteText = state.NoteText
 
 // `text` and `status` are none until the note is written.
-pub data OwnNote { about: Shipmate, text: NoteText?, status: Status? }
+pub data OwnNote { about: Shipmate, text: NoteText?, status: Status?, is_in_open_book: Bool }
 
 fn key_of(writer: Trainee, about_id: Str) -> NoteKey { (writer.voyage_id, about_id, writer.id) }
 
@@ -22,7 +22,17 @@ fn own_note(db: State, user: User, writer: Trainee, about_id: Str) -> OwnNote {
 
   about = roster.shipmate(db, writer.voyage_id, about_id)
   reading = access.read_note(db, user, key_of(writer, about_id))
-  OwnNote { about, text: reading?.text, status: reading?.status }
+  is_in_open_book = writer.voyage.is_open and db.is_approved(key_of(writer, about_id))
+  OwnNote { about, text: reading?.text, status: reading?.status, is_in_open_book }
+}
+
+fn note_to_change(db: State, user: User, writer: Trainee, about_id: Str) -> OwnNote {
+  saved = own_note(db, user, writer, about_id)
+  if saved.is_in_open_book {
+    fail calls.forbidden("The book is open, and this note now belongs to {saved.about.name}.")
+  }
+
+  saved
 }
 
 export query note(user: User, db: State, voyage_id: Text, about_id: Text) -> OwnNote {
@@ -38,7 +48,7 @@ export mutation send(
   change: Edit<NoteText?>,
 ) -> NoteText? {
   writer = access.trainee(db, user, voyage_id)
-  saved = own_note(db, user, writer, about_id)
+  saved = note_to_change(db, user, writer, about_id)
   text = change.over(saved.text) else fail calls.invalid("Write a few words first.")
 
   // Pressing Send on an approved note that hasn't changed mustn't cost it its approval.
@@ -56,7 +66,7 @@ export mutation withdraw(
   seen: Seen<NoteText?>,
 ) {
   writer = access.trainee(db, user, voyage_id)
-  seen.check_unchanged(own_note(db, user, writer, about_id).text)
+  seen.check_unchanged(note_to_change(db, user, writer, about_id).text)
   db.notes.remove(key_of(writer, about_id))
 }
 

@@ -1,0 +1,87 @@
+// Whether the book may open. The spec functions at the top are the brief's rule, word for word,
+// and the code below is proved to agree with them.
+import ./gaps
+import ./gaps { Gaps }
+import ./state { State }
+
+// ## The rule
+
+spec fn watch(db: State, voyage_id: Str, id: Str) -> Text? {
+  if db.trainees.row((voyage_id, id)) is some(trainee) { trainee.watch_id } else { none }
+}
+
+// The page has an approved note from this shipmate.
+spec fn has_note(db: State, voyage_id: Str, about_id: Str, writer_id: Str) -> Bool {
+  writer_id != about_id
+    and watch(db, voyage_id, writer_id) is not none
+    and db.notes.row((voyage_id, about_id, writer_id)) is some(note)
+    and note.verdict is :approved
+}
+
+spec fn is_full_page(db: State, voyage_id: Str, id: Str) -> Bool {
+  own = watch(db, voyage_id, id)
+  from_three = any a: Text {
+    any b: Text {
+      any c: Text {
+        a != b
+          and a != c
+          and b != c
+          and has_note(db, voyage_id, id, a)
+          and has_note(db, voyage_id, id, b)
+          and has_note(db, voyage_id, id, c)
+      }
+    }
+  }
+
+  from_three
+    and (any inside: Text {
+      has_note(db, voyage_id, id, inside) and watch(db, voyage_id, inside) == own
+    })
+    and (any outside: Text {
+      has_note(db, voyage_id, id, outside) and watch(db, voyage_id, outside) != own
+    })
+}
+
+spec fn is_full_book(db: State, voyage_id: Str) -> Bool {
+  (any id: Text { watch(db, voyage_id, id) is not none })
+    and (every id: Text {
+      watch(db, voyage_id, id) is none or is_full_page(db, voyage_id, id)
+    })
+}
+
+// ## The code
+
+fn trainee_ids(db: State, voyage_id: Str) -> List<Text> {
+  claim every id: Text { result.has(id) == (watch(db, voyage_id, id) is not none) }
+  claim every i in 0..result.size {
+    every j in 0..i { result[i] != result[j] }
+  }
+
+  keys = db.trainees.all().under(voyage_id).keys()
+  keys.map(key => copy key.1).filter(id => db.watch_of(voyage_id, id) is not none)
+}
+
+// The shipmates whose approved notes are on a trainee's page.
+pub fn writers_for(db: State, voyage_id: Str, about_id: Str) -> List<Text> {
+  claim every id: Text { result.has(id) == has_note(db, voyage_id, about_id, id) }
+  claim every i in 0..result.size {
+    every j in 0..i { result[i] != result[j] }
+  }
+
+  trainee_ids(db, voyage_id)
+    .filter(id => id != about_id and db.is_approved((voyage_id, about_id, id)))
+}
+
+pub fn gaps_in_page(db: State, voyage_id: Str, id: Str) -> Gaps {
+  claim result.is_empty() == is_full_page(db, voyage_id, id)
+
+  writers = writers_for(db, voyage_id, id)
+  gaps.of(db.watch_of(voyage_id, id), writers.map(writer_id => db.watch_of(voyage_id, writer_id)))
+}
+
+pub fn is_ready(db: State, voyage_id: Str) -> Bool {
+  claim result == is_full_book(db, voyage_id)
+
+  ids = trainee_ids(db, voyage_id)
+  not ids.is_empty() and ids.all(id => gaps_in_page(db, voyage_id, id).is_empty())
+}
