@@ -49,6 +49,19 @@ spec fn is_full_book(db: State, voyage_id: Str) -> Bool {
     })
 }
 
+// The harm that all of this is for: somebody opens their page, and it's short or empty.
+pub spec fn is_nobody_left_out(db: State) -> Bool {
+  every voyage_id: Text {
+    every id: Text {
+      if db.voyages.row(voyage_id)?.is_open == true and watch(db, voyage_id, id) is not none {
+        is_full_page(db, voyage_id, id)
+      }
+    }
+  }
+}
+
+pub proof fn a_new_server_leaves_nobody_out() { claim is_nobody_left_out(State {}) }
+
 // ## The code
 
 fn trainee_ids(db: State, voyage_id: Str) -> List<Text> {
@@ -58,7 +71,17 @@ fn trainee_ids(db: State, voyage_id: Str) -> List<Text> {
   }
 
   keys = db.trainees.all().under(voyage_id).keys()
-  keys.map(key => copy key.1).filter(id => db.watch_of(voyage_id, id) is not none)
+  prove every i in 0..keys.size { keys[i].0 == voyage_id }
+  prove every i in 0..keys.size {
+    every j in 0..i { keys[i] != keys[j] }
+  }
+
+  ids = keys.map(key => copy key.1)
+  prove every i in 0..ids.size {
+    every j in 0..i { ids[i] != ids[j] }
+  }
+
+  ids.filter(id => db.watch_of(voyage_id, id) is not none)
 }
 
 // The shipmates whose approved notes are on a trainee's page.
@@ -76,6 +99,10 @@ pub fn gaps_in_page(db: State, voyage_id: Str, id: Str) -> Gaps {
   claim result.is_empty() == is_full_page(db, voyage_id, id)
 
   writers = writers_for(db, voyage_id, id)
+  prove if writers.size >= 3 {
+    writers.has(writers[0]) and writers.has(writers[1]) and writers.has(writers[2])
+  }
+
   gaps.of(db.watch_of(voyage_id, id), writers.map(writer_id => db.watch_of(voyage_id, writer_id)))
 }
 

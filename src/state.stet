@@ -5,6 +5,7 @@ import server/members
 import server/private_rows { Private }
 import server/saved_state
 import server/store
+import ./readiness
 import ./roles { Role }
 import ./rules
 
@@ -135,5 +136,10 @@ pub State is saved_state.Stored {
       rules.open_pages_stay_complete(before, after, tx),
     )
     proved require kept_pages
+
+    // Together, the rules leave no way to a short page in an open book.
+    if not tx.skips_proof {
+      proved require if readiness.is_nobody_left_out(before) { readiness.is_nobody_left_out(after) }
+    }
   }
 }
