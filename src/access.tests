@@ -55,6 +55,7 @@ fn set_up_users(name: Str) -> Customer {
       "/_calls/crew/*",
       "/_calls/review/*",
       "/_calls/book/*",
+      "/_calls/progress/*",
     ],
     refused: [(signed_out, "/_calls/account/me"), (clerk, only_for_admins)],
     leavers: [(leaver, admin.new_call(Server.people.set_disabled(leaver_id, true)))],

@@ -1,7 +1,7 @@
 // Whether the book may open. The spec functions at the top are the brief's rule, word for word,
 // and the code below is proved to agree with them.
-import ./gaps
-import ./gaps { Gaps }
+import ../share/gaps
+import ../share/gaps { Gaps }
 import ./state { State }
 
 // ## The rule

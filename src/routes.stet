@@ -6,6 +6,7 @@ import ./account_mail
 import ./book
 import ./crew
 import ./people
+import ./progress
 import ./reset
 import ./review
 import ./state { database }
@@ -26,6 +27,7 @@ pub fn add(edit router: backend.Router) {
   book.add_routes(edit router)
   crew.add_routes(edit router)
   people.add_routes(edit router)
+  progress.add_routes(edit router)
   reset.add_routes(edit router)
   review.add_routes(edit router)
   voyages.add_routes(edit router)

@@ -1,6 +1,6 @@
 // Whom a trainee should write about next.
 import ./access { Trainee }
-import ./gaps
+import ../share/gaps
 import ./roster { Shipmate }
 import ./state { State }
 

@@ -29,11 +29,15 @@ export mutation create(user: User, edit db: State, edit tx: Tx, details: Details
 }
 
 // What's at the top of each of an officer's screens.
-pub data Heading { details: Details, waiting: Size }
+pub data Heading { details: Details, is_open: Bool, waiting: Size }
 
 export query heading(user: User, db: State, id: Text) -> Heading {
   officer = access.officer(db, user, id)
-  Heading { details: officer.voyage.details, waiting: review.keys_in(db, officer, :waiting).size }
+  Heading {
+    details: officer.voyage.details,
+    is_open: officer.voyage.is_open,
+    waiting: review.keys_in(db, officer, :waiting).size,
+  }
 }
 
 export mutation update(user: User, edit db: State, id: Text, change: Edit<Details>) -> Details {

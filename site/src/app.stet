@@ -10,6 +10,7 @@ import ./details_screen
 import ./home_screen
 import ./note_screen
 import ./people_screen
+import ./progress_screen
 import ./reset_screens
 import ./review_screen
 import ./sign_in { Welcome }

@@ -10,7 +10,7 @@ import ./voyage_parts { DetailsFields, Passage }
 
 fn address_of(voyage: ListedVoyage) -> Href {
   match voyage.part {
-    :officer => "/voyages/{voyage.id}/details"
+    :officer => "/voyages/{voyage.id}"
     :trainee => "/aboard/{voyage.id}"
   }
 }

@@ -13,6 +13,10 @@ pub view OfficerLayout(id: Text, children: view()) at "/voyages/{id}" in Layout 
 
   <Frame me={@me}>
     view links() {
+      <NavLink to="/voyages/{id}" is_current={@section is "" | "pages"}>
+        <Icon name={icons.book_open}/>
+        "Book"
+      </NavLink>
       <NavLink to="/voyages/{id}/notes" is_current={@section == "notes"}>
         <Icon name={icons.inbox}/>
         <span>
