@@ -67,11 +67,28 @@ pub data Reading { text: NoteText, status: Status }
 
 // The one way to a note's words. Returns none if there's no such note, or the user may not read it.
 pub fn read_note(db: State, user: User, key: NoteKey) -> Reading? {
+  // Nobody reads a note about themselves before the book opens, or one that isn't approved.
+  claim if result is some(reading) and key.1 == user.id {
+    db.voyages.row(key.0)?.is_open == true and reading.status is :approved
+  }
+
+  // A voyage's trainees read only their own page and what they wrote, whatever their rank now.
+  claim if result is not none and db.trainees.row((key.0, user.id)) is not none {
+    key.1 == user.id or key.2 == user.id
+  }
+
+  // Nobody reads anything but the trainees who are aboard, and officers.
+  claim if result is not none and user.role < Role.officer.rank() {
+    db.trainees.row((key.0, user.id)) is some(trainee) and trainee.watch_id is not none
+  }
+
   (voyage_id, about_id, writer_id) = key
   note = try db.notes.get(key)
-  may_read = match try part_in(db, user, voyage_id) {
-    :officer => true
-    :trainee => writer_id == user.id and about_id != user.id
+  part = try part_in(db, user, voyage_id)
+  may_read = if about_id == user.id {
+    db.is_open(voyage_id) and note.verdict is :approved
+  } else {
+    part is :officer or writer_id == user.id
   }
 
   if not may_read { return none }

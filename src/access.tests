@@ -55,6 +55,7 @@ fn set_up_users(name: Str) -> Customer {
       "/_calls/crew/*",
       "/_calls/review/*",
       "/_calls/book/*",
+      "/_calls/pages/* except /_calls/pages/mine",
       "/_calls/progress/*",
     ],
     refused: [(signed_out, "/_calls/account/me"), (clerk, only_for_admins)],

@@ -5,6 +5,7 @@ import ./account
 import ./account_mail
 import ./book
 import ./crew
+import ./pages
 import ./people
 import ./progress
 import ./reset
@@ -26,6 +27,7 @@ pub fn add(edit router: backend.Router) {
   account.add_routes(edit router)
   book.add_routes(edit router)
   crew.add_routes(edit router)
+  pages.add_routes(edit router)
   people.add_routes(edit router)
   progress.add_routes(edit router)
   reset.add_routes(edit router)

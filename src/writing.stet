@@ -75,6 +75,7 @@ pub data Entry { shipmate: Shipmate, status: Status? }
 
 pub data Desk {
   details: state.VoyageDetails,
+  is_open: Bool,
   me: Shipmate,
   suggested: List<Shipmate>,
   entries: List<Entry>,
@@ -85,6 +86,7 @@ export query desk(user: User, db: State, voyage_id: Text) -> Desk {
   shipmates = roster.aboard(db, voyage_id).filter(it => it.id != writer.id)
   Desk {
     details: writer.voyage.details,
+    is_open: writer.voyage.is_open,
     me: roster.shipmate(db, voyage_id, writer.id),
     suggested: suggestions.for_writer(db, writer),
     entries: shipmates.map(shipmate => Entry {

@@ -9,6 +9,7 @@ import ./desk_screen
 import ./details_screen
 import ./home_screen
 import ./note_screen
+import ./page_screens
 import ./people_screen
 import ./progress_screen
 import ./reset_screens

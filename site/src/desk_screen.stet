@@ -22,7 +22,18 @@ view DeskScreen(id: Text) at "/aboard/{id}" in TraineeLayout {
       </span>
     </p>
   }
-  if @desk.suggested.first() is some(first) {
+  if @desk.is_open {
+    <div class="banner">
+      <SignalFlags word={@desk.me.name.cut(' ').0}/>
+      <h2>"The book is open"</h2>
+      <p>
+        "Your shipmates' words are waiting. If you've missed someone, you can still write to them below."
+      </p>
+      <a class="button primary" href="/aboard/{id}/page">
+        <Icon name={icons.book_open}/>"Read your page"
+      </a>
+    </div>
+  } else if @desk.suggested.first() is some(first) {
     <Suggestion voyage_id={id} first={first} others={@desk.suggested[1..]}/>
   } else if @desk.entries.is_empty() {
     <p class="empty">

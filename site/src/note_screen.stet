@@ -32,16 +32,25 @@ view NoteScreen(id: Text, about_id: Text) at "/aboard/{id}/about/{about_id}" in 
   if @note.status is some(:sent_back(advice)) {
     <p class="alert warning">"An officer sent this back: “{advice}”"</p>
   }
-  <div class="columns">
-    <div class="wide"><NoteForm voyage_id={id} note={@note}/></div>
-    <aside class="stack">
-      <h2>"Stuck for words?"</h2>
-      <p class="muted">"One real moment means more than “you were great”."</p>
-      <ul>
-        for prompt in prompts { <li>{prompt}</li> }
-      </ul>
-    </aside>
-  </div>
+  if @note.is_in_open_book {
+    <p class="card paper words">{@note.text else ""}</p>
+    <p class="muted">"The book is open, and this note now belongs to {@note.about.name}."</p>
+  } else {
+    <div class="columns">
+      <div class="wide"><NoteForm voyage_id={id} note={@note}/></div>
+      <Prompts/>
+    </div>
+  }
+}
+
+view Prompts() {
+  <aside class="stack">
+    <h2>"Stuck for words?"</h2>
+    <p class="muted">"One real moment means more than “you were great”."</p>
+    <ul>
+      for prompt in prompts { <li>{prompt}</li> }
+    </ul>
+  </aside>
 }
 
 view NoteForm(voyage_id: Str, note: OwnNote) {

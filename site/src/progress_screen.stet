@@ -31,6 +31,9 @@ view ProgressScreen(id: Text) at "/voyages/{id}" in OfficerLayout {
     <div class="banner">
       <h2>"The book is open"</h2>
       <p>"Each trainee can read their own page. A late note joins its page once you approve it."</p>
+      <a class="button primary" href="/voyages/{id}/pages">
+        <Icon name={icons.printer}/>"Print the pages"
+      </a>
     </div>
   } else if not @so_far.pages.is_empty() {
     <ShutBook id={id} so_far={@so_far} waiting={@heading.waiting}/>

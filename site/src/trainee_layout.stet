@@ -17,6 +17,10 @@ pub view TraineeLayout(id: Text, children: view()) at "/aboard/{id}" in Layout {
         <Icon name={icons.feather}/>
         "Write"
       </NavLink>
+      <NavLink to="/aboard/{id}/page" is_current={@section == "page"}>
+        <Icon name={if @desk.is_open { icons.book_open } else { icons.lock }}/>
+        "Your page"
+      </NavLink>
     }
     <VoyageHeading details={@desk.details}/>
     children()
