@@ -9,15 +9,18 @@
   --paper: light-dark(#fdf8ec, #26221a);
   --paper-edge: light-dark(#e6d9b8, #4a4130);
   --brass: light-dark(#85601a, #dcb566);
-  --night: #12294a;
+  --sea: linear-gradient(170deg, #0e213d, #1a4278);
 }
 
 h1 { font-size: 2rem }
-h2 { font-size: 1.35rem }
+h2 { font-family: var(--font-heading); font-size: 1.4rem }
 h1, h2, h3 { overflow-wrap: anywhere }
 .brand { font-family: var(--font-heading); font-size: 1.2rem }
 .short-form { max-width: 28rem }
-.voyage-heading { display: flex; flex-wrap: wrap; gap: 0 .75rem; margin-bottom: -1rem; font-size: .9rem; overflow-wrap: anywhere }
+.voyage-heading { display: flex; flex-wrap: wrap; gap: 0 .75rem; font-size: .9rem; overflow-wrap: anywhere }
+.voyage-heading + * { margin-top: .75rem }
+.voyage-heading a { margin-inline-start: auto }
+main .alert { max-width: none; margin-block: 1rem }
 .voyage-heading strong { color: var(--brass) }
 
 /* A note's own words, wherever they're shown. */
@@ -33,13 +36,23 @@ h1, h2, h3 { overflow-wrap: anywhere }
   justify-items: start;
   padding: clamp(1.25rem, 4vw, 2.5rem);
   border-radius: calc(var(--radius) * 2);
-  background: linear-gradient(160deg, var(--night), #1d4f91);
+  background: var(--sea);
   color: #fdf8ec;
+}
+.banner > * { margin-block: 0 }
+@media (min-width: 60rem) {
+  .banner {
+    min-height: 16rem;
+    padding-right: 24rem;
+    align-content: center;
+    background: url(./ship.svg) right 2.5rem center / 19rem no-repeat, var(--sea);
+  }
 }
 .banner h2 { font-size: clamp(1.7rem, 5vw, 2.75rem); line-height: 1.1; color: inherit }
 .banner p { max-width: 40rem }
 .banner a:not(.button) { color: inherit; text-decoration: underline; text-underline-offset: .2em }
 .banner .primary { background: #f2c230; border-color: #f2c230; color: #1b1d22 }
+.banner .primary:disabled { opacity: 1; background: rgb(255 255 255 / .14); border-color: transparent; color: #c9d4e5 }
 
 @media print { .screen-only { display: none } }
 
@@ -51,9 +64,10 @@ h1, h2, h3 { overflow-wrap: anywhere }
   align-items: center;
   min-height: 100dvh;
   padding: 2rem 1.25rem;
-  background: linear-gradient(var(--night), #1d4f91);
+  background: var(--sea);
 }
 .welcome > .stack { --gap: 1.25rem; color: #fdf8ec; font-size: 1.15rem }
+.welcome > .stack::before { content: ""; height: clamp(7rem, 20vw, 14rem); background: url(./ship.svg) left / contain no-repeat }
 .welcome h1 { font-size: clamp(2.4rem, 6vw, 3.6rem); line-height: 1.05; color: inherit }
 
 .sign-in { width: 100%; max-width: 27rem; margin-inline: auto }

@@ -113,7 +113,9 @@ view TraineeRow(voyage_id: Str, trainee: CrewMember, company: Crew) {
     <div>
       <span class="name">{@name}</span>
       <small>{trainee.email}</small>
-      if trainee.is_invited and @is_aboard { <small class="warning">"Hasn't signed in yet"</small> }
+      if trainee.is_invited and @is_aboard {
+        <small><span class="warning">"Hasn't signed in yet"</span></small>
+      }
     </div>
     <Menu class="ghost icon" aria-label="Options for {@name}">
       view label() { <Icon name={icons.ellipsis}/> }

@@ -13,7 +13,7 @@ view DeskScreen(id: Text) at "/aboard/{id}" in TraineeLayout {
   live sent_back = @desk.entries.filter(entry => entry.status is some(:sent_back(_)))
 
   <title>"Write"</title>
-  <h1>"Who made your voyage better?"</h1>
+  <h1>"Kind words before {@desk.details.port_name}"</h1>
   for entry in @sent_back key entry.shipmate.id {
     <p class="alert warning">
       <span>
@@ -78,7 +78,7 @@ view Suggestion(voyage_id: Str, first: Shipmate, others: [Shipmate]) {
   <div class="banner suggestion">
     <SignalFlags word={first.name.cut(' ').0}/>
     <hgroup>
-      <div class="eyebrow">"Next, from {first.watch}"</div>
+      <div class="eyebrow">"Write next · {first.watch}"</div>
       <h2>{first.name}</h2>
     </hgroup>
     <p>"What did they do well? Small things count, and they may not know that anyone noticed."</p>

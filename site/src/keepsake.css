@@ -11,7 +11,8 @@
 
 .dedication, .colophon { display: grid; gap: .4rem; justify-items: center; text-align: center; overflow-wrap: anywhere }
 .dedication { margin-bottom: 2.25rem }
-.dedication .eyebrow { margin-top: 1.25rem }
+.dedication > * { margin-block: 0 }
+.dedication .eyebrow { margin-top: 1.5rem }
 h1 { font-size: clamp(2.2rem, 7vw, 3.2rem); line-height: 1.1 }
 .colophon { padding-top: 1.75rem; border-top: 1px solid var(--paper-edge); font-family: var(--font-heading); font-style: italic }
 

@@ -1,4 +1,4 @@
-.columns { align-items: start }
+.columns { --gap: 2rem; align-items: start }
 label.words { font-size: 1.35rem; font-weight: normal }
 textarea { min-height: 13rem }
 .count { justify-self: end; margin-top: -.5rem }

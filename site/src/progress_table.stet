@@ -49,18 +49,18 @@ fn describe(gaps: Gaps) -> Text {
 
 pub view ProgressTable(voyage_id: Str, pages: [PageProgress]) {
   live columns = [
-    data_table.column("name", "Trainee"),
-    data_table.column("watch", "Watch", filter: true),
-    data_table.column("needs", "Still needs", cell_class: "wrap"),
-    data_table.column("approved", "Approved"),
-    data_table.column("waiting", "Waiting"),
-    data_table.column("written", "Has written"),
+    data_table.column("name", "Trainee", width: 270),
+    data_table.column("watch", "Watch", filter: true, width: 160),
+    data_table.column("needs", "Still needs", width: 320),
+    data_table.column("approved", "Approved", width: 110),
+    data_table.column("waiting", "Waiting", width: 100, cell_class: "wide-only"),
+    data_table.column("written", "Has written", width: 120, cell_class: "wide-only"),
   ]
 
   live rows = pages.map(page => Row(page)).sorted_by(row => -row.notes_needed)
   live table = data_table.table(@rows, row => row.id, @columns, is_paged: false)
 
-  <div class="stack">
+  <div class="stack progress">
     <div class="row">
       <data_table.Search table={@table}/>
       <data_table.Filter table={@table} field="watch"/>

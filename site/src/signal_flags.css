@@ -1,5 +1,5 @@
 .hoist {
-  --red: #c8372d; --blue: #1d4f91; --yellow: #f2c230; --white: #fffdf7; --black: #1b1d22;
+  --red: #c8372d; --blue: #2b6cc4; --yellow: #f2c230; --white: #fffdf7; --black: #1b1d22;
   display: flex;
   gap: .35rem;
   width: fit-content;

@@ -30,10 +30,11 @@ pub view Passage(details: Details) {
   <p class="muted">"{details.ship} · {countdown(details, locale.local_date(@now))}"</p>
 }
 
-pub view VoyageHeading(details: Details) {
+pub view VoyageHeading(details: Details, children: view()) {
   <div class="voyage-heading screen-only">
     <strong>{details.title}</strong>
     <Passage details={details}/>
+    children()
   </div>
 }
 

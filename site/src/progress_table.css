@@ -1,0 +1,2 @@
+.progress { margin-top: 2rem }
+.status { white-space: normal }
