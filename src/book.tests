@@ -3,6 +3,7 @@ import tasks
 import server/scenarios
 import ./main { play }
 import ./sailing { Sailing, empty_voyage, ready_voyage, set_sail }
+import ./watches
 import ./writing
 
 with scenarios
@@ -87,6 +88,8 @@ test "an open book keeps its crew and its notes" {
     expect voyage.move("Ann", none) fails e and e.message == settled
     expect voyage.move("Ann", "Main Watch") fails e and e.message == settled
     expect voyage.add("Main Watch", "Flo flo@example.com") fails e and e.message == settled
+    expect voyage.officer.send(Server.watches.add(voyage.id, "Galley")) fails e
+      and e.message.starts_with("The book is open")
 
     given = "The book is open, and this note now belongs to Ann."
     expect voyage.write("Bo", "Ann", "I take it back.") fails e and e.message == given

@@ -21,7 +21,7 @@ pub data CrewMember { key id: Text, berth: Berth, email: Text, is_invited: Bool 
 pub data Watch { key id: Text, name: watches.WatchName }
 
 // `trainees` includes those who have been taken off the voyage.
-pub data Crew { watches: List<Watch>, trainees: List<CrewMember> }
+pub data Crew { watches: List<Watch>, trainees: List<CrewMember>, is_settled: Bool }
 
 // This reads the State by itself, since a query that takes `db` can't read the accounts.
 export query list(user: User, voyage_id: Text) -> Crew {
@@ -43,6 +43,7 @@ export query list(user: User, voyage_id: Text) -> Crew {
       .under(voyage_id)
       .map(row => Watch { id: row.key().1, name: row.value() }),
     trainees: trainees.sorted_by(trainee => unicode.name_key(trainee.berth.name)),
+    is_settled: db.is_open(voyage_id),
   }
 }
 

@@ -3,7 +3,7 @@ import server/scenarios { anonymous, checkpoint, move_clock, wait }
 import ./account { mailed_code }
 import ./main { play }
 import ./people { invited }
-import ./sailing { empty_voyage, set_sail }
+import ./sailing { empty_voyage, ready_voyage, set_sail }
 import ./voyages
 import ./reset
 
@@ -143,5 +143,20 @@ test "an officer adds, renames and removes watches" with test_tabs {
     tab.type("Name", "Port Watch")
     for step in ["Save", "Options for Mizzen Watch", "Remove the watch"] { tab.click(step) }
     expect tab.texts(css(".watch h2")) == ["Port Watch", "Main Watch", "Galley"]
+  })
+}
+
+test "once the book is open, an officer can only correct a name" with test_tabs {
+  play(() => {
+    voyage = ready_voyage()
+    voyage.open_book()
+    tab = voyage.officer.open_tab("/voyages/{voyage.id}/crew")
+    expect not tab.is_visible("Add a watch") and not tab.is_visible("Add trainees to Fore Watch")
+    tab.click("Options for Bo")
+    expect tab.texts(css("[role=menuitem]")) == ["Correct their name"]
+    tab.click("Correct their name")
+    tab.type("What their shipmates call them", "Beau")
+    tab.click("Save")
+    expect tab.texts(names_in("Fore Watch")) == ["Ann", "Beau", "Cy"]
   })
 }

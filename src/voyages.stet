@@ -7,12 +7,17 @@ import ./state { State, Voyage }
 
 pub type Details = state.VoyageDetails
 
-pub data ListedVoyage { key id: Text, details: Details, part: access.Part }
+pub data ListedVoyage { key id: Text, details: Details, part: access.Part, is_open: Bool }
 
 // The latest to arrive comes first.
 export query list(user: User, db: State) -> List<ListedVoyage> {
   access.voyages(db, user)
-    .map(((id, voyage, part)) => ListedVoyage { id, details: voyage.details, part })
+    .map(((id, voyage, part)) => ListedVoyage {
+      id,
+      details: voyage.details,
+      part,
+      is_open: voyage.is_open,
+    })
     .sorted_by(voyage => voyage.details.arrives)
     .reversed()
 }
@@ -29,13 +34,14 @@ export mutation create(user: User, edit db: State, edit tx: Tx, details: Details
 }
 
 // What's at the top of each of an officer's screens.
-pub data Heading { details: Details, is_open: Bool, waiting: Size }
+pub data Heading { details: Details, is_open: Bool, has_notes: Bool, waiting: Size }
 
 export query heading(user: User, db: State, id: Text) -> Heading {
   officer = access.officer(db, user, id)
   Heading {
     details: officer.voyage.details,
     is_open: officer.voyage.is_open,
+    has_notes: db.notes.count_under(id) > 0,
     waiting: review.keys_in(db, officer, :waiting).size,
   }
 }
@@ -45,4 +51,22 @@ export mutation update(user: User, edit db: State, id: Text, change: Edit<Detail
   details = change.over(voyage.details)
   db.voyages.put(id, Voyage { ..voyage, details })
   details
+}
+
+// For a voyage that was started by mistake. Its trainees keep their accounts.
+export mutation delete(user: User, edit db: State, id: Text) {
+  voyage = access.officer(db, user, id).voyage
+  if voyage.is_open or db.notes.count_under(id) > 0 {
+    fail calls.invalid("Trainees have written notes for this voyage, so it can't be deleted.")
+  }
+
+  db.voyages.remove(id)
+  _ = db.watches.remove_range(:under(id))
+  spec trainees_before = db.trainees
+  _ = db.trainees.remove_range(:under(id))
+
+  // The other voyages keep their crews.
+  prove every key: (Text, Text) {
+    key.0 == id or db.trainees.row(key) == trainees_before.row(key)
+  }
 }

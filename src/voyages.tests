@@ -1,9 +1,10 @@
 import test_tabs { css }
 import server/scenarios
+import server/scenarios
 import ./account { signed_in }
 import ./main { play }
 import ./people { invited }
-import ./sailing { details }
+import ./sailing { details, empty_voyage, set_sail }
 
 test "an officer starts a voyage, and the latest to arrive is listed first"
     with scenarios, test_tabs {
@@ -45,5 +46,24 @@ test "a trainee can't start a voyage" with scenarios {
   play(() => {
     expect invited("ann").0.send(Server.voyages.create(details("Mutiny"))) fails e
       and e.message == "Only an officer can do that."
+  })
+}
+
+test "a voyage can be deleted only while it has no notes" with scenarios, test_tabs {
+  play(() => {
+    (voyage, other) = (set_sail(), empty_voyage("Another voyage"))
+    other.add("Fore Watch", "Ann ann@example.com")
+    tab = voyage.officer.open_tab("/voyages/{voyage.id}/details")
+    voyage.write("Ann", "Bo")
+    scenarios.wait(2s)
+    expect voyage.officer.send(Server.voyages.delete(voyage.id)) fails e
+      and e.message.starts_with("Trainees have written notes for this voyage")
+    expect not tab.is_visible("Delete the voyage")
+
+    voyage.withdraw("Ann", "Bo")
+    scenarios.wait(2s)
+    for step in ["Delete the voyage", "Delete it"] { tab.click(step) }
+    expect tab.texts(css(".voyages h2")) == ["Another voyage"]
+    expect other.crew().trainees.size == 1 and other.crew().watches.size == 3
   })
 }

@@ -20,7 +20,10 @@ fn check_name_is_free(db: State, voyage_id: Str, watch_id: Str, name: Str) {
 }
 
 export mutation add(user: User, edit db: State, edit tx: Tx, voyage_id: Text, name: WatchName) {
-  _ = access.officer(db, user, voyage_id)
+  if access.officer(db, user, voyage_id).voyage.is_open {
+    fail calls.invalid("The book is open, so nobody could join a new watch.")
+  }
+
   id = tx.new_id()
   check_name_is_free(db, voyage_id, id, name)
   db.watches.insert((voyage_id, id), name)

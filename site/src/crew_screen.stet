@@ -19,9 +19,15 @@ view CrewScreen(id: Text) at "/voyages/{id}/crew" in OfficerLayout {
   <header>
     <hgroup>
       <h1>"Crew"</h1>
-      <p>"Everyone here gets a page, whether or not they sign in."</p>
+      if @company.is_settled {
+        <p>"The book is open, so the crew is settled. You can still correct a name."</p>
+      } else {
+        <p>"Everyone here gets a page, whether or not they sign in."</p>
+      }
     </hgroup>
-    <button on.click={@is_adding = true}><Icon name={icons.plus}/>"Add a watch"</button>
+    if not @company.is_settled {
+      <button on.click={@is_adding = true}><Icon name={icons.plus}/>"Add a watch"</button>
+    }
   </header>
   <div class="watches">
     for watch in @company.watches {
@@ -67,10 +73,12 @@ view WatchCard(voyage_id: Str, watch: Watch, company: Crew) {
         <TraineeRow voyage_id={voyage_id} trainee={trainee} company={company}/>
       }
     </ul>
-    <button aria-label="Add trainees to {watch.name}" on.click={@is_adding = true}>
-      <Icon name={icons.user_plus}/>
-      "Add trainees"
-    </button>
+    if not company.is_settled {
+      <button aria-label="Add trainees to {watch.name}" on.click={@is_adding = true}>
+        <Icon name={icons.user_plus}/>
+        "Add trainees"
+      </button>
+    }
   </div>
   if @is_adding {
     <AddTrainees voyage_id={voyage_id} watch={watch} on.close={@is_adding = false}/>
@@ -117,9 +125,14 @@ view TraineeRow(voyage_id: Str, trainee: CrewMember, company: Crew) {
         <small><span class="warning">"Hasn't signed in yet"</span></small>
       }
     </div>
-    <Menu class="ghost icon" aria-label="Options for {@name}">
+    <Menu
+      class="ghost icon"
+      aria-label="Options for {@name}"
+      disabled={company.is_settled and not @is_aboard}
+    >
       view label() { <Icon name={icons.ellipsis}/> }
-      for watch in company.watches if watch.id != trainee.berth.watch_id {
+      for watch in company.watches
+          if not company.is_settled and watch.id != trainee.berth.watch_id {
         <MenuItem on.click={await move_to(watch.id)}>
           if @is_aboard { "Move to {watch.name}" } else { "Put back in {watch.name}" }
         </MenuItem>
@@ -129,7 +142,9 @@ view TraineeRow(voyage_id: Str, trainee: CrewMember, company: Crew) {
         if trainee.is_invited {
           <MenuItem on.click={await invite_again()}>"Invite again"</MenuItem>
         }
-        <MenuItem class="danger" on.click={await take_off()}>"Take off the voyage"</MenuItem>
+        if not company.is_settled {
+          <MenuItem class="danger" on.click={await take_off()}>"Take off the voyage"</MenuItem>
+        }
       }
     </Menu>
     if @is_renaming {

@@ -53,6 +53,13 @@ view VoyageCard(voyage: ListedVoyage) {
   <a class="card" href={address_of(voyage)} aria-label={voyage.details.title}>
     <h2>{voyage.details.title}</h2>
     <Passage details={voyage.details}/>
+    <div class="row">
+      if voyage.is_open {
+        <span class="badge success">"The book is open"</span>
+      } else {
+        <span class="badge">"Being written"</span>
+      }
+    </div>
   </a>
 }
 
