@@ -41,6 +41,7 @@ The brief is silent on these. Each has today's answer.
 - An officer who sends a note back says why, and only its writer and the officers see that. The writer can send it again, and an officer can still approve it.
 - Notes that are waiting don't hold the book shut. Trainees can still write after it opens, and a late note joins the page once it's approved. A writer can't change or withdraw a note that's in the open book.
 - An officer adds a trainee by name and email address, which invites them if they have no account. They need a page whether or not they ever sign in. An officer's account can't be added as a trainee.
+- An invitation can't be withdrawn while its trainee is aboard a voyage. It can be sent again.
 - No two trainees aboard have the same name, and no two watches do.
 - A trainee who is taken off a voyage can't see it. Notes by and about them are set aside, and count again if they're put back.
 - Only an empty watch can be removed, and only a voyage with no notes can be deleted.

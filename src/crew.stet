@@ -120,12 +120,17 @@ fn find_or_invite(edit tx: Tx, staff: Staff, address: Str) -> Text {
 export mutation update(
   user: User,
   edit db: State,
+  edit tx: Tx,
   voyage_id: Text,
   id: Text,
   change: Edit<Berth>,
 ) -> Berth {
   _ = access.officer(db, user, voyage_id)
   berth = change.over(Berth(saved_trainee(db, voyage_id, id)))
+  if tx.members.get(id) is none {
+    fail calls.invalid("Their invitation has been withdrawn. Add them to a watch again.")
+  }
+
   save_berth(edit db, voyage_id, id, berth)
   berth
 }

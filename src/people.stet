@@ -4,6 +4,7 @@
 //
 // Nothing here sets a password or an address, since whoever can do that can sign in as anyone, and
 // read what's private to them. People choose their own passwords, by a link that's mailed to them.
+import calls
 import server/backend { After, Staff, Tx }
 import server/members
 import server/password_reset
@@ -71,6 +72,12 @@ Invitation is backend.Change {
 // Removes someone who hasn't accepted, which ends their link and frees their address.
 export mutation withdraw(staff: Staff, edit db: State, edit tx: Tx, id: Text) {
   members.withdraw_invitation(edit tx, id, members.as_staff(staff), database)
+
+  // A new invitation would make a new account, which could never read the page that this one has.
+  if db.voyages.all().keys().any(voyage_id => db.watch_of(voyage_id, id) is not none) {
+    fail calls.invalid("They're aboard a voyage. Take them off it first.")
+  }
+
   db.names.remove(id)
 }
 

@@ -1,10 +1,11 @@
-import test_tabs { open_tab }
+import test_tabs { css }
 import server/scenarios { TestClient, anonymous, checkpoint }
 import ./account { mailed_code, signed_in }
 import ./main { play }
 import ./people
 import ./reset
 import ./roles { Role }
+import ./sailing { empty_voyage }
 
 // Returns someone whom the admin has invited, and their account's id.
 pub fn invited(name: Str, role: Role = :trainee) -> (TestClient, Text) {
@@ -23,7 +24,7 @@ test "an admin invites someone as staff, demotes them, and disables them"
     with scenarios, test_tabs {
   play(() => {
     (office, since) = (signed_in("admin").open_tab("/"), checkpoint())
-    office.click("People")
+    for step in ["People", "Invite an officer"] { office.click(step) }
     office.type("Their name", "ann")
     office.type("Their email", "ann@example.com")
     office.type("Their role", "officer")
@@ -32,9 +33,10 @@ test "an admin invites someone as staff, demotes them, and disables them"
 
     ann = signed_in("ann")
     expect ann.send(Server.people.list()).size == 2
-    office.click("Make ann@example.com trainee")
+    for step in ["Options for ann@example.com", "Make trainee", "Change it"] { office.click(step) }
     expect ann.send(Server.people.list()) fails e and e.kind is :forbidden
-    office.click("Disable ann@example.com")
+    for step in ["Options for ann@example.com", "Disable"] { office.click(step) }
+    expect office.texts(css("tbody td:nth-child(4)")) == ["Active", "Disabled"]
     expect ann.send(Server.people.list()) fails e and e.kind is :signed_out
   })
 }
@@ -56,5 +58,17 @@ test "an admin can disable another, even the first, but not themselves" with sce
     ann.send(Server.people.set_disabled(id_of(ann, "admin"), true))
     expect first.send(Server.people.list()) fails e and e.kind is :signed_out
     expect ann.send(Server.people.set_disabled(ann_id, true)) fails e and e.kind is :forbidden
+  })
+}
+
+test "an invitation isn't withdrawn from someone who is aboard a voyage" with scenarios {
+  play(() => {
+    voyage = empty_voyage()
+    voyage.add("Fore Watch", "Ann ann@example.com")
+    withdrawal = Server.people.withdraw(voyage.id_of("Ann"))
+    expect voyage.officer.send(withdrawal) fails e and e.message.starts_with("They're aboard")
+    voyage.move("Ann", none)
+    voyage.officer.send(withdrawal)
+    expect voyage.move("Ann", "Fore Watch") fails e and e.message.contains("has been withdrawn")
   })
 }

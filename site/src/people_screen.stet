@@ -1,77 +1,129 @@
-// The staff's list of accounts. For anyone else the query is refused, and they get the error page.
+// The officers' list of accounts. For anyone else the query is refused, and they get the error
+// page.
+import fields
+import icons { Icon }
+import extra/data_table
+import widgets/dialog { Dialog }
+import widgets/menus { Menu, MenuItem }
 import ../../src/account
 import ../../src/people { Person }
 import ../../src/roles { Role }
-import ./layout { Field, ShipLayout }
+import ./layout { DialogButtons, Field, ShipLayout }
+
+data Row { person: Person, standing: Text }
+
+Row is fields.Fields
+
+table standing(is_disabled: Bool, is_invited: Bool) -> Str {
+  true  | _     => "Disabled"
+  false | true  => "Invited"
+  false | false => "Active"
+}
 
 view PeopleScreen() at "/people" in ShipLayout {
   live everyone = await Server.people.list()
   live me = await Server.account.me()
   live is_admin = @me.role is :admin
+  var is_inviting = false
 
   <title>"People"</title>
-  <h1>"People"</h1>
-  <ul class="list">
-    for person in @everyone { <PersonRow person={person} is_admin={@is_admin}/> }
-  </ul>
-  <h2>"Invite someone"</h2>
-  <form
-    class="card"
-    on.submit={
-      await Server.people.invite(form)
-      form.reset()
-    }
-  >
-    <Field label="Their name" name="name" required autocomplete="off"/>
-    <Field label="Their email" name="email" type="email" required autocomplete="off"/>
-    <label>
-      "Their role"
-      <select name="role">
-        for role in Role.all.filter(it => @is_admin or it is :trainee) key role {
-          <option value={role}>{role.name}</option>
-        }
-      </select>
-    </label>
+  <header>
+    <hgroup>
+      <h1>"People"</h1>
+      <p>"Everyone who has an account. To invite a trainee, add them to a voyage's crew."</p>
+    </hgroup>
     if @is_admin {
-      <p class="muted">"An admin can demote or disable any other admin, including you."</p>
+      <button class="primary" on.click={@is_inviting = true}>
+        <Icon name={icons.user_plus}/>
+        "Invite an officer"
+      </button>
     }
-    <button class="primary">"Invite"</button>
-  </form>
+  </header>
+  <PeopleTable everyone={@everyone} is_admin={@is_admin}/>
+  if @is_inviting { <InviteDialog on.close={@is_inviting = false}/> }
 }
 
-view PersonRow(person: Person, is_admin: Bool) {
-  <li tabindex="-1">
-    <div>
-      "{person.name} ({person.email})"
-      <small>
-        {person.role.name}
-        if person.is_invited { ", invited" }
-      </small>
-    </div>
-    if person.may_change {
-      for role in Role.all.filter(it => is_admin and it != person.role) key role {
-        <button
-          aria-label="Make {person.email} {role.name}"
-          on.click={await Server.people.set_role(person.id, role)}
-        >
-          "Make {role.name}"
-        </button>
-      }
-      verb = if person.is_disabled { "Enable" } else { "Disable" }
-      <button
-        aria-label="{verb} {person.email}"
-        on.click={await Server.people.set_disabled(person.id, not person.is_disabled)}
-      >
-        {verb}
-      </button>
-      if person.is_invited {
-        <button
-          aria-label="Delete {person.email}"
-          on.click={await Server.people.withdraw(person.id)}
-        >
-          "Delete"
-        </button>
+view PeopleTable(everyone: [Person], is_admin: Bool) {
+  live columns = [
+    data_table.column("person.name", "Name"),
+    data_table.column("person.email", "Email"),
+    data_table.column("person.role", "Role", filter: true),
+    data_table.column("standing", "Account", filter: true),
+    data_table.actions_column("Options"),
+  ]
+
+  live rows = everyone.map(person => Row {
+    person,
+    standing: standing(person.is_disabled, person.is_invited),
+  })
+
+  live table = data_table.table(
+    @rows,
+    row => row.person.id,
+    @columns,
+    default_sort: "-person.role,person.name",
+  )
+
+  <data_table.DataTable table={@table} label="People">
+    view cell(row, field) {
+      if field != "actions" {
+        "{@table.cell_text(row, field)}"
+      } else if row.person.may_change {
+        <PersonMenu person={row.person} is_admin={is_admin}/>
       }
     }
-  </li>
+  </data_table.DataTable>
+}
+
+view PersonMenu(person: Person, is_admin: Bool) {
+  fn give_role(role: Role) {
+    detail =
+      "Officers and admins can read the notes of every voyage that they weren't a trainee on."
+    if await dialog.confirm(
+      "Change {person.name}'s role to {role.name}?",
+      detail: detail,
+      accept: "Change it",
+    ) {
+      await Server.people.set_role(person.id, role)
+    }
+  }
+
+  <Menu class="ghost icon" aria-label="Options for {person.email}">
+    view label() { <Icon name={icons.ellipsis}/> }
+    for role in Role.all.filter(it => is_admin and it != person.role) key role {
+      <MenuItem on.click={await give_role(role)}>"Make {role.name}"</MenuItem>
+    }
+    <MenuItem on.click={await Server.people.set_disabled(person.id, not person.is_disabled)}>
+      if person.is_disabled { "Enable" } else { "Disable" }
+    </MenuItem>
+    if person.is_invited {
+      <MenuItem on.click={await Server.people.withdraw(person.id)}>
+        "Withdraw the invitation"
+      </MenuItem>
+    }
+  </Menu>
+}
+
+view InviteDialog(on.close) {
+  <Dialog aria-label="An invitation" on.close={on.close()}>
+    <form
+      on.submit={
+        await Server.people.invite(form)
+        on.close()
+      }
+    >
+      <h2>"Invite an officer"</h2>
+      <Field label="Their name" name="name" required autocomplete="off" autofocus/>
+      <Field label="Their email" name="email" type="email" required autocomplete="off"/>
+      <label>
+        "Their role"
+        <select name="role">
+          <option value={Role.officer}>"Officer"</option>
+          <option value={Role.admin}>"Admin"</option>
+        </select>
+      </label>
+      <p class="muted">"An admin can demote or disable any other admin, including you."</p>
+      <DialogButtons accept="Invite" on.cancel={on.close()}/>
+    </form>
+  </Dialog>
 }
