@@ -7,19 +7,34 @@ import ./state { State, Voyage }
 
 pub type Details = state.VoyageDetails
 
-pub data ListedVoyage { key id: Text, details: Details, part: access.Part, is_open: Bool }
+// `waiting` counts the notes for an officer to read, and is always 0 for a trainee.
+pub data ListedVoyage {
+  key id: Text,
+  details: Details,
+  part: access.Part,
+  is_open: Bool,
+  waiting: Size,
+}
 
 // The latest to arrive comes first.
 export query list(user: User, db: State) -> List<ListedVoyage> {
-  access.voyages(db, user)
-    .map(((id, voyage, part)) => ListedVoyage {
+  var listed = List<ListedVoyage>()
+  for (id, voyage, part) in access.voyages(db, user) {
+    waiting = if part is :officer { count_waiting(db, access.officer(db, user, id)) } else { 0 }
+    listed.push(ListedVoyage {
       id,
       details: voyage.details,
       part,
       is_open: voyage.is_open,
+      waiting,
     })
-    .sorted_by(voyage => voyage.details.arrives)
-    .reversed()
+  }
+
+  listed.sorted_by(voyage => voyage.details.arrives).reversed()
+}
+
+fn count_waiting(db: State, officer: access.Officer) -> Size {
+  review.keys_in(db, officer, :waiting).size
 }
 
 // A three-masted ship names its watches after its masts. An officer can change them.
@@ -42,7 +57,7 @@ export query heading(user: User, db: State, id: Text) -> Heading {
     details: officer.voyage.details,
     is_open: officer.voyage.is_open,
     has_notes: db.notes.count_under(id) > 0,
-    waiting: review.keys_in(db, officer, :waiting).size,
+    waiting: count_waiting(db, officer),
   }
 }
 

@@ -4,7 +4,7 @@ import server/scenarios
 import ./account { signed_in }
 import ./main { play }
 import ./people { invited }
-import ./sailing { details, empty_voyage, set_sail }
+import ./sailing { details, empty_voyage, ready_voyage, set_sail }
 
 test "an officer starts a voyage, and the latest to arrive is listed first"
     with scenarios, test_tabs {
@@ -65,5 +65,19 @@ test "a voyage can be deleted only while it has no notes" with scenarios, test_t
     for step in ["Delete the voyage", "Delete it"] { tab.click(step) }
     expect tab.texts(css(".voyages h2")) == ["Another voyage"]
     expect other.crew().trainees.size == 1 and other.crew().watches.size == 3
+  })
+}
+
+test "the list shows an officer which books are open, and any late notes"
+    with scenarios, test_tabs {
+  play(() => {
+    voyage = ready_voyage()
+    voyage.open_book()
+    voyage.write("Ed", "Ann")
+    _ = voyage.officer.send(Server.voyages.create(details("Summer Isles", arrives: "2027-07-01")))
+    tab = voyage.officer.open_tab("/")
+    expect tab.texts(css(".voyages .badge"))
+      == ["Being written", "The book is open", "1 note to read"]
+    expect voyage.trainee("Ann").send(Server.voyages.list())[0].waiting == 0
   })
 }

@@ -10,4 +10,5 @@ a.card {
   text-decoration: none;
 }
 a.card:hover { border-color: var(--primary) }
+a.card > * { margin-block: 0 }
 a.card .row { margin-top: .6rem }

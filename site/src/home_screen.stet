@@ -59,6 +59,9 @@ view VoyageCard(voyage: ListedVoyage) {
       } else {
         <span class="badge">"Being written"</span>
       }
+      if voyage.waiting > 0 {
+        <span class="badge warning">"{voyage.waiting.with_noun("note", "notes")} to read"</span>
+      }
     </div>
   </a>
 }

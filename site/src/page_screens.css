@@ -2,6 +2,7 @@
 @media screen { .sheets { display: grid; gap: 2rem } }
 
 .sealed { display: grid; gap: 1.25rem; justify-items: center; padding: clamp(2rem, 10vw, 5rem) 1.5rem; text-align: center }
+.sealed > * { margin-block: 0 }
 .sealed p { max-width: 32rem }
 .seal {
   display: grid;
