@@ -1,0 +1,106 @@
+#!/usr/bin/env python3
+"""Sails a large crew on the built server, in which everyone writes the longest note about everyone."""
+import http.client
+import json
+import os
+import re
+import subprocess
+import time
+import uuid
+from concurrent.futures import ThreadPoolExecutor
+
+TRAINEES = 48
+PASSWORD = "fair winds and following seas"
+PORT = int(os.environ["PORT"])
+
+
+class Client:
+    def __init__(self):
+        self.cookie = ""
+
+    def call(self, export, **arguments):
+        headers = {
+            "Content-Type": "application/json",
+            "Cookie": self.cookie,
+            "Idempotency-Key": str(uuid.uuid4()),
+            "Origin": os.environ["URL"],
+        }
+        connection = http.client.HTTPConnection("127.0.0.1", PORT, timeout=60)
+        connection.request("POST", f"/_calls/{export}", json.dumps(arguments), headers)
+        reply = connection.getresponse()
+        body = reply.read()
+        connection.close()
+        assert reply.status < 300, f"{export}: {reply.status} {body}"
+        self.cookie = reply.getheader("Set-Cookie", self.cookie).split(";")[0]
+        return json.loads(body) if body else None
+
+
+def signed_in(email):
+    client = Client()
+    client.call("account/sign_in", email=email, password=PASSWORD)
+    return client
+
+
+def eventually(attempt):
+    """Retries while the server starts or sends its mail."""
+    deadline = time.monotonic() + 60
+    while True:
+        try:
+            return attempt()
+        except (AssertionError, ConnectionError):
+            if time.monotonic() > deadline:
+                raise
+            time.sleep(0.2)
+
+
+def mailed_codes():
+    with open("server.log") as log:
+        codes = set(re.findall(r"/reset#([\w-]+)", log.read()))
+    assert len(codes) == TRAINEES, f"{len(codes)} invitations were mailed"
+    return codes
+
+
+def board(officer, voyage):
+    for first, watch in enumerate(officer.call("crew/list", voyage_id=voyage)["watches"]):
+        lines = [f"Trainee {n}, t{n}@example.com" for n in range(first, TRAINEES, 3)]
+        officer.call("crew/add", voyage_id=voyage, watch_id=watch["id"], list="\n".join(lines))
+    for code in eventually(mailed_codes):
+        Client().call("reset/set_password", code=code, password=PASSWORD)
+    return [signed_in(f"t{n}@example.com") for n in range(TRAINEES)]
+
+
+def follow_every_suggestion(trainee, voyage):
+    while suggested := trainee.call("writing/desk", voyage_id=voyage)["suggested"]:
+        about = suggested[0]
+        change = {"was": None, "now": f"For {about['name']}: ".ljust(1000, "é")}
+        trainee.call("writing/send", voyage_id=voyage, about_id=about["id"], change=change)
+
+
+def sail():
+    officer = eventually(lambda: signed_in("admin@example.com"))
+    details = {"title": "Full ship", "ship": "Halcyon", "port_name": "Cork", "arrives": "2027-03-04"}
+    voyage = officer.call("voyages/create", details=details)
+    trainees = board(officer, voyage)
+    with ThreadPoolExecutor(8) as pool:
+        list(pool.map(lambda trainee: follow_every_suggestion(trainee, voyage), trainees))
+        notes = officer.call("review/notes", voyage_id=voyage, tray="waiting")
+        assert len(notes) == TRAINEES * (TRAINEES - 1)
+        list(pool.map(lambda note: officer.call("review/approve", voyage_id=voyage, seen=note), notes))
+
+    assert officer.call("progress/of_book", voyage_id=voyage)["is_ready"]
+    officer.call("book/open", voyage_id=voyage)
+    assert len(officer.call("pages/all", voyage_id=voyage)) == TRAINEES
+    for n, trainee in enumerate(trainees):
+        notes = trainee.call("pages/mine", voyage_id=voyage)["notes"]
+        assert len(notes) == TRAINEES - 1
+        assert all(note["text"].startswith(f"For Trainee {n}: ") for note in notes)
+
+
+settings = {"ADMIN_EMAIL": "admin@example.com", "ADMIN_PASSWORD": PASSWORD, "SMTP": "log"}
+with open("server.log", "w") as log:
+    server = subprocess.Popen(os.environ["PROGRAM"], env=os.environ | settings, stdout=log, stderr=log)
+try:
+    sail()
+finally:
+    server.terminate()
+    server.wait()
