@@ -77,9 +77,15 @@ pub fn read_note(db: State, user: User, key: NoteKey) -> Reading? {
     key.1 == user.id or key.2 == user.id
   }
 
-  // Nobody reads anything but the trainees who are aboard, and officers.
+  // Only officers, and the trainees who are aboard, read anything.
   claim if result is not none and user.role < Role.officer.rank() {
     db.trainees.row((key.0, user.id)) is some(trainee) and trainee.watch_id is not none
+  }
+
+  // The words are those of the note that the claims above are about.
+  claim if result is some(reading) {
+    db.notes.row(key) is some(saved)
+      and saved.words.read(private_rows.read_as(key.2)) == reading.text
   }
 
   (voyage_id, about_id, writer_id) = key

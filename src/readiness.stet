@@ -71,6 +71,8 @@ fn trainee_ids(db: State, voyage_id: Str) -> List<Text> {
   }
 
   keys = db.trainees.all().under(voyage_id).keys()
+
+  // The keys all differ and share a voyage, so their ids all differ.
   prove every i in 0..keys.size { keys[i].0 == voyage_id }
   prove every i in 0..keys.size {
     every j in 0..i { keys[i] != keys[j] }
@@ -99,6 +101,8 @@ pub fn gaps_in_page(db: State, voyage_id: Str, id: Str) -> Gaps {
   claim result.is_empty() == is_full_page(db, voyage_id, id)
 
   writers = writers_for(db, voyage_id, id)
+
+  // The first three writers are the rule's three different people.
   prove if writers.size >= 3 {
     writers.has(writers[0]) and writers.has(writers[1]) and writers.has(writers[2])
   }

@@ -39,7 +39,7 @@ pub data Note { words: Private<NoteText>, verdict: Verdict = :waiting }
 pub type NoteKey = (Text, Text, Text)
 
 pub type State {
-  // By user id. Show these to others, and not email addresses.
+  // By user id. A voyage has its own name for each trainee.
   pub names: store.Table<Text, UserName> = store.Table(),
   pub voyages: store.Table<Text, Voyage> = store.Table(),            // by id
   pub watches: store.Table<(Text, Text), Title> = store.Table(),     // by voyage and id
@@ -49,15 +49,31 @@ pub type State {
 
 pub State is store.Tables
 
+// The rules and the mutations both call these three, so only their claims would notice a mistake.
+
 // This is none for anyone who isn't aboard as a trainee.
 pub fn State.watch_of(self, voyage_id: Str, user_id: Str) -> Text? {
+  claim if @trainees.row((voyage_id, user_id)) is some(saved) {
+    result == saved.watch_id
+  } else {
+    result is none
+  }
+
   trainee = try @trainees.get((voyage_id, user_id))
   trainee.watch_id
 }
 
-pub fn State.is_open(self, voyage_id: Str) -> Bool { @voyages.get(voyage_id)?.is_open == true }
+pub fn State.is_open(self, voyage_id: Str) -> Bool {
+  claim result == (@voyages.row(voyage_id) is some(voyage) and voyage.is_open)
 
-pub fn State.is_approved(self, key: NoteKey) -> Bool { @notes.get(key)?.verdict is some(:approved) }
+  @voyages.get(voyage_id)?.is_open == true
+}
+
+pub fn State.is_approved(self, key: NoteKey) -> Bool {
+  claim result == (@notes.row(key) is some(note) and note.verdict is :approved)
+
+  @notes.get(key)?.verdict is some(:approved)
+}
 
 pub const database = saved_state.Database<State>.new()
 
@@ -66,8 +82,7 @@ pub const store_options: saved_state.Options = saved_state.Options {
   members: members.Options {
     token_transport: :cookie,
     names: :confirmed_emails,
-    // So that an admin who leaves can be removed by another. Any admin can then demote or disable
-    // the rest, so say that in your README.
+    // So that an admin who leaves can be removed by another.
     top_role: Role.admin.rank(),
   },
 }
@@ -85,7 +100,7 @@ pub State is saved_state.Stored {
 
     only_own_name = names.all_changes(before.names, (member_id, _, _) => member_id == tx.user_id)
     tx.guard_rule(
-      "only staff can set someone else's name",
+      "only an officer can set someone else's name",
       only_own_name or tx.role >= Role.officer.rank(),
     )
 

@@ -41,7 +41,7 @@ fn broken_by(user_id: Str, before: State = sample(), make_edit: fn(edit State)) 
   tx.broken_rule.map(rule => "{rule.text()}")
 }
 
-test "only staff can set someone else's name" {
+test "only an officer can set someone else's name" {
   expect broken_by(each("ann", "mate"), db => db.names.put("ann", "Ann")) is none
   expect broken_by("bo", db => db.names.put("ann", "Ann")) is not none
 }

@@ -33,7 +33,9 @@ pub view OfficerLayout(id: Text, children: view()) at "/voyages/{id}" in Layout 
         "Details"
       </NavLink>
     }
-    <VoyageHeading details={@heading.details}><a class="wide-only" href="/">"All voyages"</a></VoyageHeading>
+    <VoyageHeading details={@heading.details}>
+      <a class="wide-only" href="/">"All voyages"</a>
+    </VoyageHeading>
     children()
   </Frame>
 }
