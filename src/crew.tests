@@ -47,6 +47,15 @@ test "a list with one bad line adds and invites nobody" {
   })
 }
 
+test "an account that's disabled can't be brought aboard" {
+  play(() => {
+    (voyage, (_, flo_id)) = (empty_voyage(), invited("flo"))
+    voyage.officer.send(Server.people.set_disabled(flo_id, true))
+    expect voyage.add("Main Watch", "Flo flo@example.com") fails e
+      and e.message == "flo@example.com has been disabled. Enable it under People first."
+  })
+}
+
 test "an officer whose screen is behind can't undo another's move" {
   play(() => {
     (voyage, (mate, _)) = (set_sail(), invited("mate", :officer))

@@ -119,3 +119,17 @@ test "a note is sent whatever the network loses, and can be withdrawn" with test
     expect tab.is_visible("You've written about 0 of 4")
   })
 }
+
+test "the list shows what's become of each of a trainee's notes" with test_tabs {
+  play(() => {
+    voyage = set_sail()
+    voyage.fill("Bo", ["Ann"])
+    for about in ["Di", "Ed"] { voyage.write("Ann", about) }
+    voyage.send_back("Ann", "Ed")
+    voyage.fill("Cy", ["Bo"])
+    tab = voyage.trainee("Ann").open_tab("/")
+    expect tab.texts(css(".shipmate > :last-child"))
+      == ["Approved", "Write", "Waiting", "Sent back"]
+    expect tab.is_visible("You've written about 3 of 4")
+  })
+}
