@@ -38,11 +38,12 @@ The brief is silent on these. Each has today's answer.
 - For suggestions, a note that's waiting counts, and one that was sent back doesn't. A tie goes to the page that lacks a note from the writer's side (their own watch, or another). After that it's different for each writer, so that they don't all pick the same person.
 - Two more shipmates are offered after the first. For those, a page that the writer could help to complete comes before one that they couldn't.
 - Trainees are never shown how many notes anyone has.
-- An officer who sends a note back says why, and only its writer and the officers see that. The writer can send it again, and an officer can still approve it.
+- An officer who sends a note back says why, in up to 300 characters, and only its writer and the officers see that. The writer can send it again, and an officer can still approve it.
 - Notes that are waiting don't hold the book shut. Trainees can still write after it opens, and a late note joins the page once it's approved. A writer can't change or withdraw a note that's in the open book.
-- An officer adds a trainee by name and email address, which invites them if they have no account. They need a page whether or not they ever sign in. An officer's account can't be added as a trainee.
+- An officer adds a trainee by name and email address, which invites them if they have no account. Up to 100 can be pasted in at once, and if any line is refused, nobody is added. A trainee needs a page whether or not they ever sign in. An officer's account can't be added as a trainee.
 - An invitation can't be withdrawn while its trainee is aboard a voyage. It can be sent again.
 - No two trainees aboard have the same name, and no two watches do.
 - A trainee who is taken off a voyage can't see it. Notes by and about them are set aside, and count again if they're put back.
+- A new voyage has Fore, Main and Mizzen watches. Names can still be corrected once the book is open.
 - Only an empty watch can be removed, and only a voyage with no notes can be deleted.
 - The arrival date is only a countdown. Nothing opens or locks when it passes.

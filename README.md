@@ -27,7 +27,7 @@ Only one function can look inside a saved note, and for that function it's prove
 - A voyage's trainee gets only the notes about them and the ones that they wrote, even if they've since become an officer.
 - Nobody gets anything unless they're an officer or are aboard.
 
-The first suggestion is proved to be picked from those with the lowest count. Listing the shipmates and counting their notes is only tested.
+The function that picks the first suggestion is proved to take a shipmate with the lowest count. Listing the shipmates, counting their notes and showing that pick first are only tested.
 
 The proofs take Stet's store and accounts on trust.
 

@@ -52,7 +52,7 @@ pub view ProgressTable(voyage_id: Str, pages: [PageProgress]) {
     data_table.column("name", "Trainee", width: 270),
     data_table.column("watch", "Watch", filter: true, width: 160),
     data_table.column("needs", "Still needs", width: 320),
-    data_table.column("approved", "Approved", width: 110),
+    data_table.column("approved", "Approved", width: 110, cell_class: "wide-only"),
     data_table.column("waiting", "Waiting", width: 100, cell_class: "wide-only"),
     data_table.column("written", "Has written", width: 120, cell_class: "wide-only"),
   ]
