@@ -4,7 +4,7 @@ import calls
 import server/backend { Tx, User }
 import server/private_rows
 import ./roles { Role }
-import ./state { Advice, NoteKey, NoteText, State, Voyage }
+import ./state { Advice, Note, NoteKey, NoteText, State, Voyage }
 
 pub type Part = officer | trainee
 
@@ -65,27 +65,37 @@ pub fn trainee(db: State, user: User, voyage_id: Str) -> Trainee {
 pub type Status = waiting | approved | sent_back(Advice)
 pub data Reading { text: NoteText, status: Status }
 
+spec fn is_reading_of(reading: Reading, saved: Note, writer_id: Str) -> Bool {
+  reader = private_rows.read_as(writer_id)
+  saved.words.read(reader) == reading.text
+    and match saved.verdict {
+      :waiting => reading.status is :waiting
+      :approved => reading.status is :approved
+      :sent_back(advice) => reading.status is :sent_back(shown) and advice.read(reader) == shown
+    }
+}
+
 // The one way to a note's words. Returns none if there's no such note, or the user may not read it.
 pub fn read_note(db: State, user: User, key: NoteKey) -> Reading? {
   // Nobody reads a note about themselves before the book opens, or one that isn't approved.
-  claim if result is some(reading) and key.1 == user.id {
-    db.voyages.row(key.0)?.is_open == true and reading.status is :approved
+  claim if result is not none and key.1 == user.id {
+    db.voyages.row(key.0)?.is_open == true and db.notes.row(key)?.verdict is some(:approved)
   }
 
-  // A voyage's trainees read only their own page and what they wrote, whatever their rank now.
-  claim if result is not none and db.trainees.row((key.0, user.id)) is not none {
-    key.1 == user.id or key.2 == user.id
+  // A voyage's trainees read only their own page and what they wrote, and only while they're
+  // aboard, whatever their rank now.
+  claim if result is not none and db.trainees.row((key.0, user.id)) is some(trainee) {
+    trainee.watch_id is not none and (key.1 == user.id or key.2 == user.id)
   }
 
-  // Only officers, and the trainees who are aboard, read anything.
-  claim if result is not none and user.role < Role.officer.rank() {
-    db.trainees.row((key.0, user.id)) is some(trainee) and trainee.watch_id is not none
+  // Anyone else has to be an officer.
+  claim if result is not none and db.trainees.row((key.0, user.id)) is none {
+    user.role >= Role.officer.rank()
   }
 
-  // The words are those of the note that the claims above are about.
+  // The words, the status and any advice are those of the note that the claims above are about.
   claim if result is some(reading) {
-    db.notes.row(key) is some(saved)
-      and saved.words.read(private_rows.read_as(key.2)) == reading.text
+    db.notes.row(key) is some(saved) and is_reading_of(reading, saved, key.2)
   }
 
   (voyage_id, about_id, writer_id) = key

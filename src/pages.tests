@@ -2,6 +2,10 @@ import test_tabs { css }
 import server/scenarios { becomes_true, kill, start }
 import ./main { play }
 import ./sailing { ready_voyage }
+import ./people
+import ./voyages
+import ./writing
+import ./review
 
 with scenarios
 
@@ -54,6 +58,25 @@ test "a trainee can't open another's page by its address" with test_tabs {
     tab = ann.open_tab("/voyages/{voyage.id}/pages/{bo_id}")
     expect tab.is_visible("Only an officer can do that.")
     expect not tab.received_text().contains("thanks Bo")
+  })
+}
+
+test "someone who was taken off a voyage reads nothing in its open book, even once promoted" {
+  play(() => {
+    var voyage = ready_voyage()
+    voyage.board("Main Watch", ["Flo"])
+    voyage.fill("Flo", ["Ann", "Bo", "Di"])
+    voyage.write("Flo", "Ann")
+    (flo, flo_id, ann_id) = (voyage.trainee("Flo"), voyage.id_of("Flo"), voyage.id_of("Ann"))
+    voyage.move("Flo", none)
+    voyage.open_book()
+    voyage.officer.send(Server.people.set_role(flo_id, :officer))
+
+    expect flo.send(Server.voyages.list()).is_empty()
+    expect flo.send(Server.pages.mine(voyage.id)) fails e and e.kind is :not_found
+    expect flo.send(Server.writing.note(voyage.id, ann_id)) fails e and e.kind is :not_found
+    expect flo.send(Server.pages.one(voyage.id, flo_id)) fails e and e.kind is :forbidden
+    expect flo.send(Server.review.notes(voyage.id, :approved)) fails e and e.kind is :forbidden
   })
 }
 
