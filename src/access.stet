@@ -8,9 +8,22 @@ import ./state { Advice, Note, NoteKey, NoteText, State, Voyage }
 
 pub type Part = officer | trainee
 
+// Who has which part, as NOTES.md has it. The code below is proved to agree.
+
+pub spec fn is_aboard(db: State, voyage_id: Str, user_id: Str) -> Bool {
+  db.trainees.row((voyage_id, user_id)) is some(saved) and saved.watch_id is not none
+}
+
+pub spec fn is_officer_of(db: State, voyage_id: Str, user_id: Str, rank: Int) -> Bool {
+  rank >= Role.officer.rank() and db.trainees.row((voyage_id, user_id)) is none
+}
+
 // Trainees often come back as officers. On their old voyage they're still a trainee, or they could
 // read their shipmates' pages.
 fn part_in(db: State, user: User, voyage_id: Str) -> Part? {
+  claim (result is some(:trainee)) == is_aboard(db, voyage_id, user.id)
+  claim (result is some(:officer)) == is_officer_of(db, voyage_id, user.id, user.role)
+
   match db.trainees.get((voyage_id, user.id)) {
     some(trainee) => if trainee.watch_id is none { none } else { :trainee }
     none => if user.role >= Role.officer.rank() { :officer } else { none }
@@ -19,6 +32,21 @@ fn part_in(db: State, user: User, voyage_id: Str) -> Part? {
 
 // The voyages that the user has a part in, with their ids.
 pub fn voyages(db: State, user: User) -> List<(Text, Voyage, Part)> {
+  claim every (id, _, part) in result {
+    if part is :trainee {
+      is_aboard(db, id, user.id)
+    } else {
+      is_officer_of(db, id, user.id, user.role)
+    }
+  }
+
+  claim every id: Text {
+    if db.voyages.row(id) is not none
+        and (is_aboard(db, id, user.id) or is_officer_of(db, id, user.id, user.role)) {
+      any listed in result { listed.0 == id }
+    }
+  }
+
   db.voyages.all().to_list().filter_map(((id, voyage)) => (id, voyage, try part_in(db, user, id)))
 }
 
@@ -31,11 +59,20 @@ fn no_such_voyage() -> calls.CallError {
 pub check Officer { pub readonly voyage_id: Text, pub readonly voyage: Voyage }
 
 pub fn officer(db: State, user: User, voyage_id: Str) -> Officer {
+  claim succeeds
+    == (db.voyages.row(voyage_id) is not none and is_officer_of(db, voyage_id, user.id, user.role))
+  claim if succeeds {
+    result.voyage_id == voyage_id and db.voyages.row(voyage_id) == result.voyage
+  }
+
   find_officer(db, user.id, user.role, voyage_id)
 }
 
 // The same, for a change that isn't given a `User`.
 pub fn acting_officer(db: State, tx: Tx, voyage_id: Str) -> Officer {
+  claim succeeds
+    == (db.voyages.row(voyage_id) is not none and is_officer_of(db, voyage_id, tx.user_id, tx.role))
+
   find_officer(db, tx.user_id, tx.role, voyage_id)
 }
 
@@ -57,6 +94,13 @@ pub check Trainee {
 }
 
 pub fn trainee(db: State, user: User, voyage_id: Str) -> Trainee {
+  claim succeeds == (db.voyages.row(voyage_id) is not none and is_aboard(db, voyage_id, user.id))
+  claim if succeeds {
+    result.id == user.id
+      and result.voyage_id == voyage_id
+      and db.voyages.row(voyage_id) == result.voyage
+  }
+
   if part_in(db, user, voyage_id) != :trainee { fail no_such_voyage() }
   voyage = db.voyages.get(voyage_id) else fail no_such_voyage()
   Trainee { voyage_id, voyage, id: user.id }
@@ -67,12 +111,11 @@ pub data Reading { text: NoteText, status: Status }
 
 spec fn is_reading_of(reading: Reading, saved: Note, writer_id: Str) -> Bool {
   reader = private_rows.read_as(writer_id)
-  saved.words.read(reader) == reading.text
-    and match saved.verdict {
-      :waiting => reading.status is :waiting
-      :approved => reading.status is :approved
-      :sent_back(advice) => reading.status is :sent_back(shown) and advice.read(reader) == shown
-    }
+  saved.words.read(reader) == reading.text and match saved.verdict {
+    :waiting => reading.status is :waiting
+    :approved => reading.status is :approved
+    :sent_back(advice) => reading.status is :sent_back(shown) and advice.read(reader) == shown
+  }
 }
 
 // The one way to a note's words. Returns none if there's no such note, or the user may not read it.

@@ -7,6 +7,13 @@ import ./state { State, Voyage }
 
 // The pages are counted again here, since a note may have been withdrawn since the officer looked.
 export mutation open(user: User, edit db: State, voyage_id: Text) {
+  // The rules would let this refuse everything. An officer can always open a book that's ready.
+  claim succeeds
+    == (old db.voyages.row(voyage_id) is not none
+      and access.is_officer_of(old db, voyage_id, user.id, user.role)
+      and readiness.is_full_book(old db, voyage_id))
+  claim if succeeds { db.voyages.row(voyage_id)?.is_open == true }
+
   voyage = access.officer(db, user, voyage_id).voyage
   if not readiness.is_ready(db, voyage_id) {
     fail calls.invalid(

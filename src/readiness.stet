@@ -42,7 +42,7 @@ spec fn is_full_page(db: State, voyage_id: Str, id: Str) -> Bool {
     })
 }
 
-spec fn is_full_book(db: State, voyage_id: Str) -> Bool {
+pub spec fn is_full_book(db: State, voyage_id: Str) -> Bool {
   (any id: Text { watch(db, voyage_id, id) is not none })
     and (every id: Text {
       watch(db, voyage_id, id) is none or is_full_page(db, voyage_id, id)
