@@ -141,6 +141,17 @@ pub fn read_note(db: State, user: User, key: NoteKey) -> Reading? {
     db.notes.row(key) is some(saved) and is_reading_of(reading, saved, key.2)
   }
 
+  // Whoever may read a note does get it.
+  claim if db.is_valid() and db.notes.row(key) is some(saved) {
+    is_on_their_page =
+      key.1 == user.id and db.voyages.row(key.0)?.is_open == true and saved.verdict is :approved
+    is_their_own = key.2 == user.id and key.1 != user.id
+    if is_aboard(db, key.0, user.id) and (is_on_their_page or is_their_own)
+        or is_officer_of(db, key.0, user.id, user.role) and key.1 != user.id {
+      result is not none
+    }
+  }
+
   (voyage_id, about_id, writer_id) = key
   note = try db.notes.get(key)
   part = try part_in(db, user, voyage_id)

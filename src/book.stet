@@ -22,4 +22,5 @@ export mutation open(user: User, edit db: State, voyage_id: Text) {
   }
 
   db.voyages.put(voyage_id, Voyage { ..voyage, is_open: true })
+  proof readiness.pages_are_as_they_were(old db, db)
 }

@@ -62,6 +62,15 @@ pub spec fn is_nobody_left_out(db: State) -> Bool {
 
 pub proof fn a_new_server_leaves_nobody_out() { claim is_nobody_left_out(State {}) }
 
+// A page depends only on the trainees and the notes, so opening the book doesn't change any.
+pub proof fn pages_are_as_they_were(before: State, after: State) {
+  require identical(after.trainees, before.trainees) and identical(after.notes, before.notes)
+
+  claim every voyage_id: Text {
+    every id: Text { is_full_page(after, voyage_id, id) == is_full_page(before, voyage_id, id) }
+  }
+}
+
 // ## The code
 
 fn trainee_ids(db: State, voyage_id: Str) -> List<Text> {

@@ -49,6 +49,21 @@ pub inline fn verdicts_are_an_officers(before: State, after: State, tx: Tx) -> B
   })
 }
 
+// Otherwise a trainee could take away the approval of a shipmate's note.
+pub inline fn others_leave_a_note_alone(before: State, after: State, tx: Tx) -> Bool {
+  after.notes.all_changes(before.notes, (key, old_note, new_note) => {
+    old_note == new_note or key.2 == tx.user_id or is_by_officer(before, tx, key.0)
+  })
+}
+
+// A note that was saved under anyone else's id would count toward its page, and never show there.
+pub inline fn notes_belong_to_their_writers(before: State, after: State) -> Bool {
+  after.notes.all_changes(before.notes, (key, _, new_note) => {
+    note = new_note else return true
+    note.words.owner == key.2 and (note.verdict is not :sent_back(advice) or advice.owner == key.2)
+  })
+}
+
 // ## The book
 
 pub inline fn book_opens_complete(before: State, after: State) -> Bool {

@@ -75,6 +75,19 @@ pub fn State.is_approved(self, key: NoteKey) -> Bool {
   @notes.get(key)?.verdict is some(:approved)
 }
 
+// Every saved note can be opened with its writer's id. `State.invariants` proves that this is
+// always true, so a claim that begins with it covers every state that the server can be in.
+pub spec fn State.is_valid(self) -> Bool {
+  every key: NoteKey {
+    if @notes.row(key) is some(note) {
+      note.words.owner == key.2
+        and (if note.verdict is :sent_back(advice) { advice.owner == key.2 })
+    }
+  }
+}
+
+pub proof fn a_new_server_is_valid() { claim State {}.is_valid() }
+
 pub const database = saved_state.Database<State>.new()
 
 // Users sign in with an email address that they've shown is theirs. Their session is in a cookie.
@@ -134,6 +147,12 @@ pub State is saved_state.Stored {
     )
     proved require kept_verdicts
 
+    kept_alone = tx.keeps_rule(
+      "only its writer or an officer touches a note",
+      rules.others_leave_a_note_alone(before, after, tx),
+    )
+    proved require kept_alone
+
     kept_shut = tx.keeps_rule(
       "the book only opens when every page is complete",
       rules.book_opens_complete(before, after),
@@ -156,5 +175,16 @@ pub State is saved_state.Stored {
     if not tx.skips_proof {
       proved require if readiness.is_nobody_left_out(before) { readiness.is_nobody_left_out(after) }
     }
+  }
+
+  // This also runs on all the rows when a new release starts, so proofs can rest on it.
+  fn invariants(before: State, after: State, edit checks: saved_state.Checks) {
+    kept_owners = checks.keeps_rule(
+      "a note's words and advice belong to its writer",
+      rules.notes_belong_to_their_writers(before, after),
+    )
+    proved require kept_owners
+
+    proved require if before.is_valid() and checks.have_passed() { after.is_valid() }
   }
 }

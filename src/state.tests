@@ -81,6 +81,24 @@ test "only an officer decides on a note, and new words wait for that" {
   expect broken_by("bo", approved, db => put_note(edit db, "bo", "ann", :approved, "Hm")) == rule
 }
 
+test "only its writer or an officer touches a note" {
+  var before = sample()
+  put_note(edit before, "bo", "ann", :approved)
+  expect broken_by(each("bo", "mate"), before, db => put_note(edit db, "bo", "ann")) is none
+  expect broken_by(each("ann", "cy", "di", ""), before, db => put_note(edit db, "bo", "ann"))
+    == "only its writer or an officer touches a note"
+}
+
+test "a note's words and advice belong to its writer" {
+  rule = "a note's words and advice belong to its writer"
+  misfiled = Note { words: Private("ann", "Thanks") }
+  expect broken_by("bo", db => db.notes.put(("v", "ann", "bo"), misfiled)) == rule
+
+  (owner, broken) = each(("bo", none), ("mate", some(Text(rule))))
+  verdict: Verdict = :sent_back(Private(owner, "Say more."))
+  expect broken_by("mate", db => put_note(edit db, "bo", "ann", verdict)) == broken
+}
+
 // Everyone has an approved note from each of the other three.
 fn full_book(is_open: Bool) -> State {
   var db = sample()
