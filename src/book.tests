@@ -108,3 +108,18 @@ test "an officer can take a note out of an open book once a late one has replace
     voyage.send_back("Di", "Ann", :approved)
   })
 }
+
+test "a writer can't take back a note that the open page could spare, but can one that's waiting" {
+  play(() => {
+    voyage = ready_voyage()
+    voyage.fill("Ann", ["Ed"])
+    voyage.open_book()
+    given = "The book is open, and this note now belongs to Ann."
+    expect voyage.write("Ed", "Ann", "I take it back.") fails e and e.message == given
+    expect voyage.withdraw("Ed", "Ann") fails e and e.message == given
+
+    voyage.write("Ed", "Bo")
+    voyage.withdraw("Ed", "Bo")
+    expect voyage.note("Ed", "Bo").status is none
+  })
+}

@@ -136,3 +136,31 @@ test "no page of an open book falls short" {
   expect broken_by("mate", before, db => put_note(edit db, "bo", "ann", :waiting)) == rule
   expect broken_by("bo", before, db => db.notes.remove(("v", "ann", "bo"))) == rule
 }
+
+// Ann has a fourth note, from Ed in the main watch. So her page can spare any of them but Bo's,
+// which is the only one from her own watch.
+fn book_with_a_spare_note(is_open: Bool) -> State {
+  var db = full_book(is_open)
+  place(edit db, "ed", "main")
+  put_note(edit db, "ed", "ann", :approved)
+  for writer in ["ann", "bo", "cy"] { put_note(edit db, writer, "ed", :approved) }
+  db
+}
+
+test "once the book is open, a writer can't take back even a note that its page could spare" {
+  (is_open, writer) = (each(false, true), each("cy", "di", "ed"))
+  before = book_with_a_spare_note(is_open)
+  broken: Text? = if is_open { "no page of an open book falls short" } else { none }
+  expect broken_by(writer, before, db => db.notes.remove(("v", "ann", writer))) == broken
+  expect broken_by(writer, before, db => put_note(edit db, writer, "ann")) == broken
+  expect broken_by(writer, before, db => put_note(edit db, writer, "ann", text: "Hm")) == broken
+}
+
+test "an officer can take only a spare note off an open page" {
+  (before, rule) = (book_with_a_spare_note(true), "no page of an open book falls short")
+  expect broken_by("mate", before, db => put_note(edit db, each("cy", "di", "ed"), "ann")) is none
+  expect broken_by("mate", before, db => put_note(edit db, "bo", "ann")) == rule
+  expect broken_by("mate", before, db => {
+    for writer in ["cy", "ed"] { put_note(edit db, writer, "ann") }
+  }) == rule
+}
