@@ -109,6 +109,11 @@ pub fn trainee(db: State, user: User, voyage_id: Str) -> Trainee {
 pub type Status = waiting | approved | sent_back(Advice)
 pub data Reading { text: NoteText, status: Status }
 
+// What a note says, for claims. Code can't call this.
+pub spec fn saved_words(db: State, key: NoteKey) -> NoteText? {
+  (try db.notes.row(key)).words.read(private_rows.read_as(key.2))
+}
+
 spec fn is_reading_of(reading: Reading, saved: Note, writer_id: Str) -> Bool {
   reader = private_rows.read_as(writer_id)
   saved.words.read(reader) == reading.text and match saved.verdict {

@@ -6,12 +6,12 @@ import ./state { State }
 
 // ## The rule
 
-spec fn watch(db: State, voyage_id: Str, id: Str) -> Text? {
+pub spec fn watch(db: State, voyage_id: Str, id: Str) -> Text? {
   if db.trainees.row((voyage_id, id)) is some(trainee) { trainee.watch_id } else { none }
 }
 
 // The page has an approved note from this shipmate.
-spec fn has_note(db: State, voyage_id: Str, about_id: Str, writer_id: Str) -> Bool {
+pub spec fn has_note(db: State, voyage_id: Str, about_id: Str, writer_id: Str) -> Bool {
   writer_id != about_id
     and watch(db, voyage_id, writer_id) is not none
     and db.notes.row((voyage_id, about_id, writer_id)) is some(note)
@@ -67,7 +67,9 @@ pub proof fn pages_are_as_they_were(before: State, after: State) {
   require identical(after.trainees, before.trainees) and identical(after.notes, before.notes)
 
   claim every voyage_id: Text {
-    every id: Text { is_full_page(after, voyage_id, id) == is_full_page(before, voyage_id, id) }
+    every id: Text {
+      is_full_page(after, voyage_id, id) == is_full_page(before, voyage_id, id)
+    }
   }
 }
 
