@@ -2,16 +2,55 @@
 import ./access { Trainee }
 import ../share/gaps
 import ./roster { Shipmate }
-import ./state { State }
+import ./state { NoteKey, State }
 
 // A shipmate whom the writer hasn't written about. `needs_their_side` says that the page has no
 // note yet from the writer's side, whether that's the shipmate's own watch or the others.
 data Candidate { shipmate: Shipmate, notes: Size, is_short: Bool, needs_their_side: Bool }
 
+// ## The rule
+
+spec fn is_unwritten(db: State, voyage_id: Str, writer_id: Str, about_id: Str) -> Bool {
+  about_id != writer_id and db.notes.row((voyage_id, about_id, writer_id)) is none
+}
+
+// How many of the crew have a note about them that's waiting or approved.
+spec fn notes_about(db: State, voyage_id: Str, crew: [Shipmate], about_id: Str) -> Int {
+  crew.count(writer => {
+    db.notes.row((voyage_id, about_id, writer.id))?.verdict is some(:waiting | :approved)
+  })
+}
+
+// Only shipmates whom the writer hasn't written about are suggested. If there's any such shipmate,
+// the first is one with the fewest notes.
+pub spec fn favors_the_overlooked(
+  db: State,
+  voyage_id: Str,
+  crew: [Shipmate],
+  writer_id: Str,
+  suggested: [Shipmate],
+) -> Bool {
+  (every it in suggested {
+    crew.has(it) and is_unwritten(db, voyage_id, writer_id, it.id)
+  })
+    and (every other in crew {
+      if is_unwritten(db, voyage_id, writer_id, other.id) {
+        suggested.first() is some(first)
+          and notes_about(db, voyage_id, crew, first.id)
+            <= notes_about(db, voyage_id, crew, other.id)
+      }
+    })
+}
+
+// ## The code
+
 // The first has the fewest notes, and up to two more follow. The counts stay on the server, so that
 // nobody is known as the one with no notes.
-pub fn for_writer(db: State, writer: Trainee) -> List<Shipmate> {
-  all = candidates(db, writer)
+pub fn for_writer(db: State, writer: Trainee, crew: [Shipmate]) -> List<Shipmate> {
+  proved require crew.all_distinct(it => it.id)
+  claim favors_the_overlooked(db, writer.voyage_id, crew, writer.id, result)
+
+  all = candidates(db, writer, crew)
   first = most_overlooked(all) else return []
   others = runners_up(all.filter(it => it.shipmate.id != first.shipmate.id))
   [first.shipmate] + others.map(it => copy it.shipmate)
@@ -31,6 +70,8 @@ fn most_overlooked(all: [Candidate]) -> Candidate? {
 // A page can have plenty of notes and still hold the book shut, if they're all from one side. Going
 // by the count alone would offer it last.
 fn runners_up(rest: [Candidate]) -> List<Candidate> {
+  claim every it in result { rest.has(it) }
+
   var sorted = rest.sorted_by(it => {
     (not (it.is_short or it.needs_their_side), it.notes, not it.needs_their_side)
   })
@@ -41,22 +82,44 @@ fn runners_up(rest: [Candidate]) -> List<Candidate> {
 
 // These start with whoever follows the writer in the roster. Ties keep that order, so a crew that
 // all sits down at once is each sent to someone different.
-fn candidates(db: State, writer: Trainee) -> List<Candidate> {
-  crew = roster.aboard(db, writer.voyage_id)
+fn candidates(db: State, writer: Trainee, crew: [Shipmate]) -> List<Candidate> {
+  proved require crew.all_distinct(it => it.id)
+  claim every it in result {
+    crew.has(it.shipmate)
+      and is_unwritten(db, writer.voyage_id, writer.id, it.shipmate.id)
+      and it.notes == notes_about(db, writer.voyage_id, crew, it.shipmate.id)
+  }
+
+  claim every other in crew {
+    if is_unwritten(db, writer.voyage_id, writer.id, other.id) {
+      any it in result { it.shipmate == other }
+    }
+  }
+
   place = crew.find_where(it => it.id == writer.id) else panic("a Trainee is aboard")
   (crew[place + 1..] + crew[..place])
     .filter(it => not db.notes.has((writer.voyage_id, it.id, writer.id)))
-    .map(it => candidate(db, writer.voyage_id, it, crew[place].watch_id))
+    .map(it => candidate(db, writer.voyage_id, crew, it, crew[place].watch_id))
 }
 
 // A note that's waiting counts, or everyone would be sent to the same page until an officer came.
-fn candidate(db: State, voyage_id: Str, shipmate: Shipmate, writers_watch: Str) -> Candidate {
-  var watches = List<Text?>()
-  for row in db.notes.all().under((voyage_id, shipmate.id)) {
-    if row.read(note => note.verdict is :sent_back(_)) { continue }
-    if db.watch_of(voyage_id, row.key().2) is some(watch_id) { watches.push(watch_id) }
-  }
+fn is_counted(db: State, key: NoteKey) -> Bool {
+  db.notes.read(key, note => note.verdict is not :sent_back(_)) == true
+}
 
+fn candidate(
+  db: State,
+  voyage_id: Str,
+  crew: [Shipmate],
+  shipmate: Shipmate,
+  writers_watch: Str,
+) -> Candidate {
+  claim result.shipmate == shipmate
+    and result.notes == notes_about(db, voyage_id, crew, shipmate.id)
+
+  watches = crew
+    .filter(it => is_counted(db, (voyage_id, shipmate.id, it.id)))
+    .map(it => some(copy it.watch_id))
   lacks = gaps.of(shipmate.watch_id, watches)
   is_watchmate = shipmate.watch_id == writers_watch
   Candidate {

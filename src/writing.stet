@@ -82,13 +82,26 @@ pub data Desk {
 }
 
 export query desk(user: User, db: State, voyage_id: Text) -> Desk {
+  claim succeeds
+    == (db.voyages.row(voyage_id) is not none and access.is_aboard(db, voyage_id, user.id))
+  claim if succeeds {
+    suggestions.favors_the_overlooked(
+      db,
+      voyage_id,
+      roster.aboard(db, voyage_id),
+      user.id,
+      result.suggested,
+    )
+  }
+
   writer = access.trainee(db, user, voyage_id)
-  shipmates = roster.aboard(db, voyage_id).filter(it => it.id != writer.id)
+  crew = roster.aboard(db, voyage_id)
+  shipmates = crew.filter(it => it.id != writer.id)
   Desk {
     details: writer.voyage.details,
     is_open: writer.voyage.is_open,
     me: roster.shipmate(db, voyage_id, writer.id),
-    suggested: suggestions.for_writer(db, writer),
+    suggested: suggestions.for_writer(db, writer, crew),
     entries: shipmates.map(shipmate => Entry {
       shipmate,
       status: access.read_note(db, user, key_of(writer, shipmate.id))?.status,
