@@ -1,9 +1,11 @@
 // Each trainee's page of their shipmates' words.
+part proofs/pages
+
 import server/backend { User }
 import ./access
 import ./readiness
 import ./roster { Shipmate }
-import ./state { State }
+import ./state { NoteKey, State }
 
 pub data SignedNote { writer: Shipmate, text: Text }
 pub data Page { trainee: Shipmate, notes: List<SignedNote> }
@@ -51,12 +53,16 @@ fn page(db: State, user: User, voyage_id: Str, trainee: Shipmate) -> Page {
     has_all_its_notes(db, voyage_id, result)
   }
 
-  notes = readiness.writers_for(db, voyage_id, trainee.id).filter_map(writer_id => SignedNote {
-    writer: try roster.find(db, voyage_id, writer_id),
-    text: (try access.read_note(db, user, (voyage_id, trainee.id, writer_id))).text,
-  })
-
+  notes = readiness.writers_for(db, voyage_id, trainee.id)
+    .filter_map(writer_id => signed_note(db, user, (voyage_id, trainee.id, writer_id)))
   Page { trainee, notes: notes.sorted_by(note => copy note.writer.name) }
+}
+
+fn signed_note(db: State, user: User, key: NoteKey) -> SignedNote? {
+  SignedNote {
+    writer: try roster.find(db, key.0, key.2),
+    text: (try access.read_note(db, user, key)).text,
+  }
 }
 
 // The caller's own page, which is none until the book opens. There's no way to ask for another's.

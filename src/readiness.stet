@@ -1,8 +1,10 @@
 // Whether the book may open. The spec functions at the top are the brief's rule, word for word,
 // and the code below is proved to agree with them.
+part proofs/readiness
+
 import ../share/gaps
 import ../share/gaps { Gaps }
-import ./state { State }
+import ./state { NoteKey, State }
 
 // ## The rule
 

@@ -188,3 +188,11 @@ pub State is saved_state.Stored {
     proved require if before.is_valid() and checks.have_passed() { after.is_valid() }
   }
 }
+
+// The two are the same, but for the note that has this key, if either has one.
+pub spec fn differ_only_at(one: State, other: State, key: NoteKey) -> Bool {
+  identical(one.voyages, other.voyages)
+    and identical(one.watches, other.watches)
+    and identical(one.trainees, other.trainees)
+    and every k: NoteKey { k == key or identical(one.notes.row(k), other.notes.row(k)) }
+}

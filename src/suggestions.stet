@@ -1,5 +1,6 @@
 // Whom a trainee should write about next.
-import ./access { Trainee }
+part proofs/suggestions
+
 import ../share/gaps
 import ./roster { Shipmate }
 import ./state { NoteKey, State }
@@ -46,11 +47,13 @@ pub spec fn favors_the_overlooked(
 
 // The first has the fewest notes, and up to two more follow. The counts stay on the server, so that
 // nobody is known as the one with no notes.
-pub fn for_writer(db: State, writer: Trainee, crew: [Shipmate]) -> List<Shipmate> {
-  proved require crew.all_distinct(it => it.id)
-  claim favors_the_overlooked(db, writer.voyage_id, crew, writer.id, result)
+pub fn for_writer(db: State, voyage_id: Str, crew: [Shipmate], writer: Shipmate) -> List<Shipmate> {
+  claim favors_the_overlooked(db, voyage_id, crew, writer.id, result)
 
-  all = candidates(db, writer, crew)
+  choose(candidates(db, voyage_id, crew, writer))
+}
+
+fn choose(all: [Candidate]) -> List<Shipmate> {
   first = most_overlooked(all) else return []
   others = runners_up(all.filter(it => it.shipmate.id != first.shipmate.id))
   [first.shipmate] + others.map(it => copy it.shipmate)
@@ -82,24 +85,18 @@ fn runners_up(rest: [Candidate]) -> List<Candidate> {
 
 // These start with whoever follows the writer in the roster. Ties keep that order, so a crew that
 // all sits down at once is each sent to someone different.
-fn candidates(db: State, writer: Trainee, crew: [Shipmate]) -> List<Candidate> {
-  proved require crew.all_distinct(it => it.id)
-  claim every it in result {
-    crew.has(it.shipmate)
-      and is_unwritten(db, writer.voyage_id, writer.id, it.shipmate.id)
-      and it.notes == notes_about(db, writer.voyage_id, crew, it.shipmate.id)
-  }
+fn in_turn(crew: [Shipmate], writer_id: Str) -> List<Shipmate> {
+  claim every it in result { crew.has(it) and it.id != writer_id }
+  claim every it in crew { it.id == writer_id or result.has(it) }
 
-  claim every other in crew {
-    if is_unwritten(db, writer.voyage_id, writer.id, other.id) {
-      any it in result { it.shipmate == other }
-    }
-  }
+  place = crew.find_where(it => it.id == writer_id) else panic("the writer is aboard")
+  (crew[place..] + crew[..place]).filter(it => it.id != writer_id)
+}
 
-  place = crew.find_where(it => it.id == writer.id) else panic("a Trainee is aboard")
-  (crew[place + 1..] + crew[..place])
-    .filter(it => not db.notes.has((writer.voyage_id, it.id, writer.id)))
-    .map(it => candidate(db, writer.voyage_id, crew, it, crew[place].watch_id))
+fn candidates(db: State, voyage_id: Str, crew: [Shipmate], writer: Shipmate) -> List<Candidate> {
+  in_turn(crew, writer.id)
+    .filter(it => not db.notes.has((voyage_id, it.id, writer.id)))
+    .map(it => candidate(db, voyage_id, crew, it, writer.watch_id))
 }
 
 // A note that's waiting counts, or everyone would be sent to the same page until an officer came.

@@ -18,17 +18,13 @@ pub data ListedVoyage {
 
 // The latest to arrive comes first.
 export query list(user: User, db: State) -> List<ListedVoyage> {
-  var listed = List<ListedVoyage>()
-  for (id, voyage, part) in access.voyages(db, user) {
-    waiting = if part is :officer { count_waiting(db, access.officer(db, user, id)) } else { 0 }
-    listed.push(ListedVoyage {
-      id,
-      details: voyage.details,
-      part,
-      is_open: voyage.is_open,
-      waiting,
-    })
-  }
+  listed = access.voyages(db, user).map(((id, voyage, part)) => ListedVoyage {
+    id,
+    details: voyage.details,
+    part,
+    is_open: voyage.is_open,
+    waiting: if part is :officer { count_waiting(db, access.officer(db, user, id)) } else { 0 },
+  })
 
   listed.sorted_by(voyage => voyage.details.arrives).reversed()
 }

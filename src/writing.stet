@@ -96,12 +96,13 @@ export query desk(user: User, db: State, voyage_id: Text) -> Desk {
 
   writer = access.trainee(db, user, voyage_id)
   crew = roster.aboard(db, voyage_id)
+  me = roster.shipmate(db, voyage_id, writer.id)
   shipmates = crew.filter(it => it.id != writer.id)
   Desk {
     details: writer.voyage.details,
     is_open: writer.voyage.is_open,
-    me: roster.shipmate(db, voyage_id, writer.id),
-    suggested: suggestions.for_writer(db, writer, crew),
+    me,
+    suggested: suggestions.for_writer(db, voyage_id, crew, me),
     entries: shipmates.map(shipmate => Entry {
       shipmate,
       status: access.read_note(db, user, key_of(writer, shipmate.id))?.status,

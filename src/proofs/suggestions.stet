@@ -1,0 +1,72 @@
+// For privacy.stet: all that suggestions take from someone else's note is whether it counts, and
+// they take nothing from one about the writer.
+part of suggestions
+
+pub proof fn are_the_same(
+  one: State,
+  other: State,
+  key: NoteKey,
+  voyage_id: Str,
+  crew: [Shipmate],
+  writer: Shipmate,
+) {
+  require state.differ_only_at(one, other, key) and key.2 != writer.id
+  require key.0 != voyage_id or key.1 == writer.id or is_counted(one, key) == is_counted(other, key)
+
+  claim identical(
+    for_writer(one, voyage_id, crew, writer),
+    for_writer(other, voyage_id, crew, writer),
+  )
+
+  rest = in_turn(crew, writer.id)
+  filter_same(
+    rest,
+    it => not one.notes.has((voyage_id, it.id, writer.id)),
+    it => not other.notes.has((voyage_id, it.id, writer.id)),
+  )
+  prove every it in rest {
+    identical(
+      candidate(one, voyage_id, crew, it, writer.watch_id),
+      candidate(other, voyage_id, crew, it, writer.watch_id),
+    )
+  } by {
+    candidate_is_the_same(one, other, key, voyage_id, crew, it, writer.watch_id)
+  }
+
+  unwritten = rest.filter(it => not one.notes.has((voyage_id, it.id, writer.id)))
+  map_same(
+    unwritten,
+    it => candidate(one, voyage_id, crew, it, writer.watch_id),
+    it => candidate(other, voyage_id, crew, it, writer.watch_id),
+  )
+  prove identical(
+    candidates(one, voyage_id, crew, writer),
+    candidates(other, voyage_id, crew, writer),
+  )
+}
+
+proof fn candidate_is_the_same(
+  one: State,
+  other: State,
+  key: NoteKey,
+  voyage_id: Str,
+  crew: [Shipmate],
+  shipmate: Shipmate,
+  watch_id: Str,
+) {
+  require state.differ_only_at(one, other, key)
+  require key.0 != voyage_id
+    or key.1 != shipmate.id
+    or is_counted(one, key) == is_counted(other, key)
+
+  claim identical(
+    candidate(one, voyage_id, crew, shipmate, watch_id),
+    candidate(other, voyage_id, crew, shipmate, watch_id),
+  )
+
+  filter_same(
+    crew,
+    it => is_counted(one, (voyage_id, shipmate.id, it.id)),
+    it => is_counted(other, (voyage_id, shipmate.id, it.id)),
+  )
+}
