@@ -56,6 +56,20 @@ export query notes(user: User, db: State, voyage_id: Text, tray: Tray) -> List<R
     .sorted_by(note => (copy note.about.name, copy note.writer.name))
 }
 
+// The note has the words that the officer read, and this verdict. No other note has changed.
+spec fn is_decided(
+  before: State,
+  after: State,
+  voyage_id: Str,
+  shown: ReadNote,
+  verdict: Verdict,
+) -> Bool {
+  key: NoteKey = (voyage_id, shown.about.id, shown.writer.id)
+  access.saved_words(after, key) == shown.reading.text
+    and after.notes.row(key)?.verdict == verdict
+    and after.notes.differs_only_at(before.notes, key)
+}
+
 fn decide(edit db: State, user: User, voyage_id: Str, seen: Seen<ReadNote>, verdict: Verdict) {
   _ = access.officer(db, user, voyage_id)
   key: NoteKey = (voyage_id, seen.value.about.id, seen.value.writer.id)
@@ -72,6 +86,8 @@ fn decide(edit db: State, user: User, voyage_id: Str, seen: Seen<ReadNote>, verd
 }
 
 export mutation approve(user: User, edit db: State, voyage_id: Text, seen: Seen<ReadNote>) {
+  claim if succeeds { is_decided(old db, db, voyage_id, seen.value, :approved) }
+
   decide(edit db, user, voyage_id, seen, :approved)
 }
 
@@ -82,5 +98,9 @@ export mutation send_back(
   seen: Seen<ReadNote>,
   advice: Advice,
 ) {
+  claim if succeeds {
+    is_decided(old db, db, voyage_id, seen.value, :sent_back(Private(seen.value.writer.id, advice)))
+  }
+
   decide(edit db, user, voyage_id, seen, :sent_back(Private(seen.value.writer.id, advice)))
 }

@@ -47,6 +47,14 @@ export mutation send(
   about_id: Text,
   change: Edit<NoteText?>,
 ) -> NoteText? {
+  // The words go on the page of the shipmate whom the writer chose, and nowhere else.
+  spec key = (voyage_id, about_id, user.id)
+  claim if succeeds {
+    result is not none
+      and access.saved_words(db, key) == result
+      and db.notes.differs_only_at(old db.notes, key)
+  }
+
   writer = access.trainee(db, user, voyage_id)
   saved = note_to_change(db, user, writer, about_id)
   text = change.over(saved.text) else fail calls.invalid("Write a few words first.")
@@ -65,6 +73,11 @@ export mutation withdraw(
   about_id: Text,
   seen: Seen<NoteText?>,
 ) {
+  spec key = (voyage_id, about_id, user.id)
+  claim if succeeds {
+    db.notes.row(key) is none and db.notes.differs_only_at(old db.notes, key)
+  }
+
   writer = access.trainee(db, user, voyage_id)
   seen.check_unchanged(note_to_change(db, user, writer, about_id).text)
   db.notes.remove(key_of(writer, about_id))
