@@ -1,12 +1,18 @@
 // Plays made-up voyages against the real server, and compares each step with a plain model of
-// NOTES.md. The model shares no code with the server.
+// NOTES.md. The model shares no code with the server. The same five trainees are aboard two
+// voyages, in different watches, so anything that crosses from one to the other shows.
+import calls { Edit, Seen }
 import server/scenarios
 import ./main { play }
 import ./pages
+import ./people
 import ./progress
 import ./review
-import ./sailing { Sailing, ready_voyage }
-import ./suggestions { suggested }
+import ./sailing { Sailing, empty_voyage, set_sail }
+import ./state { NoteText }
+import ./writing
+import ./access
+import ./voyages
 
 table Person | label: Str {
   ann        | "Ann"
@@ -25,40 +31,34 @@ type Mark = waiting | approved | sent_back
 
 type Step =
   | write(writer: Person, about: Person)
+  | send_again(writer: Person, about: Person)
+  | withdraw(writer: Person, about: Person)
   | approve(writer: Person, about: Person)
   | send_back(writer: Person, about: Person)
   | move(person: Person, to: Watch?)
+  | promote(person: Person)
   | open
+
+// ## The model of one voyage
+
+data ModelNote { text: NoteText, mark: Mark }
 
 type Model {
   watches: Map<Person, Watch>,
-  notes: Map<(Person, Person), Mark>,
+  notes: Map<(Person, Person), ModelNote> = Map(),  // by writer, and whom it's about
   is_open: Bool = false,
-}
-
-// This is `ready_voyage`, whose pages have just enough, so that any step may tip one.
-fn first_model() -> Model {
-  var model = Model { watches: Map(), notes: Map() }
-  pages: [(Person, Watch, [Person; 3])] = [
-    (:ann, :fore, [:bo, :cy, :di]),
-    (:bo, :fore, [:ann, :cy, :di]),
-    (:cy, :fore, [:bo, :di, :ed]),
-    (:di, :main, [:ann, :bo, :ed]),
-    (:ed, :main, [:ann, :cy, :di]),
-  ]
-
-  for (about, watch, writers) in pages {
-    model.watches[about] = watch
-    for writer in writers { model.notes[(writer, about)] = :approved }
-  }
-
-  model
 }
 
 fn Model.aboard(self) -> List<Person> { Person.all.filter(it => @watches.has(it)) }
 
+fn Model.mark(self, writer: Person, about: Person) -> Mark? { @notes.get((writer, about))?.mark }
+
+fn Model.text(self, writer: Person, about: Person) -> NoteText? {
+  @notes.get((writer, about))?.text
+}
+
 fn Model.writers(self, about: Person, marks: [Mark]) -> List<Person> {
-  @aboard().filter(writer => @notes.get((writer, about)) is some(mark) and marks.has(mark))
+  @aboard().filter(writer => @mark(writer, about) is some(mark) and marks.has(mark))
 }
 
 fn Model.is_complete(self, about: Person) -> Bool {
@@ -71,22 +71,38 @@ fn Model.is_ready(self) -> Bool {
   not @aboard().is_empty() and @aboard().all(it => @is_complete(it))
 }
 
-// A step is skipped if there's no such note for the officer to decide on.
-fn Model.mark_in_tray(self, writer: Person, about: Person) -> Mark? {
-  if @watches.has(writer) and @watches.has(about) { @notes.get((writer, about)) } else { none }
+fn Model.are_shipmates(self, one: Person, other: Person) -> Bool {
+  one != other and @watches.has(one) and @watches.has(other)
+}
+
+fn Model.may_change(self, writer: Person, about: Person) -> Bool {
+  @are_shipmates(writer, about) and not (@is_open and @mark(writer, about) == :approved)
+}
+
+// An officer can only decide on a note that's in one of their trays.
+fn Model.can_try(self, step: Step) -> Bool {
+  step is not (:approve(writer, about) | :send_back(writer, about))
+    or (@are_shipmates(writer, about) and @notes.has((writer, about)))
 }
 
 // Returns the model after the step, or none if the step should be refused.
-fn Model.after(self, step: Step) -> Model? {
+fn Model.after(self, step: Step, new_text: NoteText) -> Model? {
   var next = copy self
   match step {
     :write(writer, about) => {
-      if writer == about or not @watches.has(writer) or not @watches.has(about) { return none }
-      if @is_open and @notes.get((writer, about)) == :approved { return none }
-      next.notes[(writer, about)] = :waiting
+      if not @may_change(writer, about) { return none }
+      next.notes[(writer, about)] = ModelNote { text: new_text, mark: :waiting }
     }
-    :approve(writer, about) => next.notes[(writer, about)] = :approved
-    :send_back(writer, about) => next.notes[(writer, about)] = :sent_back
+    :send_again(writer, about) => {
+      if not @may_change(writer, about) or not @notes.has((writer, about)) { return none }
+      if @mark(writer, about) == :sent_back { next.set_mark(writer, about, :waiting) }
+    }
+    :withdraw(writer, about) => {
+      if not @may_change(writer, about) { return none }
+      _ = next.notes.swap_remove((writer, about))
+    }
+    :approve(writer, about) => next.set_mark(writer, about, :approved)
+    :send_back(writer, about) => next.set_mark(writer, about, :sent_back)
     :move(person, to) => {
       if @is_open and @watches.get(person) != to { return none }
       if to is some(watch) {
@@ -95,11 +111,30 @@ fn Model.after(self, step: Step) -> Model? {
         _ = next.watches.swap_remove(person)
       }
     }
+    :promote(_) => {}  // They're still a trainee on both voyages.
     :open => next.is_open = true
   }
 
   if next.is_open and not next.is_ready() { none } else { next }
 }
+
+fn Model.set_mark(edit self, writer: Person, about: Person, mark: Mark) {
+  edit note = @notes.get((writer, about)) else panic("there's no such note")
+  note.mark = mark
+}
+
+// ## The server beside it
+
+// A voyage on the server, and its model. `ids` has each trainee's id.
+type Pair { voyage: Sailing, ids: Map<Person, Text>, model: Model, steps_taken: Int = 0 }
+
+fn Pair.new(take voyage: Sailing, fore_watch: [Person]) -> Pair {
+  ids = Map.of(Person.all, it => (it, voyage.id_of(it.label)))
+  watches = Map.of(Person.all, it => (it, if fore_watch.has(it) { Watch.fore } else { Watch.main }))
+  Pair { voyage, ids, model: Model { watches } }
+}
+
+fn Pair.id(self, person: Person) -> Text { @ids.get(person) else panic("everyone has an id") }
 
 table tray(mark: Mark?) -> review.Tray {
   some(:approved)  => :approved
@@ -107,52 +142,161 @@ table tray(mark: Mark?) -> review.Tray {
   else             => :waiting
 }
 
-fn perform(voyage: Sailing, model: Model, step: Step, number: Int) {
+// What a writer has seen comes from the model, so that it's the mutation that has to refuse them.
+fn Pair.send(self, writer: Person, about: Person, text: NoteText?) {
+  change = Edit.of(@model.text(writer, about), text)
+  _ = @voyage.trainee(writer.label).send(Server.writing.send(@voyage.id, @id(about), change))
+}
+
+fn Pair.perform(self, step: Step, new_text: NoteText) {
   match step {
-    :write(writer, about) => voyage.write(writer.label, about.label, "Note {number}")
+    :write(writer, about) => @send(writer, about, new_text)
+    :send_again(writer, about) => @send(writer, about, @model.text(writer, about))
+    :withdraw(writer, about) => {
+      seen = Seen.of(@model.text(writer, about))
+      @voyage.trainee(writer.label).send(Server.writing.withdraw(@voyage.id, @id(about), seen))
+    }
     :approve(writer, about) => {
-      seen = voyage.read(writer.label, about.label, tray(model.mark_in_tray(writer, about)))
-      voyage.officer.send(Server.review.approve(voyage.id, seen))
+      seen = @voyage.read(writer.label, about.label, tray(@model.mark(writer, about)))
+      @voyage.officer.send(Server.review.approve(@voyage.id, seen))
     }
     :send_back(writer, about) =>
-      voyage.send_back(writer.label, about.label, tray(model.mark_in_tray(writer, about)))
-    :move(person, to) => voyage.move(person.label, to?.label)
-    :open => voyage.open_book()
+      @voyage.send_back(writer.label, about.label, tray(@model.mark(writer, about)))
+    :move(person, to) => @voyage.move(person.label, to?.label)
+    :promote(person) => @voyage.officer.send(Server.people.set_role(@id(person), :officer))
+    :open => @voyage.open_book()
   }
 }
 
-fn check_trainee(voyage: Sailing, model: Model, person: Person) {
-  page = voyage.trainee(person.label).send(Server.pages.mine(voyage.id))
-  expect (page is not none) == model.is_open
-  if page is some(shown) {
-    signatures = shown.notes.map(note => copy note.writer.name)
-    expect signatures == model.writers(person, [:approved]).map(writer => Text(writer.label))
+fn Pair.play(edit self, step: Step) {
+  if not @model.can_try(step) { return }
+  @steps_taken += 1
+  new_text = NoteText.of("Note {@steps_taken} of {@voyage.id}") else panic("that's a fair note")
+  if @model.after(step, new_text) is some(next) {
+    @perform(step, new_text)
+    @model = next
+  } else {
+    // A 500 would mean that only `State.rules` had stopped it.
+    expect @perform(step, new_text) fails e and e.kind is :invalid | :forbidden | :not_found
   }
+}
 
-  unwritten =
-    model.aboard().filter(about => about != person and not model.notes.has((person, about)))
-  offered = suggested(voyage, person.label)
-  expect offered.size == min(3, unwritten.size)
-  counts = Map.of(unwritten, it => (Text(it.label), model.writers(it, [:waiting, :approved]).size))
+fn Pair.check_progress(self) {
+  shown = @voyage.officer.send(Server.progress.of_book(@voyage.id))
+  expect shown.is_ready == @model.is_ready() and shown.pages.size == @model.aboard().size
+  for person in @model.aboard() {
+    page =
+      shown.pages.first_where(it => it.trainee.id == @id(person)) else panic("they have no row")
+    expect page.gaps.is_empty() == @model.is_complete(person)
+    expect page.approved == @model.writers(person, [:approved]).size
+    expect page.waiting == @model.writers(person, [:waiting]).size
+  }
+}
+
+fn Pair.check_page(self, person: Person) {
+  page = @voyage.trainee(person.label).send(Server.pages.mine(@voyage.id))
+  expect (page is not none) == @model.is_open
+  if page is some(shown) {
+    expect shown.notes.map(note => (copy note.writer.name, copy note.text))
+      == @model.writers(person, [:approved])
+        .map(writer => (Text(writer.label), Text(@model.text(writer, person) else "")))
+  }
+}
+
+table mark_of(status: access.Status?) -> Mark? {
+  some(:waiting)      => :waiting
+  some(:approved)     => :approved
+  some(:sent_back(_)) => :sent_back
+  none                => none
+}
+
+fn Pair.check_desk(self, person: Person) {
+  desk = @voyage.trainee(person.label).send(Server.writing.desk(@voyage.id))
+  shipmates = @model.aboard().filter(it => it != person)
+  expect desk.entries
+      .sorted_by(it => copy it.shipmate.name)
+      .map(it => (copy it.shipmate.id, mark_of(it.status)))
+    == shipmates.map(it => (@id(it), @model.mark(person, it)))
+
+  unwritten = shipmates.filter(about => not @model.notes.has((person, about)))
+  counts = Map.of(unwritten, it => (@id(it), @model.writers(it, [:waiting, :approved]).size))
+  offered = desk.suggested.map(it => copy it.id)
+  expect offered.size == min(3, unwritten.size) and Set.of(offered).size == offered.size
+  expect offered.all(id => counts.has(id))
   if offered.first() is some(first) { expect counts.get(first) == counts.values().min() }
 }
 
-test "the server does what a plain model does" (steps: [Step; 16]) with scenarios {
-  set_time_limit(2m)
-  play(() => {
-    voyage = ready_voyage()
-    var model = first_model()
-    for number, step in steps {
-      if step is :approve(writer, about) | :send_back(writer, about) {
-        if model.mark_in_tray(writer, about) is none { continue }
-      }
+fn Pair.check_trainees(self) {
+  for person in Person.all {
+    client = @voyage.trainee(person.label)
+    is_listed = client.send(Server.voyages.list()).any(it => it.id == @voyage.id)
+    expect is_listed == @model.watches.has(person)
+    if is_listed {
+      @check_page(person)
+      @check_desk(person)
+    } else {
+      expect client.send(Server.pages.mine(@voyage.id)) fails e and e.kind is :not_found
+    }
+  }
+}
 
-      expected = model.after(step)
-      expect (perform(voyage, model, step, number) fails _) == (expected is none)
-      if expected is some(next) { model = next }
-      expect voyage.officer.send(Server.progress.of_book(voyage.id)).is_ready == model.is_ready()
+// ## The test
+
+// Made-up steps would seldom fill a book by themselves.
+type Start = blank | one_approval_short | ready | open_with_spare_notes
+
+// These are just enough on either voyage, so that any step may tip a page.
+const just_enough: [(Person, [Person; 3])] = [
+  (:ann, [:bo, :cy, :di]),
+  (:bo, [:ann, :cy, :di]),
+  (:cy, [:bo, :di, :ed]),
+  (:di, [:ann, :bo, :ed]),
+  (:ed, [:ann, :cy, :di]),
+]
+
+fn steps_to(start: Start) -> List<Step> {
+  var steps = List<Step>()
+  if start is :blank { return steps }
+  for (about, writers) in just_enough {
+    for writer in writers {
+      steps.extend([:write(writer, about), :approve(writer, about)])
+    }
+  }
+
+  if start is :one_approval_short { _ = steps.pop() }
+  if start is :open_with_spare_notes {
+    steps.extend([:write(:ed, :ann), :approve(:ed, :ann), :write(:ed, :bo), :approve(:ed, :bo)])
+    steps.extend([:write(:ann, :cy), :open])
+  }
+
+  steps
+}
+
+fn two_voyages() -> [Pair; 2] {
+  first = set_sail()
+  var second = empty_voyage("Second voyage")
+  second.clients = first.clients
+  second.add("Fore Watch", "Ann ann@example.com\nDi di@example.com")
+  second.add("Main Watch", "Bo bo@example.com\nCy cy@example.com\nEd ed@example.com")
+  [Pair(first, [:ann, :bo, :cy]), Pair(second, [:ann, :di])]
+}
+
+type Which = first | second
+
+test "the server does what a plain model does" (starts: [Start; 2], steps: [(Which, Step); 32])
+    with scenarios {
+  set_time_limit(5m)
+  play(() => {
+    var pairs = two_voyages()
+    for i, start in starts {
+      for step in steps_to(start) { pairs[i].play(step) }
     }
 
-    for person in model.aboard() { check_trainee(voyage, model, person) }
+    for (which, step) in steps {
+      pairs[Int(which)].play(step)
+      for pair in pairs { pair.check_progress() }
+    }
+
+    for pair in pairs { pair.check_trainees() }
   })
 }
