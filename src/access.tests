@@ -9,12 +9,26 @@ import ./people { invited }
 import ./review
 import ./sailing { Sailing, empty_voyage, ready_voyage, set_sail }
 import ./writing
+import ./crew
+import ./book
 
-// This fails if a user can see or change what's another's, or use what's only for staff. It finds
-// each export by itself. If the app is meant to share something, list that here.
-test "each route keeps users apart" with scenarios {
+// These fail if a user can see or change what's another's, or use what's only for staff. They find
+// each export by themselves. If the app is meant to share something, list that in both.
+//
+// Each leaves one route to the other. A page has nothing to show until the set-up has approved its
+// notes, and a set-up that does that stops the test from trying an approval of its own.
+test "each route keeps users apart while the book is being written" with scenarios {
   set_time_limit(5m)
-  access_test.run(play, set_up_users, [:shared("/_calls/reset/*")])
+  access_test.run(play, set_up_writers, [
+    :shared("/_calls/reset/*"), :untested("/_calls/pages/mine"),
+  ])
+}
+
+test "each route keeps users apart once the book is open" with scenarios {
+  set_time_limit(5m)
+  access_test.run(play, set_up_readers, [
+    :shared("/_calls/reset/*"), :untested("/_calls/review/approve"),
+  ])
 }
 
 // ## Secrets
@@ -23,6 +37,14 @@ test "each route keeps users apart" with scenarios {
 
 fn note_call(voyage: Sailing, about: Str, text: NoteText) -> calls.ExportCall<NoteText?> {
   Server.writing.send(voyage.id, voyage.id_of(about), Edit.of(none, text))
+}
+
+// With a whole crew's ids, a test can't try every combination of these arguments by itself.
+fn ask_about(voyage: Sailing, asker: Str, about: Str) {
+  (client, about_id) = (voyage.trainee(asker), voyage.id_of(about))
+  _ = client.post_call(Server.writing.note(voyage.id, about_id))
+  _ = client.post_call(Server.pages.one(voyage.id, about_id))
+  for tray in review.Tray.all { _ = client.post_call(Server.review.notes(voyage.id, tray)) }
 }
 
 test "before the book opens, Ann can't tell whether anyone has written about her" with scenarios {
@@ -52,12 +74,7 @@ test "before the book opens, Ann can't tell whether her page is the one that's s
       outsiders: [voyage.trainee("Ann")],
       () => voyage.officer.post_call(approval),
     )
-
-    // With this many ids, the test can't try every combination by itself.
-    (ann, ann_id) = (voyage.trainee("Ann"), voyage.id_of("Ann"))
-    _ = ann.post_call(Server.writing.note(voyage.id, ann_id))
-    _ = ann.post_call(Server.pages.one(voyage.id, ann_id))
-    _ = ann.post_call(Server.review.notes(voyage.id, :approved))
+    ask_about(voyage, "Ann", "Ann")
   })
 }
 
@@ -78,19 +95,36 @@ test "once the book is open, Ann can't tell what's on Bo's page, even if she's p
     )
     voyage.approve("Ed", "Bo")
     voyage.open_book()
+
+    // Withdrawing needs an invitation that hasn't been accepted, which the test can't make up.
+    voyage.officer.send(Server.people.invite("Flo", "flo@example.com", :trainee))
+    withdrawal = Server.people.withdraw(people.id_of(voyage.officer, "flo"))
+    for name in ["Cy", "Ann"] {
+      _ = voyage.trainee(name).post_call(withdrawal)
+      ask_about(voyage, name, "Bo")
+    }
   })
 }
 
 test "only staff can tell what a member's email address is" with scenarios {
   set_time_limit(5m)
   two_worlds.run(play, worlds => {
-    (admin, (bo, _)) = (signed_in("admin"), invited("bo"))
+    var voyage = empty_voyage()
+    voyage.board("Fore Watch", ["Bo"])
+    (admin, bo) = (copy voyage.officer, voyage.trainee("Bo"))
     _ = worlds.secretly_either(
       owner: admin,
       outsiders: [bo, anonymous()],
-      () => admin.post_call(Server.people.invite("Ann", "ann@example.com", :trainee)),
-      () => admin.post_call(Server.people.invite("Ann", "amy@example.com", :trainee)),
+      () => admin.post_call(Server.people.invite("Flo", "flo@example.com", :trainee)),
+      () => admin.post_call(Server.people.invite("Flo", "fay@example.com", :trainee)),
     )
+
+    // The test can't make up a list of trainees. This one would tell which address has an account.
+    adding = Server.crew.add(voyage.id, voyage.watch_id("Main Watch"), "Flo flo@example.com")
+    for outsider in [bo, anonymous()] {
+      _ = outsider.post_call(adding)
+      _ = outsider.post_call(Server.book.open(voyage.id))
+    }
   })
 }
 
@@ -102,9 +136,13 @@ const only_for_admins = """
   /_calls/people/set_disabled
   """
 
+fn set_up_writers(name: Str) -> Customer { set_up_users(name, false) }
+
+fn set_up_readers(name: Str) -> Customer { set_up_users(name, true) }
+
 // This is called for each of two users, on one server. If the test can't make an export work, it
 // prints a line to add here, and a release waits for that.
-fn set_up_users(name: Str) -> Customer {
+fn set_up_users(name: Str, opens_book: Bool) -> Customer {
   var voyage = empty_voyage("The {name} voyage")
   crew: List<Text> = [name, "b-{name}", "c-{name}", "d-{name}"]
   voyage.board("Fore Watch", crew[..2])
@@ -113,8 +151,10 @@ fn set_up_users(name: Str) -> Customer {
   expect signed_out.post("/_calls/sign_out", "").status() == 204
   ((clerk, _), (leaver, leaver_id)) =
     (invited("clerk-{name}", :officer), invited("left-{name}", :officer))
-  for about in crew { voyage.fill(about, crew.filter(it => it != about)) }
-  voyage.open_book()
+  if opens_book {
+    for about in crew { voyage.fill(about, crew.filter(it => it != about)) }
+    voyage.open_book()
+  }
 
   // They sail again, so that there are notes that can still be changed.
   var next = empty_voyage("The next {name} voyage")

@@ -3,7 +3,7 @@ import test_tabs { css }
 import server/scenarios { wait }
 import ./main { play }
 import ./people { invited }
-import ./sailing { set_sail }
+import ./sailing { empty_voyage, set_sail }
 
 with scenarios
 
@@ -62,6 +62,27 @@ test "a trainee can't read the trays or decide on a note, even once they're prom
     expect trainee.send(Server.review.approve(voyage.id, seen)) fails e and e.kind is :forbidden
     expect trainee.send(Server.review.send_back(voyage.id, seen, "No")) fails e
       and e.kind is :forbidden
+  })
+}
+
+test "an officer of one voyage can't use it to decide on a note of their old one" {
+  play(() => {
+    var voyage = set_sail(), next = empty_voyage("Next voyage")
+    next.clients = voyage.clients
+    next.add("Fore Watch", "Bo bo@example.com\nCy cy@example.com")
+    voyage.write("Bo", "Cy", "On the first voyage")
+    next.write("Bo", "Cy", "On the next voyage")
+    voyage.officer.send(Server.people.set_role(voyage.id_of("Ann"), :officer))
+
+    // Both notes are from Bo about Cy.
+    (ann, old_note) = (voyage.trainee("Ann"), voyage.read("Bo", "Cy"))
+    expect ann.send(Server.review.approve(voyage.id, old_note)) fails e and e.kind is :forbidden
+    expect ann.send(Server.review.approve(next.id, old_note)) fails e
+      and e.code == "changed_elsewhere"
+    expect next.note("Bo", "Cy").status == :waiting
+
+    ann.send(Server.review.approve(next.id, next.read("Bo", "Cy")))
+    expect next.note("Bo", "Cy").status == :approved and voyage.note("Bo", "Cy").status == :waiting
   })
 }
 
