@@ -47,6 +47,12 @@ fn ask_about(voyage: Sailing, asker: Str, about: Str) {
   for tray in review.Tray.all { _ = client.post_call(Server.review.notes(voyage.id, tray)) }
 }
 
+// This needs an invitation that hasn't been accepted, which a test can't make up.
+fn try_withdrawing(voyage: Sailing, asker: Str) {
+  voyage.officer.send(Server.people.invite("Flo", "flo@example.com", :trainee))
+  _ = voyage.trainee(asker).post_call(Server.people.withdraw(people.id_of(voyage.officer, "flo")))
+}
+
 test "before the book opens, Ann can't tell whether anyone has written about her" with scenarios {
   set_time_limit(5m)
   two_worlds.run(play, worlds => {
@@ -95,14 +101,30 @@ test "once the book is open, Ann can't tell what's on Bo's page, even if she's p
     )
     voyage.approve("Ed", "Bo")
     voyage.open_book()
-
-    // Withdrawing needs an invitation that hasn't been accepted, which the test can't make up.
-    voyage.officer.send(Server.people.invite("Flo", "flo@example.com", :trainee))
-    withdrawal = Server.people.withdraw(people.id_of(voyage.officer, "flo"))
     for name in ["Cy", "Ann"] {
-      _ = voyage.trainee(name).post_call(withdrawal)
+      try_withdrawing(voyage, name)
       ask_about(voyage, name, "Bo")
     }
+  })
+}
+
+// privacy.stet doesn't cover the voyages where she's an officer, or her list of voyages.
+test "being an officer of another voyage tells Ann nothing about notes on her own" with scenarios {
+  set_time_limit(5m)
+  is_taken_off = each(false, true)
+  two_worlds.run(play, worlds => {
+    var voyage = empty_voyage()
+    voyage.board("Fore Watch", ["Ann", "Bo"])
+    _ = empty_voyage("Next voyage")
+    voyage.officer.send(Server.people.set_role(voyage.id_of("Ann"), :officer))
+    (bo, note) = (voyage.trainee("Bo"), note_call(voyage, "Ann", "You were brave."))
+    _ = worlds.secretly(
+      owner: voyage.officer,
+      outsiders: [voyage.trainee("Ann")],
+      () => bo.post_call(note),
+    )
+    if is_taken_off { voyage.move("Ann", none) }
+    try_withdrawing(voyage, "Ann")
   })
 }
 

@@ -52,6 +52,19 @@ test "staff can't give a role, or change their equals or an admin" with scenario
   })
 }
 
+test "an officer can't change another's role by inviting them again, or withdraw them"
+    with scenarios {
+  play(() => {
+    ((ann, _), admin) = (invited("ann", :officer), signed_in("admin"))
+    role: Role = each(:officer, :admin)
+    admin.send(Server.people.invite("bo", "bo@example.com", role))
+    expect ann.send(Server.people.invite("bo", "bo@example.com", :trainee)) fails e
+      and e.kind is :forbidden
+    expect ann.send(Server.people.withdraw(id_of(admin, "bo"))) fails e and e.kind is :forbidden
+    expect admin.send(Server.people.list()).any(it => it.name == "bo" and it.role == role)
+  })
+}
+
 test "an admin can disable another, even the first, but not themselves" with scenarios {
   play(() => {
     ((ann, ann_id), first) = (invited("ann", :admin), signed_in("admin"))

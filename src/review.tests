@@ -1,9 +1,11 @@
+import calls { Edit }
 import tasks
 import test_tabs { css }
 import server/scenarios { wait }
 import ./main { play }
 import ./people { invited }
 import ./sailing { empty_voyage, set_sail }
+import ./writing
 
 with scenarios
 
@@ -44,6 +46,27 @@ test "of two officers who decide at once, one is told that the other has" {
 
       expect replies.count(reply => reply.status() == 200) == 1
       expect (voyage.note("Ann", "Bo").status == :approved) == (replies[0].status() == 200)
+    })
+  })
+}
+
+test "words that change just as they're approved are left waiting" {
+  play(() => {
+    var voyage = empty_voyage()
+    voyage.board("Fore Watch", ["Ann", "Bo"])
+    voyage.write("Ann", "Bo", "Thank you.")
+    approval = Server.review.approve(voyage.id, voyage.read("Ann", "Bo"))
+    change =
+      Server.writing.send(voyage.id, voyage.id_of("Bo"), Edit.of("Thank you.", "Something unkind"))
+    simulate(only: [], () => {
+      replies = tasks.map_index(2, i => match i {
+        0 => voyage.officer.post_call(approval)
+        else => voyage.trainee("Ann").post_call(change)
+      })
+
+      expect replies[0].status() == 200 or replies[0].contains("changed_elsewhere")
+      saved = voyage.note("Ann", "Bo")
+      expect saved.text == "Something unkind" and saved.status == :waiting
     })
   })
 }
