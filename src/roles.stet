@@ -11,6 +11,12 @@ pub table Role.rank(self) -> Int {
   :admin   => 5
 }
 
+// The rules, the claims and the code all go by these ranks, so none of them would notice a slip
+// here. A new account's rank is 0.
+pub proof fn ranks_are_in_order() {
+  claim 0 == Role.trainee.rank() < Role.officer.rank() < Role.admin.rank()
+}
+
 pub fn with_rank(rank: Int) -> Role {
   Role.all.filter(role => role.rank() <= rank).max_by(role => role.rank()) else :trainee
 }

@@ -3,7 +3,7 @@ import calls { Edit }
 import server/backend { Tx, User }
 import ./access
 import ./review
-import ./state { State, Voyage }
+import ./state { NoteKey, State, Voyage }
 
 pub type Details = state.VoyageDetails
 
@@ -66,6 +66,11 @@ export mutation update(user: User, edit db: State, id: Text, change: Edit<Detail
 
 // For a voyage that was started by mistake. Its trainees keep their accounts.
 export mutation delete(user: User, edit db: State, id: Text) {
+  // Nobody's words are lost with it.
+  claim if succeeds {
+    every key: NoteKey { key.0 != id or old db.notes.row(key) is none }
+  }
+
   voyage = access.officer(db, user, id).voyage
   if voyage.is_open or db.notes.count_under(id) > 0 {
     fail calls.invalid("Trainees have written notes for this voyage, so it can't be deleted.")
