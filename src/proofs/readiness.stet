@@ -13,8 +13,6 @@ pub proof fn writers_are_the_same(
 
   claim identical(writers_for(one, voyage_id, about_id), writers_for(other, voyage_id, about_id))
 
-  prove identical(trainee_ids(one, voyage_id), trainee_ids(other, voyage_id))
-
   filter_same(
     trainee_ids(one, voyage_id),
     id => id != about_id and one.is_approved((voyage_id, about_id, id)),

@@ -19,11 +19,6 @@ pub proof fn are_the_same(
   )
 
   rest = in_turn(crew, writer.id)
-  filter_same(
-    rest,
-    it => not one.notes.has((voyage_id, it.id, writer.id)),
-    it => not other.notes.has((voyage_id, it.id, writer.id)),
-  )
   prove every it in rest {
     identical(
       candidate(one, voyage_id, crew, it, writer.watch_id),
