@@ -25,10 +25,10 @@ The brief is silent on these. Each has today's answer.
 ### Notes
 - Nobody can read a note about themselves before the book opens, or tell whether there is one.
 - A trainee never sees anyone else's page, or any note about someone else but the one that they wrote.
-- A page shows only approved notes.
+- A page shows only approved notes, and all of those that count toward opening the book.
 - Only its writer can write, change or withdraw a note. An officer never changes its words.
 - Nobody writes about themselves, or about someone who isn't their shipmate.
-- Only an officer approves a note, and only the words that they read. A note that's changed has to be approved again.
+- Only an officer approves a note, and only the words that they read. A note that's changed has to be approved again, and nobody but its writer or an officer can cost it its approval.
 
 ### Suggestions
 - The shipmate who is suggested first has the fewest notes, of those that the writer hasn't written about.
@@ -43,7 +43,7 @@ The brief is silent on these. Each has today's answer.
 - An officer adds a trainee by name and email address, which invites them if they have no account. Up to 100 can be pasted in at once, and if any line is refused, nobody is added. A trainee needs a page whether or not they ever sign in. An officer's account can't be added as a trainee.
 - An invitation can't be withdrawn while its trainee is aboard a voyage. It can be sent again.
 - No two trainees aboard have the same name, and no two watches do.
-- A trainee who is taken off a voyage can't see it. Notes by and about them are set aside, and count again if they're put back.
+- A trainee who is taken off a voyage can't see it, even if they're promoted later. Notes by and about them are set aside, and count again if they're put back.
 - A new voyage has Fore, Main and Mizzen watches. Names can still be corrected once the book is open.
 - Only an empty watch can be removed, and only a voyage with no notes can be deleted.
 - The arrival date is only a countdown. Nothing opens or locks when it passes.

@@ -15,33 +15,48 @@ Sign in at http://127.0.0.1:8081, start a voyage, and add at least two trainees 
     stet test --scripts       # runs the tests, and the scripts in test/, which need Python 3 and Chromium
 
 ## What's proved
-These hold for every change that the server can make, and are also checked as each is saved:
+**What's saved.** These hold for every change that the server can make, and are also checked as each is saved:
 - The book only opens when it has trainees, and each has approved notes from three different shipmates, including one in their own watch and one outside it.
-- An open book stays open with the same crew, and none of its pages ever falls short of that.
+- An open book stays open with the same crew, and none of its pages ever falls short of that. Only an officer can take a note off an open page, even one that the page could spare.
 - Only its writer can write, change or withdraw a note, and it's about another trainee who is aboard.
-- Only an officer approves a note or sends it back, and a note whose words change is waiting again.
+- Only an officer approves a note or sends it back, and a note whose words change is waiting again. Nobody else but its writer can undo that decision.
 - Only officers change a voyage or its crew, and never one that they were a trainee on.
 
-Only one function can look inside a saved note, and for that function it's proved that:
-- Nobody gets a note about themselves before the book opens, or one that isn't approved.
-- A voyage's trainee gets only the notes about them and the ones that they wrote, even if they've since become an officer.
-- Nobody gets anything unless they're an officer or are aboard.
+**Who reads a note.** Only one function can look inside a saved note. It gives the saved words, verdict and advice to just these people:
+- Its writer, while they're aboard.
+- The trainee that it's about, while they're aboard, once it's approved and the book is open.
+- The voyage's officers. Someone who has been its trainee is never one, even if they were taken off and then promoted.
 
-The function that picks the first suggestion is proved to take a shipmate with the lowest count. Listing the shipmates, counting their notes and showing that pick first are only tested.
+**What a trainee can tell.** Take any note that a trainee may not read. Whether it exists, what it says and what an officer made of it make no difference to their page, their desk, their list of voyages, or what they're told when they read, send or withdraw a note. There's one exception, which the brief asks for: suggestions follow whether a note about a *shipmate* counts. The officers' calls for trays, counts, pages, decisions, opening and deleting refuse them, in words that don't depend on any note.
 
-The proofs take Stet's store and accounts on trust.
+**What's sent and done.**
+- Once the book is open, a trainee who asks gets their own page. It has each approved note about them from a shipmate who is aboard, once, in its writer's words and with their name and watch, and no other note. So the page that's sent is never short. The pages that an officer prints have the same notes, and leave out nobody.
+- The desk only suggests shipmates whom the writer hasn't written about. If there's one, it suggests somebody, and the first has the fewest notes that are waiting or approved.
+- An officer's decision is only saved on the words that they read. Deciding, sending or withdrawing changes that one note and no other.
+- An officer can always open a book that's ready. A voyage that has notes is never deleted.
+
+**Where the proofs stop.**
+- They end at the server's replies. That the screens show those, and send back what the officer read, is only tested.
+- They take Stet's store and accounts on trust, and know a person by their account. They say nothing of a call that panics, or of how long one takes.
+- That no open page is short follows from a new server, one change at a time. It isn't checked again on data that another release has saved.
+- "What a trainee can tell" covers the calls that src/privacy.stet makes. It leaves out the calls about crews, watches, accounts and a voyage's details. For a trainee who has been promoted, it also leaves out their list of voyages, and their calls as an officer of another voyage. Tests compare those replies with a note and without one.
+
+## What's checked as it runs
+- Only an officer sets someone else's name. That's checked at each change, and isn't proved.
+- Each note is saved under its writer's id. That's proved of every change, and checked on all the notes when a new release starts, since the proofs that a reader gets their notes rest on it.
 
 ## What's only tested
-- That what's allowed works, and that a page shows all of its approved notes.
-- That a trainee can't tell whether anyone has written about them. Who wrote about whom isn't stored as private, so tests compare every reply with a note and without one.
-- That an officer's decision is refused if the note has changed since they read it.
-- Every screen, accounts and invitations, races, lost replies and a restart.
+- That a fair note, decision or change of crew is accepted, and that a refusal says why. A plain model plays made-up steps on two voyages with the same trainees, from a blank book to an open one.
+- How a tie between suggestions is broken, and which two follow the first.
+- What's in an officer's trays, and the counts that they're shown.
+- That every export refuses a visitor or a trainee who may not use it, and who may change an account.
+- Every screen, accounts and invitations, lost replies, a restart, and three races in a few orders each.
 - A crew of 48 who all write about each other, on the built server.
 
 Whoever runs the server can read the notes in its data folder.
 
 ## Finding your way
-Start with src/state.stet for the data, src/rules.stet and src/readiness.stet for the rules, and src/access.stet for who may see what. The other files in src/ export what the screens in site/src/ call. The tests' voyage is in src/sailing.tests.
+Start with src/state.stet for the data, src/rules.stet and src/readiness.stet for the rules, and src/access.stet for who may see what. src/privacy.stet proves that secrets are kept, with the lemmas in src/proofs/. The other files in src/ export what the screens in site/src/ call. The tests' voyage is in src/sailing.tests.
 
 The page uses Stet's look, data tables, dialogs, menus, tabs, toasts, avatars and icons. It leaves out extra/sortable for the watches, since that's for putting rows in order, and a watch has no order. A menu moves a trainee instead.
 
