@@ -170,3 +170,22 @@ test "Approve is stopped once if the words have changed on the officer's screen"
     expect voyage.note("Ann", "Bo").status == :waiting
   })
 }
+
+test "a note that arrives as the officer reaches for Approve isn't the one approved"
+    with test_tabs {
+  play(() => {
+    voyage = set_sail()
+    voyage.write("Bo", "Cy")
+    tab = voyage.officer.open_tab("/voyages/{voyage.id}/notes")
+    aim = tab.bounding_box("Approve Bo's note for Cy")
+    voyage.write("Ed", "Ann", "Something unkind")
+    wait(2s)
+
+    main = tab.bounding_box(css("main"))
+    tab.point_at(css("main"), aim.x - main.x + aim.width / 2.0, aim.y - main.y + aim.height / 2.0)
+    tab.pointer_down()
+    tab.pointer_up()
+    expect voyage.note("Ed", "Ann").status == :waiting
+    expect voyage.note("Bo", "Cy").status == :approved
+  })
+}
