@@ -39,6 +39,7 @@ The brief is silent on these. Each has today's answer.
 - Two more shipmates are offered after the first. For those, a page that the writer could help to complete comes before one that they couldn't.
 - Trainees are never shown how many notes anyone has.
 - An officer who sends a note back says why, in up to 300 characters, and only its writer and the officers see that. The writer can send it again, and an officer can still approve it.
+- No card moves while an officer has a tray on their screen. New or changed words get a card at the end, and a note that leaves the tray keeps its place, without its buttons, until they next open that tray.
 - Notes that are waiting don't hold the book shut. Trainees can still write after it opens, and a late note joins the page once it's approved. A writer can't change or withdraw a note that's in the open book.
 - An officer adds a trainee by name and email address, which invites them if they have no account. Up to 100 can be pasted in at once, and if any line is refused, nobody is added. A trainee needs a page whether or not they ever sign in. An officer's account can't be added as a trainee.
 - An invitation can't be withdrawn while its trainee is aboard a voyage. It can be sent again.

@@ -158,16 +158,39 @@ test "a note is sent back with advice, and its writer sends it again" with test_
   })
 }
 
-test "Approve is stopped once if the words have changed on the officer's screen" with test_tabs {
+test "words that change on the officer's screen get a new card, and the old one approves nothing"
+    with test_tabs {
   play(() => {
     voyage = set_sail()
     voyage.write("Ann", "Bo")
     tab = voyage.officer.open_tab("/voyages/{voyage.id}/notes")
+    tab.focus("Approve Ann's note for Bo")
     voyage.write("Ann", "Bo", "Something unkind")
     wait(2s)
-    tab.click("Approve Ann's note for Bo")
-    expect tab.has_text(css("body"), "has changed since")
+    tab.press("enter")
     expect voyage.note("Ann", "Bo").status == :waiting
+    expect tab.texts(css(".words")) == ["Ann thanks Bo.", "Something unkind"]
+    expect tab.texts(css(".gone .badge")) == ["Changed by someone else"]
+  })
+}
+
+test "a card says what the officer decided, until its note comes back" with test_tabs {
+  play(() => {
+    voyage = set_sail()
+    for about in ["Bo", "Cy"] { voyage.write("Ann", about) }
+    tab = voyage.officer.open_tab("/voyages/{voyage.id}/notes")
+    for step in ["Approve Ann's note for Bo", "Send back Ann's note for Cy"] { tab.click(step) }
+    tab.type("What should they change?", "Say more.")
+    tab.click("Send it back")
+    expect tab.texts(css(".gone .badge")) == ["Approved", "Sent back"]
+    expect tab.is_visible("Nothing is waiting. New notes appear here as they're written.")
+
+    voyage.write("Ann", "Cy")
+    wait(2s)
+    expect tab.is_enabled("Approve Ann's note for Cy")
+    voyage.withdraw("Ann", "Cy")
+    wait(2s)
+    expect tab.texts(css(".gone .badge")) == ["Approved", "Changed by someone else"]
   })
 }
 

@@ -1,6 +1,7 @@
 // An officer reads the notes, and approves each or sends it back.
 import calls
 import icons { Icon }
+import router
 import widgets/dialog { Dialog }
 import widgets/tabs
 import ../../src/review { ReadNote, Tray }
@@ -13,8 +14,9 @@ table nothing_in(tray: Tray) -> Str {
   :approved  => "No note has been approved yet."
 }
 
-view ReviewScreen(id: Text, edit tray: Tray = :waiting) at "/voyages/{id}/notes" in OfficerLayout {
-  live notes = await Server.review.notes(id, @tray)
+// `tray` isn't an `edit` parameter, which would change before its notes had come.
+view ReviewScreen(id: Text, tray: Tray = :waiting) at "/voyages/{id}/notes" in OfficerLayout {
+  live notes = await Server.review.notes(id, tray)
 
   <title>"Notes"</title>
   <hgroup>
@@ -25,25 +27,49 @@ view ReviewScreen(id: Text, edit tray: Tray = :waiting) at "/voyages/{id}/notes"
     id="trays"
     aria-label="Notes"
     items={Tray.all}
-    selected={@tray}
-    on.select={@tray = value}
+    selected={tray}
+    on.select={router.replace("/voyages/{id}/notes?tray={value.name}")}
   >
     view label(each_tray) { {each_tray.title} }
   </tabs.Tabs>
   <tabs.Panel id="trays">
-    if @notes.is_empty() { <p class="empty">{nothing_in(@tray)}</p> }
-    for note in @notes key "{note.about.id} {note.writer.id}" {
-      <NoteCard voyage_id={id} note={note}/>
-    }
+    <Cards key={tray} voyage_id={id} notes={@notes}/>
+    if @notes.is_empty() { <p class="empty">{nothing_in(tray)}</p> }
   </tabs.Panel>
 }
 
-view NoteCard(voyage_id: Str, note: ReadNote) {
+// No card moves or changes its words while the tray is on the screen, or a press that was aimed at
+// one note could approve another, unread. So new words get a card at the end, and a note that
+// leaves the tray keeps its place.
+view Cards(voyage_id: Str, notes: [ReadNote]) {
+  var cards = Set.of(notes)
+  live in_tray = Set.of(notes)
+
+  task add_arrivals {
+    restart on @in_tray
+
+    for note in notes { @cards.add(note) }
+  }
+
+  for place, note in @cards key place {
+    <NoteCard voyage_id={voyage_id} note={note} is_in_tray={@in_tray.has(note)}/>
+  }
+}
+
+view NoteCard(voyage_id: Str, note: ReadNote, is_in_tray: Bool) {
   live decision = calls.deciding_on(note)
   live title = "{note.writer.name}'s note for {note.about.name}"
   var is_advising = false
+  var decided: Tray? = none
 
-  <article class="card paper stack" aria-label={@title}>
+  // Its writer or another officer can bring the same note back.
+  task forget_decision {
+    run while is_in_tray
+
+    @decided = none
+  }
+
+  <article class="card paper stack" class.gone={not is_in_tray} aria-label={@title}>
     <h2>"For {note.about.name}" <small class="muted">{note.about.watch}</small></h2>
     <p class="words">{note.reading.text}</p>
     if note.reading.status is :sent_back(advice) {
@@ -51,22 +77,37 @@ view NoteCard(voyage_id: Str, note: ReadNote) {
     }
     <div class="row">
       <p class="muted signature">"From {note.writer.name}, {note.writer.watch}"</p>
-      if note.reading.status is not :sent_back(_) {
-        <button aria-label="Send back {@title}" on.click={@is_advising = true}>
-          <Icon name={icons.undo_2}/>
-          "Send back"
-        </button>
-      }
-      if note.reading.status is not :approved {
-        <button
-          class="primary"
-          aria-label="Approve {@title}"
-          on.click={await Server.review.approve(voyage_id, @decision.seen)}
-        >
-          <Icon name={icons.check}/>
-          "Approve"
-        </button>
-      }
+      <div class="row end choices">
+        if note.reading.status is not :sent_back(_) {
+          <button
+            aria-label="Send back {@title}"
+            disabled={not is_in_tray}
+            on.click={@is_advising = true}
+          >
+            <Icon name={icons.undo_2}/>
+            "Send back"
+          </button>
+        }
+        if note.reading.status is not :approved {
+          <button
+            class="primary"
+            aria-label="Approve {@title}"
+            disabled={not is_in_tray}
+            on.click={
+              await Server.review.approve(voyage_id, @decision.seen)
+              @decided = :approved
+            }
+          >
+            <Icon name={icons.check}/>
+            "Approve"
+          </button>
+        }
+        if not is_in_tray {
+          <span class="badge" class.success={@decided == :approved}>
+            {@decided?.title else "Changed by someone else"}
+          </span>
+        }
+      </div>
     </div>
   </article>
   if @is_advising {
@@ -74,6 +115,7 @@ view NoteCard(voyage_id: Str, note: ReadNote) {
       <form
         on.submit={
           await Server.review.send_back(voyage_id, @decision.seen, form)
+          @decided = :sent_back
           @is_advising = false
         }
       >
