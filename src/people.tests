@@ -6,6 +6,7 @@ import ./people
 import ./reset
 import ./roles { Role }
 import ./sailing { empty_voyage }
+import ./pages
 
 // Returns someone whom the admin has invited, and their account's id.
 pub fn invited(name: Str, role: Role = :trainee) -> (TestClient, Text) {
@@ -83,5 +84,21 @@ test "an invitation isn't withdrawn from someone who is aboard a voyage" with sc
     voyage.move("Ann", none)
     voyage.officer.send(withdrawal)
     expect voyage.move("Ann", "Fore Watch") fails e and e.message.contains("has been withdrawn")
+  })
+}
+
+test "the notes about someone who is off a voyage count again, whatever is done to their invitation"
+    with scenarios {
+  play(() => {
+    var voyage = empty_voyage()
+    voyage.board("Fore Watch", ["Ann"])
+    voyage.add("Fore Watch", "Jo jo@example.com")
+    voyage.fill("Jo", ["Ann"])
+    voyage.move("Jo", none)
+    _ = voyage.officer.post_call(Server.people.withdraw(voyage.id_of("Jo")))
+
+    voyage.add("Fore Watch", "Jo jo@example.com")
+    printed = voyage.officer.send(Server.pages.all(voyage.id))
+    expect printed.flat_map(page => page.notes.map(note => copy note.text)) == ["Ann thanks Jo."]
   })
 }
