@@ -10,6 +10,7 @@ import server/compression
 import server/config
 import server/earlier_pages
 import server/http
+import server/members
 import server/private_rows
 import server/saved_state
 import ./access
@@ -20,6 +21,11 @@ import ./state { database }
 
 // Whatever is added later, only this one function can look inside a saved note.
 claim never uses private_rows.read_as except [access.read_note]
+
+// Only this one removes an account, and it's proved to spare any that has a page.
+claim never uses members.withdraw_invitation except [people.withdraw]
+claim never uses members.remove_account except [people.withdraw]
+claim never uses members.delete_account
 
 fn main() {
   system.private_file_modes()  // so that this machine's other users can't read what it saves

@@ -69,8 +69,20 @@ Invitation is backend.Change {
   }
 }
 
+// A page is filed under its trainee's account, so they could never get it back with a new one.
+spec fn has_page(db: State, voyage_id: Str, id: Str) -> Bool {
+  db.voyages.row(voyage_id) is not none
+    and db.trainees.row((voyage_id, id)) is some(trainee)
+    and (trainee.watch_id is not none
+      or any writer_id: Text { db.notes.row((voyage_id, id, writer_id)) is not none })
+}
+
 // Removes someone who hasn't accepted, which ends their link and frees their address.
 export mutation withdraw(staff: Staff, edit db: State, edit tx: Tx, id: Text) {
+  claim if succeeds {
+    every voyage_id: Text { not has_page(old db, voyage_id, id) }
+  }
+
   members.withdraw_invitation(edit tx, id, members.as_staff(staff), database)
 
   // A new invitation would make a new account, which could never read the page that this one has.
