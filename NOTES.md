@@ -42,7 +42,7 @@ The brief is silent on these. Each has today's answer.
 - No card moves while an officer has a tray on their screen. New or changed words get a card at the end, and a note that leaves the tray keeps its place, without its buttons, until they next open that tray.
 - Notes that are waiting don't hold the book shut. Trainees can still write after it opens, and a late note joins the page once it's approved. A writer can't change or withdraw a note that's in the open book.
 - An officer adds a trainee by name and email address, which invites them if they have no account. Up to 100 can be pasted in at once, and if any line is refused, nobody is added. A trainee needs a page whether or not they ever sign in. An officer's account can't be added as a trainee.
-- An invitation can't be withdrawn while its trainee is aboard a voyage. It can be sent again.
+- An invitation can't be withdrawn while its trainee is aboard a voyage or has notes about them, nor by someone who was their shipmate. It can be sent again, and disabling the account ends its link.
 - No two trainees aboard have the same name, and no two watches do.
 - A trainee who is taken off a voyage can't see it, even if they're promoted later. Notes by and about them are set aside, and count again if they're put back.
 - A new voyage has Fore, Main and Mizzen watches. Names can still be corrected once the book is open.

@@ -5,9 +5,10 @@
 // Nothing here sets a password or an address, since whoever can do that can sign in as anyone, and
 // read what's private to them. People choose their own passwords, by a link that's mailed to them.
 import calls
-import server/backend { After, Staff, Tx }
+import server/backend { After, Staff, Tx, User }
 import server/members
 import server/password_reset
+import ./access
 import ./account
 import ./account { UserName }
 import ./account_mail
@@ -77,6 +78,23 @@ spec fn has_page(db: State, voyage_id: Str, id: Str) -> Bool {
       or any writer_id: Text { db.notes.row((voyage_id, id, writer_id)) is not none })
 }
 
+// Only the voyage's officers may ask, or a promoted trainee could tell whether a shipmate has
+// notes.
+pub fn check_has_no_page(db: State, user: User, voyage_id: Str, id: Str) {
+  claim if succeeds { not has_page(db, voyage_id, id) }
+
+  _ = access.officer(db, user, voyage_id)
+  if db.notes.count_under((voyage_id, id)) > 0 {
+    fail calls.invalid(
+      "The notes about them would be lost with their account. Disable it instead, which ends their link."
+    )
+  }
+
+  if db.watch_of(voyage_id, id) is not none {
+    fail calls.invalid("They're aboard a voyage. Take them off it first.")
+  }
+}
+
 // Removes someone who hasn't accepted, which ends their link and frees their address.
 export mutation withdraw(staff: Staff, edit db: State, edit tx: Tx, id: Text) {
   claim if succeeds {
@@ -84,10 +102,10 @@ export mutation withdraw(staff: Staff, edit db: State, edit tx: Tx, id: Text) {
   }
 
   members.withdraw_invitation(edit tx, id, members.as_staff(staff), database)
-
-  // A new invitation would make a new account, which could never read the page that this one has.
-  if db.voyages.all().keys().any(voyage_id => db.watch_of(voyage_id, id) is not none) {
-    fail calls.invalid("They're aboard a voyage. Take them off it first.")
+  for voyage_id in db.voyages.all().keys() {
+    if db.trainees.has((voyage_id, id)) {
+      check_has_no_page(db, User.of_staff(staff), voyage_id, id)
+    }
   }
 
   db.names.remove(id)

@@ -95,10 +95,36 @@ test "the notes about someone who is off a voyage count again, whatever is done 
     voyage.add("Fore Watch", "Jo jo@example.com")
     voyage.fill("Jo", ["Ann"])
     voyage.move("Jo", none)
-    _ = voyage.officer.post_call(Server.people.withdraw(voyage.id_of("Jo")))
+    expect voyage.officer.send(Server.people.withdraw(voyage.id_of("Jo"))) fails e
+      and e.message.starts_with("The notes about them would be lost")
 
     voyage.add("Fore Watch", "Jo jo@example.com")
     printed = voyage.officer.send(Server.pages.all(voyage.id))
     expect printed.flat_map(page => page.notes.map(note => copy note.text)) == ["Ann thanks Jo."]
+  })
+}
+
+test "a promoted trainee can't withdraw a shipmate's invitation, or tell if they have notes"
+    with scenarios {
+  play(() => {
+    var voyage = empty_voyage()
+    voyage.board("Fore Watch", ["Ann", "Bo"])
+    voyage.add("Fore Watch", "Jo jo@example.com")
+    if each(false, true) { voyage.write("Bo", "Jo") }
+    voyage.move("Jo", none)
+    voyage.officer.send(Server.people.set_role(voyage.id_of("Ann"), :officer))
+    expect voyage.trainee("Ann").send(Server.people.withdraw(voyage.id_of("Jo"))) fails e
+      and e.message == "You sailed as a trainee on this voyage, so you can't be its officer."
+  })
+}
+
+test "disabling an account ends the link in its invitation" with scenarios {
+  play(() => {
+    (voyage, since) = (empty_voyage(), checkpoint())
+    voyage.add("Fore Watch", "Jo jo@example.com")
+    code = mailed_code("jo", since)
+    voyage.officer.send(Server.people.set_disabled(voyage.id_of("Jo"), true))
+    expect anonymous().send(Server.reset.set_password(code, "a-password")) fails e
+      and e.code == "bad-link"
   })
 }

@@ -6,6 +6,7 @@ import calls { Edit, Seen }
 import server/backend { User }
 import ./book
 import ./pages
+import ./people
 import ./progress
 import ./review { ReadNote, Tray }
 import ./roles { Role }
@@ -156,6 +157,7 @@ pub type OfficersCall =
   | send_back(Seen<ReadNote>, Advice)
   | open
   | delete
+  | check_has_no_page(trainee_id: Text)
 
 fn make(edit db: State, user: User, voyage_id: Text, call: OfficersCall) {
   match call {
@@ -168,6 +170,7 @@ fn make(edit db: State, user: User, voyage_id: Text, call: OfficersCall) {
     :send_back(seen, advice) => review.send_back(user, edit db, voyage_id, seen, advice)
     :open => book.open(user, edit db, voyage_id)
     :delete => voyages.delete(user, edit db, voyage_id)
+    :check_has_no_page(trainee_id) => people.check_has_no_page(db, user, voyage_id, trainee_id)
   }
 }
 
