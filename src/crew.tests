@@ -83,6 +83,17 @@ test "a watch has a name of its own, and is only removed when it's empty" {
   })
 }
 
+test "a second space doesn't make a name different" {
+  play(() => {
+    voyage = empty_voyage()
+    voyage.add("Fore Watch", "Ann Lee ann@example.com\nAnnie Lee annie@example.com")
+    annie = voyage.member("Annie Lee")
+    renaming = Edit.of(annie.berth, Berth { ..annie.berth, name: "Ann  Lee" })
+    expect voyage.officer.send(Server.crew.update(voyage.id, annie.id, renaming)) fails e
+      and e.message == "Someone called Ann Lee is already aboard. Add a surname or a nickname."
+  })
+}
+
 test "a trainee who is promoted isn't an officer of their own voyage, even once they're off it" {
   play(() => {
     (voyage, next) = (set_sail(), empty_voyage("Next voyage"))
