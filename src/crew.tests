@@ -94,6 +94,49 @@ test "a second space doesn't make a name different" {
   })
 }
 
+// What comes along when a name is typed in haste, or copied from a document or a phone's contacts.
+table Space | typed: Str {
+  plain     | " "
+  no_break  | "\u{a0}"
+  narrow    | "\u{202f}"
+  tab       | "\t"
+}
+
+table Unseen     | typed: Str {
+  nothing        | ""
+  zero_width     | "\u{200b}"
+  soft_hyphen    | "\u{ad}"
+  direction_mark | "\u{200e}"
+}
+
+test "no way of naming a trainee or a watch takes a name that reads as another's does" (
+  space: Space,
+  more_spaces: [Space?; 2],
+  unseen: [Unseen; 2],
+) {
+  gap: Text = "{space.typed}{more_spaces[0]?.typed else ""}{unseen[0].typed}"
+  twin = state.Title.of("Main{gap}wa{unseen[1].typed}tch{more_spaces[1]?.typed else ""}")
+    else panic("that's a fair name")
+
+  play(() => {
+    voyage = empty_voyage()
+    voyage.add("Fore Watch", "Main Watch ann@example.com\nMainwatch bo@example.com")
+    (officer, bo) = (copy voyage.officer, voyage.member("Mainwatch"))
+    taken = "Someone called Main Watch is already aboard. Add a surname or a nickname."
+    expect voyage.add("Fore Watch", "{twin}, cy@example.com") fails e and e.message == taken
+    renaming = Edit.of(bo.berth, Berth { ..bo.berth, name: twin })
+    expect officer.send(Server.crew.update(voyage.id, bo.id, renaming)) fails e
+      and e.message == taken
+
+    (fore_id, in_use) =
+      (voyage.watch_id("Fore Watch"), "There's already a watch called Main Watch.")
+    expect officer.send(Server.watches.add(voyage.id, twin)) fails e and e.message == in_use
+    expect officer.send(
+      Server.watches.rename(voyage.id, fore_id, Edit.of("Fore Watch", twin))
+    ) fails e and e.message == in_use
+  })
+}
+
 test "a trainee who is promoted isn't an officer of their own voyage, even once they're off it" {
   play(() => {
     (voyage, next) = (set_sail(), empty_voyage("Next voyage"))
