@@ -43,7 +43,7 @@ The brief is silent on these. Each has today's answer.
 - Notes that are waiting don't hold the book shut. Trainees can still write after it opens, and a late note joins the page once it's approved. A writer can't change or withdraw a note that's in the open book.
 - An officer adds a trainee by name and email address, which invites them if they have no account. Up to 100 can be pasted in at once, and if any line is refused, nobody is added. A trainee needs a page whether or not they ever sign in. An officer's account can't be added as a trainee.
 - An invitation can't be withdrawn while its trainee is aboard a voyage or has notes about them, nor by someone who was their shipmate. It can be sent again, and disabling the account ends its link.
-- No two trainees aboard have the same name, and no two watches do.
+- No two trainees aboard have the same name, and no two watches do. Case, extra spaces and characters that can't be seen don't make a name different.
 - A trainee who is taken off a voyage can't see it, even if they're promoted later. Notes by and about them are set aside, and count again if they're put back.
 - A new voyage has Fore, Main and Mizzen watches. Names can still be corrected once the book is open.
 - Only an empty watch can be removed, and only a voyage with no notes can be deleted.

@@ -7,6 +7,7 @@ import server/password_reset
 import ./access
 import ./account_mail
 import ./crew_list
+import ./names
 import ./roles { Role }
 import ./roster
 import ./state { database, State, Trainee }
@@ -54,7 +55,7 @@ fn saved_trainee(db: State, voyage_id: Str, id: Str) -> Trainee {
 // Writers go by names, so two that are the same would send a note to the wrong page.
 fn check_name_is_free(db: State, voyage_id: Str, id: Str, name: Str) {
   for other in roster.aboard(db, voyage_id) {
-    if other.id != id and unicode.name_key(other.name) == unicode.name_key(name) {
+    if other.id != id and names.are_alike(other.name, name) {
       fail calls.invalid(
         "Someone called {other.name} is already aboard. Add a surname or a nickname."
       )

@@ -1,8 +1,8 @@
 // An officer names a voyage's watches.
 import calls { Edit }
-import unicode
 import server/backend { Tx, User }
 import ./access
+import ./names
 import ./state { State }
 
 pub type WatchName = state.Title
@@ -13,7 +13,7 @@ pub fn name_of(db: State, voyage_id: Str, watch_id: Str) -> WatchName {
 
 fn check_name_is_free(db: State, voyage_id: Str, watch_id: Str, name: Str) {
   for (key, other) in db.watches.all().under(voyage_id).to_list() {
-    if key.1 != watch_id and unicode.name_key(other) == unicode.name_key(name) {
+    if key.1 != watch_id and names.are_alike(other, name) {
       fail calls.invalid("There's already a watch called {other}.")
     }
   }
