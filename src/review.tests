@@ -4,8 +4,9 @@ import test_tabs { css }
 import server/scenarios { wait }
 import ./main { play }
 import ./people { invited }
-import ./sailing { empty_voyage, set_sail }
+import ./sailing { empty_voyage, ready_voyage, set_sail }
 import ./writing
+import ./pages
 
 with scenarios
 
@@ -210,5 +211,24 @@ test "a note that arrives as the officer reaches for Approve isn't the one appro
     tab.pointer_up()
     expect voyage.note("Ed", "Ann").status == :waiting
     expect voyage.note("Bo", "Cy").status == :approved
+  })
+}
+
+test "an officer is only promised secrecy for a note that its trainee can't have read"
+    with test_tabs {
+  (is_open, tray) = (each(false, true), each(Tray.waiting, :approved))
+  play(() => {
+    voyage = ready_voyage()
+    voyage.write("Ed", "Ann")
+    if tray is :approved { voyage.approve("Ed", "Ann") }
+    if is_open { voyage.open_book() }
+    page = voyage.trainee("Ann").send(Server.pages.mine(voyage.id))
+    can_read = page is some(it) and it.notes.any(note => note.writer.name == "Ed")
+
+    tab = voyage.officer.open_tab("/voyages/{voyage.id}/notes?tray={tray.name}")
+    tab.click("Send back Ed's note for Ann")
+    expect tab.is_visible("Ann won't see this, or know that it happened.") == not can_read
+    expect tab.is_visible("Ann may have read this note already, and will see that it has gone.")
+      == can_read
   })
 }
