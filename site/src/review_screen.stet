@@ -5,6 +5,7 @@ import router
 import widgets/dialog { Dialog }
 import widgets/tabs
 import ../../src/review { ReadNote, Tray }
+import ../../src/voyages
 import ./layout { DialogButtons }
 import ./officer_layout { OfficerLayout }
 
@@ -16,6 +17,7 @@ table nothing_in(tray: Tray) -> Str {
 
 // `tray` isn't an `edit` parameter, which would change before its notes had come.
 view ReviewScreen(id: Text, tray: Tray = :waiting) at "/voyages/{id}/notes" in OfficerLayout {
+  live heading = await Server.voyages.heading(id)
   live notes = await Server.review.notes(id, tray)
 
   <title>"Notes"</title>
@@ -33,7 +35,7 @@ view ReviewScreen(id: Text, tray: Tray = :waiting) at "/voyages/{id}/notes" in O
     view label(each_tray) { {each_tray.title} }
   </tabs.Tabs>
   <tabs.Panel id="trays">
-    <Cards key={tray} voyage_id={id} notes={@notes}/>
+    <Cards key={tray} voyage_id={id} notes={@notes} is_book_open={@heading.is_open}/>
     if @notes.is_empty() { <p class="empty">{nothing_in(tray)}</p> }
   </tabs.Panel>
 }
@@ -41,7 +43,7 @@ view ReviewScreen(id: Text, tray: Tray = :waiting) at "/voyages/{id}/notes" in O
 // No card moves or changes its words while the tray is on the screen, or a press that was aimed at
 // one note could approve another, unread. So new words get a card at the end, and a note that
 // leaves the tray keeps its place.
-view Cards(voyage_id: Str, notes: [ReadNote]) {
+view Cards(voyage_id: Str, notes: [ReadNote], is_book_open: Bool) {
   var cards = Set.of(notes)
   live in_tray = Set.of(notes)
 
@@ -52,11 +54,11 @@ view Cards(voyage_id: Str, notes: [ReadNote]) {
   }
 
   for place, note in @cards key place {
-    <NoteCard voyage_id={voyage_id} note={note} is_in_tray={@in_tray.has(note)}/>
+    <NoteCard voyage_id={voyage_id} note={note} is_in_tray={@in_tray.has(note)} is_book_open={is_book_open}/>
   }
 }
 
-view NoteCard(voyage_id: Str, note: ReadNote, is_in_tray: Bool) {
+view NoteCard(voyage_id: Str, note: ReadNote, is_in_tray: Bool, is_book_open: Bool) {
   live decision = calls.deciding_on(note)
   live title = "{note.writer.name}'s note for {note.about.name}"
   var is_advising = false
@@ -125,7 +127,13 @@ view NoteCard(voyage_id: Str, note: ReadNote, is_in_tray: Bool) {
           "What should they change?"
           <textarea name="advice" rows="3" required autofocus></textarea>
         </label>
-        <p class="muted">"{note.about.name} won't see this, or know that it happened."</p>
+        <p class="muted">
+          if is_book_open and note.reading.status is :approved {
+            "{note.about.name} may have read this note already, and will see that it has gone."
+          } else {
+            "{note.about.name} won't see this, or know that it happened."
+          }
+        </p>
         <DialogButtons accept="Send it back" on.cancel={@is_advising = false}/>
       </form>
     </Dialog>
