@@ -171,7 +171,24 @@ test "words that change on the officer's screen get a new card, and the old one 
     tab.press("enter")
     expect voyage.note("Ann", "Bo").status == :waiting
     expect tab.texts(css(".words")) == ["Ann thanks Bo.", "Something unkind"]
-    expect tab.texts(css(".gone .badge")) == ["Changed by someone else"]
+    expect tab.texts(css(".gone .badge")) == ["No longer in this tray"]
+  })
+}
+
+test "an officer who is writing advice is told if the words change, and keeps what they typed"
+    with test_tabs {
+  play(() => {
+    voyage = set_sail()
+    voyage.write("Ann", "Bo")
+    tab = voyage.officer.open_tab("/voyages/{voyage.id}/notes")
+    tab.click("Send back Ann's note for Bo")
+    tab.type("What should they change?", "Say more.")
+    voyage.write("Ann", "Bo", "You coiled every line.")
+    wait(2s)
+    expect tab.has_text(css("dialog"), "This note is no longer in the tray.")
+    tab.click("Send it back")
+    expect voyage.note("Ann", "Bo").status == :waiting
+    expect tab.value("What should they change?") == "Say more."
   })
 }
 
@@ -191,7 +208,7 @@ test "a card says what the officer decided, until its note comes back" with test
     expect tab.is_enabled("Approve Ann's note for Cy")
     voyage.withdraw("Ann", "Cy")
     wait(2s)
-    expect tab.texts(css(".gone .badge")) == ["Approved", "Changed by someone else"]
+    expect tab.texts(css(".gone .badge")) == ["Approved", "No longer in this tray"]
   })
 }
 

@@ -54,7 +54,12 @@ view Cards(voyage_id: Str, notes: [ReadNote], is_book_open: Bool) {
   }
 
   for place, note in @cards key place {
-    <NoteCard voyage_id={voyage_id} note={note} is_in_tray={@in_tray.has(note)} is_book_open={is_book_open}/>
+    <NoteCard
+      voyage_id={voyage_id}
+      note={note}
+      is_in_tray={@in_tray.has(note)}
+      is_book_open={is_book_open}
+    />
   }
 }
 
@@ -106,7 +111,7 @@ view NoteCard(voyage_id: Str, note: ReadNote, is_in_tray: Bool, is_book_open: Bo
         }
         if not is_in_tray {
           <span class="badge" class.success={@decided == :approved}>
-            {@decided?.title else "Changed by someone else"}
+            {@decided?.title else "No longer in this tray"}
           </span>
         }
       </div>
@@ -123,6 +128,11 @@ view NoteCard(voyage_id: Str, note: ReadNote, is_in_tray: Bool, is_book_open: Bo
       >
         <h2>"Send it back to {note.writer.name}"</h2>
         <p class="words">{note.reading.text}</p>
+        if not is_in_tray {
+          <p class="alert warning" role="status">
+            "This note is no longer in the tray. If its words have changed, they're at the end."
+          </p>
+        }
         <label>
           "What should they change?"
           <textarea name="advice" rows="3" required autofocus></textarea>
