@@ -5,8 +5,11 @@ The brief is silent on these. Each has today's answer.
 
 - **Do officers write notes?** No. The "three different people" are trainees on the same voyage.
 - **What about a watch of one, or a crew of three?** The rule has no exceptions, so that book can't open. The officer is told why, and can move people between watches.
-- **What if a trainee leaves early?** An officer takes them off the voyage, and the book no longer waits for their page. An officer could misuse that to skip someone, so the app warns them first.
-- **What if a hurtful note is noticed after the book has opened?** An officer can take it off the page, but not if that would leave the page short. Another shipmate has to write first.
+- **What if a trainee leaves early?** An officer takes them off the voyage, and the book no longer waits for their page. An officer could misuse that to skip someone, so the app warns them first. Once the book is open, they can't be put back.
+- **What if a hurtful note is noticed after the book has opened?** An officer can take it off the page, but not if that would leave the page short. Another shipmate has to write first, and sometimes nobody can: in a watch of two, the watchmate's note stays for good, and in a crew of four, every note does. Its writer can't change it either. Should an officer be able to remove it anyway, and leave the page short?
+- **What if a trainee's email address is wrong?** It can't be corrected, and whoever gets that mail can sign in as them and read their page. An officer can disable the account and print the page. Before the book opens, they can instead take the trainee off and add the right address, but the notes then have to be written again. Should an officer be able to correct the address of someone who has never signed in?
+- **May someone be promoted while their own book is still shut?** Yes. Their account still can't read its notes. But as an officer they can disable a shipmate's account, and as an admin they can invite a second address of their own as an officer, and read everything.
+- **What if a pasted list has more than two columns?** All but the address becomes the name that shipmates see, even a phone number, until an officer corrects it.
 
 ## Rules that must always hold
 
@@ -25,6 +28,7 @@ The brief is silent on these. Each has today's answer.
 ### Notes
 - Nobody can read a note about themselves before the book opens, or tell whether there is one.
 - A trainee never sees anyone else's page, or any note about someone else but the one that they wrote.
+- An account is never removed while it's aboard a voyage or has notes about it.
 - A page shows only approved notes, and all of those that count toward opening the book.
 - Only its writer can write, change or withdraw a note. An officer never changes its words.
 - Nobody writes about themselves, or about someone who isn't their shipmate.
