@@ -47,6 +47,34 @@ test "a list with one bad line adds and invites nobody" {
   })
 }
 
+test "a line whose name would come from two columns is quoted, and nobody is added" {
+  line = each(
+    "Zoë O'Neill\t07700 900123\tzoe@example.com",
+    "Al Roe, al@example.com, Fore",
+    "Zoë\tO'Neill\tzoe@example.com",
+  )
+
+  play(() => {
+    voyage = empty_voyage()
+    expect voyage.add("Main Watch", "Flo, flo@example.com\n{line}") fails e
+      and e.message
+        == "“{line}” has too many columns. Paste just one name column and one address column."
+    expect voyage.crew().trainees.is_empty()
+  })
+}
+
+test "an empty column, or a comma inside quotes, doesn't divide a name" {
+  play(() => {
+    voyage = empty_voyage()
+    voyage.add(
+      "Main Watch",
+      "Zoë O'Neill\t\tzoe@example.com\t\n\"Lee, Jo\" <jo@example.com>;\nkit@example.com Kit Marr",
+    )
+    expect voyage.crew().trainees.map(it => "{it.berth.name}: {it.email}")
+      == ["Kit Marr: kit@example.com", "Lee Jo: jo@example.com", "Zoë O'Neill: zoe@example.com"]
+  })
+}
+
 test "an account that's disabled can't be brought aboard" {
   play(() => {
     (voyage, (_, flo_id)) = (empty_voyage(), invited("flo"))
