@@ -18,3 +18,55 @@ test "a line that isn't one name and one address is quoted" {
 expect read(" \n") fails e and e.message == "Enter a name and an email address."
 expect read("Ann ann@example.com\n".repeat(100)).size == 100
 expect read("Ann ann@example.com\n".repeat(101)) fails e and e.message.contains("up to 100")
+
+// What a spreadsheet's cell may hold beside the address, and the name that it would make.
+table Cell  | typed: Str              | words: Str {
+  empty     | ""                      | ""
+  spaces    | " \u{a0}\u{3000}"       | ""
+  no_words  | "\"\""                  | ""
+  full_name | " Zoë O'Neill "         | "Zoë O'Neill"
+  quoted    | "\"Lee,\tJo; Jr\""      | "Lee Jo Jr"
+  nickname  | "\"Al \"\"Red\"\", R\"" | "Al Red R"
+  phone     | "07700 900123"          | "07700 900123"
+}
+
+table AddressCell | typed: Str                   | words: Str {
+  bare            | "zoe@example.com"            | ""
+  quoted          | "\"zoe@example.com\""        | ""
+  bracketed       | " <zoe@example.com>"         | ""
+  after_a_name    | "Kit Marr <zoe@example.com>" | "Kit Marr"
+  before_a_name   | "zoe@example.com Kit"        | "Kit"
+}
+
+table Divider | typed: Str {
+  tab         | "\t"
+  comma       | ","
+  semicolon   | ";"
+}
+
+type Position = Int where 0 <= it <= 3
+
+test "a name is the words of one cell, and a row with more than that is refused" (
+  cells: [Cell?; 3],
+  address: AddressCell,
+  position: Position,
+  dividers: [Divider; 3],
+) {
+  var row = cells.filter_map(cell => cell.map(it => (it.typed, it.words)))
+  row.insert(min(position, row.size), (address.typed, address.words))
+  var line = Text(row[0].0)
+  for i, (typed, _) in row[1..] { line.add("{dividers[i].typed}{typed}") }
+
+  match row.filter(cell => cell.1 != "") {
+    [] => expect read(line) fails e and e.message.ends_with("needs one name and one email address.")
+    [(_, name)] =>
+      expect read(line).map(it => "{it.name}: {it.address}") == ["{name}: zoe@example.com"]
+    else => expect read(line) fails e and e.message.contains("has too many columns.")
+  }
+}
+
+test "a quote that's never closed doesn't hide the columns after it" {
+  line =
+    each("Al \"Red Roe\t07700 900123\tal@example.com", "\"Roe, Al\" 6'2\", 07700, al@example.com")
+  expect read(line) fails e and e.message.contains("has too many columns.")
+}
