@@ -9,7 +9,6 @@ The brief is silent on these. Each has today's answer.
 - **What if a hurtful note is noticed after the book has opened?** An officer can take it off the page, but not if that would leave the page short. Another shipmate has to write first, and sometimes nobody can: in a watch of two, the watchmate's note stays for good, and in a crew of four, every note does. Its writer can't change it either. Should an officer be able to remove it anyway, and leave the page short?
 - **What if a trainee's email address is wrong?** It can't be corrected, and whoever gets that mail can sign in as them and read their page. An officer can disable the account and print the page. Before the book opens, they can instead take the trainee off and add the right address, but the notes then have to be written again. Should an officer be able to correct the address of someone who has never signed in?
 - **May someone be promoted while their own book is still shut?** Yes. Their account still can't read its notes. But as an officer they can disable a shipmate's account, and as an admin they can invite a second address of their own as an officer, and read everything.
-- **What if a pasted list has more than two columns?** All but the address becomes the name that shipmates see, even a phone number, until an officer corrects it.
 
 ## Rules that must always hold
 
@@ -46,6 +45,7 @@ The brief is silent on these. Each has today's answer.
 - No card moves while an officer has a tray on their screen. New or changed words get a card at the end, and a note that leaves the tray keeps its place, without its buttons, until they next open that tray.
 - Notes that are waiting don't hold the book shut. Trainees can still write after it opens, and a late note joins the page once it's approved. A writer can't change or withdraw a note that's in the open book.
 - An officer adds a trainee by name and email address, which invites them if they have no account. Up to 100 can be pasted in at once, and if any line is refused, nobody is added. A trainee needs a page whether or not they ever sign in. An officer's account can't be added as a trainee.
+- Tabs, commas and semicolons outside double quotes divide a pasted line into columns, and a line whose name would come from more than one is refused. Blank columns don't count, and a quote that's never closed encloses nothing.
 - An invitation can't be withdrawn while its trainee is aboard a voyage or has notes about them, nor by someone who was their shipmate. It can be sent again, and disabling the account ends its link.
 - No two trainees aboard have the same name, and no two watches do. Case, extra spaces and characters that can't be seen don't make a name different.
 - A trainee who is taken off a voyage can't see it, even if they're promoted later. Notes by and about them are set aside, and count again if they're put back.

@@ -14,6 +14,9 @@ Sign in at http://127.0.0.1:8081, start a voyage, and add at least two trainees 
     stet prove                # proves the claims
     stet test --scripts       # runs the tests, and the scripts in test/, which need Python 3 and Chromium
 
+## Limits
+- **A pasted list has one name column and one address column.** A line with more is refused, even if that's a first name and a surname, so join those first. Put a name that has a comma in double quotes. Whatever shares the name's column is part of the name that shipmates see.
+
 ## What's proved
 **What's saved.** These hold for every change that the server can make, and are also checked as each is saved:
 - The book only opens when it has trainees, and each has approved notes from three different shipmates, including one in their own watch and one outside it.
@@ -49,6 +52,7 @@ Sign in at http://127.0.0.1:8081, start a voyage, and add at least two trainees 
 - That a fair note, decision or change of crew is accepted, and that a refusal says why. A plain model plays made-up steps on two voyages with the same trainees, from a blank book to an open one.
 - How a tie between suggestions is broken, and which two follow the first.
 - What's in an officer's trays, and the counts that they're shown. In Chromium, made-up changes check that no card moves under a press.
+- That a pasted name comes from just one column, on made-up rows.
 - That no two trainees or watches have names that read the same.
 - That every export refuses a visitor or a trainee who may not use it, and who may change an account.
 - Every screen, accounts and invitations, lost replies, a restart, and three races in a few orders each.

@@ -151,7 +151,7 @@ test "no way of naming a trainee or a watch takes a name that reads as another's
     voyage.add("Fore Watch", "Main Watch ann@example.com\nMainwatch bo@example.com")
     (officer, bo) = (copy voyage.officer, voyage.member("Mainwatch"))
     taken = "Someone called Main Watch is already aboard. Add a surname or a nickname."
-    expect voyage.add("Fore Watch", "{twin}, cy@example.com") fails e and e.message == taken
+    expect voyage.add("Fore Watch", "\"{twin}\", cy@example.com") fails e and e.message == taken
     renaming = Edit.of(bo.berth, Berth { ..bo.berth, name: twin })
     expect officer.send(Server.crew.update(voyage.id, bo.id, renaming)) fails e
       and e.message == taken

@@ -15,22 +15,43 @@ pub fn read(list: Str) -> List<Newcomer> {
   if lines.is_empty() { fail refusal("Enter a name and an email address.") }
   if lines.size > most_at_once { fail refusal("Add up to {most_at_once} trainees at a time.") }
 
-  lines.map(line => {
-    read_line(line)
-      else fail refusal("“{line.first_bytes(80)}” needs one name and one email address.")
-  })
+  lines.map(read_line)
 }
 
 pub fn refusal(message: Str) -> calls.CallError { calls.invalid(message, field: "list") }
 
-fn read_line(line: Str) -> Newcomer? {
-  var plain = Text(line)
-  for separator in [",", ";", "<", ">", "\"", "\u{a0}"] { plain = plain.replace(separator, " ") }
-  words =
-    plain.split(' ').list().flat_map(part => part.split('\t').list()).filter(word => word != "")
+fn read_line(line: Str) -> Newcomer {
+  quoted: Text = "“{line.first_bytes(80)}”"
+  unclear = refusal("{quoted} needs one name and one email address.")
+  columns = columns_of(line).map(words_of)
+  [address] = columns.flat_map(words => words.filter(word => word.has('@'))) else fail unclear
+  if Email.read(address) is none { fail unclear }
 
-  [address] = words.filter(word => word.has('@')) else return none
-  _ = try Email.read(address)
-  name = try UserName.of(words.filter(word => word != address).join(" "))
-  Newcomer { name, address }
+  // Shipmates see the name, and a further column could be anything, such as a phone number.
+  names = columns.map(words => words.filter(word => word != address).join(" "))
+  match names.filter(name => not unicode.trim(name).is_empty()) {
+    [] => fail unclear
+    [name] => Newcomer { name: UserName.of(name) else fail unclear, address }
+    else => fail refusal(
+      "{quoted} has too many columns. Paste just one name column and one address column."
+    )
+  }
+}
+
+// Tabs, commas and semicolons divide a line, except between a pair of double quotes.
+fn columns_of(line: Str) -> List<Text> {
+  pieces = line.replace(",", "\t").replace(";", "\t").split('"').list()
+  var unquoted = ""
+  for i, piece in pieces {
+    is_quoted = i % 2 == 1 and i < pieces.size - 1
+    unquoted.add(" {if is_quoted { piece.replace("\t", " ") } else { piece }}")
+  }
+
+  unquoted.split('\t').list().map(column => Text(column))
+}
+
+fn words_of(column: Str) -> List<Text> {
+  var plain = Text(column)
+  for separator in ["<", ">", "\u{a0}"] { plain = plain.replace(separator, " ") }
+  plain.split(' ').list().filter(word => word != "").map(word => Text(word))
 }

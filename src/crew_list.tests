@@ -1,7 +1,7 @@
 test "a line can be typed, or pasted from a spreadsheet or an email" {
   line = each(
     "Zoë O'Neil, zoe@example.com",
-    "Zoë\tO'Neil\tzoe@example.com\r\n",
+    "Zoë O'Neil\tzoe@example.com\r\n",
     "\"Zoë O'Neil\" <zoe@example.com>;",
     "\n  zoe@example.com  Zoë O'Neil\n\n",
   )
