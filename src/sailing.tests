@@ -5,8 +5,10 @@ import server/scenarios { TestClient, anonymous, checkpoint }
 import ./account { mailed_code, signed_in }
 import ./book
 import ./crew { Berth, Crew, CrewMember }
+import ./people
 import ./reset
 import ./review { ReadNote, Tray }
+import ./roles { Role }
 import ./state { NoteText }
 import ./voyages { Details }
 import ./writing { OwnNote }
@@ -72,6 +74,10 @@ pub fn Sailing.move(self, name: Str, watch: Str?) {
   _ = @officer.send(Server.crew.update(@id, id, Edit.of(berth, moved)))
 }
 
+pub fn Sailing.set_role(self, name: Str, role: Role) {
+  @officer.send(Server.people.set_role(@id_of(name), role))
+}
+
 pub fn Sailing.note(self, writer: Str, about: Str) -> OwnNote {
   @trainee(writer).send(Server.writing.note(@id, @id_of(about)))
 }
@@ -123,6 +129,17 @@ pub fn ready_voyage() -> Sailing {
   voyage = set_sail()
   voyage.fill_all_but_anns()
   voyage.fill("Ann", ["Bo", "Cy", "Di"])
+  voyage
+}
+
+// Ann and Bo are in Fore Watch, and Cy, Di and Ed are in Main Watch. Each has an approved note from
+// all four shipmates, and the book is shut.
+pub fn full_voyage() -> Sailing {
+  var voyage = empty_voyage()
+  everyone = ["Ann", "Bo", "Cy", "Di", "Ed"]
+  voyage.board("Fore Watch", everyone[..2])
+  voyage.board("Main Watch", everyone[2..])
+  for about in everyone { voyage.fill(about, everyone.filter(it => it != about)) }
   voyage
 }
 
