@@ -65,7 +65,7 @@ Invitation is backend.Change {
   fn save(self, staff: Staff, edit db: State, edit tx: Tx) {
     if @role is not :trainee { roles.check_at_least(staff.role, :admin) }
     member = password_reset.invite(edit tx, @email, members.as_staff(staff), database)
-    members.set_role(edit tx, member.id, @role.rank(), members.as_staff(staff), database)
+    give_role(db, edit tx, staff, member.id, @role)
     db.names.put(member.id, @name)
   }
 }
@@ -111,8 +111,23 @@ export mutation withdraw(staff: Staff, edit db: State, edit tx: Tx, id: Text) {
   db.names.remove(id)
 }
 
-export mutation set_role(staff: Staff, edit _db: State, edit tx: Tx, id: Text, role: Role) {
+export mutation set_role(staff: Staff, edit db: State, edit tx: Tx, id: Text, role: Role) {
   roles.check_at_least(staff.role, :admin)
+  give_role(db, edit tx, staff, id, role)
+}
+
+// Every change of role comes through here.
+pub fn give_role(db: State, edit tx: Tx, staff: Staff, id: Str, role: Role) {
+  // Nobody's role is raised while they're aboard a shut book.
+  claim before members.set_role(_, member_id, rank, _, _) {
+    if (old tx).members.get(member_id) is some(member) and rank > member.role {
+      every voyage_id: Text {
+        db.voyages.row(voyage_id)?.is_open != false
+          or not access.is_aboard(db, voyage_id, member_id)
+      }
+    }
+  }
+
   members.set_role(edit tx, id, role.rank(), members.as_staff(staff), database)
 }
 

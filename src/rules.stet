@@ -24,6 +24,14 @@ pub inline fn trainees_stay_listed(before: State, after: State) -> Bool {
   })
 }
 
+// Otherwise a trainee could be taken off, promoted and put back.
+pub inline fn only_trainees_come_aboard(before: State, after: State, tx: Tx) -> Bool {
+  after.trainees.all_changes(before.trainees, ((_, id), old_trainee, new_trainee) => {
+    comes_aboard = old_trainee?.watch_id is none and new_trainee?.watch_id is not none
+    not comes_aboard or (tx.members.get(id)?.role else 0) < Role.officer.rank()
+  })
+}
+
 // ## Notes
 
 pub inline fn words_are_the_writers(before: State, after: State, tx: Tx) -> Bool {

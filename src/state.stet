@@ -129,6 +129,12 @@ pub State is saved_state.Stored {
     )
     proved require kept_trainees
 
+    kept_ranks = tx.keeps_rule(
+      "an officer's account never comes aboard",
+      rules.only_trainees_come_aboard(before, after, tx),
+    )
+    proved require kept_ranks
+
     kept_words = tx.keeps_rule(
       "only its writer writes, changes or withdraws a note",
       rules.words_are_the_writers(before, after, tx),
