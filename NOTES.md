@@ -8,7 +8,6 @@ The brief is silent on these. Each has today's answer.
 - **What if a trainee leaves early?** An officer takes them off the voyage, and the book no longer waits for their page. An officer could misuse that to skip someone, so the app warns them first. Once the book is open, they can't be put back.
 - **What if a hurtful note is noticed after the book has opened?** An officer can take it off the page, but not if that would leave the page short. Another shipmate has to write first, and sometimes nobody can: in a watch of two, the watchmate's note stays for good, and in a crew of four, every note does. Its writer can't change it either. Should an officer be able to remove it anyway, and leave the page short?
 - **What if a trainee's email address is wrong?** It can't be corrected, and whoever gets that mail can sign in as them and read their page. An officer can disable the account and print the page. Before the book opens, they can instead take the trainee off and add the right address, but the notes then have to be written again. Should an officer be able to correct the address of someone who has never signed in?
-- **May someone be promoted while their own book is still shut?** Yes. Their account still can't read its notes. But as an officer they can disable a shipmate's account, and as an admin they can invite a second address of their own as an officer, and read everything.
 
 ## Rules that must always hold
 
@@ -18,6 +17,7 @@ The brief is silent on these. Each has today's answer.
 - **An officer** sets up voyages, watches and trainees, reads every note, approves it or sends it back, and opens the book.
 - **An admin** is an officer who also decides who the officers are.
 - Someone who has been a trainee on a voyage is never its officer, even if they're promoted later.
+- Nobody's role is raised, by any route, while they're aboard a voyage whose book is shut. An officer's or admin's account is never added to a voyage, or put back aboard one.
 
 ### The book
 - The book can't open until every trainee has approved notes from three different people, including someone in their own watch and someone outside it.
@@ -44,7 +44,8 @@ The brief is silent on these. Each has today's answer.
 - An officer who sends a note back says why, in up to 300 characters, and only its writer and the officers see that. The writer can send it again, and an officer can still approve it.
 - No card moves while an officer has a tray on their screen. New or changed words get a card at the end, and a note that leaves the tray keeps its place, without its buttons, until they next open that tray.
 - Notes that are waiting don't hold the book shut. Trainees can still write after it opens, and a late note joins the page once it's approved. A writer can't change or withdraw a note that's in the open book.
-- An officer adds a trainee by name and email address, which invites them if they have no account. Up to 100 can be pasted in at once, and if any line is refused, nobody is added. A trainee needs a page whether or not they ever sign in. An officer's account can't be added as a trainee.
+- An officer adds a trainee by name and email address, which invites them if they have no account. Up to 100 can be pasted in at once, and if any line is refused, nobody is added. A trainee needs a page whether or not they ever sign in.
+- A refusal to raise a role names the voyage, or the earliest started if there are several. Someone who is already both promoted and aboard keeps their role and their watch, and can be moved or lowered. Once they're taken off, they can't be put back until they're a trainee again.
 - Tabs, commas and semicolons outside double quotes divide a pasted line into columns, and a line whose name would come from more than one is refused. Blank columns don't count, and a quote that's never closed encloses nothing.
 - An invitation can't be withdrawn while its trainee is aboard a voyage or has notes about them, nor by someone who was their shipmate. It can be sent again, and disabling the account ends its link.
 - No two trainees aboard have the same name, and no two watches do. Case, extra spaces and characters that can't be seen don't make a name different.

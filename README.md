@@ -15,6 +15,7 @@ Sign in at http://127.0.0.1:8081, start a voyage, and add at least two trainees 
     stet test --scripts       # runs the tests, and the scripts in test/, which need Python 3 and Chromium
 
 ## Limits
+- **An admin is trusted.** They can invite a second address of their own as an officer, and read every note. So nobody can be promoted while they're aboard a shut book, but anyone who already was keeps their role.
 - **A pasted list has one name column and one address column.** A line with more is refused, even if that's a first name and a surname, so join those first. Put a name that has a comma in double quotes. Whatever shares the name's column is part of the name that shipmates see.
 
 ## What's proved
@@ -24,6 +25,7 @@ Sign in at http://127.0.0.1:8081, start a voyage, and add at least two trainees 
 - Only its writer can write, change or withdraw a note, and it's about another trainee who is aboard.
 - Only an officer approves a note or sends it back, and a note whose words change is waiting again. Nobody else but its writer can undo that decision.
 - Only officers change a voyage or its crew, and never one that they were a trainee on.
+- An officer's or admin's account is never added to a voyage, or put back aboard one.
 
 **Who reads a note.** Only one function can look inside a saved note. It gives the saved words, verdict and advice to just these people:
 - Its writer, while they're aboard.
@@ -36,6 +38,7 @@ Sign in at http://127.0.0.1:8081, start a voyage, and add at least two trainees 
 - Once the book is open, a trainee who asks gets their own page. It has each approved note about them from a shipmate who is aboard, once, in its writer's words and with their name and watch, and no other note. So the page that's sent is never short. The pages that an officer prints have the same notes, and leave out nobody.
 - The desk only suggests shipmates whom the writer hasn't written about. If there's one, it suggests somebody, and the first has the fewest notes that are waiting or approved.
 - An officer's decision is only saved if the note still has the words that their screen sent with it. Deciding, sending or withdrawing changes that one note and no other.
+- Only one function changes a role, and it never raises that of someone who is aboard a voyage whose book is shut.
 - An officer can always open a book that's ready. A voyage that has notes is never deleted, and nor is the account of a trainee who is aboard or has notes about them.
 
 **Where the proofs stop.**
@@ -49,7 +52,7 @@ Sign in at http://127.0.0.1:8081, start a voyage, and add at least two trainees 
 - Each note is saved under its writer's id. That's proved of every change, and checked on all the notes when a new release starts, since the proofs that a reader gets their notes rest on it.
 
 ## What's only tested
-- That a fair note, decision or change of crew is accepted, and that a refusal says why. A plain model plays made-up steps on two voyages with the same trainees, from a blank book to an open one.
+- That a fair note, decision, or change of crew or role is accepted, and that a refusal says why. A plain model plays made-up steps on two voyages with the same trainees, from a blank book to an open one.
 - How a tie between suggestions is broken, and which two follow the first.
 - What's in an officer's trays, and the counts that they're shown. In Chromium, made-up changes check that no card moves under a press.
 - That a pasted name comes from just one column, on made-up rows.

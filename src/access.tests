@@ -7,6 +7,7 @@ import ./main { play }
 import ./pages
 import ./people { invited }
 import ./review
+import ./roles { Role }
 import ./sailing { Sailing, empty_voyage, ready_voyage, set_sail }
 import ./writing
 import ./crew
@@ -89,7 +90,7 @@ test "once the book is open, Ann can't tell what's on Bo's page, even if she's p
   set_time_limit(5m)
   two_worlds.run(play, worlds => {
     voyage = ready_voyage()
-    voyage.officer.send(Server.people.set_role(voyage.id_of("Ann"), :officer))
+    voyage.promote_as_of_old("Ann")
     ed = voyage.trainee("Ed")
     (first, second) =
       (note_call(voyage, "Bo", "You were brave."), note_call(voyage, "Bo", "You were funny."))
@@ -116,7 +117,7 @@ test "being an officer of another voyage tells Ann nothing about notes on her ow
     var voyage = empty_voyage()
     voyage.board("Fore Watch", ["Ann", "Bo"])
     _ = empty_voyage("Next voyage")
-    voyage.officer.send(Server.people.set_role(voyage.id_of("Ann"), :officer))
+    voyage.promote_as_of_old("Ann")
     (bo, note) = (voyage.trainee("Bo"), note_call(voyage, "Ann", "You were brave."))
     _ = worlds.secretly(
       owner: voyage.officer,
@@ -169,10 +170,13 @@ fn set_up_users(name: Str, opens_book: Bool) -> Customer {
   crew: List<Text> = [name, "b-{name}", "c-{name}", "d-{name}"]
   voyage.board("Fore Watch", crew[..2])
   voyage.board("Main Watch", crew[2..])
-  (signed_out, admin) = (invited("old-{name}").0, signed_in("admin"))
+  ((signed_out, old_id), admin) = (invited("old-{name}"), signed_in("admin"))
   expect signed_out.post("/_calls/sign_out", "").status() == 204
   ((clerk, _), (leaver, leaver_id)) =
     (invited("clerk-{name}", :officer), invited("left-{name}", :officer))
+
+  // Nobody in the crew can be promoted, so the test needs to be shown someone who can.
+  for role in [Role.officer, :admin, :trainee] { admin.send(Server.people.set_role(old_id, role)) }
   if opens_book {
     for about in crew { voyage.fill(about, crew.filter(it => it != about)) }
     voyage.open_book()

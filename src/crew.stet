@@ -63,12 +63,21 @@ fn check_name_is_free(db: State, voyage_id: Str, id: Str, name: Str) {
   }
 }
 
-fn save_berth(edit db: State, voyage_id: Str, id: Str, berth: Berth) {
+fn check_is_no_officer(account: members.Member) {
+  if account.role >= Role.officer.rank() {
+    fail crew_list.refusal("{account.name} is an officer, and can't be a trainee too.")
+  }
+}
+
+fn save_berth(edit db: State, tx: Tx, voyage_id: Str, id: Str, berth: Berth) {
+  account = tx.members.get(id)
+    else fail calls.invalid("Their invitation has been withdrawn. Add them to a watch again.")
   if db.is_open(voyage_id) and berth.watch_id != db.watch_of(voyage_id, id) {
     fail calls.invalid("The book is open, so the crew and their watches can't change.")
   }
 
   if berth.watch_id is some(watch_id) {
+    if db.watch_of(voyage_id, id) is none { check_is_no_officer(account) }
     _ = watches.name_of(db, voyage_id, watch_id)
     check_name_is_free(db, voyage_id, id, berth.name)
   }
@@ -88,14 +97,17 @@ data Boarding { voyage_id: Text, watch_id: Text, newcomers: List<crew_list.Newco
 Boarding is backend.Change {
   fn save(self, staff: Staff, edit db: State, edit tx: Tx) {
     _ = access.acting_officer(db, tx, @voyage_id)
-    for newcomer in @newcomers {
-      id = find_or_invite(edit tx, staff, newcomer.address)
+
+    // The accounts are settled first, so that each role is checked as it will be saved.
+    ids = @newcomers.map(newcomer => find_or_invite(edit tx, staff, newcomer.address))
+    for i, newcomer in @newcomers {
+      id = ids[i]
       if db.trainees.get((@voyage_id, id)) is some(trainee) and trainee.watch_id is not none {
         fail crew_list.refusal("{newcomer.address} is already aboard, as {trainee.name}.")
       }
 
       if not db.names.has(id) { db.names.put(id, newcomer.name) }
-      save_berth(edit db, @voyage_id, id, Berth { name: newcomer.name, watch_id: @watch_id })
+      save_berth(edit db, tx, @voyage_id, id, Berth { name: newcomer.name, watch_id: @watch_id })
     }
   }
 }
@@ -103,10 +115,7 @@ Boarding is backend.Change {
 // Returns the id of the trainee's account. Anyone who has no password yet is mailed a new link.
 fn find_or_invite(edit tx: Tx, staff: Staff, address: Str) -> Text {
   if tx.members.by_name(address) is some(account) {
-    if account.role >= Role.officer.rank() {
-      fail crew_list.refusal("{address} is an officer, and can't be a trainee too.")
-    }
-
+    check_is_no_officer(account)
     if account.disabled {
       fail crew_list.refusal("{address} has been disabled. Enable it under People first.")
     }
@@ -128,11 +137,7 @@ export mutation update(
 ) -> Berth {
   _ = access.officer(db, user, voyage_id)
   berth = change.over(Berth(saved_trainee(db, voyage_id, id)))
-  if tx.members.get(id) is none {
-    fail calls.invalid("Their invitation has been withdrawn. Add them to a watch again.")
-  }
-
-  save_berth(edit db, voyage_id, id, berth)
+  save_berth(edit db, tx, voyage_id, id, berth)
   berth
 }
 

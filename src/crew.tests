@@ -168,7 +168,7 @@ test "no way of naming a trainee or a watch takes a name that reads as another's
 test "a trainee who is promoted isn't an officer of their own voyage, even once they're off it" {
   play(() => {
     (voyage, next) = (set_sail(), empty_voyage("Next voyage"))
-    voyage.officer.send(Server.people.set_role(voyage.id_of("Ann"), :officer))
+    voyage.promote_as_of_old("Ann")
     if each(true, false) { voyage.move("Ann", none) }
     ann = voyage.trainee("Ann")
     expect ann.send(Server.crew.list(voyage.id)) fails e and e.kind is :forbidden

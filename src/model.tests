@@ -5,9 +5,9 @@ import calls { Edit, Seen }
 import server/scenarios
 import ./main { play }
 import ./pages
-import ./people
 import ./progress
 import ./review
+import ./roles { Role }
 import ./sailing { Sailing, empty_voyage, set_sail }
 import ./state { NoteText }
 import ./writing
@@ -36,7 +36,7 @@ type Step =
   | approve(writer: Person, about: Person)
   | send_back(writer: Person, about: Person)
   | move(person: Person, to: Watch?)
-  | promote(person: Person)
+  | set_role(person: Person, role: Role)
   | open
 
 // ## The model of one voyage
@@ -47,6 +47,7 @@ type Model {
   watches: Map<Person, Watch>,
   notes: Map<(Person, Person), ModelNote> = Map(),  // by writer, and whom it's about
   is_open: Bool = false,
+  roles: Map<Person, Role> = Map(),  // Both voyages' models have the same.
 }
 
 fn Model.aboard(self) -> List<Person> { Person.all.filter(it => @watches.has(it)) }
@@ -85,8 +86,17 @@ fn Model.can_try(self, step: Step) -> Bool {
     or (@are_shipmates(writer, about) and @notes.has((writer, about)))
 }
 
-// Returns the model after the step, or none if the step should be refused.
-fn Model.after(self, step: Step, new_text: NoteText) -> Model? {
+fn Model.is_in_shut_book(self, person: Person) -> Bool { @watches.has(person) and not @is_open }
+
+table height(role: Role?) -> Int {
+  some(:admin)   => 2
+  some(:officer) => 1
+  else           => 0
+}
+
+// Returns the model after the step, or none if the step should be refused. `other` is the model of
+// the other voyage.
+fn Model.after(self, other: Model, step: Step, new_text: NoteText) -> Model? {
   var next = copy self
   match step {
     :write(writer, about) => {
@@ -106,12 +116,17 @@ fn Model.after(self, step: Step, new_text: NoteText) -> Model? {
     :move(person, to) => {
       if @is_open and @watches.get(person) != to { return none }
       if to is some(watch) {
+        if not @watches.has(person) and height(@roles.get(person)) > 0 { return none }
         next.watches[person] = watch
       } else {
         _ = next.watches.swap_remove(person)
       }
     }
-    :promote(_) => {}  // They're still a trainee on both voyages.
+    :set_role(person, role) => {
+      is_raised = height(role) > height(@roles.get(person))
+      if is_raised and (@is_in_shut_book(person) or other.is_in_shut_book(person)) { return none }
+      next.roles[person] = role  // They're still a trainee on both voyages.
+    }
     :open => next.is_open = true
   }
 
@@ -163,16 +178,16 @@ fn Pair.perform(self, step: Step, new_text: NoteText) {
     :send_back(writer, about) =>
       @voyage.send_back(writer.label, about.label, tray(@model.mark(writer, about)))
     :move(person, to) => @voyage.move(person.label, to?.label)
-    :promote(person) => @voyage.officer.send(Server.people.set_role(@id(person), :officer))
+    :set_role(person, role) => @voyage.set_role(person.label, role)
     :open => @voyage.open_book()
   }
 }
 
-fn Pair.play(edit self, step: Step) {
+fn Pair.play(edit self, other: Model, step: Step) {
   if not @model.can_try(step) { return }
   @steps_taken += 1
   new_text = NoteText.of("Note {@steps_taken} of {@voyage.id}") else panic("that's a fair note")
-  if @model.after(step, new_text) is some(next) {
+  if @model.after(other, step, new_text) is some(next) {
     @perform(step, new_text)
     @model = next
   } else {
@@ -283,17 +298,31 @@ fn two_voyages() -> [Pair; 2] {
 
 type Which = first | second
 
-test "the server does what a plain model does" (starts: [Start; 2], steps: [(Which, Step); 32])
-    with scenarios {
+fn play_on(edit pairs: [Pair; 2], index: Int, step: Step) {
+  other = copy pairs[1 - index].model
+  pairs[index].play(other, step)
+  pairs[1 - index].model.roles = pairs[index].model.roles
+}
+
+test "the server does what a plain model does" (
+  starts: [Start; 2],
+  already_promoted: [Person?; 2],
+  steps: [(Which, Step); 32],
+) with scenarios {
   set_time_limit(5m)
   play(() => {
     var pairs = two_voyages()
     for i, start in starts {
-      for step in steps_to(start) { pairs[i].play(step) }
+      for step in steps_to(start) { play_on(edit pairs, i, step) }
+    }
+
+    for person in already_promoted.filter_map(it => it) {
+      pairs[0].voyage.promote_as_of_old(person.label)
+      for edit pair in pairs { pair.model.roles[person] = :officer }
     }
 
     for (which, step) in steps {
-      pairs[Int(which)].play(step)
+      play_on(edit pairs, Int(which), step)
       for pair in pairs { pair.check_progress() }
     }
 

@@ -128,6 +128,16 @@ pub fn give_role(db: State, edit tx: Tx, staff: Staff, id: Str, role: Role) {
     }
   }
 
+  if tx.members.get(id) is some(member) and role.rank() > member.role {
+    for (voyage_id, voyage) in db.voyages.all().to_list() {
+      if not voyage.is_open and db.watch_of(voyage_id, id) is not none {
+        fail calls.invalid(
+          "They're aboard {voyage.details.title}, so their role can't be raised until its book is open."
+        )
+      }
+    }
+  }
+
   members.set_role(edit tx, id, role.rank(), members.as_staff(staff), database)
 }
 

@@ -112,7 +112,7 @@ test "a promoted trainee can't withdraw a shipmate's invitation, or tell if they
     voyage.add("Fore Watch", "Jo jo@example.com")
     if each(false, true) { voyage.write("Bo", "Jo") }
     voyage.move("Jo", none)
-    voyage.officer.send(Server.people.set_role(voyage.id_of("Ann"), :officer))
+    voyage.promote_as_of_old("Ann")
     expect voyage.trainee("Ann").send(Server.people.withdraw(voyage.id_of("Jo"))) fails e
       and e.message == "You sailed as a trainee on this voyage, so you can't be its officer."
   })

@@ -77,9 +77,7 @@ test "a trainee can't read the trays or decide on a note, even once they're prom
     voyage = set_sail()
     voyage.write("Ann", "Bo")
     (seen, name) = (voyage.read("Ann", "Bo"), each("Ann", "Bo"))
-    if each(false, true) {
-      voyage.officer.send(Server.people.set_role(voyage.id_of(name), :officer))
-    }
+    if each(false, true) { voyage.promote_as_of_old(name) }
 
     trainee = voyage.trainee(name)
     expect trainee.send(Server.review.notes(voyage.id, :waiting)) fails e and e.kind is :forbidden
@@ -96,7 +94,7 @@ test "an officer of one voyage can't use it to decide on a note of their old one
     next.add("Fore Watch", "Bo bo@example.com\nCy cy@example.com")
     voyage.write("Bo", "Cy", "On the first voyage")
     next.write("Bo", "Cy", "On the next voyage")
-    voyage.officer.send(Server.people.set_role(voyage.id_of("Ann"), :officer))
+    voyage.promote_as_of_old("Ann")
 
     // Both notes are from Bo about Cy.
     (ann, old_note) = (voyage.trainee("Ann"), voyage.read("Bo", "Cy"))

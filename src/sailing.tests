@@ -1,7 +1,10 @@
 // A voyage for scenes to start from.
 import calls { Edit, Seen }
 import time
-import server/scenarios { TestClient, anonymous, checkpoint }
+import server/members
+import server/rules
+import server/saved_state
+import server/scenarios { TestClient, anonymous, checkpoint, kill, main_host, start }
 import ./account { mailed_code, signed_in }
 import ./book
 import ./crew { Berth, Crew, CrewMember }
@@ -9,7 +12,7 @@ import ./people
 import ./reset
 import ./review { ReadNote, Tray }
 import ./roles { Role }
-import ./state { NoteText }
+import ./state { database, NoteText }
 import ./voyages { Details }
 import ./writing { OwnNote }
 
@@ -76,6 +79,24 @@ pub fn Sailing.move(self, name: Str, watch: Str?) {
 
 pub fn Sailing.set_role(self, name: Str, role: Role) {
   @officer.send(Server.people.set_role(@id_of(name), role))
+}
+
+// Earlier releases let an admin promote someone who was aboard a shut book, so a server's data may
+// still have one. No export will do that, so this edits the data while the server is stopped.
+pub fn Sailing.promote_as_of_old(self, name: Str, role: Role = :officer) {
+  id = @id_of(name)
+  kill()
+  main_host().run_function(() => {
+    with saved_state.Store = database.open_in("data", state.store_options) {
+      database.change(rules.no_caller(), (_, tx) => {
+        members.set_role(edit tx, id, role.rank(), members.allowed_by_app(), database)
+      })
+
+      database.close()
+    }
+  })
+
+  start([])
 }
 
 pub fn Sailing.note(self, writer: Str, about: Str) -> OwnNote {

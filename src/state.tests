@@ -58,6 +58,20 @@ test "a voyage never forgets who its trainees were" {
     == "a voyage never forgets who its trainees were"
 }
 
+test "an officer's account never comes aboard" {
+  role = each(Role.all)
+  var tx = saved_state.fake_tx("mate", Moment.epoch(), Role.officer.rank())
+  id = members.add_account(edit tx, "flo@example.com", members.no_password(), database).id
+  members.set_role(edit tx, id, role.rank(), members.allowed_by_app(), database)
+  var before = sample()
+  if each(false, true) { place(edit before, id, none) }
+  var after = copy before
+  place(edit after, id, "fore")
+  saved_state.run_rules(before, after, edit tx)
+  expect tx.broken_rule.map(rule => "{rule.text()}")
+    == if role is :trainee { none } else { some("an officer's account never comes aboard") }
+}
+
 test "only its writer writes, changes or withdraws a note" {
   (user, is_allowed) = each(("bo", true), ("ann", false), ("mate", false))
   expect (broken_by(user, db => put_note(edit db, "bo", "cy")) is none) == is_allowed
