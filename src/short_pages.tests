@@ -1,0 +1,92 @@
+// An officer takes a note off an open page that can't spare it.
+import test_tabs { BrowserTab, css }
+import server/scenarios { wait }
+import ./main { play }
+import ./pages
+import ./people { invited }
+import ./sailing { Sailing, full_voyage }
+
+with scenarios, test_tabs
+
+fn open_voyage() -> Sailing {
+  voyage = full_voyage()
+  voyage.open_book()
+  voyage
+}
+
+fn writers_on_page(voyage: Sailing, name: Str) -> List<Text> {
+  page = voyage.trainee(name).send(Server.pages.mine(voyage.id)) else panic("the book is open")
+  page.notes.map(note => copy note.writer.name)
+}
+
+fn start_sending_back(tab: BrowserTab, voyage: Sailing, writer: Str, about: Str) {
+  tab.visit("/voyages/{voyage.id}/notes?tray=approved")
+  tab.click("Send back {writer}'s note for {about}")
+  tab.type("What should they change?", "That was unkind.")
+}
+
+test "an only watchmate's note comes off the page once the officer agrees, and can be reworded" {
+  play(() => {
+    voyage = open_voyage()
+    tab = voyage.officer.open_tab("/")
+    start_sending_back(tab, voyage, "Bo", "Ann")
+    tab.click("Send it back")
+    expect tab.is_visible("Ann's page will lack a note from their own watch.")
+    tab.click("Cancel")
+    expect writers_on_page(voyage, "Ann") == ["Bo", "Cy", "Di", "Ed"]
+
+    for step in ["Send it back", "Leave it short"] { tab.click(step) }
+    expect tab.texts(css(".gone .badge")) == ["Sent back"]
+    ann = voyage.trainee("Ann").open_tab("/aboard/{voyage.id}/page")
+    expect ann.texts(css("blockquote")) == ["Cy thanks Ann.", "Di thanks Ann.", "Ed thanks Ann."]
+    expect not ["short", "lack", "still writing"].any(word => ann.screen().contains(word))
+
+    expect voyage.note("Bo", "Ann").status == :sent_back("That was unkind.")
+    voyage.write("Bo", "Ann", "You were brave.")
+    voyage.approve("Bo", "Ann")
+    expect writers_on_page(voyage, "Ann") == ["Bo", "Cy", "Di", "Ed"]
+  })
+}
+
+test "an officer is asked if the page could only spare the note when they started" {
+  play(() => {
+    voyage = open_voyage()
+    (first, second) = (voyage.officer.open_tab("/"), invited("mate", :officer).0.open_tab("/"))
+    start_sending_back(first, voyage, "Di", "Cy")
+    expect not first.screen().contains("short")
+    start_sending_back(second, voyage, "Ann", "Cy")
+    second.click("Send it back")
+    expect writers_on_page(voyage, "Cy") == ["Bo", "Di", "Ed"]
+
+    wait(each(0s, 2s))  // The first officer's screen may have caught up.
+    first.click("Send it back")
+    expect first.is_visible("Cy's page will be one note short.")
+    expect writers_on_page(voyage, "Cy") == ["Bo", "Di", "Ed"]
+    first.click("Leave it short")
+    expect writers_on_page(voyage, "Cy") == ["Bo", "Ed"]
+  })
+}
+
+test "a page can lose every note, and the rest of the book is as it was" {
+  play(() => {
+    voyage = open_voyage()
+    (tab, printed) =
+      (voyage.officer.open_tab("/"), voyage.officer.send(Server.pages.all(voyage.id)))
+    for (writer, lack) in [
+      ("Bo", "lack a note from their own watch"),
+      ("Cy", "be one note short, and lack a note from their own watch"),
+      ("Di", "be two notes short, and lack a note from their own watch"),
+      ("Ed", "have no notes at all"),
+    ] {
+      start_sending_back(tab, voyage, writer, "Ann")
+      tab.click("Send it back")
+      expect tab.is_visible("Ann's page will {lack}.")
+      tab.click("Leave it short")
+    }
+
+    ann = voyage.trainee("Ann").open_tab("/aboard/{voyage.id}/page")
+    expect ann.texts(css(".empty")) == ["Your shipmates are still writing your page."]
+    expect voyage.crew().is_settled
+    expect voyage.officer.send(Server.pages.all(voyage.id))[1..] == printed[1..]
+  })
+}
