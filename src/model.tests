@@ -34,7 +34,7 @@ type Step =
   | send_again(writer: Person, about: Person)
   | withdraw(writer: Person, about: Person)
   | approve(writer: Person, about: Person)
-  | send_back(writer: Person, about: Person)
+  | send_back(writer: Person, about: Person, agrees_to_short_page: Bool)
   | move(person: Person, to: Watch?)
   | set_role(person: Person, role: Role)
   | open
@@ -82,7 +82,7 @@ fn Model.may_change(self, writer: Person, about: Person) -> Bool {
 
 // An officer can only decide on a note that's in one of their trays.
 fn Model.can_try(self, step: Step) -> Bool {
-  step is not (:approve(writer, about) | :send_back(writer, about))
+  step is not (:approve(writer, about) | :send_back(writer, about, _))
     or (@are_shipmates(writer, about) and @notes.has((writer, about)))
 }
 
@@ -112,7 +112,11 @@ fn Model.after(self, other: Model, step: Step, new_text: NoteText) -> Model? {
       _ = next.notes.swap_remove((writer, about))
     }
     :approve(writer, about) => next.set_mark(writer, about, :approved)
-    :send_back(writer, about) => next.set_mark(writer, about, :sent_back)
+    :send_back(writer, about, agrees) => {
+      next.set_mark(writer, about, :sent_back)
+      was_on_open_page = @is_open and @mark(writer, about) == :approved
+      if was_on_open_page and not next.is_complete(about) and not agrees { return none }
+    }
     :move(person, to) => {
       if @is_open and @watches.get(person) != to { return none }
       if to is some(watch) {
@@ -127,10 +131,13 @@ fn Model.after(self, other: Model, step: Step, new_text: NoteText) -> Model? {
       if is_raised and (@is_in_shut_book(person) or other.is_in_shut_book(person)) { return none }
       next.roles[person] = role  // They're still a trainee on both voyages.
     }
-    :open => next.is_open = true
+    :open => {
+      if not @is_open and not @is_ready() { return none }
+      next.is_open = true
+    }
   }
 
-  if next.is_open and not next.is_ready() { none } else { next }
+  next
 }
 
 fn Model.set_mark(edit self, writer: Person, about: Person, mark: Mark) {
@@ -175,7 +182,7 @@ fn Pair.perform(self, step: Step, new_text: NoteText) {
       seen = @voyage.read(writer.label, about.label, tray(@model.mark(writer, about)))
       @voyage.officer.send(Server.review.approve(@voyage.id, seen))
     }
-    :send_back(writer, about) =>
+    :send_back(writer, about, _) =>
       @voyage.send_back(writer.label, about.label, tray(@model.mark(writer, about)))
     :move(person, to) => @voyage.move(person.label, to?.label)
     :set_role(person, role) => @voyage.set_role(person.label, role)
@@ -258,7 +265,7 @@ fn Pair.check_trainees(self) {
 // ## The test
 
 // Made-up steps would seldom fill a book by themselves.
-type Start = blank | one_approval_short | ready | open_with_spare_notes
+type Start = blank | one_approval_short | ready | open_with_spare_notes | open_with_short_pages
 
 // These are just enough on either voyage, so that any step may tip a page.
 const just_enough: [(Person, [Person; 3])] = [
@@ -282,6 +289,10 @@ fn steps_to(start: Start) -> List<Step> {
   if start is :open_with_spare_notes {
     steps.extend([:write(:ed, :ann), :approve(:ed, :ann), :write(:ed, :bo), :approve(:ed, :bo)])
     steps.extend([:write(:ann, :cy), :open])
+  }
+
+  if start is :open_with_short_pages {
+    steps.extend([:open, :send_back(:ed, :di, true), :send_back(:bo, :cy, true)])
   }
 
   steps
