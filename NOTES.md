@@ -6,7 +6,6 @@ The brief is silent on these. Each has today's answer.
 - **Do officers write notes?** No. The "three different people" are trainees on the same voyage.
 - **What about a watch of one, or a crew of three?** The rule has no exceptions, so that book can't open. The officer is told why, and can move people between watches.
 - **What if a trainee leaves early?** An officer takes them off the voyage, and the book no longer waits for their page. An officer could misuse that to skip someone, so the app warns them first. Once the book is open, they can't be put back.
-- **What if a hurtful note is noticed after the book has opened?** An officer can take it off the page, but not if that would leave the page short. Another shipmate has to write first, and sometimes nobody can: in a watch of two, the watchmate's note stays for good, and in a crew of four, every note does. Its writer can't change it either. Should an officer be able to remove it anyway, and leave the page short?
 - **What if a trainee's email address is wrong?** It can't be corrected, and whoever gets that mail can sign in as them and read their page. An officer can disable the account and print the page. Before the book opens, they can instead take the trainee off and add the right address, but the notes then have to be written again. Should an officer be able to correct the address of someone who has never signed in?
 
 ## Rules that must always hold
@@ -22,7 +21,9 @@ The brief is silent on these. Each has today's answer.
 ### The book
 - The book can't open until every trainee has approved notes from three different people, including someone in their own watch and someone outside it.
 - A book with no trainees can't open.
-- Once the book is open it stays open, nobody joins, leaves or changes watch, and no page in it ever falls short.
+- Once the book is open it stays open, and nobody joins, leaves or changes watch.
+- A page of an open book only falls short when one of its officers takes a note off it, having agreed to leave it short.
+- A trainee is never told that their page is short.
 
 ### Notes
 - Nobody can read a note about themselves before the book opens, or tell whether there is one.
@@ -42,6 +43,8 @@ The brief is silent on these. Each has today's answer.
 - Two more shipmates are offered after the first. For those, a page that the writer could help to complete comes before one that they couldn't.
 - Trainees are never shown how many notes anyone has.
 - An officer who sends a note back says why, in up to 300 characters, and only its writer and the officers see that. The writer can send it again, and an officer can still approve it.
+- An officer can send back any note in an open book. If its page would then be short, even one that already is, they're told whose it is and what it will lack, and have to agree. If it would lack something else by the time that they do, nothing changes, and they're asked again.
+- An open page with no notes says "Your shipmates are still writing your page.", on paper too.
 - No card moves while an officer has a tray on their screen. New or changed words get a card at the end, and a note that leaves the tray keeps its place, without its buttons, until they next open that tray.
 - Notes that are waiting don't hold the book shut. Trainees can still write after it opens, and a late note joins the page once it's approved. A writer can't change or withdraw a note that's in the open book.
 - An officer adds a trainee by name and email address, which invites them if they have no account. Up to 100 can be pasted in at once, and if any line is refused, nobody is added. A trainee needs a page whether or not they ever sign in.

@@ -21,7 +21,7 @@ Sign in at http://127.0.0.1:8081, start a voyage, and add at least two trainees 
 ## What's proved
 **What's saved.** These hold for every change that the server can make, and are also checked as each is saved:
 - The book only opens when it has trainees, and each has approved notes from three different shipmates, including one in their own watch and one outside it.
-- An open book stays open with the same crew, and none of its pages ever falls short of that. Only an officer can take a note off an open page, even one that the page could spare.
+- An open book stays open with the same crew. A note only leaves one of its pages when an officer sends it back, even a note that the page could spare, and that's the only way for a page to fall short.
 - Only its writer can write, change or withdraw a note, and it's about another trainee who is aboard.
 - Only an officer approves a note or sends it back, and a note whose words change is waiting again. Nobody else but its writer can undo that decision.
 - Only officers change a voyage or its crew, and never one that they were a trainee on.
@@ -32,19 +32,20 @@ Sign in at http://127.0.0.1:8081, start a voyage, and add at least two trainees 
 - The trainee that it's about, while they're aboard, once it's approved and the book is open.
 - The voyage's officers. Someone who has been its trainee is never one, even if they were taken off and then promoted.
 
-**What a trainee can tell.** Take any note that a trainee may not read. Whether it exists, what it says and what an officer made of it make no difference to their page, their desk, their list of voyages, or what they're told when they read, send or withdraw a note. There's one exception, which the brief asks for: suggestions follow whether a note about a *shipmate* counts, so a trainee who watches theirs can sometimes tell that a shipmate has gained or lost one. The officers' calls for trays, counts, pages, decisions, opening and deleting refuse them, in words that don't depend on any note.
+**What a trainee can tell.** Take any note that a trainee may not read. Whether it exists, what it says and what an officer made of it make no difference to their page, their desk, their list of voyages, or what they're told when they read, send or withdraw a note. There's one exception, which the brief asks for: suggestions follow whether a note about a *shipmate* counts, so a trainee who watches theirs can sometimes tell that a shipmate has gained or lost one. The officers' calls for trays, counts, pages, what a page would lack, decisions, opening and deleting refuse them, in words that don't depend on any note.
 
 **What's sent and done.**
-- Once the book is open, a trainee who asks gets their own page. It has each approved note about them from a shipmate who is aboard, once, in its writer's words and with their name and watch, and no other note. So the page that's sent is never short. The pages that an officer prints have the same notes, and leave out nobody.
+- Once the book is open, a trainee who asks gets their own page. It has each approved note about them from a shipmate who is aboard, once, in its writer's words and with their name and watch, and no other note. So a page that has enough notes is never sent short. The pages that an officer prints have the same notes, and leave out nobody.
 - The desk only suggests shipmates whom the writer hasn't written about. If there's one, it suggests somebody, and the first has the fewest notes that are waiting or approved.
 - An officer's decision is only saved if the note still has the words that their screen sent with it. Deciding, sending or withdrawing changes that one note and no other.
+- Only one call sends a note back. It only leaves an open page short if the officer's screen sent, as agreed to, just what that page then lacks.
 - Only one function changes a role, and it never raises that of someone who is aboard a voyage whose book is shut.
 - An officer can always open a book that's ready. A voyage that has notes is never deleted, and nor is the account of a trainee who is aboard or has notes about them.
 
 **Where the proofs stop.**
-- They end at the server's replies. That the screens show those, and send back what the officer read, is only tested.
+- They end at the server's replies. That the screens show those, send back what the officer read, and only agree to a short page once the officer has, is only tested.
 - They take Stet's store and accounts on trust, and know a person by their account, so an admin who invites a second address of their own counts as two people. They say nothing of a call that panics, or of how long one takes.
-- That no open page is short follows from a new server, one change at a time. It isn't checked again on data that another release has saved.
+- The rules on open pages are about each change. They aren't checked on data that another release has saved, and an agreement to a short page isn't saved.
 - "What a trainee can tell" covers the calls that src/privacy.stet makes. It leaves out the calls about crews, watches, accounts and a voyage's details. For a trainee who has been promoted, it also leaves out their list of voyages, and their calls as an officer of another voyage. Tests compare those replies with a note and without one.
 
 ## What's checked as it runs
@@ -53,6 +54,7 @@ Sign in at http://127.0.0.1:8081, start a voyage, and add at least two trainees 
 
 ## What's only tested
 - That a fair note, decision, or change of crew or role is accepted, and that a refusal says why. A plain model plays made-up steps on two voyages with the same trainees, from a blank book to an open one.
+- That an officer who agrees can send back any note of an open book, and is told rightly what its page will lack. The model checks both.
 - How a tie between suggestions is broken, and which two follow the first.
 - What's in an officer's trays, and the counts that they're shown. In Chromium, made-up changes check that no card moves under a press.
 - That a pasted name comes from just one column, on made-up rows.

@@ -1,6 +1,6 @@
 import calls { Edit }
 import server/access_test { Customer }
-import server/scenarios { anonymous }
+import server/scenarios { TestClient, anonymous }
 import server/two_worlds
 import ./account { signed_in }
 import ./main { play }
@@ -48,6 +48,11 @@ fn ask_about(voyage: Sailing, asker: Str, about: Str) {
   for tray in review.Tray.all { _ = client.post_call(Server.review.notes(voyage.id, tray)) }
 }
 
+fn ask_shortfall(voyage: Sailing, askers: [TestClient], writer: Str, about: Str) {
+  asking = Server.review.shortfall(voyage.id, voyage.id_of(about), voyage.id_of(writer))
+  for asker in askers { _ = asker.post_call(asking) }
+}
+
 // This needs an invitation that hasn't been accepted, which a test can't make up.
 fn try_withdrawing(voyage: Sailing, asker: Str) {
   voyage.officer.send(Server.people.invite("Flo", "flo@example.com", :trainee))
@@ -64,6 +69,7 @@ test "before the book opens, Ann can't tell whether anyone has written about her
       outsiders: [voyage.trainee("Ann"), anonymous()],
       () => bo.post_call(note),
     )
+    ask_shortfall(voyage, [voyage.trainee("Ann"), anonymous()], "Bo", "Ann")
   })
 }
 
@@ -82,6 +88,7 @@ test "before the book opens, Ann can't tell whether her page is the one that's s
       () => voyage.officer.post_call(approval),
     )
     ask_about(voyage, "Ann", "Ann")
+    ask_shortfall(voyage, [voyage.trainee("Ann")], "Di", "Ann")
   })
 }
 
@@ -105,6 +112,7 @@ test "once the book is open, Ann can't tell what's on Bo's page, even if she's p
     for name in ["Cy", "Ann"] {
       try_withdrawing(voyage, name)
       ask_about(voyage, name, "Bo")
+      ask_shortfall(voyage, [voyage.trainee(name)], "Ed", "Bo")
     }
   })
 }
@@ -126,6 +134,7 @@ test "being an officer of another voyage tells Ann nothing about notes on her ow
     )
     if is_taken_off { voyage.move("Ann", none) }
     try_withdrawing(voyage, "Ann")
+    ask_shortfall(voyage, [voyage.trainee("Ann")], "Bo", "Ann")
   })
 }
 
@@ -148,6 +157,8 @@ test "only staff can tell what a member's email address is" with scenarios {
       _ = outsider.post_call(adding)
       _ = outsider.post_call(Server.book.open(voyage.id))
     }
+
+    ask_shortfall(voyage, [bo, anonymous()], "Bo", "Bo")
   })
 }
 

@@ -11,10 +11,11 @@ export mutation open(user: User, edit db: State, voyage_id: Text) {
   claim succeeds
     == (old db.voyages.row(voyage_id) is not none
       and access.is_officer_of(old db, voyage_id, user.id, user.role)
-      and readiness.is_full_book(old db, voyage_id))
+      and (old db.is_open(voyage_id) or readiness.is_full_book(old db, voyage_id)))
   claim if succeeds { db.voyages.row(voyage_id)?.is_open == true }
 
   voyage = access.officer(db, user, voyage_id).voyage
+  if voyage.is_open { return }  // Another officer was first, and a page may be short by now.
   if not readiness.is_ready(db, voyage_id) {
     fail calls.invalid(
       "The book can't open yet. Every trainee needs approved notes from three people, including someone in their own watch and someone outside it."

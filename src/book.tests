@@ -97,7 +97,7 @@ test "an open book keeps its crew and its notes" {
   })
 }
 
-test "an officer can take a note out of an open book once a late one has replaced it" {
+test "a note comes out of an open book with no agreement once a late one has replaced it" {
   play(() => {
     voyage = ready_voyage()
     voyage.open_book()

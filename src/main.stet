@@ -16,8 +16,10 @@ import server/saved_state
 import ./access
 import ./people
 import ./privacy
+import ./review
 import ./routes
 import ./state { database }
+import ./writing
 
 // Whatever is added later, only this one function can look inside a saved note.
 claim never uses private_rows.read_as except [access.read_note]
@@ -26,6 +28,10 @@ claim never uses private_rows.read_as except [access.read_note]
 claim never uses members.withdraw_invitation except [people.withdraw]
 claim never uses members.remove_account except [people.withdraw]
 claim never uses members.delete_account
+
+// Advice is saved as a Private, so only `review.send_back` can send a note back. It's proved to
+// leave an open page short only by agreement.
+claim never uses private_rows.Private.new except [review.send_back, writing.send]
 
 // Only this one changes a role, and it's proved not to raise that of anyone aboard a shut book.
 claim never uses members.set_role except [people.give_role]

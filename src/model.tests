@@ -3,6 +3,7 @@
 // voyages, in different watches, so anything that crosses from one to the other shows.
 import calls { Edit, Seen }
 import server/scenarios
+import ../share/gaps { Gaps }
 import ./main { play }
 import ./pages
 import ./progress
@@ -68,6 +69,17 @@ fn Model.is_complete(self, about: Person) -> Bool {
   writers.size >= 3 and 0 < inside < writers.size
 }
 
+// What the officer has to agree to, before they send this note back.
+fn Model.shortfall(self, writer: Person, about: Person) -> Gaps? {
+  if not @is_open or @mark(writer, about) != :approved { return none }
+  var next = copy self
+  next.set_mark(writer, about, :sent_back)
+  if next.is_complete(about) { return none }
+  rest = next.writers(about, [:approved])
+  inside = rest.count(it => @watches.get(it) == @watches.get(about))
+  Gaps { notes: 3 - min(3, rest.size), own_watch: inside == 0, other_watch: inside == rest.size }
+}
+
 fn Model.is_ready(self) -> Bool {
   not @aboard().is_empty() and @aboard().all(it => @is_complete(it))
 }
@@ -113,9 +125,8 @@ fn Model.after(self, other: Model, step: Step, new_text: NoteText) -> Model? {
     }
     :approve(writer, about) => next.set_mark(writer, about, :approved)
     :send_back(writer, about, agrees) => {
+      if @shortfall(writer, about) is not none and not agrees { return none }
       next.set_mark(writer, about, :sent_back)
-      was_on_open_page = @is_open and @mark(writer, about) == :approved
-      if was_on_open_page and not next.is_complete(about) and not agrees { return none }
     }
     :move(person, to) => {
       if @is_open and @watches.get(person) != to { return none }
@@ -182,8 +193,17 @@ fn Pair.perform(self, step: Step, new_text: NoteText) {
       seen = @voyage.read(writer.label, about.label, tray(@model.mark(writer, about)))
       @voyage.officer.send(Server.review.approve(@voyage.id, seen))
     }
-    :send_back(writer, about, _) =>
-      @voyage.send_back(writer.label, about.label, tray(@model.mark(writer, about)))
+    :send_back(writer, about, agrees) => {
+      told = @voyage.officer.send(Server.review.shortfall(@voyage.id, @id(about), @id(writer)))
+      expect told == @model.shortfall(writer, about)
+      agreed = if agrees { told } else { none }
+      @voyage.send_back(
+        writer.label,
+        about.label,
+        tray: tray(@model.mark(writer, about)),
+        agreed: agreed,
+      )
+    }
     :move(person, to) => @voyage.move(person.label, to?.label)
     :set_role(person, role) => @voyage.set_role(person.label, role)
     :open => @voyage.open_book()

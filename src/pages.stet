@@ -72,9 +72,9 @@ export query mine(user: User, db: State, voyage_id: Text) -> Page? {
   claim if succeeds { (result is not none) == db.is_open(voyage_id) }
   claim if succeeds and result is some(sent) { is_page_of(db, voyage_id, user.id, sent) }
 
-  // Nobody opens their page and finds it short.
+  // A page that's complete as it's saved is complete as it's sent.
   claim if db.is_valid()
-      and readiness.is_nobody_left_out(db)
+      and readiness.is_full_page(db, voyage_id, user.id)
       and succeeds
       and result is some(sent) {
     is_complete(sent)

@@ -4,6 +4,7 @@
 // note.
 import calls { Edit, Seen }
 import server/backend { User }
+import ../share/gaps { Gaps }
 import ./book
 import ./pages
 import ./people
@@ -154,7 +155,8 @@ pub type OfficersCall =
   | one_page(trainee_id: Text)
   | all_pages
   | approve(Seen<ReadNote>)
-  | send_back(Seen<ReadNote>, Advice)
+  | shortfall(about_id: Text, writer_id: Text)
+  | send_back(Seen<ReadNote>, Advice, Gaps?)
   | open
   | delete
   | check_has_no_page(trainee_id: Text)
@@ -167,7 +169,10 @@ fn make(edit db: State, user: User, voyage_id: Text, call: OfficersCall) {
     :one_page(trainee_id) => _ = pages.one(user, db, voyage_id, trainee_id)
     :all_pages => _ = pages.all(user, db, voyage_id)
     :approve(seen) => review.approve(user, edit db, voyage_id, seen)
-    :send_back(seen, advice) => review.send_back(user, edit db, voyage_id, seen, advice)
+    :shortfall(about_id, writer_id) =>
+      _ = review.shortfall(user, db, voyage_id, about_id, writer_id)
+    :send_back(seen, advice, agreed) =>
+      review.send_back(user, edit db, voyage_id, seen, advice, agreed: agreed)
     :open => book.open(user, edit db, voyage_id)
     :delete => voyages.delete(user, edit db, voyage_id)
     :check_has_no_page(trainee_id) => people.check_has_no_page(db, user, voyage_id, trainee_id)

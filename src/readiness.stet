@@ -20,7 +20,7 @@ pub spec fn has_note(db: State, voyage_id: Str, about_id: Str, writer_id: Str) -
     and note.verdict is :approved
 }
 
-spec fn is_full_page(db: State, voyage_id: Str, id: Str) -> Bool {
+pub spec fn is_full_page(db: State, voyage_id: Str, id: Str) -> Bool {
   own = watch(db, voyage_id, id)
   from_three = any a: Text {
     any b: Text {
@@ -52,17 +52,25 @@ pub spec fn is_full_book(db: State, voyage_id: Str) -> Bool {
 }
 
 // The harm that all of this is for: somebody opens their page, and it's short or empty.
-pub spec fn is_nobody_left_out(db: State) -> Bool {
+spec fn is_left_short(db: State, voyage_id: Str, id: Str) -> Bool {
+  db.voyages.row(voyage_id)?.is_open == true
+    and watch(db, voyage_id, id) is not none
+    and not is_full_page(db, voyage_id, id)
+}
+
+// That only comes about when a note on the open page is sent back.
+pub spec fn falls_short_only_by_sending_back(before: State, after: State) -> Bool {
   every voyage_id: Text {
     every id: Text {
-      if db.voyages.row(voyage_id)?.is_open == true and watch(db, voyage_id, id) is not none {
-        is_full_page(db, voyage_id, id)
+      if is_left_short(after, voyage_id, id) and not is_left_short(before, voyage_id, id) {
+        before.voyages.row(voyage_id)?.is_open == true and any writer_id: Text {
+          has_note(before, voyage_id, id, writer_id)
+            and after.notes.row((voyage_id, id, writer_id))?.verdict is some(:sent_back(_))
+        }
       }
     }
   }
 }
-
-pub proof fn a_new_server_leaves_nobody_out() { claim is_nobody_left_out(State {}) }
 
 // A page depends only on the trainees and the notes, so opening the book doesn't change any.
 pub proof fn pages_are_as_they_were(before: State, after: State) {

@@ -2,6 +2,8 @@
 import calls { Seen }
 import server/backend { User }
 import server/private_rows { Private }
+import ../share/gaps
+import ../share/gaps { Gaps }
 import ./access { Officer, Reading }
 import ./readiness
 import ./roster { Shipmate }
@@ -76,13 +78,6 @@ fn decide(edit db: State, user: User, voyage_id: Str, seen: Seen<ReadNote>, verd
   seen.check_unchanged(read_note(db, user, key))
   saved = db.notes.get(key) else panic("it has just been read")
   db.notes.put(key, Note { ..saved, verdict })
-
-  is_taken_off = db.is_open(voyage_id) and saved.verdict is :approved and verdict is not :approved
-  if is_taken_off and not readiness.gaps_in_page(db, voyage_id, key.1).is_empty() {
-    fail calls.invalid(
-      "{seen.value.about.name}'s page would fall short without this note. Ask another shipmate to write one, and approve that first."
-    )
-  }
 }
 
 export mutation approve(user: User, edit db: State, voyage_id: Text, seen: Seen<ReadNote>) {
@@ -91,16 +86,56 @@ export mutation approve(user: User, edit db: State, voyage_id: Text, seen: Seen<
   decide(edit db, user, voyage_id, seen, :approved)
 }
 
+// What a note's page would lack without it. This is none unless the note is on a page of an open
+// book, and that would be short.
+export query shortfall(
+  user: User,
+  db: State,
+  voyage_id: Text,
+  about_id: Text,
+  writer_id: Text,
+) -> Gaps? {
+  _ = access.officer(db, user, voyage_id)
+  if not db.is_open(voyage_id) or not db.is_approved((voyage_id, about_id, writer_id)) {
+    return none
+  }
+
+  rest = readiness.writers_for(db, voyage_id, about_id).filter(id => id != writer_id)
+  lack = gaps.of(db.watch_of(voyage_id, about_id), rest.map(id => db.watch_of(voyage_id, id)))
+  if lack.is_empty() { none } else { lack }
+}
+
+// `agreed` is the shortfall that the officer was told of, and agreed to.
 export mutation send_back(
   user: User,
   edit db: State,
   voyage_id: Text,
   seen: Seen<ReadNote>,
   advice: Advice,
+  agreed: Gaps? = none,
 ) {
   claim if succeeds {
     is_decided(old db, db, voyage_id, seen.value, :sent_back(Private(seen.value.writer.id, advice)))
   }
 
-  decide(edit db, user, voyage_id, seen, :sent_back(Private(seen.value.writer.id, advice)))
+  // An open page is only left short if the officer agreed to just what it now lacks.
+  spec page_id = seen.value.about.id
+  claim if succeeds
+      and old db.is_open(voyage_id)
+      and old db.is_approved((voyage_id, page_id, seen.value.writer.id))
+      and not readiness.is_full_page(db, voyage_id, page_id) {
+    agreed == readiness.gaps_in_page(db, voyage_id, page_id)
+  }
+
+  (about, writer) = (seen.value.about, seen.value.writer)
+  was_on_open_page = db.is_open(voyage_id) and db.is_approved((voyage_id, about.id, writer.id))
+  decide(edit db, user, voyage_id, seen, :sent_back(Private(writer.id, advice)))
+
+  // The page is counted again here, since another officer may have changed it.
+  lack = readiness.gaps_in_page(db, voyage_id, about.id)
+  if was_on_open_page and not lack.is_empty() and agreed != lack {
+    fail calls.invalid(
+      "{about.name}'s page would fall short without this note. Send it back again, to see what the page would now lack."
+    )
+  }
 }

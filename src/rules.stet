@@ -92,14 +92,12 @@ pub inline fn open_book_is_settled(before: State, after: State) -> Bool {
     })
 }
 
-// Only an officer can take a note off an open page, and only if the page can spare it.
-pub inline fn open_pages_stay_complete(before: State, after: State, tx: Tx) -> Bool {
-  after.notes.all_changes(before.notes, (key, _, _) => {
-    (voyage_id, about_id, _) = key
-    is_taken_off =
-      before.is_open(voyage_id) and before.is_approved(key) and not after.is_approved(key)
+// Only an officer can take a note off an open page, and only by sending it back. Their agreement to
+// a short page isn't saved, so `review.send_back` has the claim about that.
+pub inline fn open_pages_keep_their_notes(before: State, after: State, tx: Tx) -> Bool {
+  after.notes.all_changes(before.notes, (key, _, new_note) => {
+    is_taken_off = before.is_open(key.0) and before.is_approved(key) and not after.is_approved(key)
     not is_taken_off
-      or (is_by_officer(before, tx, voyage_id)
-        and readiness.gaps_in_page(after, voyage_id, about_id).is_empty())
+      or (is_by_officer(before, tx, key.0) and new_note?.verdict is some(:sent_back(_)))
   })
 }

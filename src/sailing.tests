@@ -5,6 +5,7 @@ import server/members
 import server/rules
 import server/saved_state
 import server/scenarios { TestClient, anonymous, checkpoint, kill, main_host, start }
+import ../share/gaps { Gaps }
 import ./account { mailed_code, signed_in }
 import ./book
 import ./crew { Berth, Crew, CrewMember }
@@ -125,8 +126,16 @@ pub fn Sailing.approve(self, writer: Str, about: Str) {
   @officer.send(Server.review.approve(@id, @read(writer, about)))
 }
 
-pub fn Sailing.send_back(self, writer: Str, about: Str, tray: Tray = :waiting) {
-  @officer.send(Server.review.send_back(@id, @read(writer, about, tray), "Say more."))
+pub fn Sailing.send_back(
+  self,
+  writer: Str,
+  about: Str,
+  tray: Tray = :waiting,
+  agreed: Gaps? = none,
+) {
+  @officer.send(
+    Server.review.send_back(@id, @read(writer, about, tray), "Say more.", agreed: agreed)
+  )
 }
 
 // Has each of them write about one trainee, and approves the notes.

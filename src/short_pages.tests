@@ -1,9 +1,11 @@
 // An officer takes a note off an open page that can't spare it.
+import tasks
 import test_tabs { BrowserTab, css }
 import server/scenarios { wait }
 import ./main { play }
 import ./pages
 import ./people { invited }
+import ./review
 import ./sailing { Sailing, full_voyage }
 
 with scenarios, test_tabs
@@ -87,6 +89,56 @@ test "a page can lose every note, and the rest of the book is as it was" {
     ann = voyage.trainee("Ann").open_tab("/aboard/{voyage.id}/page")
     expect ann.texts(css(".empty")) == ["Your shipmates are still writing your page."]
     expect voyage.crew().is_settled
+    voyage.open_book()  // A press from a screen that's behind still does no harm.
     expect voyage.officer.send(Server.pages.all(voyage.id))[1..] == printed[1..]
+  })
+}
+
+test "an officer is asked again if the page gets shorter while they're being asked" {
+  play(() => {
+    voyage = open_voyage()
+    tab = voyage.officer.open_tab("/")
+    start_sending_back(tab, voyage, "Bo", "Ann")
+    tab.click("Send it back")
+    voyage.send_back("Cy", "Ann", :approved)
+    tab.click("Leave it short")
+    expect tab.has_text(css("dialog"), "Ann's page would fall short without this note.")
+    expect writers_on_page(voyage, "Ann") == ["Bo", "Di", "Ed"]
+
+    tab.click("Send it back")
+    expect tab.is_visible(
+      "Ann's page will be one note short, and lack a note from their own watch."
+    )
+    tab.click("Leave it short")
+    expect writers_on_page(voyage, "Ann") == ["Di", "Ed"]
+  })
+}
+
+test "of two officers who each take a spare note at once, one is stopped" {
+  play(() => {
+    (voyage, (mate, _)) = (open_voyage(), invited("mate", :officer))
+    calls = ["Ann", "Di"].map(writer => {
+      Server.review.send_back(voyage.id, voyage.read(writer, "Cy", :approved), "Say more.")
+    })
+
+    simulate(only: [], () => {
+      replies = tasks.map_index(2, i => [voyage.officer, mate][i].post_call(calls[i]))
+      expect replies.count(reply => reply.status() == 200) == 1
+      expect writers_on_page(voyage, "Cy").size == 3
+    })
+  })
+}
+
+test "a double press of Send it back doesn't agree to a short page" {
+  play(() => {
+    voyage = open_voyage()
+    tab = voyage.officer.open_tab("/")
+    tab.resize(each(390, 1_000), 800)
+    start_sending_back(tab, voyage, "Bo", "Ann")
+    aim = tab.bounding_box("Send it back")
+    tab.press_in("Send it back", "enter")
+    expect not tab.bounding_box("Leave it short").overlaps(aim)
+    tab.press("enter")
+    expect writers_on_page(voyage, "Ann") == ["Bo", "Cy", "Di", "Ed"]
   })
 }

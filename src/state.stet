@@ -172,14 +172,14 @@ pub State is saved_state.Stored {
     proved require kept_open
 
     kept_pages = tx.keeps_rule(
-      "no page of an open book falls short",
-      rules.open_pages_stay_complete(before, after, tx),
+      "a note only leaves an open page when an officer sends it back",
+      rules.open_pages_keep_their_notes(before, after, tx),
     )
     proved require kept_pages
 
-    // Together, the rules leave no way to a short page in an open book.
+    // Together, the rules leave no other way to a short page in an open book.
     if not tx.skips_proof {
-      proved require if readiness.is_nobody_left_out(before) { readiness.is_nobody_left_out(after) }
+      proved require readiness.falls_short_only_by_sending_back(before, after)
     }
   }
 

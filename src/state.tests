@@ -145,10 +145,17 @@ test "an open book stays open, with the same crew" {
   expect broken_by("mate", before, db => place(edit db, "ann", none)) == rule
 }
 
-test "no page of an open book falls short" {
-  (before, rule) = (full_book(true), "no page of an open book falls short")
-  expect broken_by("mate", before, db => put_note(edit db, "bo", "ann", :waiting)) == rule
-  expect broken_by("bo", before, db => db.notes.remove(("v", "ann", "bo"))) == rule
+const kept_pages = "a note only leaves an open page when an officer sends it back"
+
+test "a note only leaves an open page when an officer sends it back" {
+  before = full_book(true)
+  expect broken_by("mate", before, db => put_note(edit db, "bo", "ann", :waiting)) == kept_pages
+  expect broken_by("bo", before, db => db.notes.remove(("v", "ann", "bo"))) == kept_pages
+
+  sent_back: Verdict = :sent_back(Private("bo", "Say more."))
+  (user, is_allowed) = each(("mate", true), ("ann", false), ("bo", false), ("di", false))
+  expect (broken_by(user, before, db => put_note(edit db, "bo", "ann", sent_back)) is none)
+    == is_allowed
 }
 
 // Ann has a fourth note, from Ed in the main watch. So her page can spare any of them but Bo's,
@@ -164,17 +171,8 @@ fn book_with_a_spare_note(is_open: Bool) -> State {
 test "once the book is open, a writer can't take back even a note that its page could spare" {
   (is_open, writer) = (each(false, true), each("cy", "di", "ed"))
   before = book_with_a_spare_note(is_open)
-  broken: Text? = if is_open { "no page of an open book falls short" } else { none }
+  broken: Text? = if is_open { kept_pages } else { none }
   expect broken_by(writer, before, db => db.notes.remove(("v", "ann", writer))) == broken
   expect broken_by(writer, before, db => put_note(edit db, writer, "ann")) == broken
   expect broken_by(writer, before, db => put_note(edit db, writer, "ann", text: "Hm")) == broken
-}
-
-test "an officer can take only a spare note off an open page" {
-  (before, rule) = (book_with_a_spare_note(true), "no page of an open book falls short")
-  expect broken_by("mate", before, db => put_note(edit db, each("cy", "di", "ed"), "ann")) is none
-  expect broken_by("mate", before, db => put_note(edit db, "bo", "ann")) == rule
-  expect broken_by("mate", before, db => {
-    for writer in ["cy", "ed"] { put_note(edit db, writer, "ann") }
-  }) == rule
 }

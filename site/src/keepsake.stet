@@ -5,7 +5,7 @@ import ../../src/pages { Page }
 import ../../src/voyages { Details }
 import ./signal_flags { SignalFlags }
 
-pub view Keepsake(page: Page, details: Details) {
+pub view Keepsake(page: Page, details: Details, is_book_open: Bool) {
   <article class="keepsake paper">
     <div class="dedication">
       <SignalFlags word={page.trainee.name.cut(' ').0}/>
@@ -14,7 +14,13 @@ pub view Keepsake(page: Page, details: Details) {
       <p class="muted">"{page.trainee.watch} · {details.ship} · {details.title}"</p>
     </div>
     if page.notes.is_empty() {
-      <p class="empty">"No note has been approved for this page yet."</p>
+      <p class="empty">
+        if is_book_open {
+          "Your shipmates are still writing your page."
+        } else {
+          "No note has been approved for this page yet."
+        }
+      </p>
     }
     for note in page.notes key note.writer.id {
       <figure>

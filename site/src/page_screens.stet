@@ -13,7 +13,7 @@ view MyPageScreen(id: Text) at "/aboard/{id}/page" in TraineeLayout {
 
   <title>"Your page"</title>
   if @mine is some(page) {
-    <Keepsake page={page} details={@desk.details}/>
+    <Keepsake page={page} details={@desk.details} is_book_open={true}/>
     <div class="row tools screen-only"><PrintButton label="Print it, or save a PDF"/></div>
   } else {
     <div class="card paper sealed">
@@ -44,7 +44,7 @@ view OnePageScreen(
       <span class="badge">"They can't see this until the book opens"</span>
     }
   </div>
-  <Keepsake page={@page} details={@heading.details}/>
+  <Keepsake page={@page} details={@heading.details} is_book_open={@heading.is_open}/>
 }
 
 view AllPagesScreen(id: Text) at "/voyages/{id}/pages" in OfficerLayout {
@@ -59,7 +59,7 @@ view AllPagesScreen(id: Text) at "/voyages/{id}/pages" in OfficerLayout {
   </div>
   <div class="sheets">
     for page in @every_page key page.trainee.id {
-      <Keepsake page={page} details={@heading.details}/>
+      <Keepsake page={page} details={@heading.details} is_book_open={@heading.is_open}/>
     }
   </div>
 }

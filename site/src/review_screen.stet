@@ -4,7 +4,8 @@ import icons { Icon }
 import router
 import widgets/dialog { Dialog }
 import widgets/tabs
-import ../../src/review { ReadNote, Tray }
+import ../../share/gaps { Gaps }
+import ../../src/review { Advice, ReadNote, Tray }
 import ../../src/voyages
 import ./layout { DialogButtons }
 import ./officer_layout { OfficerLayout }
@@ -63,6 +64,27 @@ view Cards(voyage_id: Str, notes: [ReadNote], is_book_open: Bool) {
   }
 }
 
+fn agrees_to_leave_short(name: Str, gaps: Gaps) -> Bool {
+  await dialog.confirm(
+    "Leave {name}'s page short?",
+    detail: "{name}'s page will {shortfall(gaps)}.",
+    accept: "Leave it short",
+    is_destructive: true,
+  )
+}
+
+fn shortfall(gaps: Gaps) -> Text {
+  if gaps.own_watch and gaps.other_watch { return "have no notes at all" }
+  var parts = List<Text>()
+  if gaps.notes > 0 {
+    parts.push("be {if gaps.notes == 1 { "one note" } else { "two notes" }} short")
+  }
+
+  if gaps.own_watch { parts.push("lack a note from their own watch") }
+  if gaps.other_watch { parts.push("lack a note from another watch") }
+  parts.join(", and ")
+}
+
 view NoteCard(voyage_id: Str, note: ReadNote, is_in_tray: Bool, is_book_open: Bool) {
   live decision = calls.deciding_on(note)
   live title = "{note.writer.name}'s note for {note.about.name}"
@@ -74,6 +96,14 @@ view NoteCard(voyage_id: Str, note: ReadNote, is_in_tray: Bool, is_book_open: Bo
     run while is_in_tray
 
     @decided = none
+  }
+
+  fn send_back(advice: Advice) {
+    lack = await Server.review.shortfall(voyage_id, note.about.id, note.writer.id)
+    if lack is some(gaps) and not await agrees_to_leave_short(note.about.name, gaps) { return }
+    await Server.review.send_back(voyage_id, @decision.seen, advice, agreed: lack)
+    @decided = :sent_back
+    @is_advising = false
   }
 
   <article class="card paper stack" class.gone={not is_in_tray} aria-label={@title}>
@@ -119,13 +149,7 @@ view NoteCard(voyage_id: Str, note: ReadNote, is_in_tray: Bool, is_book_open: Bo
   </article>
   if @is_advising {
     <Dialog aria-label="Send a note back" on.close={@is_advising = false}>
-      <form
-        on.submit={
-          await Server.review.send_back(voyage_id, @decision.seen, form)
-          @decided = :sent_back
-          @is_advising = false
-        }
-      >
+      <form on.submit={await send_back(form)}>
         <h2>"Send it back to {note.writer.name}"</h2>
         <p class="words">{note.reading.text}</p>
         if not is_in_tray {
