@@ -44,6 +44,7 @@ The brief is silent on these. Each has today's answer.
 - Trainees are never shown how many notes anyone has.
 - An officer who sends a note back says why, in up to 300 characters, and only its writer and the officers see that. The writer can send it again, and an officer can still approve it.
 - An officer can send back any note in an open book. If its page would then be short, even one that already is, they're told whose it is and what it will lack, and have to agree. If it would lack something else by the time that they do, nothing changes, and they're asked again.
+- While pages of an open book are short, the officers' book screen and both print screens name them all. That isn't printed.
 - An open page with no notes says "Your shipmates are still writing your page.", on paper too.
 - No card moves while an officer has a tray on their screen. New or changed words get a card at the end, and a note that leaves the tray keeps its place, without its buttons, until they next open that tray.
 - Notes that are waiting don't hold the book shut. Trainees can still write after it opens, and a late note joins the page once it's approved. A writer can't change or withdraw a note that's in the open book.

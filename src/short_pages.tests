@@ -2,11 +2,12 @@
 import tasks
 import test_tabs { BrowserTab, css }
 import server/scenarios { wait }
+import ../share/gaps { Gaps }
 import ./main { play }
 import ./pages
 import ./people { invited }
 import ./review
-import ./sailing { Sailing, full_voyage }
+import ./sailing { Sailing, full_voyage, set_sail }
 
 with scenarios, test_tabs
 
@@ -88,6 +89,8 @@ test "a page can lose every note, and the rest of the book is as it was" {
 
     ann = voyage.trainee("Ann").open_tab("/aboard/{voyage.id}/page")
     expect ann.texts(css(".empty")) == ["Your shipmates are still writing your page."]
+    tab.visit("/voyages/{voyage.id}/pages")
+    expect tab.texts(css(".empty")) == ["Your shipmates are still writing your page."]
     expect voyage.crew().is_settled
     voyage.open_book()  // A press from a screen that's behind still does no harm.
     expect voyage.officer.send(Server.pages.all(voyage.id))[1..] == printed[1..]
@@ -140,5 +143,41 @@ test "a double press of Send it back doesn't agree to a short page" {
     expect not tab.bounding_box("Leave it short").overlaps(aim)
     tab.press("enter")
     expect writers_on_page(voyage, "Ann") == ["Bo", "Cy", "Di", "Ed"]
+  })
+}
+
+test "the officers' book and print screens name the short pages, but not on paper" {
+  play(() => {
+    voyage = open_voyage()
+    screen = each("", "/pages", "/pages/{voyage.id_of("Ann")}")
+    tab = voyage.officer.open_tab("/voyages/{voyage.id}{screen}")
+    expect tab.count(css(".alert")) == 0
+    voyage.send_back("Bo", "Ann", :approved, Gaps { notes: 0, own_watch: true, other_watch: false })
+    voyage.send_back("Ann", "Cy", :approved)
+    wait(2s)
+    expect tab.texts(css(".alert")) == ["Ann's page is short."]
+    voyage.send_back("Bo", "Cy", :approved, Gaps { notes: 1, own_watch: false, other_watch: true })
+    wait(2s)
+    expect tab.texts(css(".alert")) == ["These pages are short: Ann, Cy."]
+
+    tab.set_printing(true)
+    expect not tab.screen().contains("short")
+    tab.set_printing(false)
+    for about in ["Ann", "Cy"] {
+      voyage.write("Bo", about, "You were brave.")
+      voyage.approve("Bo", about)
+    }
+
+    wait(2s)
+    expect tab.count(css(".alert")) == 0
+  })
+}
+
+test "until the book opens, a page with no notes isn't called short" {
+  play(() => {
+    voyage = set_sail()
+    tab = voyage.officer.open_tab("/voyages/{voyage.id}/pages/{voyage.id_of("Ann")}")
+    expect tab.texts(css(".empty")) == ["No note has been approved for this page yet."]
+    expect tab.count(css(".alert")) == 0
   })
 }

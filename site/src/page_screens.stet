@@ -1,10 +1,12 @@
 // The screens that show pages: a trainee's own, and an officer's view of one or all of them.
 import icons { Icon }
 import ../../src/pages
+import ../../src/progress
 import ../../src/voyages
 import ../../src/writing
 import ./keepsake { Keepsake, PrintButton }
 import ./officer_layout { OfficerLayout }
+import ./short_pages { ShortPages }
 import ./trainee_layout { TraineeLayout }
 
 view MyPageScreen(id: Text) at "/aboard/{id}/page" in TraineeLayout {
@@ -33,6 +35,7 @@ view OnePageScreen(
 ) at "/voyages/{id}/pages/{trainee_id}" in OfficerLayout {
   live heading = await Server.voyages.heading(id)
   live page = await Server.pages.one(id, trainee_id)
+  live so_far = await Server.progress.of_book(id)
 
   <title>"{@page.trainee.name}'s page"</title>
   <div class="row screen-only">
@@ -44,12 +47,14 @@ view OnePageScreen(
       <span class="badge">"They can't see this until the book opens"</span>
     }
   </div>
+  if @heading.is_open { <ShortPages pages={@so_far.pages}/> }
   <Keepsake page={@page} details={@heading.details} is_book_open={@heading.is_open}/>
 }
 
 view AllPagesScreen(id: Text) at "/voyages/{id}/pages" in OfficerLayout {
   live heading = await Server.voyages.heading(id)
   live every_page = await Server.pages.all(id)
+  live so_far = await Server.progress.of_book(id)
 
   <title>"Every page"</title>
   <div class="row screen-only">
@@ -57,6 +62,7 @@ view AllPagesScreen(id: Text) at "/voyages/{id}/pages" in OfficerLayout {
     <p class="muted end">"Print single-sided, so that each trainee gets only their own."</p>
     <PrintButton label="Print them all"/>
   </div>
+  if @heading.is_open { <ShortPages pages={@so_far.pages}/> }
   <div class="sheets">
     for page in @every_page key page.trainee.id {
       <Keepsake page={page} details={@heading.details} is_book_open={@heading.is_open}/>

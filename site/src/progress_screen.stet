@@ -6,6 +6,7 @@ import ../../src/progress { Obstacle, Progress }
 import ../../src/voyages
 import ./officer_layout { OfficerLayout }
 import ./progress_table { ProgressTable }
+import ./short_pages { ShortPages }
 
 fn explain(obstacle: Obstacle) -> Text {
   match obstacle {
@@ -28,6 +29,7 @@ view ProgressScreen(id: Text) at "/voyages/{id}" in OfficerLayout {
     </p>
   }
   if @heading.is_open {
+    <ShortPages pages={@so_far.pages}/>
     <div class="banner">
       <h2>"The book is open"</h2>
       <p>"Each trainee can read their own page. A late note joins its page once you approve it."</p>
