@@ -1,0 +1,70 @@
+// An officer corrects a trainee's email address.
+import test_tabs { BrowserTab, css }
+import server/scenarios { anonymous, checkpoint, wait }
+import ./account { code_mailed_to, mailed_code, signed_in }
+import ./main { play }
+import ./pages
+import ./reset
+import ./sailing { Sailing, full_voyage }
+
+with scenarios, test_tabs
+
+const mistyped = "flo@exmaple.com"
+
+// Flo hasn't signed in, and has notes from Ann, Bo and Cy. Returns the code in her invitation too.
+fn voyage_with_flo() -> (Sailing, Text) {
+  (voyage, since) = (full_voyage(), checkpoint())
+  voyage.add("Fore Watch", "Flo, {mistyped}")
+  voyage.fill("Flo", ["Ann", "Bo", "Cy"])
+  (voyage, code_mailed_to(mistyped, since))
+}
+
+fn link_works(code: Str) -> Bool {
+  anonymous().send(Server.reset.set_password(code, "a-password")) catch e {
+    expect e.code == "bad-link"
+    return false
+  }
+
+  true
+}
+
+fn correct_by_form(tab: BrowserTab, address: Str) {
+  for step in ["Options for Flo", "Correct their address"] { tab.click(step) }
+  tab.type("Their email", address)
+  tab.click("Save and invite")
+}
+
+fn words_on_page(login: Str, voyage: Sailing) -> List<Text> {
+  page = signed_in(login).send(Server.pages.mine(voyage.id)) else panic("the book is open")
+  page.notes.map(note => copy note.text)
+}
+
+const flos_notes: List<Text> = ["Ann thanks Flo.", "Bo thanks Flo.", "Cy thanks Flo."]
+
+test "a mistyped address is corrected, and only the new link leads to the trainee's page" {
+  play(() => {
+    (voyage, first_code) = voyage_with_flo()
+    voyage.open_book()
+    (tab, since) = (voyage.officer.open_tab("/voyages/{voyage.id}/crew"), checkpoint())
+    correct_by_form(tab, "ann@example.com")
+    expect tab.has_text(css("dialog"), "ann@example.com already has an account.")
+    tab.type("Their email", "flo@")
+    tab.click("Save and invite")
+    expect tab.has_text(css("dialog"), "“flo@” isn't an email address.")
+    tab.type("Their email", "flo@example.com")
+    tab.click("Save and invite")
+    expect tab.is_visible("flo@example.com") and not tab.is_visible(mistyped)
+
+    expect not link_works(first_code)
+    wait(11m)  // A reset is mailed at most every ten minutes.
+    anonymous().send(Server.reset.send_link(mistyped))
+    wait(1m)
+    expect since.outgoing_calls("MAIL {mistyped}").is_empty()
+    expect link_works(mailed_code("flo", since))
+    expect words_on_page("flo", voyage) == flos_notes
+
+    tab.reload()
+    tab.click("Options for Flo")
+    expect tab.texts(css("[role=menuitem]")) == ["Correct their name"]
+  })
+}
