@@ -1,12 +1,7 @@
 # Notes
 
 ## Open questions
-The brief is silent on these. Each has today's answer.
-
-- **Do officers write notes?** No. The "three different people" are trainees on the same voyage.
-- **What about a watch of one, or a crew of three?** The rule has no exceptions, so that book can't open. The officer is told why, and can move people between watches.
-- **What if a trainee leaves early?** An officer takes them off the voyage, and the book no longer waits for their page. An officer could misuse that to skip someone, so the app warns them first. Once the book is open, they can't be put back.
-- **What if a trainee's email address is wrong?** It can't be corrected, and whoever gets that mail can sign in as them and read their page. An officer can disable the account and print the page. Before the book opens, they can instead take the trainee off and add the right address, but the notes then have to be written again. Should an officer be able to correct the address of someone who has never signed in?
+None.
 
 ## Rules that must always hold
 
@@ -17,6 +12,7 @@ The brief is silent on these. Each has today's answer.
 - **An admin** is an officer who also decides who the officers are.
 - Someone who has been a trainee on a voyage is never its officer, even if they're promoted later.
 - Nobody's role is raised, by any route, while they're aboard a voyage whose book is shut. An officer's or admin's account is never added to a voyage, or put back aboard one.
+- An address never changes once its account has a password, and correcting one never loses a note or shows it to a shipmate. Nobody who has been a trainee on any of a trainee's voyages may correct theirs.
 
 ### The book
 - The book can't open until every trainee has approved notes from three different people, including someone in their own watch and someone outside it.
@@ -38,6 +34,8 @@ The brief is silent on these. Each has today's answer.
 - The shipmate who is suggested first has the fewest notes, of those that the writer hasn't written about.
 
 ## Other rules
+- Officers don't write notes. The "three different people" are trainees on the same voyage.
+- A watch of one, or a crew of three, keeps the book shut. The officer is told why, and can move people between watches.
 - A trainee writes one note about each shipmate, of up to 1,000 characters. It's signed with their name and watch.
 - For suggestions, a note that's waiting counts, and one that was sent back doesn't. A tie goes to the page that lacks a note from the writer's side (their own watch, or another). After that it's different for each writer, so that they don't all pick the same person.
 - Two more shipmates are offered after the first. For those, a page that the writer could help to complete comes before one that they couldn't.
@@ -51,9 +49,11 @@ The brief is silent on these. Each has today's answer.
 - An officer adds a trainee by name and email address, which invites them if they have no account. Up to 100 can be pasted in at once, and if any line is refused, nobody is added. A trainee needs a page whether or not they ever sign in.
 - A refusal to raise a role names the voyage, or the earliest started if there are several. Someone who is already both promoted and aboard keeps their role and their watch, and can be moved or lowered. Once they're taken off, they can't be put back until they're a trainee again.
 - Tabs, commas and semicolons outside double quotes divide a pasted line into columns, and a line whose name would come from more than one is refused. Blank columns don't count, and a quote that's never closed encloses nothing.
+- From the crew screen, an officer can correct the address of a trainee who hasn't chosen a password, whether the book is shut or open, and even if they've been taken off. They keep their name, watch and notes on every voyage. A new invitation goes to the new address, every earlier link stops working, and the old address no longer has an account.
+- A correction is refused, with the reason, if the address is invalid or has an account, even the trainee's own, or if their account is disabled, has a password or is an officer's.
 - An invitation can't be withdrawn while its trainee is aboard a voyage or has notes about them, nor by someone who was their shipmate. It can be sent again, and disabling the account ends its link.
 - No two trainees aboard have the same name, and no two watches do. Case, extra spaces and characters that can't be seen don't make a name different.
-- A trainee who is taken off a voyage can't see it, even if they're promoted later. Notes by and about them are set aside, and count again if they're put back.
+- A trainee who is taken off a voyage can't see it, even if they're promoted later, and the book no longer waits for their page. The officer is warned first. Notes by and about them are set aside, and count again if they're put back. Once the book is open, they stay off.
 - A new voyage has Fore, Main and Mizzen watches. Names can still be corrected once the book is open.
 - Only an empty watch can be removed, and only a voyage with no notes can be deleted.
 - The arrival date is only a countdown. Nothing opens or locks when it passes.

@@ -86,6 +86,26 @@ fn find_officer(db: State, user_id: Str, rank: Int, voyage_id: Str) -> Officer {
   Officer { voyage_id, voyage }
 }
 
+// Both have been trainees on one voyage, even if either has been taken off it.
+pub spec fn are_shipmates(db: State, one_id: Str, other_id: Str) -> Bool {
+  any voyage_id: Text {
+    db.voyages.row(voyage_id) is not none
+      and db.trainees.row((voyage_id, one_id)) is not none
+      and db.trainees.row((voyage_id, other_id)) is not none
+  }
+}
+
+// An account reaches its pages on every voyage, so it isn't enough to be an officer of one of them.
+pub fn check_is_no_shipmate(db: State, tx: Tx, trainee_id: Str) {
+  claim succeeds == not are_shipmates(db, tx.user_id, trainee_id)
+
+  for voyage_id in db.voyages.all().keys() {
+    if db.trainees.has((voyage_id, tx.user_id)) and db.trainees.has((voyage_id, trainee_id)) {
+      fail calls.forbidden("You sailed with them as a trainee, so another officer has to do that.")
+    }
+  }
+}
+
 // The caller, as a trainee who is aboard one voyage. Only this module can make one.
 pub check Trainee {
   pub readonly voyage_id: Text,

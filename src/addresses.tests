@@ -1,12 +1,15 @@
 // An officer corrects a trainee's email address.
+import calls { Edit }
+import tasks
 import test_tabs { BrowserTab, css }
-import server/scenarios { anonymous, as_user, checkpoint, wait }
+import server/scenarios { anonymous, as_user, checkpoint, move_clock, set_peer, wait }
 import ./account { code_mailed_to, mailed_code }
 import ./crew { CrewMember }
 import ./main { play }
 import ./pages
+import ./people { invited }
 import ./reset
-import ./sailing { Sailing, full_voyage }
+import ./sailing { Sailing, empty_voyage, full_voyage }
 
 with scenarios, test_tabs
 
@@ -34,6 +37,13 @@ fn correct_by_form(tab: BrowserTab, address: Str) {
   tab.type("Their email", address)
   tab.click("Save and invite")
 }
+
+fn correction(voyage: Sailing, address: Str) -> calls.ExportCall<Text> {
+  flo = voyage.member("Flo")
+  Server.crew.correct_address(voyage.id, flo.id, Edit.of(flo.email, Text(address)))
+}
+
+fn correct(voyage: Sailing, address: Str) { _ = voyage.officer.send(correction(voyage, address)) }
 
 fn words_on_page(address: Str, voyage: Sailing) -> List<Text> {
   client =
@@ -66,9 +76,120 @@ test "a mistyped address is corrected, and only the new link leads to the traine
     expect link_works(mailed_code("flo", since))
     expect words_on_page("flo@example.com", voyage) == flos_notes
 
+    expect correct(voyage, "flo@example.org") fails e
+      and e.message == "They've already chosen a password, so their address can't be changed."
     tab.reload()
     tab.click("Options for Flo")
     expect tab.texts(css("[role=menuitem]")) == ["Correct their name"]
+  })
+}
+
+test "an old shipmate can't correct an address from any voyage, even if either was taken off" {
+  taken_off: Text? = each(none, "Ed", "Flo")
+  play(() => {
+    ((voyage, _), next) = (voyage_with_flo(), empty_voyage("Next voyage"))
+    if taken_off is some(name) { voyage.move(name, none) }
+    voyage.open_book()
+    voyage.set_role("Ed", each(:officer, :admin))
+    since = checkpoint()
+    next.add("Fore Watch", "Flo, {mistyped}")
+    (ed, latest_code) = (voyage.trainee("Ed"), code_mailed_to(mistyped, since))
+
+    expect ed.send(correction(voyage, "ed2@example.com")) fails e and e.kind is :forbidden
+    expect ed.send(correction(next, "ed2@example.com")) fails e
+      and e.message == "You sailed with them as a trainee, so another officer has to do that."
+    expect link_works(latest_code)
+  })
+}
+
+test "an address that's invalid or in use is refused, and the link still works" {
+  (address, refusal) = each(
+    ("", "“” isn't an email address."),
+    ("flo@example", "“flo@example” isn't an email address."),
+    ("Flo <flo@example.com>", "“Flo <flo@example.com>” isn't an email address."),
+    (" ANN@example.com ", "ANN@example.com already has an account."),
+    ("gus@example.com", "gus@example.com already has an account."),
+    (mistyped, "{mistyped} already has an account."),
+  )
+
+  play(() => {
+    (voyage, code) = voyage_with_flo()
+    voyage.add("Main Watch", "Gus, gus@example.com")
+    voyage.officer.send(Server.people.set_disabled(voyage.id_of("Gus"), true))
+    expect correct(voyage, address) fails e and e.message == refusal
+    expect link_works(code)
+  })
+}
+
+test "an account that's disabled, or is now an officer's, keeps its address" {
+  play(() => {
+    (voyage, _) = voyage_with_flo()
+    voyage.officer.send(Server.people.set_disabled(voyage.id_of("Flo"), true))
+    expect correct(voyage, "flo@example.com") fails e
+      and e.message == "Their account has been disabled. Enable it under People first."
+    voyage.officer.send(Server.people.set_disabled(voyage.id_of("Flo"), false))
+    voyage.open_book()
+    voyage.set_role("Flo", :officer)
+    expect correct(voyage, "flo@example.com") fails e
+      and e.message == "They're an officer now, so their address can't be changed."
+    expect voyage.member("Flo").email == mistyped
+  })
+}
+
+test "any officer corrects an expired invitation, for every voyage that its trainee is on" {
+  play(() => {
+    ((voyage, _), next) = (voyage_with_flo(), empty_voyage("Next voyage"))
+    next.add("Main Watch", "Flo, {mistyped}\nAnn, ann@example.com")
+    next.move("Flo", none)
+    voyage.open_book()
+    move_clock(200h)  // An invitation lasts a week.
+    ((mate, _), since) = (invited("mate", :officer), checkpoint())
+    correct_by_form(mate.open_tab("/voyages/{next.id}/crew"), "flo@example.com")
+    expect link_works(mailed_code("flo", since))
+    expect words_on_page("flo@example.com", voyage) == flos_notes
+    next.add("Main Watch", "Flo, flo@example.com")
+    expect next.id_of("Flo") == voyage.id_of("Flo")
+  })
+}
+
+test "an invitation that's still waiting to be mailed never goes to the old address" {
+  play(() => {
+    voyage = empty_voyage()
+    set_peer("smtp", :down)
+    voyage.add("Fore Watch", "Flo, {mistyped}")
+    wait(1m)
+    correct(voyage, "flo@example.com")
+    since = checkpoint()
+    set_peer("smtp", :ok)
+    wait(10m)
+    expect since.outgoing_calls("MAIL {mistyped}").is_empty()
+    expect link_works(mailed_code("flo", since))
+  })
+}
+
+test "an officer whose screen is behind can't undo another's correction" {
+  play(() => {
+    (voyage, _) = voyage_with_flo()
+    late = correction(voyage, "flo@example.org")
+    correct(voyage, "flo@example.com")
+    expect voyage.officer.send(late) fails e and e.code == "changed_elsewhere"
+  })
+}
+
+test "if a stranger uses the link just as the address is corrected, only one of those happens" {
+  play(() => {
+    (voyage, code) = voyage_with_flo()
+    correcting = correction(voyage, "flo@example.com")
+    simulate(only: [], () => {
+      replies = tasks.map_index(2, i => match i {
+        0 => voyage.officer.post_call(correcting)
+        else => anonymous().post_call(Server.reset.set_password(code, "a-password"))
+      })
+
+      expect replies.count(reply => reply.status() == 200) == 1
+      flo = voyage.member("Flo")
+      expect flo.is_invited == (flo.email != mistyped)
+    })
   })
 }
 

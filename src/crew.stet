@@ -1,5 +1,6 @@
 // An officer says who the trainees are, and which watch each is in.
 import calls { Edit }
+import email { Email }
 import unicode
 import server/backend { After, Staff, Tx, User }
 import server/members
@@ -160,4 +161,65 @@ Reminder is backend.Change {
 
     _ = find_or_invite(edit tx, staff, account.name)
   }
+}
+
+// Moves the invitation of a trainee who has no password yet. They keep their account, and so all
+// that's filed under it.
+export mutation correct_address(
+  _: Staff,
+  voyage_id: Text,
+  id: Text,
+  change: Edit<Text>,
+) -> After<Correction, Text> {
+  account_mail.check_can_send()
+  After(Correction { voyage_id, id, change })
+}
+
+data Correction { voyage_id: Text, id: Text, change: Edit<Text> }
+
+Correction is backend.Change {
+  fn save(self, staff: Staff, edit db: State, edit tx: Tx) -> Text {
+    claim identical(db, old db)
+
+    _ = access.acting_officer(db, tx, @voyage_id)
+    _ = saved_trainee(db, @voyage_id, @id)
+    change_address(db, edit tx, staff, @id, @change)
+  }
+}
+
+// Whoever changes an address can sign in as its owner, so every change of one comes through here.
+pub fn change_address(db: State, edit tx: Tx, staff: Staff, id: Str, change: Edit<Text>) -> Text {
+  claim before members.set_name(_, member_id, _, _, _) {
+    (old tx).members.get(member_id) is some(member)
+      and member.invited
+      and not member.disabled
+      and member.role < Role.officer.rank()
+      and not access.are_shipmates(db, (old tx).user_id, member_id)
+  }
+
+  access.check_is_no_shipmate(db, tx, id)
+  account = tx.members.get(id) else fail calls.not_found("Their invitation has been withdrawn.")
+  if not account.invited {
+    fail calls.invalid("They've already chosen a password, so their address can't be changed.")
+  }
+
+  if account.disabled {
+    fail calls.invalid("Their account has been disabled. Enable it under People first.")
+  }
+
+  if account.role >= Role.officer.rank() {
+    fail calls.invalid("They're an officer now, so their address can't be changed.")
+  }
+
+  address = Text(unicode.trim(change.over(account.name)))
+  if Email.read(address) is none { fail calls.invalid("“{address}” isn't an email address.") }
+  if tx.members.by_name(address) is not none {
+    fail calls.invalid("{address} already has an account.")
+  }
+
+  // A new name ends every earlier link, even one that's still waiting to be mailed.
+  members.set_name(edit tx, id, address, members.as_staff(staff), database)
+  members.confirm_address(edit tx, id, address, members.as_staff(staff), database)
+  password_reset.queue_code(edit tx, id, database)
+  address
 }

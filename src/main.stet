@@ -14,6 +14,7 @@ import server/members
 import server/private_rows
 import server/saved_state
 import ./access
+import ./crew
 import ./people
 import ./privacy
 import ./review
@@ -32,6 +33,12 @@ claim never uses members.delete_account
 // Advice is saved as a Private, so only `review.send_back` can send a note back. It's proved to
 // leave an open page short only by agreement.
 claim never uses private_rows.Private.new except [review.send_back, writing.send]
+
+// Only this one changes an address, and it's proved to spare any account that has a password.
+// Nothing can take a password away first.
+claim never uses members.set_name except [crew.change_address]
+claim never uses members.change_name
+claim never uses members.set_password
 
 // Only this one changes a role, and it's proved not to raise that of anyone aboard a shut book.
 claim never uses members.set_role except [people.give_role]

@@ -1,6 +1,7 @@
 // The crew screen's forms.
 import editing { Draft }
 import widgets/dialog { Dialog }
+import widgets/toasts
 import ../../src/crew { CrewMember, Watch }
 import ../../src/watches
 import ./layout { DialogButtons, Field }
@@ -48,6 +49,37 @@ pub view RenameTrainee(voyage_id: Str, trainee: CrewMember, on.close) {
       <h2>"Correct a name"</h2>
       <Field label="What their shipmates call them" value={edit @draft.name} required autofocus/>
       <DialogButtons accept="Save" on.cancel={on.close()}/>
+    </form>
+  </Dialog>
+}
+
+pub view CorrectAddress(voyage_id: Str, trainee: CrewMember, on.close) {
+  var draft = Draft.of(trainee.email)
+
+  <Dialog aria-label="Correct an address" on.close={on.close()}>
+    <form
+      edits={edit @draft}
+      key={trainee.id}
+      on.submit={
+        await Server.crew.correct_address(voyage_id, trainee.id, form)
+        toasts.show("A new link is on its way to {trainee.berth.name}.", kind: :success)
+        on.close()
+      }
+    >
+      <h2>"Correct {trainee.berth.name}'s address"</h2>
+      <Field
+        label="Their email"
+        inputmode="email"
+        value={edit @draft}
+        spellcheck="false"
+        autocomplete="off"
+        required
+        autofocus
+      />
+      <p class="muted">
+        "Check it with them, since whoever gets the new invitation can read their page. Every earlier link will stop working."
+      </p>
+      <DialogButtons accept="Save and invite" on.cancel={on.close()}/>
     </form>
   </Dialog>
 }

@@ -7,7 +7,7 @@ import widgets/menus { Menu, MenuItem }
 import widgets/toasts
 import ../../src/crew { Berth, Crew, CrewMember, Watch }
 import ../../src/watches
-import ./crew_dialogs { AddTrainees, AddWatch, RenameTrainee, RenameWatch }
+import ./crew_dialogs { AddTrainees, AddWatch, CorrectAddress, RenameTrainee, RenameWatch }
 import ./officer_layout { OfficerLayout }
 
 view CrewScreen(id: Text) at "/voyages/{id}/crew" in OfficerLayout {
@@ -20,7 +20,9 @@ view CrewScreen(id: Text) at "/voyages/{id}/crew" in OfficerLayout {
     <hgroup>
       <h1>"Crew"</h1>
       if @company.is_settled {
-        <p>"The book is open, so the crew is settled. You can still correct a name."</p>
+        <p>
+          "The book is open, so the crew is settled. You can still correct a name or an address."
+        </p>
       } else {
         <p>"Everyone here gets a page, whether or not they sign in."</p>
       }
@@ -92,6 +94,7 @@ view TraineeRow(voyage_id: Str, trainee: CrewMember, company: Crew) {
   live name = trainee.berth.name
   live is_aboard = trainee.berth.watch_id is not none
   var is_renaming = false
+  var is_readdressing = false
 
   fn move_to(watch_id: Text?) {
     change = Edit.of(trainee.berth, Berth { ..trainee.berth, watch_id })
@@ -128,7 +131,7 @@ view TraineeRow(voyage_id: Str, trainee: CrewMember, company: Crew) {
     <Menu
       class="ghost icon"
       aria-label="Options for {@name}"
-      disabled={company.is_settled and not @is_aboard}
+      disabled={company.is_settled and not @is_aboard and not trainee.is_invited}
     >
       view label() { <Icon name={icons.ellipsis}/> }
       for watch in company.watches
@@ -139,6 +142,11 @@ view TraineeRow(voyage_id: Str, trainee: CrewMember, company: Crew) {
       }
       if @is_aboard {
         <MenuItem on.click={@is_renaming = true}>"Correct their name"</MenuItem>
+      }
+      if trainee.is_invited {
+        <MenuItem on.click={@is_readdressing = true}>"Correct their address"</MenuItem>
+      }
+      if @is_aboard {
         if trainee.is_invited {
           <MenuItem on.click={await invite_again()}>"Invite again"</MenuItem>
         }
@@ -149,6 +157,9 @@ view TraineeRow(voyage_id: Str, trainee: CrewMember, company: Crew) {
     </Menu>
     if @is_renaming {
       <RenameTrainee voyage_id={voyage_id} trainee={trainee} on.close={@is_renaming = false}/>
+    }
+    if @is_readdressing {
+      <CorrectAddress voyage_id={voyage_id} trainee={trainee} on.close={@is_readdressing = false}/>
     }
   </li>
 }

@@ -1,5 +1,5 @@
-// Tells an officer which pages of an open book are short. It's never printed, since a trainee may be
-// handed that sheet.
+// Tells an officer which pages of an open book are short. It's never printed, since a trainee may
+// be handed that sheet.
 import ../../src/progress { PageProgress }
 
 pub view ShortPages(pages: [PageProgress]) {
