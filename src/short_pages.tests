@@ -161,7 +161,7 @@ test "the officers' book and print screens name the short pages, but not on pape
     expect tab.texts(css(".alert")) == ["These pages are short: Ann, Cy."]
 
     tab.set_printing(true)
-    expect not tab.screen().contains("short")
+    expect not ["short", "Still needs"].any(words => tab.screen().contains(words))
     tab.set_printing(false)
     for about in ["Ann", "Cy"] {
       voyage.write("Bo", about, "You were brave.")

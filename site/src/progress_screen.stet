@@ -40,7 +40,12 @@ view ProgressScreen(id: Text) at "/voyages/{id}" in OfficerLayout {
   } else if not @so_far.pages.is_empty() {
     <ShutBook id={id} so_far={@so_far} waiting={@heading.waiting}/>
   }
-  if not @so_far.pages.is_empty() { <ProgressTable voyage_id={id} pages={@so_far.pages}/> }
+  if not @so_far.pages.is_empty() {
+    // The table shows which pages of an open book are short too, and that's never printed.
+    <div class.screen-only={@heading.is_open and not @so_far.is_ready}>
+      <ProgressTable voyage_id={id} pages={@so_far.pages}/>
+    </div>
+  }
 }
 
 view ShutBook(id: Str, so_far: Progress, waiting: Size) {
