@@ -15,7 +15,7 @@ Sign in at http://127.0.0.1:8081, start a voyage, and add at least two trainees 
     stet test --scripts       # runs the tests, and the scripts in test/, which need Python 3 and Chromium
 
 ## Limits
-- **An admin is trusted.** They can invite a second address of their own as an officer, and read every note. So nobody can be promoted while they're aboard a shut book, but anyone who already was keeps their role.
+- **An admin is trusted.** They can invite a second address of their own as an officer, and read every note. That's why nobody can be promoted while they're aboard a shut book, but anyone who already was keeps their role.
 - **Officers are trusted to enter the right address,** since whoever gets an invitation can read that trainee's page. They can correct it from the crew screen until a password has been chosen. If a stranger has already signed in, they can only disable the account and print the page.
 - **A pasted list has one name column and one address column.** A line with more is refused, even if that's a first name and a surname, so join those first. Put a name that has a comma in double quotes. Whatever shares the name's column is part of the name that shipmates see.
 
@@ -39,14 +39,14 @@ Sign in at http://127.0.0.1:8081, start a voyage, and add at least two trainees 
 - Once the book is open, a trainee who asks gets their own page. It has each approved note about them from a shipmate who is aboard, once, in its writer's words and with their name and watch, and no other note. So a page that has enough notes is never sent short. The pages that an officer prints have the same notes, and leave out nobody.
 - The desk only suggests shipmates whom the writer hasn't written about. If there's one, it suggests somebody, and the first has the fewest notes that are waiting or approved.
 - An officer's decision is only saved if the note still has the words that their screen sent with it. Deciding, sending or withdrawing changes that one note and no other.
-- Only one call sends a note back. It only leaves an open page short if the officer's screen sent, as agreed to, just what that page then lacks.
+- A note is sent back with advice, and only one call writes that. It only leaves an open page short if the officer's screen sent, as agreed to, just what that page then lacks.
 - Only one function changes a role, and it never raises that of someone who is aboard a voyage whose book is shut.
 - Only one function changes an address. It never changes that of an account that has a password, is disabled or is an officer's, or at the request of someone who has been a trainee on any of its voyages. Correcting an address changes no name, watch or note.
 - An officer can always open a book that's ready. A voyage that has notes is never deleted, and nor is the account of a trainee who is aboard or has notes about them.
 
 **Where the proofs stop.**
 - They end at the server's replies. That the screens show those, send back what the officer read, and only agree to a short page once the officer has, is only tested.
-- They take Stet's store and accounts on trust, and know a person by their account, so an admin who invites a second address of their own counts as two people, and they can't tell whose mailbox an address is. They say nothing of a call that panics, or of how long one takes.
+- They take Stet's store and accounts on trust, and know a person by their account, so an admin who invites a second address of their own counts as two people. Nor can they tell whose mailbox an address is. They say nothing of a call that panics, or of how long one takes.
 - The rules on open pages are about each change. They aren't checked on data that another release has saved, and an agreement to a short page isn't saved.
 - "What a trainee can tell" covers the calls that src/privacy.stet makes. It leaves out the calls about crews, watches, accounts and a voyage's details. For a trainee who has been promoted, it also leaves out their list of voyages, and their calls as an officer of another voyage. Tests compare those replies with a note and without one.
 
@@ -61,6 +61,7 @@ Sign in at http://127.0.0.1:8081, start a voyage, and add at least two trainees 
 - What's in an officer's trays, and the counts that they're shown. In Chromium, made-up changes check that no card moves under a press.
 - That a fair correction of an address is accepted, that the new address gets a link, and that every earlier link stops working, on made-up histories.
 - That a pasted name comes from just one column, on made-up rows.
+- That the officers' screens name the short pages, and that no printout or trainee's screen does.
 - That no two trainees or watches have names that read the same.
 - That every export refuses a visitor or a trainee who may not use it, and who may change an account.
 - Every screen, accounts and invitations, lost replies, a restart, and six races in a few orders each.

@@ -30,8 +30,8 @@ claim never uses members.withdraw_invitation except [people.withdraw]
 claim never uses members.remove_account except [people.withdraw]
 claim never uses members.delete_account
 
-// Advice is saved as a Private, so only `review.send_back` can send a note back. It's proved to
-// leave an open page short only by agreement.
+// A note is sent back with advice, which is saved as a Private. Only `review.send_back` writes
+// that, and it's proved to leave an open page short only by agreement.
 claim never uses private_rows.Private.new except [review.send_back, writing.send]
 
 // Only this one changes an address, and it's proved to spare any account that has a password.
