@@ -6,13 +6,23 @@ None.
 ## Rules that must always hold
 
 ### Who may see and do what
-- **A visitor** can sign in or reset their password, and nothing else. Accounts are by invitation.
-- **A trainee** sees the voyages that they're aboard, their shipmates' names and watches, and the notes that they wrote. Once the book is open, they see their own page.
-- **An officer** sets up voyages, watches and trainees, reads every note, approves it or sends it back, and opens the book.
+- **A visitor** can sign in, use a boarding pass or reset their password, and nothing else. Only an officer or an admin makes an account.
+- **A trainee** sees the voyages that they're aboard, their shipmates' names and watches, the notes that they wrote, and the record of their own passes. Once the book is open, they see their own page.
+- **An officer** sets up voyages, watches and trainees, makes boarding passes, reads every note, approves it or sends it back, and opens the book.
 - **An admin** is an officer who also decides who the officers are.
 - Someone who has been a trainee on a voyage is never its officer, even if they're promoted later.
 - Nobody's role is raised, by any route, while they're aboard a voyage whose book is shut. An officer's or admin's account is never added to a voyage, or put back aboard one.
-- An address never changes once its account has a password, and correcting one never loses a note or shows it to a shipmate. Nobody who has been a trainee on any of a trainee's voyages may correct theirs.
+- A trainee who has no address is never mailed or promoted.
+- An account that has ever had a password is never withdrawn, and its address never changes. Correcting an address never loses a note or shows it to a shipmate. Nobody who has been a trainee on any of a trainee's voyages may correct theirs.
+
+### Boarding passes
+- A pass opens only the account that it was made for, once, within 30 days, and never an officer's or admin's.
+- A pass ends for good if a newer pass or invitation is made, or its account is disabled, promoted or has its address corrected.
+- Making a pass ends every earlier link, even one that's waiting to be mailed. It only ends a password if the officer has agreed to that.
+- Every pass is recorded as it's made, and nothing changes or removes that record while the account exists. Its trainee and their officers see it, and their shipmates never do, even once promoted.
+- Nobody who has been a trainee with someone can make their pass.
+- Making or using a pass changes no note.
+- A code is shown once, and is never saved or logged.
 
 ### The book
 - The book can't open until every trainee has approved notes from three different people, including someone in their own watch and someone outside it.
@@ -46,12 +56,21 @@ None.
 - An open page with no notes says "Your shipmates are still writing your page.", on paper too.
 - No card moves while an officer has a tray on their screen. New or changed words get a card at the end, and a note that leaves the tray keeps its place, without its buttons, until they next open that tray.
 - Notes that are waiting don't hold the book shut. Trainees can still write after it opens, and a late note joins the page once it's approved. A writer can't change or withdraw a note that's in the open book.
-- An officer adds a trainee by name and email address, which invites them if they have no account. Up to 100 can be pasted in at once, and if any line is refused, nobody is added. A trainee needs a page whether or not they ever sign in.
+- An officer adds a trainee by name and email address, which invites them if they have no password and the site can send mail. Up to 100 can be pasted in at once, and if any line is refused, nobody is added. A trainee needs a page whether or not they ever sign in.
+- With "They have no email address" ticked, each line is a name alone, and one with an @ is refused. Each gets a new account, even if they've sailed before, and a sign-in name such as sam4821. That stays the same if their name is corrected.
+- If the mail settings are missing or incomplete, adding a trainee or correcting an address invites nobody, then or later. The officer is told that nothing was mailed, and to print passes.
 - A refusal to raise a role names the voyage, or the earliest started if there are several. Someone who is already both promoted and aboard keeps their role and their watch, and can be moved or lowered. Once they're taken off, they can't be put back until they're a trainee again.
 - Tabs, commas and semicolons outside double quotes divide a pasted line into columns, and a line whose name would come from more than one is refused. Blank columns don't count, and a quote that's never closed encloses nothing.
-- From the crew screen, an officer can correct the address of a trainee who hasn't chosen a password, whether the book is shut or open, and even if they've been taken off. They keep their name, watch and notes on every voyage. A new invitation goes to the new address, every earlier link stops working, and the old address no longer has an account.
-- A correction is refused, with the reason, if the address is invalid or has an account, even the trainee's own, or if their account is disabled, has a password or is an officer's.
+- From the crew screen, an officer can correct the address of a trainee who has never had a password, or give them their first, whether the book is shut or open, and even if they've been taken off. They keep their name, watch and notes on every voyage. A new invitation goes to the new address if the site can send mail, every earlier link and pass stops working, and the old address or sign-in name no longer has an account.
+- A correction is refused, with the reason, if the address is invalid or has an account, even the trainee's own, or if their account is disabled, has ever had a password or is an officer's.
 - An invitation can't be withdrawn while its trainee is aboard a voyage or has notes about them, nor by someone who was their shipmate. It can be sent again, and disabling the account ends its link.
+- From the crew screen, with the book shut or open, an officer makes a pass for one trainee aboard, or for everyone aboard who has no password. For everyone, working passes are only replaced if the officer chooses that.
+- A pass is refused, with the reason, if the account is disabled or an officer's, or its maker has been a trainee with them. Making passes for everyone skips those, and names them on screen only. A voyage that has been deleted no longer counts.
+- A pass for a trainee who has a password ends it, and signs them out everywhere. The officer is warned first, going by the account as it is then, and not by what their screen showed.
+- A pass shows the trainee's name, watch and voyage, the site's address, what they sign in as, its code, and when it expires. Passes print in the crew screen's order of watches, and then by name.
+- A code's case, spaces and hyphens don't matter. Wrong, used and ended codes get the same refusal, and a password that's refused doesn't use up the pass.
+- A pass also ends if its trainee chooses a password by a mailed link, or their account is withdrawn. Asking for a link doesn't end it, and nor does being taken off a voyage. Being added to another voyage does if that mails an invitation.
+- The record gives each pass's maker by the name that they had then, when it was made, and whether it ended a password.
 - No two trainees aboard have the same name, and no two watches do. Case, extra spaces and characters that can't be seen don't make a name different.
 - A trainee who is taken off a voyage can't see it, even if they're promoted later, and the book no longer waits for their page. The officer is warned first. Notes by and about them are set aside, and count again if they're put back. Once the book is open, they stay off.
 - A new voyage has Fore, Main and Mizzen watches. Names can still be corrected once the book is open.
