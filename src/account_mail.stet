@@ -11,6 +11,14 @@ pub fn check_can_send() {
   _ = read_settings() catch _ { fail calls.forbidden("This site can't send email yet.") }
 }
 
+// Whether a new trainee is sent an invitation. With no settings `stet run` could print one, but it
+// does as a release would, so that an officer can try a voyage with no mail.
+pub fn is_set_up() -> Bool {
+  if mail_settings.has_no_settings() { return false }
+  _ = read_settings() catch _ { return false }
+  true
+}
+
 fn read_settings() -> (Mailer, Href) { (mail_settings.mailer(), mail_settings.site_url()) }
 
 // Sends the links to choose a password until the server stops.

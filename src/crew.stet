@@ -23,7 +23,7 @@ pub data CrewMember { key id: Text, berth: Berth, email: Text, is_invited: Bool 
 pub data Watch { key id: Text, name: watches.WatchName }
 
 // `trainees` includes those who have been taken off the voyage.
-pub data Crew { watches: List<Watch>, trainees: List<CrewMember>, is_settled: Bool }
+pub data Crew { watches: List<Watch>, trainees: List<CrewMember>, is_settled: Bool, has_mail: Bool }
 
 // This reads the State by itself, since a query that takes `db` can't read the accounts.
 export query list(user: User, voyage_id: Text) -> Crew {
@@ -46,6 +46,7 @@ export query list(user: User, voyage_id: Text) -> Crew {
       .map(row => Watch { id: row.key().1, name: row.value() }),
     trainees: trainees.sorted_by(trainee => unicode.name_key(trainee.berth.name)),
     is_settled: db.is_open(voyage_id),
+    has_mail: account_mail.is_set_up(),
   }
 }
 
@@ -89,18 +90,23 @@ fn save_berth(edit db: State, tx: Tx, voyage_id: Str, id: Str, berth: Berth) {
 // Adds everyone in the list to a watch, or nobody if any of them is refused. Checking the mail
 // settings needs a port, so Boarding's `save` is the transaction.
 export mutation add(_: Staff, voyage_id: Text, watch_id: Text, list: Text) -> After<Boarding, ()> {
-  account_mail.check_can_send()
-  After(Boarding { voyage_id, watch_id, newcomers: crew_list.read(list) })
+  newcomers = crew_list.read(list)
+  After(Boarding { voyage_id, watch_id, newcomers, has_mail: account_mail.is_set_up() })
 }
 
-data Boarding { voyage_id: Text, watch_id: Text, newcomers: List<crew_list.Newcomer> }
+data Boarding {
+  voyage_id: Text,
+  watch_id: Text,
+  newcomers: List<crew_list.Newcomer>,
+  has_mail: Bool,
+}
 
 Boarding is backend.Change {
   fn save(self, staff: Staff, edit db: State, edit tx: Tx) {
     _ = access.acting_officer(db, tx, @voyage_id)
 
     // The accounts are settled first, so that each role is checked as it will be saved.
-    ids = @newcomers.map(newcomer => find_or_invite(edit tx, staff, newcomer.address))
+    ids = @newcomers.map(newcomer => find_or_add(edit tx, staff, newcomer.address, @has_mail))
     for i, newcomer in @newcomers {
       id = ids[i]
       if db.trainees.get((@voyage_id, id)) is some(trainee) and trainee.watch_id is not none {
@@ -113,18 +119,26 @@ Boarding is backend.Change {
   }
 }
 
-// Returns the id of the trainee's account. Anyone who has no password yet is mailed a new link.
-fn find_or_invite(edit tx: Tx, staff: Staff, address: Str) -> Text {
+// Returns the id of the trainee's account. If the site has mail, anyone who has no password is sent
+// a new link.
+fn find_or_add(edit tx: Tx, staff: Staff, address: Str, has_mail: Bool) -> Text {
   if tx.members.by_name(address) is some(account) {
     check_is_no_officer(account)
     if account.disabled {
       fail crew_list.refusal("{address} has been disabled. Enable it under People first.")
     }
 
-    if not account.invited { return account.id }
+    if not account.invited or not has_mail { return account.id }
   }
 
-  password_reset.invite(edit tx, address, members.as_staff(staff), database).id
+  permission = members.as_staff(staff)
+  if has_mail {
+    return password_reset.invite(edit tx, address, permission, database).id
+  }
+
+  id = members.add_account(edit tx, address, members.no_password(), database).id
+  members.confirm_address(edit tx, id, address, permission, database)
+  id
 }
 
 // Corrects a name, moves someone to another watch, takes them off the voyage or puts them back.
@@ -159,7 +173,7 @@ Reminder is backend.Change {
       fail calls.invalid("They've already accepted their invitation.")
     }
 
-    _ = find_or_invite(edit tx, staff, account.name)
+    _ = find_or_add(edit tx, staff, account.name, true)
   }
 }
 
@@ -171,11 +185,10 @@ export mutation correct_address(
   id: Text,
   change: Edit<Text>,
 ) -> After<Correction, Text> {
-  account_mail.check_can_send()
-  After(Correction { voyage_id, id, change })
+  After(Correction { voyage_id, id, change, has_mail: account_mail.is_set_up() })
 }
 
-data Correction { voyage_id: Text, id: Text, change: Edit<Text> }
+data Correction { voyage_id: Text, id: Text, change: Edit<Text>, has_mail: Bool }
 
 Correction is backend.Change {
   fn save(self, staff: Staff, edit db: State, edit tx: Tx) -> Text {
@@ -183,7 +196,9 @@ Correction is backend.Change {
 
     _ = access.acting_officer(db, tx, @voyage_id)
     _ = saved_trainee(db, @voyage_id, @id)
-    change_address(db, edit tx, staff, @id, @change)
+    address = change_address(db, edit tx, staff, @id, @change)
+    if @has_mail { password_reset.queue_code(edit tx, @id, database) }
+    address
   }
 }
 
@@ -220,6 +235,5 @@ pub fn change_address(db: State, edit tx: Tx, staff: Staff, id: Str, change: Edi
   // A new name ends every earlier link, even one that's still waiting to be mailed.
   members.set_name(edit tx, id, address, members.as_staff(staff), database)
   members.confirm_address(edit tx, id, address, members.as_staff(staff), database)
-  password_reset.queue_code(edit tx, id, database)
   address
 }

@@ -6,11 +6,16 @@ import ../../src/crew { CrewMember, Watch }
 import ../../src/watches
 import ./layout { DialogButtons, Field }
 
-pub view AddTrainees(voyage_id: Str, watch: Watch, on.close) {
+fn say_nothing_was_mailed() {
+  toasts.show("Nothing was mailed. Print boarding passes, so that they can sign in.", duration: 15s)
+}
+
+pub view AddTrainees(voyage_id: Str, watch: Watch, has_mail: Bool, on.close) {
   <Dialog aria-label="New trainees" on.close={on.close()}>
     <form
       on.submit={
         await Server.crew.add(voyage_id, watch.id, form)
+        if not has_mail { say_nothing_was_mailed() }
         on.close()
       }
     >
@@ -27,7 +32,12 @@ pub view AddTrainees(voyage_id: Str, watch: Watch, on.close) {
         ></textarea>
       </label>
       <p class="muted">
-        "Put each trainee on a line of their own, or paste two columns from a spreadsheet. Anyone who is new gets an email with a link to sign in."
+        "Put each trainee on a line of their own, or paste two columns from a spreadsheet. "
+        if has_mail {
+          "Anyone who is new gets an email with a link to sign in."
+        } else {
+          "This site sends no mail, so anyone who is new will need a boarding pass."
+        }
       </p>
       <DialogButtons accept="Add them" on.cancel={on.close()}/>
     </form>
@@ -53,7 +63,7 @@ pub view RenameTrainee(voyage_id: Str, trainee: CrewMember, on.close) {
   </Dialog>
 }
 
-pub view CorrectAddress(voyage_id: Str, trainee: CrewMember, on.close) {
+pub view CorrectAddress(voyage_id: Str, trainee: CrewMember, has_mail: Bool, on.close) {
   var draft = Draft.of(trainee.email)
 
   <Dialog aria-label="Correct an address" on.close={on.close()}>
@@ -62,7 +72,12 @@ pub view CorrectAddress(voyage_id: Str, trainee: CrewMember, on.close) {
       key={trainee.id}
       on.submit={
         await Server.crew.correct_address(voyage_id, trainee.id, form)
-        toasts.show("A new link is on its way to {trainee.berth.name}.", kind: :success)
+        if has_mail {
+          toasts.show("A new link is on its way to {trainee.berth.name}.", kind: :success)
+        } else {
+          say_nothing_was_mailed()
+        }
+
         on.close()
       }
     >
@@ -79,7 +94,7 @@ pub view CorrectAddress(voyage_id: Str, trainee: CrewMember, on.close) {
       <p class="muted">
         "Check it with them, since whoever gets the new invitation can read their page. Every earlier link will stop working."
       </p>
-      <DialogButtons accept="Save and invite" on.cancel={on.close()}/>
+      <DialogButtons accept={if has_mail { "Save and invite" } else { "Save" }} on.cancel={on.close()}/>
     </form>
   </Dialog>
 }
