@@ -1,8 +1,11 @@
 // Scenes get their users from `signed_in`, and from `invited` in people.tests.
 import test_tabs { BrowserTab, open_tab }
-import server/scenarios { Checkpoint, TestClient, anonymous, as_user, becomes_true, last_as_reply }
+import server/scenarios {
+  Checkpoint, TestClient, anonymous, as_user, becomes_true, checkpoint, last_as_reply,
+}
 import ./main { play }
 import ./people { invited }
+import ./reset
 
 pub fn mailed_code(name: Str, since: Checkpoint) -> Text {
   code_mailed_to("{name.lower_ascii()}@example.com", since)
@@ -23,7 +26,7 @@ pub fn signed_in(name: Str) -> TestClient {
 }
 
 pub fn sign_in_by_form(tab: BrowserTab, name: Str, password: Str) {
-  tab.type("Email", "{name}@example.com")
+  tab.type("Email or sign-in name", "{name}@example.com")
   tab.type("Password", password)
   tab.click("Sign in")
 }
@@ -39,5 +42,14 @@ test "signing in takes the right password, which its owner can change" with scen
     tab.type("New password", "another-password")
     tab.click("Change password")
     expect tab.is_visible("Your password has been changed.")
+  })
+}
+
+test "signing in forgives what a browser's email field would" with scenarios {
+  play(() => {
+    (admin, since, address) = (signed_in("admin"), checkpoint(), "jo@xn--mller-kva.de")
+    admin.send(Server.people.invite("Jo", address, :officer))
+    anonymous().send(Server.reset.set_password(code_mailed_to(address, since), "a-password"))
+    anonymous().send(Server.account.sign_in(" jo@müller.de ", "a-password"))
   })
 }

@@ -238,8 +238,12 @@ test "a link only works if it went to the address that the trainee has had ever 
       expect since.outgoing_calls("MAIL").size == mailed.size
       if not mailed.is_empty() { codes.push(code_mailed_to(mailbox.address, since)) }
       expect not earlier_codes.any(code => link_works(code))
-      expect voyage.member("Flo")
-        == CrewMember { ..flo, email: mailbox.address, is_invited: not has_password }
+      expect voyage.member("Flo") == CrewMember {
+        ..flo,
+        email: mailbox.address,
+        signs_in_as: mailbox.address,
+        is_invited: not has_password,
+      }
     }
 
     voyage.open_book()

@@ -11,6 +11,7 @@ import ./crew_list
 import ./names
 import ./roles { Role }
 import ./roster
+import ./sign_in_names
 import ./state { database, State, Trainee }
 import ./watches
 
@@ -19,7 +20,8 @@ pub data Berth { name: state.UserName, watch_id: Text? }
 
 fn Berth.new(trainee: Trainee) -> Berth { Berth { name: trainee.name, watch_id: trainee.watch_id } }
 
-pub data CrewMember { key id: Text, berth: Berth, email: Text, is_invited: Bool }
+// `email` is "" for someone who has no address.
+pub data CrewMember { key id: Text, berth: Berth, email: Text, signs_in_as: Text, is_invited: Bool }
 pub data Watch { key id: Text, name: watches.WatchName }
 
 // `trainees` includes those who have been taken off the voyage.
@@ -35,7 +37,8 @@ export query list(user: User, voyage_id: Text) -> Crew {
     trainees.push(CrewMember {
       id: key.1,
       berth: Berth(trainee),
-      email: account?.name else "",
+      email: account.map(sign_in_names.address_of) else "",
+      signs_in_as: account?.name else "",
       is_invited: account?.invited == true,
     })
   }
@@ -89,8 +92,14 @@ fn save_berth(edit db: State, tx: Tx, voyage_id: Str, id: Str, berth: Berth) {
 
 // Adds everyone in the list to a watch, or nobody if any of them is refused. Checking the mail
 // settings needs a port, so Boarding's `save` is the transaction.
-export mutation add(_: Staff, voyage_id: Text, watch_id: Text, list: Text) -> After<Boarding, ()> {
-  newcomers = crew_list.read(list)
+export mutation add(
+  _: Staff,
+  voyage_id: Text,
+  watch_id: Text,
+  list: Text,
+  names_only: Bool = false,
+) -> After<Boarding, ()> {
+  newcomers = crew_list.read(list, names_only: names_only)
   After(Boarding { voyage_id, watch_id, newcomers, has_mail: account_mail.is_set_up() })
 }
 
@@ -106,17 +115,27 @@ Boarding is backend.Change {
     _ = access.acting_officer(db, tx, @voyage_id)
 
     // The accounts are settled first, so that each role is checked as it will be saved.
-    ids = @newcomers.map(newcomer => find_or_add(edit tx, staff, newcomer.address, @has_mail))
+    ids = @newcomers.map(newcomer => match newcomer.address {
+      some(address) => find_or_add(edit tx, staff, address, @has_mail)
+      none => add_account(edit tx, sign_in_names.make_up(tx.members, newcomer.name))
+    })
+
     for i, newcomer in @newcomers {
       id = ids[i]
-      if db.trainees.get((@voyage_id, id)) is some(trainee) and trainee.watch_id is not none {
-        fail crew_list.refusal("{newcomer.address} is already aboard, as {trainee.name}.")
+      if newcomer.address is some(address)
+          and db.trainees.get((@voyage_id, id)) is some(trainee)
+          and trainee.watch_id is not none {
+        fail crew_list.refusal("{address} is already aboard, as {trainee.name}.")
       }
 
       if not db.names.has(id) { db.names.put(id, newcomer.name) }
       save_berth(edit db, tx, @voyage_id, id, Berth { name: newcomer.name, watch_id: @watch_id })
     }
   }
+}
+
+fn add_account(edit tx: Tx, take name: Text) -> Text {
+  members.add_account(edit tx, name, members.no_password(), database).id
 }
 
 // Returns the id of the trainee's account. If the site has mail, anyone who has no password is sent
@@ -136,7 +155,7 @@ fn find_or_add(edit tx: Tx, staff: Staff, address: Str, has_mail: Bool) -> Text 
     return password_reset.invite(edit tx, address, permission, database).id
   }
 
-  id = members.add_account(edit tx, address, members.no_password(), database).id
+  id = add_account(edit tx, address)
   members.confirm_address(edit tx, id, address, permission, database)
   id
 }
@@ -171,6 +190,10 @@ Reminder is backend.Change {
     account = tx.members.get(@id) else fail calls.not_found("Their account has been deleted.")
     if not account.invited {
       fail calls.invalid("They've already accepted their invitation.")
+    }
+
+    if not sign_in_names.is_address(account.name) {
+      fail calls.invalid("They have no email address. Make them a boarding pass instead.")
     }
 
     _ = find_or_add(edit tx, staff, account.name, true)
@@ -226,7 +249,7 @@ pub fn change_address(db: State, edit tx: Tx, staff: Staff, id: Str, change: Edi
     fail calls.invalid("They're an officer now, so their address can't be changed.")
   }
 
-  address = Text(unicode.trim(change.over(account.name)))
+  address = Text(unicode.trim(change.over(sign_in_names.address_of(account))))
   if Email.read(address) is none { fail calls.invalid("“{address}” isn't an email address.") }
   if tx.members.by_name(address) is not none {
     fail calls.invalid("{address} already has an account.")

@@ -4,24 +4,43 @@ import email { Email }
 import unicode
 import ./state { UserName }
 
-pub data Newcomer { name: UserName, address: Text }
+pub data Newcomer { name: UserName, address: Text? }
 
 // Each line may send an invitation, so this keeps a wrong paste from mailing a whole address book.
 const most_at_once = 100
 
-// Each line has a name and an email address, in either order.
-pub fn read(list: Str) -> List<Newcomer> {
+// Each line has a name and an email address, in either order, or with `names_only` just a name.
+pub fn read(list: Str, names_only: Bool = false) -> List<Newcomer> {
   lines = list.lines().filter(line => not unicode.trim(line).is_empty())
-  if lines.is_empty() { fail refusal("Enter a name and an email address.") }
+  if lines.is_empty() {
+    fail refusal(if names_only { "Enter a name." } else { "Enter a name and an email address." })
+  }
+
   if lines.size > most_at_once { fail refusal("Add up to {most_at_once} trainees at a time.") }
 
-  lines.map(read_line)
+  if names_only { lines.map(read_name) } else { lines.map(read_line) }
 }
 
 pub fn refusal(message: Str) -> calls.CallError { calls.invalid(message, field: "list") }
 
+fn quote(line: Str) -> Text { "“{line.first_bytes(80)}”" }
+
+fn read_name(line: Str) -> Newcomer {
+  if line.has('@') {
+    fail refusal("{quote(line)} has an @. Enter just a name, or untick the box to give an address.")
+  }
+
+  unclear = refusal("{quote(line)} needs a name of up to 100 characters.")
+  names = columns_of(line).map(column => words_of(column).join(" "))
+  match names.filter(name => not unicode.trim(name).is_empty()) {
+    [] => fail unclear
+    [name] => Newcomer { name: UserName.of(name) else fail unclear, address: none }
+    else => fail refusal("{quote(line)} has too many columns. Paste just one name column.")
+  }
+}
+
 fn read_line(line: Str) -> Newcomer {
-  quoted: Text = "“{line.first_bytes(80)}”"
+  quoted = quote(line)
   unclear = refusal("{quoted} needs one name and one email address.")
   columns = columns_of(line).map(words_of)
   [address] = columns.flat_map(words => words.filter(word => word.has('@'))) else fail unclear

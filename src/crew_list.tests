@@ -60,10 +60,30 @@ test "a name is the words of one cell, and a row with more than that is refused"
   match row.filter(cell => cell.1 != "") {
     [] => expect read(line) fails e and e.message.ends_with("needs one name and one email address.")
     [(_, name)] =>
-      expect read(line).map(it => "{it.name}: {it.address}") == ["{name}: zoe@example.com"]
+      expect read(line).map(it => "{it.name}: {it.address else ""}") == ["{name}: zoe@example.com"]
     else => expect read(line) fails e and e.message.contains("has too many columns.")
   }
 }
+
+test "with no addresses too, a name is the words of one cell" (
+  cells: [Cell?; 3],
+  divider: Divider,
+) {
+  row = cells.filter_map(cell => cell)
+  line = row.map(cell => "{cell.typed}{divider.typed}").join("")
+  match row.filter(cell => cell.words != "") {
+    [] => expect read(line, names_only: true) fails e and e.message.contains(" a name")
+    [cell] => expect read(line, names_only: true) is [only]
+      and only.name == cell.words
+      and only.address is none
+    else => expect read(line, names_only: true) fails e and e.message.contains("too many columns.")
+  }
+}
+
+expect read("Ann\n".repeat(100), names_only: true).size == 100
+expect read("Ann\n".repeat(101), names_only: true) fails e and e.message.contains("up to 100")
+expect read("é".repeat(100), names_only: true).size == 1
+expect read("é".repeat(101), names_only: true) fails e and e.message.contains("100 characters")
 
 test "a quote that's never closed doesn't hide the columns after it" {
   line =

@@ -6,6 +6,8 @@
 // read what's private to them. People choose their own passwords, by a link that's mailed to them.
 // Until a trainee has, `crew.correct_address` can send that link elsewhere.
 import calls
+import error
+import logging
 import server/backend { After, Staff, Tx, User }
 import server/members
 import server/password_reset
@@ -15,11 +17,22 @@ import ./account { UserName }
 import ./account_mail
 import ./roles
 import ./roles { Role }
+import ./sign_in_names
 import ./state { database, State }
 
 // If the role went to whoever joined first, a stranger could take over a new server. If no admin
 // can sign in, a new ADMIN_EMAIL adds another, who can then disable the old ones.
 pub fn add_first_admin() {
+  if Env.get("ADMIN_EMAIL") is some(address)
+      and address != ""
+      and not sign_in_names.is_valid_address(address) {
+    if database.members().list(limit: 1).items.is_empty() {
+      fail error.other("the first admin can't be added, since ADMIN_EMAIL isn't an email address")
+    }
+
+    return logging.warn("no admin was added, since ADMIN_EMAIL isn't an email address")
+  }
+
   members.add_admin_from_env_with(
     "ADMIN_EMAIL",
     "ADMIN_PASSWORD",
@@ -65,6 +78,10 @@ data Invitation { name: UserName, email: Text, role: Role }
 Invitation is backend.Change {
   fn save(self, staff: Staff, edit db: State, edit tx: Tx) {
     if @role is not :trainee { roles.check_at_least(staff.role, :admin) }
+    if not sign_in_names.is_valid_address(@email) {
+      fail calls.invalid("That isn't a valid name or email address.").with_code("bad_name")
+    }
+
     member = password_reset.invite(edit tx, @email, members.as_staff(staff), database)
     give_role(db, edit tx, staff, member.id, @role)
     db.names.put(member.id, @name)
@@ -119,10 +136,10 @@ export mutation set_role(staff: Staff, edit db: State, edit tx: Tx, id: Text, ro
 
 // Every change of role comes through here.
 pub fn give_role(db: State, edit tx: Tx, staff: Staff, id: Str, role: Role) {
-  // Nobody's role is raised while they're aboard a shut book.
+  // Nobody's role is raised while they're aboard a shut book, or have no address.
   claim before members.set_role(_, member_id, rank, _, _) {
     if (old tx).members.get(member_id) is some(member) and rank > member.role {
-      every voyage_id: Text {
+      sign_in_names.is_address(member.name) and every voyage_id: Text {
         db.voyages.row(voyage_id)?.is_open != false
           or not access.is_aboard(db, voyage_id, member_id)
       }
@@ -130,6 +147,10 @@ pub fn give_role(db: State, edit tx: Tx, staff: Staff, id: Str, role: Role) {
   }
 
   if tx.members.get(id) is some(member) and role.rank() > member.role {
+    if not sign_in_names.is_address(member.name) {
+      fail calls.invalid("They have no email address, so their role can't be raised.")
+    }
+
     for (voyage_id, voyage) in db.voyages.all().to_list() {
       if not voyage.is_open and db.watch_of(voyage_id, id) is not none {
         fail calls.invalid(

@@ -55,6 +55,11 @@ pub fn Sailing.add(self, watch: Str, list: Str) {
   @officer.send(Server.crew.add(@id, @watch_id(watch), list))
 }
 
+// Adds trainees who have no address.
+pub fn Sailing.add_names(self, watch: Str, list: Str) {
+  @officer.send(Server.crew.add(@id, @watch_id(watch), list, names_only: true))
+}
+
 pub fn Sailing.trainee(self, name: Str) -> TestClient {
   @clients.get(name) else panic("they haven't signed in")
 }

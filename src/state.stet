@@ -90,11 +90,12 @@ pub proof fn a_new_server_is_valid() { claim State {}.is_valid() }
 
 pub const database = saved_state.Database<State>.new()
 
-// Users sign in with an email address that they've shown is theirs. Their session is in a cookie.
+// Users sign in with an email address, or a name from sign_in_names.stet. The library takes any
+// name, so whatever adds or renames an account checks the address. Their session is in a cookie.
 pub const store_options: saved_state.Options = saved_state.Options {
   members: members.Options {
     token_transport: :cookie,
-    names: :confirmed_emails,
+    names: :custom,
     // So that an admin who leaves can be removed by another.
     top_role: Role.admin.rank(),
   },

@@ -11,29 +11,37 @@ fn say_nothing_was_mailed() {
 }
 
 pub view AddTrainees(voyage_id: Str, watch: Watch, has_mail: Bool, on.close) {
+  var names_only = false
+
   <Dialog aria-label="New trainees" on.close={on.close()}>
     <form
       on.submit={
         await Server.crew.add(voyage_id, watch.id, form)
-        if not has_mail { say_nothing_was_mailed() }
+        if @names_only or not has_mail { say_nothing_was_mailed() }
         on.close()
       }
     >
       <h2>"Add trainees to {watch.name}"</h2>
       <label>
-        "Names and email addresses"
+        <input name="names_only" type="checkbox" on.change={@names_only = checked}/>
+        "They have no email address"
+      </label>
+      <label>
+        if @names_only { "Names" } else { "Names and email addresses" }
         <textarea
           name="list"
           rows="6"
-          placeholder="Maya Okafor, maya@example.com"
+          placeholder={if @names_only { "Maya Okafor" } else { "Maya Okafor, maya@example.com" }}
           spellcheck="false"
           required
           autofocus
         ></textarea>
       </label>
       <p class="muted">
-        "Put each trainee on a line of their own, or paste two columns from a spreadsheet. "
-        if has_mail {
+        "Put each trainee on a line of their own, or paste {if @names_only { "one column" } else { "two columns" }} from a spreadsheet. "
+        if @names_only {
+          "Each gets a new account, and will need a boarding pass."
+        } else if has_mail {
           "Anyone who is new gets an email with a link to sign in."
         } else {
           "This site sends no mail, so anyone who is new will need a boarding pass."

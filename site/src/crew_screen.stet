@@ -123,7 +123,10 @@ view TraineeRow(voyage_id: Str, trainee: CrewMember, company: Crew) {
     <Avatar name={@name}/>
     <div>
       <span class="name">{@name}</span>
-      <small>{trainee.email}</small>
+      <small>
+        {trainee.signs_in_as}
+        if trainee.signs_in_as != trainee.email { " · no email address" }
+      </small>
       if trainee.is_invited and @is_aboard {
         <small><span class="warning">"Hasn't signed in yet"</span></small>
       }
@@ -147,7 +150,7 @@ view TraineeRow(voyage_id: Str, trainee: CrewMember, company: Crew) {
         <MenuItem on.click={@is_readdressing = true}>"Correct their address"</MenuItem>
       }
       if @is_aboard {
-        if trainee.is_invited {
+        if trainee.is_invited and trainee.email != "" {
           <MenuItem on.click={await invite_again()}>"Invite again"</MenuItem>
         }
         if not company.is_settled {

@@ -46,7 +46,7 @@ view PeopleScreen() at "/people" in ShipLayout {
 view PeopleTable(everyone: [Person], is_admin: Bool) {
   live columns = [
     data_table.column("person.name", "Name"),
-    data_table.column("person.email", "Email"),
+    data_table.column("person.email", "Signs in as"),
     data_table.column("person.role", "Role", filter: true),
     data_table.column("standing", "Account", filter: true),
     data_table.actions_column("Options"),
