@@ -1,7 +1,7 @@
 # Notes
 
 ## Open questions
-None.
+- Should a pass end when the officer who made it is disabled or demoted? The ticket doesn't list that, and it would shut out a crew whose officer has left, so the pass goes on working. But that officer could have kept a code. Replacing the working passes ends it.
 
 ## Rules that must always hold
 

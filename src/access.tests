@@ -3,15 +3,19 @@ import server/access_test { Customer }
 import server/scenarios { TestClient, anonymous }
 import server/two_worlds
 import ./account { signed_in }
+import ./gangway
 import ./main { play }
 import ./pages
 import ./people { invited }
 import ./review
 import ./roles { Role }
-import ./sailing { Sailing, empty_voyage, ready_voyage, set_sail }
+import ./sailing { Sailing, board_with, empty_voyage, pass_works, ready_voyage, set_sail }
 import ./writing
 import ./crew
 import ./book
+
+// The crew's passes go on working if the officer who made them leaves.
+const using_a_pass = "/_calls/gangway/board"
 
 // These fail if a user can see or change what's another's, or use what's only for staff. They find
 // each export by themselves. If the app is meant to share something, list that in both.
@@ -21,14 +25,20 @@ import ./book
 test "each route keeps users apart while the book is being written" with scenarios {
   set_time_limit(5m)
   access_test.run(play, set_up_writers, [
-    :shared("/_calls/reset/*"), :untested("/_calls/pages/mine"),
+    :shared("/_calls/reset/*"),
+    :shared_input(using_a_pass, "code"),
+    :outlives_removal(using_a_pass),
+    :untested("/_calls/pages/mine"),
   ])
 }
 
 test "each route keeps users apart once the book is open" with scenarios {
   set_time_limit(5m)
   access_test.run(play, set_up_readers, [
-    :shared("/_calls/reset/*"), :untested("/_calls/review/approve"),
+    :shared("/_calls/reset/*"),
+    :shared_input(using_a_pass, "code"),
+    :outlives_removal(using_a_pass),
+    :untested("/_calls/review/approve"),
   ])
 }
 
@@ -53,6 +63,12 @@ fn ask_shortfall(voyage: Sailing, askers: [TestClient], writer: Str, about: Str)
   for asker in askers { _ = asker.post_call(asking) }
 }
 
+// A test can't make up a code either. Whoever types one is treated as a visitor.
+fn use_a_pass(voyage: Sailing) {
+  voyage.add_names("Main Watch", "Gus")
+  _ = board_with(voyage.pass_for("Gus").code)
+}
+
 // This needs an invitation that hasn't been accepted, which a test can't make up.
 fn try_withdrawing(voyage: Sailing, asker: Str) {
   voyage.officer.send(Server.people.invite("Flo", "flo@example.com", :trainee))
@@ -70,6 +86,7 @@ test "before the book opens, Ann can't tell whether anyone has written about her
       () => bo.post_call(note),
     )
     ask_shortfall(voyage, [voyage.trainee("Ann"), anonymous()], "Bo", "Ann")
+    use_a_pass(voyage)
   })
 }
 
@@ -84,11 +101,12 @@ test "before the book opens, Ann can't tell whether her page is the one that's s
     approval = Server.review.approve(voyage.id, voyage.read("Di", "Ann"))
     _ = worlds.secretly(
       owner: voyage.officer,
-      outsiders: [voyage.trainee("Ann")],
+      outsiders: [voyage.trainee("Ann"), anonymous()],
       () => voyage.officer.post_call(approval),
     )
     ask_about(voyage, "Ann", "Ann")
-    ask_shortfall(voyage, [voyage.trainee("Ann")], "Di", "Ann")
+    ask_shortfall(voyage, [voyage.trainee("Ann"), anonymous()], "Di", "Ann")
+    use_a_pass(voyage)
   })
 }
 
@@ -159,6 +177,7 @@ test "only staff can tell what a member's email address is" with scenarios {
     }
 
     ask_shortfall(voyage, [bo, anonymous()], "Bo", "Bo")
+    use_a_pass(voyage)
   })
 }
 
@@ -197,6 +216,8 @@ fn set_up_users(name: Str, opens_book: Bool) -> Customer {
   var next = empty_voyage("The next {name} voyage")
   next.clients = voyage.clients
   next.add("Fore Watch", crew.map(it => "{it} {it}@example.com").join("\n"))
+  next.add_names("Main Watch", "e-{name}")
+  expect pass_works(next.pass_for("e-{name}").code)
   for about in crew[1..] { next.write(name, about) }
   next.withdraw(name, crew[1])
   next.send_back(name, crew[2])
@@ -212,6 +233,7 @@ fn set_up_users(name: Str, opens_book: Bool) -> Customer {
       "/_calls/review/*",
       "/_calls/book/*",
       "/_calls/pages/* except /_calls/pages/mine",
+      "/_calls/passes/*",
       "/_calls/progress/*",
     ],
     refused: [(signed_out, "/_calls/account/me"), (clerk, only_for_admins)],

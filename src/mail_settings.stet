@@ -9,6 +9,7 @@
 //
 // To have the server refuse to start without them, call `mailer` in main too.
 import error
+import logging
 import settings
 import smtp
 import web
@@ -37,6 +38,16 @@ pub fn site_url() -> Href {
   port = settings.port("PORT") catch invalid { fail error.other("mail: {invalid}") }
   base: Text = "http://127.0.0.1:{port else 8080}"
   web.join_url(base, "/")
+}
+
+// SITE_URL by itself, for a boarding pass. A ship that has no mail can set just this.
+pub fn public_url() -> Text? {
+  url = settings.url("SITE_URL") catch invalid {
+    logging.warn("passes will show the address that their maker is using: {invalid}")
+    return none
+  }
+
+  url.map(it => Text(Str(it)))
 }
 
 fn prints_mail() -> Bool { has_no_settings() or Env.get("SMTP") == "log" }

@@ -15,6 +15,7 @@ import server/private_rows
 import server/saved_state
 import ./access
 import ./crew
+import ./gangway
 import ./people
 import ./privacy
 import ./review
@@ -35,10 +36,12 @@ claim never uses members.delete_account
 claim never uses private_rows.Private.new except [review.send_back, writing.send]
 
 // Only this one changes an address, and it's proved to spare any account that has a password.
-// Nothing can take a password away first.
 claim never uses members.set_name except [crew.change_address]
 claim never uses members.change_name
-claim never uses members.set_password
+
+// Only a boarding pass sets someone's password for them.
+claim never uses members.set_password except [gangway.use_pass]
+claim never uses members.allowed_by_app except [gangway.use_pass]
 
 // Only this one changes a role, and it's proved not to raise that of anyone aboard a shut book.
 claim never uses members.set_role except [people.give_role]

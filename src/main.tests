@@ -12,7 +12,9 @@ pub fn with_mail() -> List<Text> {
 }
 
 // Starts the server and runs a scene. Put any settings that the server needs here, as in "LIMIT=5".
-pub fn play(scene: fn()) { scenarios.run(main, settings: admin_settings + with_mail(), scene) }
+pub fn play(scene: fn()) {
+  scenarios.run(main, settings: admin_settings + with_mail(), scene)
+}
 
 // The same, with no mail settings.
 pub fn play_at_sea(scene: fn()) { scenarios.run(main, settings: admin_settings, scene) }

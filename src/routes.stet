@@ -5,7 +5,9 @@ import ./account
 import ./account_mail
 import ./book
 import ./crew
+import ./gangway
 import ./pages
+import ./passes
 import ./people
 import ./progress
 import ./reset
@@ -26,7 +28,9 @@ pub fn add(edit router: backend.Router) {
   account.add_routes(edit router)
   book.add_routes(edit router)
   crew.add_routes(edit router)
+  gangway.add_routes(edit router)
   pages.add_routes(edit router)
+  passes.add_routes(edit router)
   people.add_routes(edit router)
   progress.add_routes(edit router)
   reset.add_routes(edit router)

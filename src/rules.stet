@@ -32,6 +32,32 @@ pub inline fn only_trainees_come_aboard(before: State, after: State, tx: Tx) -> 
   })
 }
 
+// ## Boarding passes
+
+// The record has to be new, so a pass that has ended can't come back or be given to someone else.
+pub inline fn passes_are_recorded(before: State, after: State) -> Bool {
+  after.working_passes.all_changes(before.working_passes, (id, old_pass, new_pass) => {
+    pass = new_pass else return true
+    old_pass == new_pass
+      or (after.pass_records.has((id, pass.record_id))
+        and not before.pass_records.has((id, pass.record_id)))
+  })
+}
+
+pub inline fn pass_records_are_true(before: State, after: State, tx: Tx) -> Bool {
+  after.pass_records.all_changes(before.pass_records, (_, old_record, new_record) => {
+    old_record is none and new_record?.maker_id == tx.user_id and new_record?.made_at == tx.now
+  })
+}
+
+pub inline fn no_shipmate_makes_a_pass(before: State, after: State, tx: Tx) -> Bool {
+  after.pass_records.all_changes(before.pass_records, ((id, _), _, _) => {
+    tx.role >= Role.officer.rank() and before.voyages.all().keys().all(voyage_id => {
+      not before.trainees.has((voyage_id, id)) or is_by_officer(before, tx, voyage_id)
+    })
+  })
+}
+
 // ## Notes
 
 pub inline fn words_are_the_writers(before: State, after: State, tx: Tx) -> Bool {

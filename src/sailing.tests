@@ -4,11 +4,13 @@ import time
 import server/members
 import server/rules
 import server/saved_state
-import server/scenarios { TestClient, anonymous, checkpoint, kill, main_host, start }
+import server/scenarios { TestClient, anonymous, as_user, checkpoint, kill, main_host, start }
 import ../share/gaps { Gaps }
 import ./account { mailed_code, signed_in }
 import ./book
 import ./crew { Berth, Crew, CrewMember }
+import ./gangway
+import ./passes { Pass }
 import ./people
 import ./reset
 import ./review { ReadNote, Tray }
@@ -179,3 +181,35 @@ pub fn full_voyage() -> Sailing {
 }
 
 pub fn Sailing.open_book(self) { @officer.send(Server.book.open(@id)) }
+
+// ## Boarding passes
+
+// Ann and Bo are in Fore Watch, and have no address. Cy and Di are in Main Watch, and each has one.
+// Nobody has a password.
+pub fn voyage_at_sea() -> Sailing {
+  voyage = empty_voyage()
+  voyage.add("Main Watch", "Di di@example.com\nCy cy@example.com")
+  voyage.add_names("Fore Watch", "Bo\nAnn")
+  voyage
+}
+
+pub fn Sailing.pass_for(self, name: Str) -> Pass {
+  copy @officer.send(Server.passes.make_one(@id, @id_of(name))).passes[0]
+}
+
+// Uses a pass, and returns the client that it signs in.
+pub fn board_with(code: Str, password: Str = "a-password") -> TestClient {
+  as_user("holder").with_login(anonymous().post_call(Server.gangway.board(code, password)))
+}
+
+pub const bad_code = "That code doesn't work. Check it, or ask an officer for a new pass. If you've already chosen a password, sign in with that."
+
+// This uses the pass up. Every refusal has to be the same.
+pub fn pass_works(code: Str) -> Bool {
+  anonymous().send(Server.gangway.board(code, "a-password")) catch e {
+    expect e.message == bad_code and e.kind is :invalid and e.field == "code" and e.code is none
+    return false
+  }
+
+  true
+}

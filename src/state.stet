@@ -38,6 +38,18 @@ pub data Note { words: Private<NoteText>, verdict: Verdict = :waiting }
 // The voyage, the trainee that it's about, and its writer. So nobody has two notes on one page.
 pub type NoteKey = (Text, Text, Text)
 
+// What's remembered of a boarding pass, for good.
+pub data PassRecord { maker_id: Text, maker_name: Text, made_at: Moment }
+
+// A pass that hasn't been used or ended, though it may have expired.
+pub data WorkingPass { record_id: Text, code_hash: Text, expires: Moment }
+
+pub data PassIndexes { code_hash: store.Index<Text> }
+
+pub PassIndexes is store.Indexes<Text, WorkingPass> {
+  fn add_keys(edit self, _key: Text, pass: WorkingPass) { @code_hash.add_unique(pass.code_hash) }
+}
+
 pub type State {
   // By user id. A voyage has its own name for each trainee.
   pub names: store.Table<Text, UserName> = store.Table(),
@@ -45,6 +57,12 @@ pub type State {
   pub watches: store.Table<(Text, Text), Title> = store.Table(),     // by voyage and id
   pub trainees: store.Table<(Text, Text), Trainee> = store.Table(),  // by voyage and user id
   pub notes: store.Table<NoteKey, Note> = store.Table(),
+
+  // By the trainee's user id and an id of its own, so the oldest comes first.
+  pub pass_records: store.Table<(Text, Text), PassRecord> = store.Table(),
+
+  // By user id, so a newer pass replaces the one before.
+  pub working_passes: store.Table<Text, WorkingPass, store.InMemory, PassIndexes> = store.Table(),
 }
 
 pub State is store.Tables
@@ -110,7 +128,15 @@ pub State is saved_state.Stored {
   // is broken. `stet prove` shows that no change can break one. They're written out in rules.stet.
   fn rules(before: State, after: State, edit tx: saved_state.Tx) {
     // A new table won't compile until it's listed here.
-    State { names, voyages: _, watches: _, trainees: _, notes: _ } = after
+    State {
+      names,
+      voyages: _,
+      watches: _,
+      trainees: _,
+      notes: _,
+      pass_records: _,
+      working_passes: _,
+    } = after
 
     only_own_name = names.all_changes(before.names, (member_id, _, _) => member_id == tx.user_id)
     tx.guard_rule(
@@ -177,6 +203,22 @@ pub State is saved_state.Stored {
       rules.open_pages_keep_their_notes(before, after, tx),
     )
     proved require kept_pages
+
+    kept_recording =
+      tx.keeps_rule("every pass is recorded as it's made", rules.passes_are_recorded(before, after))
+    proved require kept_recording
+
+    kept_records = tx.keeps_rule(
+      "a pass's record says who made it and when, and never changes",
+      rules.pass_records_are_true(before, after, tx),
+    )
+    proved require kept_records
+
+    kept_makers = tx.keeps_rule(
+      "only an officer who was never their shipmate makes someone's pass",
+      rules.no_shipmate_makes_a_pass(before, after, tx),
+    )
+    proved require kept_makers
 
     // Together, the rules leave no other way to a short page in an open book.
     if not tx.skips_proof {

@@ -176,3 +176,50 @@ test "once the book is open, a writer can't take back even a note that its page 
   expect broken_by(writer, before, db => put_note(edit db, writer, "ann")) == broken
   expect broken_by(writer, before, db => put_note(edit db, writer, "ann", text: "Hm")) == broken
 }
+
+// ## Boarding passes
+
+fn record_pass(edit db: State, maker_id: Str, made_at: Moment = Moment.epoch()) {
+  db.pass_records.put(("ann", "1"), PassRecord { maker_id, maker_name: "Someone", made_at })
+}
+
+fn put_pass(edit db: State, id: Str, code_hash: Str = "a hash") {
+  db.working_passes.put(id, WorkingPass { record_id: "1", code_hash, expires: Moment.epoch() })
+}
+
+test "every pass is recorded as it's made" {
+  rule = "every pass is recorded as it's made"
+  expect broken_by("mate", db => {
+    record_pass(edit db, "mate")
+    put_pass(edit db, "ann")
+  }) is none
+
+  expect broken_by("mate", db => {
+    record_pass(edit db, "mate")
+    put_pass(edit db, "bo")
+  }) == rule
+
+  expect broken_by("mate", db => put_pass(edit db, "ann")) == rule
+
+  var before = sample()
+  record_pass(edit before, "mate")
+  if each(false, true) { put_pass(edit before, "ann") }
+  expect broken_by("mate", before, db => put_pass(edit db, "ann", "another hash")) == rule
+}
+
+test "a pass's record says who made it and when, and never changes" {
+  rule = "a pass's record says who made it and when, and never changes"
+  expect broken_by("mate", db => record_pass(edit db, "bosun")) == rule
+  expect broken_by("mate", db => record_pass(edit db, "mate", Moment.epoch() + 1h)) == rule
+
+  var before = sample()
+  record_pass(edit before, "bosun")
+  expect broken_by("mate", before, db => record_pass(edit db, "mate")) == rule
+  expect broken_by(each("mate", "ann"), before, db => db.pass_records.remove(("ann", "1"))) == rule
+}
+
+test "only an officer who was never their shipmate makes someone's pass" {
+  maker = each("ann", "bo", "di", "stranger", "")
+  expect broken_by(maker, db => record_pass(edit db, maker))
+    == "only an officer who was never their shipmate makes someone's pass"
+}

@@ -102,7 +102,10 @@ pub view CorrectAddress(voyage_id: Str, trainee: CrewMember, has_mail: Bool, on.
       <p class="muted">
         "Check it with them, since whoever gets the new invitation can read their page. Every earlier link will stop working."
       </p>
-      <DialogButtons accept={if has_mail { "Save and invite" } else { "Save" }} on.cancel={on.close()}/>
+      <DialogButtons
+        accept={if has_mail { "Save and invite" } else { "Save" }}
+        on.cancel={on.close()}
+      />
     </form>
   </Dialog>
 }

@@ -83,7 +83,12 @@ view WatchCard(voyage_id: Str, watch: Watch, company: Crew) {
     }
   </div>
   if @is_adding {
-    <AddTrainees voyage_id={voyage_id} watch={watch} has_mail={company.has_mail} on.close={@is_adding = false}/>
+    <AddTrainees
+      voyage_id={voyage_id}
+      watch={watch}
+      has_mail={company.has_mail}
+      on.close={@is_adding = false}
+    />
   }
   if @is_renaming {
     <RenameWatch voyage_id={voyage_id} watch={watch} on.close={@is_renaming = false}/>
@@ -162,7 +167,12 @@ view TraineeRow(voyage_id: Str, trainee: CrewMember, company: Crew) {
       <RenameTrainee voyage_id={voyage_id} trainee={trainee} on.close={@is_renaming = false}/>
     }
     if @is_readdressing {
-      <CorrectAddress voyage_id={voyage_id} trainee={trainee} has_mail={company.has_mail} on.close={@is_readdressing = false}/>
+      <CorrectAddress
+        voyage_id={voyage_id}
+        trainee={trainee}
+        has_mail={company.has_mail}
+        on.close={@is_readdressing = false}
+      />
     }
   </li>
 }

@@ -20,7 +20,15 @@ pub view Welcome() {
 view SignInForm() {
   <form class="card sign-in" on.submit={await Server.account.sign_in(form)}>
     <h2>"Come aboard"</h2>
-    <Field label="Email or sign-in name" name="email" inputmode="email" autocapitalize="none" spellcheck="false" required autocomplete="username"/>
+    <Field
+      label="Email or sign-in name"
+      name="email"
+      inputmode="email"
+      autocapitalize="none"
+      spellcheck="false"
+      required
+      autocomplete="username"
+    />
     <Field
       label="Password"
       name="password"
