@@ -15,8 +15,21 @@ pub fn mailed_code(name: Str, since: Checkpoint) -> Text {
 pub fn code_mailed_to(address: Str, since: Checkpoint) -> Text {
   to_them: Text = "MAIL {address}"
   expect becomes_true(20s, () => not since.outgoing_calls(to_them).is_empty())
-  line = copy last_as_reply(since.outgoing_calls(to_them)).body.lines()[0]
+  code_in(since.outgoing_calls(to_them).last() else panic("one has come"))
+}
+
+pub fn code_in(mail: scenarios.OutgoingCall) -> Text {
+  line = copy last_as_reply([mail]).body.lines()[0]
   Text(line.cut('#').1 else line)
+}
+
+pub fn link_works(code: Str) -> Bool {
+  anonymous().send(Server.reset.set_password(code, "a-password")) catch e {
+    expect e.code == "bad-link"
+    return false
+  }
+
+  true
 }
 
 // The settings in `play` add an admin, who is `signed_in("admin")`.

@@ -3,7 +3,7 @@ import calls { Edit }
 import tasks
 import test_tabs { BrowserTab, css }
 import server/scenarios { anonymous, as_user, checkpoint, move_clock, set_peer, wait }
-import ./account { code_mailed_to, mailed_code }
+import ./account { code_mailed_to, link_works, mailed_code }
 import ./crew { CrewMember }
 import ./main { play }
 import ./pages
@@ -21,15 +21,6 @@ fn voyage_with_flo() -> (Sailing, Text) {
   voyage.add("Fore Watch", "Flo, {mistyped}")
   voyage.fill("Flo", ["Ann", "Bo", "Cy"])
   (voyage, code_mailed_to(mistyped, since))
-}
-
-fn link_works(code: Str) -> Bool {
-  anonymous().send(Server.reset.set_password(code, "a-password")) catch e {
-    expect e.code == "bad-link"
-    return false
-  }
-
-  true
 }
 
 fn correct_by_form(tab: BrowserTab, address: Str) {

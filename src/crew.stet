@@ -9,6 +9,7 @@ import ./access
 import ./account_mail
 import ./crew_list
 import ./names
+import ./people
 import ./roles { Role }
 import ./roster
 import ./sign_in_names
@@ -116,7 +117,7 @@ Boarding is backend.Change {
 
     // The accounts are settled first, so that each role is checked as it will be saved.
     ids = @newcomers.map(newcomer => match newcomer.address {
-      some(address) => find_or_add(edit tx, staff, address, @has_mail)
+      some(address) => find_or_add(edit db, edit tx, staff, address, @has_mail)
       none => add_account(edit tx, sign_in_names.make_up(tx.members, newcomer.name))
     })
 
@@ -140,7 +141,7 @@ fn add_account(edit tx: Tx, take name: Text) -> Text {
 
 // Returns the id of the trainee's account. If the site has mail, anyone who has no password is sent
 // a new link.
-fn find_or_add(edit tx: Tx, staff: Staff, address: Str, has_mail: Bool) -> Text {
+fn find_or_add(edit db: State, edit tx: Tx, staff: Staff, address: Str, has_mail: Bool) -> Text {
   if tx.members.by_name(address) is some(account) {
     check_is_no_officer(account)
     if account.disabled {
@@ -150,13 +151,10 @@ fn find_or_add(edit tx: Tx, staff: Staff, address: Str, has_mail: Bool) -> Text 
     if not account.invited or not has_mail { return account.id }
   }
 
-  permission = members.as_staff(staff)
-  if has_mail {
-    return password_reset.invite(edit tx, address, permission, database).id
-  }
+  if has_mail { return people.send_invitation(edit db, edit tx, staff, address) }
 
   id = add_account(edit tx, address)
-  members.confirm_address(edit tx, id, address, permission, database)
+  members.confirm_address(edit tx, id, address, members.as_staff(staff), database)
   id
 }
 
@@ -196,7 +194,7 @@ Reminder is backend.Change {
       fail calls.invalid("They have no email address. Make them a boarding pass instead.")
     }
 
-    _ = find_or_add(edit tx, staff, account.name, true)
+    _ = find_or_add(edit db, edit tx, staff, account.name, true)
   }
 }
 
@@ -215,25 +213,28 @@ data Correction { voyage_id: Text, id: Text, change: Edit<Text>, has_mail: Bool 
 
 Correction is backend.Change {
   fn save(self, staff: Staff, edit db: State, edit tx: Tx) -> Text {
-    claim identical(db, old db)
+    claim identical(db, State { ..old db, working_passes: db.working_passes })
+    claim db.working_passes.differs_only_at(old db.working_passes, @id)
 
     _ = access.acting_officer(db, tx, @voyage_id)
     _ = saved_trainee(db, @voyage_id, @id)
-    address = change_address(db, edit tx, staff, @id, @change)
+    address = change_address(edit db, edit tx, staff, @id, @change)
     if @has_mail { password_reset.queue_code(edit tx, @id, database) }
     address
   }
 }
 
 // Whoever changes an address can sign in as its owner, so every change of one comes through here.
-pub fn change_address(db: State, edit tx: Tx, staff: Staff, id: Str, change: Edit<Text>) -> Text {
+pub fn change_address(edit db: State, edit tx: Tx, staff: Staff, id: Str, change: Edit<Text>) -> Text {
   claim before members.set_name(_, member_id, _, _, _) {
     (old tx).members.get(member_id) is some(member)
       and member.invited
       and not member.disabled
       and member.role < Role.officer.rank()
-      and not access.are_shipmates(db, (old tx).user_id, member_id)
+      and not access.are_shipmates(old db, (old tx).user_id, member_id)
   }
+
+  claim if succeeds { db.working_passes.row(id) is none }
 
   access.check_is_no_shipmate(db, tx, id)
   account = tx.members.get(id) else fail calls.not_found("Their invitation has been withdrawn.")
@@ -258,5 +259,6 @@ pub fn change_address(db: State, edit tx: Tx, staff: Staff, id: Str, change: Edi
   // A new name ends every earlier link, even one that's still waiting to be mailed.
   members.set_name(edit tx, id, address, members.as_staff(staff), database)
   members.confirm_address(edit tx, id, address, members.as_staff(staff), database)
+  db.working_passes.remove(id)
   address
 }

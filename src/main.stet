@@ -11,11 +11,13 @@ import server/config
 import server/earlier_pages
 import server/http
 import server/members
+import server/password_reset
 import server/private_rows
 import server/saved_state
 import ./access
 import ./crew
 import ./gangway
+import ./passes
 import ./people
 import ./privacy
 import ./review
@@ -41,6 +43,7 @@ claim never uses members.change_name
 
 // Only a boarding pass sets someone's password for them.
 claim never uses members.set_password except [gangway.use_pass]
+claim never uses password_reset.invite_by_hand except [passes.make]
 claim never uses members.allowed_by_app except [gangway.use_pass]
 
 // Only this one changes a role, and it's proved not to raise that of anyone aboard a shut book.

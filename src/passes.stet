@@ -3,6 +3,7 @@
 import calls
 import server/backend { After, Staff, Tx }
 import server/members
+import server/password_reset
 import ./access
 import ./mail_settings
 import ./pass_codes
@@ -24,10 +25,10 @@ export mutation make_one(_: Staff, voyage_id: Text, id: Text) -> After<OnePass, 
 data OnePass { voyage_id: Text, id: Text, site_url: Text? }
 
 OnePass is backend.Change {
-  fn save(self, _: Staff, edit db: State, edit tx: Tx) -> Batch {
+  fn save(self, staff: Staff, edit db: State, edit tx: Tx) -> Batch {
     _ = access.acting_officer(db, tx, @voyage_id)
     trainee = roster.shipmate(db, @voyage_id, @id)
-    Batch { passes: [make(edit db, edit tx, trainee)], site_url: @site_url }
+    Batch { passes: [make(edit db, edit tx, staff, trainee)], site_url: @site_url }
   }
 }
 
@@ -47,9 +48,13 @@ fn account_for_pass(db: State, tx: Tx, id: Str) -> members.Member {
 }
 
 // Whoever makes a pass can sign in as its trainee, so every pass is made here.
-pub fn make(edit db: State, edit tx: Tx, trainee: Shipmate) -> Pass {
+pub fn make(edit db: State, edit tx: Tx, staff: Staff, trainee: Shipmate) -> Pass {
   account = account_for_pass(db, tx, trainee.id)
   if not account.invited { fail calls.invalid("{trainee.name} has a password.") }
+
+  // This ends every earlier link, even one that's still waiting to be mailed, which `end_sessions`
+  // wouldn't. Nobody is given its code.
+  _ = password_reset.invite_by_hand(edit tx, account.name, members.as_staff(staff), database)
 
   record_id = tx.new_id()
   db.pass_records.insert((trainee.id, record_id), PassRecord {

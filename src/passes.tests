@@ -1,7 +1,11 @@
-import server/scenarios { checkpoint, count_writes_containing }
-import ./main { play_at_sea }
+import calls { Edit }
+import server/scenarios { anonymous, checkpoint, count_writes_containing, set_peer, wait }
+import ./account { code_in, link_works, mailed_code }
+import ./crew
+import ./main { play, play_at_sea }
 import ./people
-import ./sailing { pass_works, voyage_at_sea }
+import ./reset
+import ./sailing { empty_voyage, pass_works, voyage_at_sea }
 
 with scenarios
 
@@ -27,5 +31,83 @@ test "a pass is refused, with the reason, for someone who is disabled, an office
       and e.message.starts_with("Their account has been disabled")
     expect voyage.pass_for("Bo") fails e and e.message == "That trainee isn't aboard this voyage."
     expect voyage.pass_for("Cy") fails e and e.message.starts_with("They're an officer now")
+  })
+}
+
+// ## What ends a pass, and what a pass ends
+
+type Ending =
+  | newer_pass
+  | invited_again
+  | invited_from_people
+  | added_to_a_voyage
+  | disabled
+  | promoted
+  | address_corrected
+  | withdrawn
+
+test "a pass ends for good, even if what ended it is undone" {
+  ending = each(Ending.all)
+  play(() => {
+    voyage = voyage_at_sea()
+    (officer, id) = (copy voyage.officer, voyage.id_of("Cy"))
+    (cys, dis) = (voyage.pass_for("Cy"), voyage.pass_for("Di"))
+    match ending {
+      :newer_pass => _ = voyage.pass_for("Cy")
+      :invited_again => officer.send(Server.crew.invite_again(voyage.id, id))
+      :invited_from_people => officer.send(Server.people.invite("Cy", "CY@example.com", :trainee))
+      :added_to_a_voyage => empty_voyage("Next voyage").add("Fore Watch", "Cy cy@example.com")
+      :disabled => {
+        for is_off in [true, false] { officer.send(Server.people.set_disabled(id, is_off)) }
+      }
+      :promoted => {
+        voyage.move("Cy", none)
+        for role in [Role.officer, :trainee] { voyage.set_role("Cy", role) }
+      }
+      :address_corrected => {
+        for address in ["cy@example.org", "cy@example.com"] {
+          change = Edit.of(voyage.member("Cy").email, Text(address))
+          _ = officer.send(Server.crew.correct_address(voyage.id, id, change))
+        }
+      }
+      :withdrawn => {
+        voyage.move("Cy", none)
+        officer.send(Server.people.withdraw(id))
+        voyage.add("Main Watch", "Cy cy@example.com")
+      }
+    }
+
+    expect not pass_works(cys.code) and pass_works(dis.code)
+  })
+}
+
+test "a pass ends every earlier link, even one that's waiting to be mailed" {
+  (relay, delay) = (each(scenarios.PeerResponse.ok, :down, :slow(20s)), each(0s, 5s, 1m))
+  play(() => {
+    (voyage, since) = (empty_voyage(), checkpoint())
+    set_peer("smtp", relay)
+    voyage.add("Fore Watch", "Flo flo@example.com\nGus gus@example.com")
+    wait(delay)
+    (flo, gus) = (voyage.pass_for("Flo"), voyage.pass_for("Gus"))
+    set_peer("smtp", :ok)
+    wait(10m)
+    for mail in since.outgoing_calls("MAIL") { expect not link_works(code_in(mail)) }
+    expect pass_works(flo.code)
+
+    later = checkpoint()
+    voyage.officer.send(Server.crew.invite_again(voyage.id, voyage.id_of("Gus")))
+    expect not pass_works(gus.code) and link_works(mailed_code("gus", later))
+  })
+}
+
+test "asking for a link doesn't end a pass, or bring back the invitation that the pass ended" {
+  play(() => {
+    voyage = voyage_at_sea()
+    pass = voyage.pass_for("Cy")
+    wait(11m)  // A link is mailed at most every ten minutes.
+    since = checkpoint()
+    anonymous().send(Server.reset.send_link("cy@example.com"))
+    wait(1m)
+    expect since.outgoing_calls("MAIL").is_empty() and pass_works(pass.code)
   })
 }

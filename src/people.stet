@@ -82,10 +82,19 @@ Invitation is backend.Change {
       fail calls.invalid("That isn't a valid name or email address.").with_code("bad_name")
     }
 
-    member = password_reset.invite(edit tx, @email, members.as_staff(staff), database)
-    give_role(db, edit tx, staff, member.id, @role)
-    db.names.put(member.id, @name)
+    id = send_invitation(edit db, edit tx, staff, @email)
+    give_role(edit db, edit tx, staff, id, @role)
+    db.names.put(id, @name)
   }
+}
+
+// An invitation takes the place of any boarding pass. Returns their account's id.
+pub fn send_invitation(edit db: State, edit tx: Tx, staff: Staff, address: Str) -> Text {
+  claim if succeeds { db.working_passes.row(result) is none }
+
+  id = password_reset.invite(edit tx, address, members.as_staff(staff), database).id
+  db.working_passes.remove(id)
+  id
 }
 
 // A page is filed under its trainee's account, so they could never get it back with a new one.
@@ -127,24 +136,27 @@ export mutation withdraw(staff: Staff, edit db: State, edit tx: Tx, id: Text) {
   }
 
   db.names.remove(id)
+  db.working_passes.remove(id)
 }
 
 export mutation set_role(staff: Staff, edit db: State, edit tx: Tx, id: Text, role: Role) {
   roles.check_at_least(staff.role, :admin)
-  give_role(db, edit tx, staff, id, role)
+  give_role(edit db, edit tx, staff, id, role)
 }
 
 // Every change of role comes through here.
-pub fn give_role(db: State, edit tx: Tx, staff: Staff, id: Str, role: Role) {
+pub fn give_role(edit db: State, edit tx: Tx, staff: Staff, id: Str, role: Role) {
   // Nobody's role is raised while they're aboard a shut book, or have no address.
   claim before members.set_role(_, member_id, rank, _, _) {
     if (old tx).members.get(member_id) is some(member) and rank > member.role {
       sign_in_names.is_address(member.name) and every voyage_id: Text {
-        db.voyages.row(voyage_id)?.is_open != false
-          or not access.is_aboard(db, voyage_id, member_id)
+        old db.voyages.row(voyage_id)?.is_open != false
+          or not access.is_aboard(old db, voyage_id, member_id)
       }
     }
   }
+
+  claim if succeeds and role is not :trainee { db.working_passes.row(id) is none }
 
   if tx.members.get(id) is some(member) and role.rank() > member.role {
     if not sign_in_names.is_address(member.name) {
@@ -161,18 +173,22 @@ pub fn give_role(db: State, edit tx: Tx, staff: Staff, id: Str, role: Role) {
   }
 
   members.set_role(edit tx, id, role.rank(), members.as_staff(staff), database)
+  if role is not :trainee { db.working_passes.remove(id) }
 }
 
 // For someone who has left. They're signed out and can't sign in, and their rows stay.
 export mutation set_disabled(
   staff: Staff,
-  edit _db: State,
+  edit db: State,
   edit tx: Tx,
   id: Text,
   is_disabled: Bool,
 ) {
+  claim if succeeds and is_disabled { db.working_passes.row(id) is none }
+
   if is_disabled {
     members.disable(edit tx, id, members.as_staff(staff), database)
+    db.working_passes.remove(id)
   } else {
     members.enable(edit tx, id, members.as_staff(staff), database)
   }
