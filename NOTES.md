@@ -69,7 +69,8 @@
 - A pass for a trainee who has a password ends it, and signs them out everywhere. The officer is warned first, going by the account as it is then, and not by what their screen showed.
 - A pass shows the trainee's name, watch and voyage, the site's address, what they sign in as, its code, and when it expires. Passes print in the crew screen's order of watches, and then by name.
 - A code's case, spaces and hyphens don't matter. Wrong, used and ended codes get the same refusal, and a password that's refused doesn't use up the pass.
-- A pass also ends if its trainee chooses a password by a mailed link, or their account is withdrawn. Asking for a link doesn't end it, and nor does being taken off a voyage. Being added to another voyage does if that mails an invitation.
+- A pass also ends if its account is withdrawn. Being taken off a voyage doesn't end it, and being added to another only does if that mails an invitation.
+- Once a pass has been made, "Forgot your password?" mails its trainee nothing until they have a password or are invited again.
 - The record gives each pass's maker by the name that they had then, when it was made, and whether it ended a password.
 - No two trainees aboard have the same name, and no two watches do. Case, extra spaces and characters that can't be seen don't make a name different.
 - A trainee who is taken off a voyage can't see it, even if they're promoted later, and the book no longer waits for their page. The officer is warned first. Notes by and about them are set aside, and count again if they're put back. Once the book is open, they stay off.

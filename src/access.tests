@@ -217,7 +217,7 @@ fn set_up_users(name: Str, opens_book: Bool) -> Customer {
   next.clients = voyage.clients
   next.add("Fore Watch", crew.map(it => "{it} {it}@example.com").join("\n"))
   next.add_names("Main Watch", "e-{name}")
-  expect pass_works(next.pass_for("e-{name}").code)
+  expect pass_works(next.pass_for("e-{name}", may_end_password: true).code)
   for about in crew[1..] { next.write(name, about) }
   next.withdraw(name, crew[1])
   next.send_back(name, crew[2])

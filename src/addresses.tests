@@ -234,6 +234,7 @@ test "a link only works if it went to the address that the trainee has had ever 
         email: mailbox.address,
         signs_in_as: mailbox.address,
         is_invited: not has_password,
+        has_had_password: has_password,
       }
     }
 

@@ -9,6 +9,7 @@ import ./access
 import ./account_mail
 import ./crew_list
 import ./names
+import ./passes
 import ./people
 import ./roles { Role }
 import ./roster
@@ -22,7 +23,7 @@ pub data Berth { name: state.UserName, watch_id: Text? }
 fn Berth.new(trainee: Trainee) -> Berth { Berth { name: trainee.name, watch_id: trainee.watch_id } }
 
 // `email` is "" for someone who has no address.
-pub data CrewMember { key id: Text, berth: Berth, email: Text, signs_in_as: Text, is_invited: Bool }
+pub data CrewMember { key id: Text, berth: Berth, email: Text, signs_in_as: Text, is_invited: Bool, has_had_password: Bool }
 pub data Watch { key id: Text, name: watches.WatchName }
 
 // `trainees` includes those who have been taken off the voyage.
@@ -41,6 +42,7 @@ export query list(user: User, voyage_id: Text) -> Crew {
       email: account.map(sign_in_names.address_of) else "",
       signs_in_as: account?.name else "",
       is_invited: account?.invited == true,
+      has_had_password: account is some(found) and passes.has_had_password(db, found),
     })
   }
 
@@ -198,8 +200,8 @@ Reminder is backend.Change {
   }
 }
 
-// Moves the invitation of a trainee who has no password yet. They keep their account, and so all
-// that's filed under it.
+// Moves the invitation of a trainee who has never had a password. They keep their account, and so
+// all that's filed under it.
 export mutation correct_address(
   _: Staff,
   voyage_id: Text,
@@ -238,7 +240,7 @@ pub fn change_address(edit db: State, edit tx: Tx, staff: Staff, id: Str, change
 
   access.check_is_no_shipmate(db, tx, id)
   account = tx.members.get(id) else fail calls.not_found("Their invitation has been withdrawn.")
-  if not account.invited {
+  if passes.has_had_password(db, account) {
     fail calls.invalid("They've already chosen a password, so their address can't be changed.")
   }
 

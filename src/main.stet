@@ -37,12 +37,12 @@ claim never uses members.delete_account
 // that, and it's proved to leave an open page short only by agreement.
 claim never uses private_rows.Private.new except [review.send_back, writing.send]
 
-// Only this one changes an address, and it's proved to spare any account that has a password.
+// Only this one changes an address, and it's proved to spare any account that has had a password.
 claim never uses members.set_name except [crew.change_address]
 claim never uses members.change_name
 
-// Only a boarding pass sets someone's password for them.
-claim never uses members.set_password except [gangway.use_pass]
+// Only a boarding pass sets or ends someone's password for them.
+claim never uses members.set_password except [gangway.use_pass, passes.make]
 claim never uses password_reset.invite_by_hand except [passes.make]
 claim never uses members.allowed_by_app except [gangway.use_pass]
 

@@ -18,17 +18,25 @@ pub data Pass { trainee: Shipmate, signs_in_as: Text, code: Text, expires: Momen
 // What the officer is sent, just once. `site_url` is none unless SITE_URL is set.
 pub data Batch { passes: List<Pass>, site_url: Text? }
 
-export mutation make_one(_: Staff, voyage_id: Text, id: Text) -> After<OnePass, Batch> {
-  After(OnePass { voyage_id, id, site_url: mail_settings.public_url() })
+// If they have a password, this is refused with the code "has_password" until the officer agrees to
+// end it.
+export mutation make_one(
+  _: Staff,
+  voyage_id: Text,
+  id: Text,
+  may_end_password: Bool,
+) -> After<OnePass, Batch> {
+  After(OnePass { voyage_id, id, may_end_password, site_url: mail_settings.public_url() })
 }
 
-data OnePass { voyage_id: Text, id: Text, site_url: Text? }
+data OnePass { voyage_id: Text, id: Text, may_end_password: Bool, site_url: Text? }
 
 OnePass is backend.Change {
   fn save(self, staff: Staff, edit db: State, edit tx: Tx) -> Batch {
     _ = access.acting_officer(db, tx, @voyage_id)
     trainee = roster.shipmate(db, @voyage_id, @id)
-    Batch { passes: [make(edit db, edit tx, staff, trainee)], site_url: @site_url }
+    pass = make(edit db, edit tx, staff, trainee, @may_end_password)
+    Batch { passes: [pass], site_url: @site_url }
   }
 }
 
@@ -48,19 +56,34 @@ fn account_for_pass(db: State, tx: Tx, id: Str) -> members.Member {
 }
 
 // Whoever makes a pass can sign in as its trainee, so every pass is made here.
-pub fn make(edit db: State, edit tx: Tx, staff: Staff, trainee: Shipmate) -> Pass {
+pub fn make(
+  edit db: State,
+  edit tx: Tx,
+  staff: Staff,
+  trainee: Shipmate,
+  may_end_password: Bool,
+) -> Pass {
   account = account_for_pass(db, tx, trainee.id)
-  if not account.invited { fail calls.invalid("{trainee.name} has a password.") }
+  has_password = not account.invited
+  if has_password and not may_end_password {
+    fail calls.invalid("A pass would end {trainee.name}'s password.").with_code("has_password")
+  }
 
-  // This ends every earlier link, even one that's still waiting to be mailed, which `end_sessions`
-  // wouldn't. Nobody is given its code.
-  _ = password_reset.invite_by_hand(edit tx, account.name, members.as_staff(staff), database)
+  permission = members.as_staff(staff)
+  if has_password {
+    members.set_password(edit tx, trainee.id, members.no_password(), permission, database)
+  }
+
+  // This ends every earlier link, even one that's still waiting to be mailed, which neither
+  // `set_password` nor `end_sessions` does. Nobody is given its code.
+  _ = password_reset.invite_by_hand(edit tx, account.name, permission, database)
 
   record_id = tx.new_id()
   db.pass_records.insert((trainee.id, record_id), PassRecord {
     maker_id: tx.user_id,
     maker_name: db.names.get(tx.user_id) else "",
     made_at: tx.now,
+    ended_password: has_password,
   })
 
   (code, expires) = (pass_codes.new_code(), tx.now + lifetime)
@@ -72,4 +95,10 @@ pub fn make(edit db: State, edit tx: Tx, staff: Staff, trainee: Shipmate) -> Pas
 
   tx.mark_response_secret()  // Otherwise the reply would be saved, with the code in it.
   Pass { trainee, signs_in_as: account.name, code, expires }
+}
+
+// Only a pass takes a password away, so the record remembers any that the account no longer has.
+pub fn has_had_password(db: State, account: members.Member) -> Bool {
+  not account.invited
+    or db.pass_records.all().under(account.id).values().any(record => record.ended_password)
 }

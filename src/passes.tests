@@ -5,7 +5,7 @@ import ./crew
 import ./main { play, play_at_sea }
 import ./people
 import ./reset
-import ./sailing { empty_voyage, pass_works, voyage_at_sea }
+import ./sailing { board_with, empty_voyage, pass_works, voyage_at_sea }
 
 with scenarios
 
@@ -109,5 +109,73 @@ test "asking for a link doesn't end a pass, or bring back the invitation that th
     anonymous().send(Server.reset.send_link("cy@example.com"))
     wait(1m)
     expect since.outgoing_calls("MAIL").is_empty() and pass_works(pass.code)
+  })
+}
+
+// ## A forgotten password
+
+test "a pass only ends a password by agreement, and the account is still never moved or withdrawn" {
+  play_at_sea(() => {
+    var voyage = voyage_at_sea()
+    (officer, id) = (copy voyage.officer, voyage.id_of("Cy"))
+    voyage.clients["Cy"] = board_with(voyage.pass_for("Cy").code)
+    voyage.fill("Ann", ["Cy"])
+    expect voyage.pass_for("Cy") fails e and e.code == "has_password"
+    sessions = [voyage.trainee("Cy"), account.signed_in("cy")]
+    for session in sessions { _ = session.send(Server.account.me()) }
+
+    var pass = voyage.pass_for("Cy", may_end_password: true)
+    if each(false, true) { pass = voyage.pass_for("Cy") }
+    for session in sessions {
+      expect session.send(Server.account.me()) fails e and e.kind is :signed_out
+    }
+
+    expect anonymous().send(Server.account.sign_in("cy@example.com", "a-password")) fails e
+      and e.message == "Those details don't match an account."
+    change = Edit.of(Text("cy@example.com"), Text("cy@example.org"))
+    expect officer.send(Server.crew.correct_address(voyage.id, id, change)) fails e
+      and e.message.starts_with("They've already chosen a password")
+    voyage.move("Cy", none)
+    expect officer.send(Server.people.withdraw(id)) fails e
+      and e.message.starts_with("They've had a password")
+
+    voyage.move("Cy", "Main Watch")
+    voyage.clients["Cy"] = board_with(pass.code, "another-password")
+    expect voyage.note("Cy", "Ann").status == :approved
+  })
+}
+
+test "a pass ends a reset link too, even one that's waiting to be mailed" {
+  (relay, delay) = (each(scenarios.PeerResponse.ok, :down, :slow(20s)), each(0s, 5s, 1m))
+  is_second_pass = each(false, true)
+  play(() => {
+    var voyage = empty_voyage()
+    voyage.board("Main Watch", ["Cy"])
+    wait(11m)
+    since = checkpoint()
+    set_peer("smtp", relay)
+    if is_second_pass {
+      _ = voyage.pass_for("Cy", may_end_password: true)
+      voyage.officer.send(Server.crew.invite_again(voyage.id, voyage.id_of("Cy")))
+    } else {
+      anonymous().send(Server.reset.send_link("cy@example.com"))
+    }
+
+    wait(delay)
+    pass = voyage.pass_for("Cy", may_end_password: true)
+    set_peer("smtp", :ok)
+    wait(10m)
+    for mail in since.outgoing_calls("MAIL") { expect not link_works(code_in(mail)) }
+    expect pass_works(pass.code)
+  })
+}
+
+test "someone whose password was ended can be invited again" {
+  play(() => {
+    var voyage = empty_voyage()
+    voyage.board("Main Watch", ["Cy"])
+    (pass, since) = (voyage.pass_for("Cy", may_end_password: true), checkpoint())
+    voyage.officer.send(Server.crew.invite_again(voyage.id, voyage.id_of("Cy")))
+    expect not pass_works(pass.code) and link_works(mailed_code("cy", since))
   })
 }

@@ -15,6 +15,7 @@ import ./access
 import ./account
 import ./account { UserName }
 import ./account_mail
+import ./passes
 import ./roles
 import ./roles { Role }
 import ./sign_in_names
@@ -58,7 +59,7 @@ export query list(staff: Staff) -> List<Person> {
     name: account.name_of(database.state(), member.id),
     email: member.name,
     role: roles.with_rank(member.role),
-    is_invited: member.invited,
+    is_invited: not passes.has_had_password(database.state(), member),
     is_disabled: member.disabled,
     may_change: member.role < staff.role
       or (member.role == staff.role and staff.role >= Role.admin.rank() and member.id != staff.id),
@@ -126,6 +127,12 @@ pub fn check_has_no_page(db: State, user: User, voyage_id: Str, id: Str) {
 export mutation withdraw(staff: Staff, edit db: State, edit tx: Tx, id: Text) {
   claim if succeeds {
     every voyage_id: Text { not has_page(old db, voyage_id, id) }
+  }
+
+  if tx.members.get(id) is some(member) and passes.has_had_password(db, member) {
+    fail calls.invalid(
+      "They've had a password, so their account can't be withdrawn. Disable it instead."
+    )
   }
 
   members.withdraw_invitation(edit tx, id, members.as_staff(staff), database)

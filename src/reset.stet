@@ -12,10 +12,7 @@ export mutation send_link(edit session: Session, email: Text) by anyone {
   backend_password_reset.request(session, email, database)
 }
 
-// A link works once. This signs the member out everywhere and ends any boarding pass, and doesn't
-// sign them in.
+// A link works once. This signs the member out everywhere, and doesn't sign them in.
 export mutation set_password(edit session: Session, code: Text, password: Password) by anyone {
-  backend_password_reset.finish(session, code, password, database, (draft, member) => {
-    draft.state.working_passes.remove(member.id)
-  })
+  backend_password_reset.finish(session, code, password, database, (_, _) => {})
 }

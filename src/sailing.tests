@@ -193,8 +193,8 @@ pub fn voyage_at_sea() -> Sailing {
   voyage
 }
 
-pub fn Sailing.pass_for(self, name: Str) -> Pass {
-  copy @officer.send(Server.passes.make_one(@id, @id_of(name))).passes[0]
+pub fn Sailing.pass_for(self, name: Str, may_end_password: Bool = false) -> Pass {
+  copy @officer.send(Server.passes.make_one(@id, @id_of(name), may_end_password)).passes[0]
 }
 
 // Uses a pass, and returns the client that it signs in.

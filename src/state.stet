@@ -39,7 +39,7 @@ pub data Note { words: Private<NoteText>, verdict: Verdict = :waiting }
 pub type NoteKey = (Text, Text, Text)
 
 // What's remembered of a boarding pass, for good.
-pub data PassRecord { maker_id: Text, maker_name: Text, made_at: Moment }
+pub data PassRecord { maker_id: Text, maker_name: Text, made_at: Moment, ended_password: Bool }
 
 // A pass that hasn't been used or ended, though it may have expired.
 pub data WorkingPass { record_id: Text, code_hash: Text, expires: Moment }

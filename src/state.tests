@@ -180,7 +180,12 @@ test "once the book is open, a writer can't take back even a note that its page 
 // ## Boarding passes
 
 fn record_pass(edit db: State, maker_id: Str, made_at: Moment = Moment.epoch()) {
-  db.pass_records.put(("ann", "1"), PassRecord { maker_id, maker_name: "Someone", made_at })
+  db.pass_records.put(("ann", "1"), PassRecord {
+    maker_id,
+    maker_name: "Someone",
+    made_at,
+    ended_password: false,
+  })
 }
 
 fn put_pass(edit db: State, id: Str, code_hash: Str = "a hash") {

@@ -133,7 +133,9 @@ view TraineeRow(voyage_id: Str, trainee: CrewMember, company: Crew) {
         if trainee.signs_in_as != trainee.email { " · no email address" }
       </small>
       if trainee.is_invited and @is_aboard {
-        <small><span class="warning">"Hasn't signed in yet"</span></small>
+        <small><span class="warning">
+          if trainee.has_had_password { "Has no password" } else { "Hasn't signed in yet" }
+        </span></small>
       }
     </div>
     <Menu
@@ -151,7 +153,7 @@ view TraineeRow(voyage_id: Str, trainee: CrewMember, company: Crew) {
       if @is_aboard {
         <MenuItem on.click={@is_renaming = true}>"Correct their name"</MenuItem>
       }
-      if trainee.is_invited {
+      if trainee.is_invited and not trainee.has_had_password {
         <MenuItem on.click={@is_readdressing = true}>"Correct their address"</MenuItem>
       }
       if @is_aboard {
