@@ -2,7 +2,7 @@
 import calls { Edit }
 import email { Email }
 import unicode
-import server/backend { After, Staff, Tx, User }
+import server/backend { After, Now, Staff, Tx, User }
 import server/members
 import server/password_reset
 import ./access
@@ -23,14 +23,23 @@ pub data Berth { name: state.UserName, watch_id: Text? }
 fn Berth.new(trainee: Trainee) -> Berth { Berth { name: trainee.name, watch_id: trainee.watch_id } }
 
 // `email` is "" for someone who has no address.
-pub data CrewMember { key id: Text, berth: Berth, email: Text, signs_in_as: Text, is_invited: Bool, has_had_password: Bool }
+pub data CrewMember {
+  key id: Text,
+  berth: Berth,
+  email: Text,
+  signs_in_as: Text,
+  is_invited: Bool,
+  has_had_password: Bool,
+  has_pass: Bool,
+}
+
 pub data Watch { key id: Text, name: watches.WatchName }
 
 // `trainees` includes those who have been taken off the voyage.
 pub data Crew { watches: List<Watch>, trainees: List<CrewMember>, is_settled: Bool, has_mail: Bool }
 
 // This reads the State by itself, since a query that takes `db` can't read the accounts.
-export query list(user: User, voyage_id: Text) -> Crew {
+export query list(user: User, now: Now, voyage_id: Text) -> Crew {
   db = database.state()
   _ = access.officer(db, user, voyage_id)
   var trainees = List<CrewMember>()
@@ -43,6 +52,7 @@ export query list(user: User, voyage_id: Text) -> Crew {
       signs_in_as: account?.name else "",
       is_invited: account?.invited == true,
       has_had_password: account is some(found) and passes.has_had_password(db, found),
+      has_pass: passes.has_working_pass(db, key.1, now),
     })
   }
 
@@ -153,7 +163,9 @@ fn find_or_add(edit db: State, edit tx: Tx, staff: Staff, address: Str, has_mail
     if not account.invited or not has_mail { return account.id }
   }
 
-  if has_mail { return people.send_invitation(edit db, edit tx, staff, address) }
+  if has_mail {
+    return people.send_invitation(edit db, edit tx, staff, address)
+  }
 
   id = add_account(edit tx, address)
   members.confirm_address(edit tx, id, address, members.as_staff(staff), database)
@@ -227,7 +239,13 @@ Correction is backend.Change {
 }
 
 // Whoever changes an address can sign in as its owner, so every change of one comes through here.
-pub fn change_address(edit db: State, edit tx: Tx, staff: Staff, id: Str, change: Edit<Text>) -> Text {
+pub fn change_address(
+  edit db: State,
+  edit tx: Tx,
+  staff: Staff,
+  id: Str,
+  change: Edit<Text>,
+) -> Text {
   claim before members.set_name(_, member_id, _, _, _) {
     (old tx).members.get(member_id) is some(member)
       and member.invited

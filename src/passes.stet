@@ -15,8 +15,10 @@ const lifetime = 720h  // 30 days
 
 pub data Pass { trainee: Shipmate, signs_in_as: Text, code: Text, expires: Moment }
 
+pub data Skipped { key id: Text, name: Text, reason: Text }
+
 // What the officer is sent, just once. `site_url` is none unless SITE_URL is set.
-pub data Batch { passes: List<Pass>, site_url: Text? }
+pub data Batch { passes: List<Pass> = [], skipped: List<Skipped> = [], site_url: Text? }
 
 // If they have a password, this is refused with the code "has_password" until the officer agrees to
 // end it.
@@ -37,6 +39,36 @@ OnePass is backend.Change {
     trainee = roster.shipmate(db, @voyage_id, @id)
     pass = make(edit db, edit tx, staff, trainee, @may_end_password)
     Batch { passes: [pass], site_url: @site_url }
+  }
+}
+
+// For everyone aboard who has no password, by watch and then name.
+export mutation make_all(
+  _: Staff,
+  voyage_id: Text,
+  replaces_working: Bool,
+) -> After<AllPasses, Batch> {
+  After(AllPasses { voyage_id, replaces_working, site_url: mail_settings.public_url() })
+}
+
+data AllPasses { voyage_id: Text, replaces_working: Bool, site_url: Text? }
+
+AllPasses is backend.Change {
+  fn save(self, staff: Staff, edit db: State, edit tx: Tx) -> Batch {
+    _ = access.acting_officer(db, tx, @voyage_id)
+    var batch = Batch { site_url: @site_url }
+    for trainee in roster.aboard(db, @voyage_id) {
+      if tx.members.get(trainee.id)?.invited == false { continue }
+      if has_working_pass(db, trainee.id, tx.now) and not @replaces_working { continue }
+      _ = account_for_pass(db, tx, trainee.id) catch refusal {
+        batch.skipped.push(Skipped { id: trainee.id, name: trainee.name, reason: refusal.message })
+        continue
+      }
+
+      batch.passes.push(make(edit db, edit tx, staff, trainee, false))
+    }
+
+    batch
   }
 }
 
@@ -95,6 +127,10 @@ pub fn make(
 
   tx.mark_response_secret()  // Otherwise the reply would be saved, with the code in it.
   Pass { trainee, signs_in_as: account.name, code, expires }
+}
+
+pub fn has_working_pass(db: State, id: Str, now: Moment) -> Bool {
+  db.working_passes.get(id) is some(pass) and now < pass.expires
 }
 
 // Only a pass takes a password away, so the record remembers any that the account no longer has.

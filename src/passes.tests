@@ -1,11 +1,15 @@
 import calls { Edit }
+import tasks
 import server/scenarios { anonymous, checkpoint, count_writes_containing, set_peer, wait }
 import ./account { code_in, link_works, mailed_code }
 import ./crew
 import ./main { play, play_at_sea }
+import ./pages
+import ./passes
 import ./people
 import ./reset
-import ./sailing { board_with, empty_voyage, pass_works, voyage_at_sea }
+import ./sailing { board_with, empty_voyage, open_voyage_at_sea, pass_works, voyage_at_sea }
+import ./gangway
 
 with scenarios
 
@@ -177,5 +181,99 @@ test "someone whose password was ended can be invited again" {
     (pass, since) = (voyage.pass_for("Cy", may_end_password: true), checkpoint())
     voyage.officer.send(Server.crew.invite_again(voyage.id, voyage.id_of("Cy")))
     expect not pass_works(pass.code) and link_works(mailed_code("cy", since))
+  })
+}
+
+// ## Passes for everyone
+
+fn names_on(batch: Batch) -> List<Text> { batch.passes.map(pass => copy pass.trainee.name) }
+
+test "a whole voyage is sailed from passes" {
+  play_at_sea(() => {
+    voyage = open_voyage_at_sea()
+    expect voyage.clients.keys() == ["Ann", "Bo", "Cy", "Di"]
+    for name, client in voyage.clients {
+      page = client.send(Server.pages.mine(voyage.id)) else panic("the book is open")
+      expect page.trainee.name == name and page.notes.size == 3
+    }
+  })
+}
+
+test "passes for everyone spare passwords, skip the disabled, and only replace others on request" {
+  play_at_sea(() => {
+    voyage = voyage_at_sea()
+    (ann, bos) = (board_with(voyage.pass_for("Ann").code), voyage.pass_for("Bo"))
+    voyage.officer.send(Server.people.set_disabled(voyage.id_of("Di"), true))
+    first = voyage.passes_for_all()
+    expect names_on(first) == ["Cy"]
+    expect first.skipped.map(it => "{it.name}: {it.reason}")
+      == ["Di: Their account has been disabled. Enable it under People first."]
+    expect voyage.crew().trainees.map(it => it.has_pass) == [false, true, true, false]
+
+    second = voyage.passes_for_all(replaces_working: true)
+    expect names_on(second) == ["Bo", "Cy"] and second.skipped == first.skipped
+    expect not pass_works(bos.code) and not pass_works(first.passes[0].code)
+    expect second.passes.all(pass => pass_works(pass.code))
+    expect ann.send(Server.account.me()).name == "Ann"
+  })
+}
+
+test "a pass that has expired isn't a working one" {
+  play_at_sea(() => {
+    var voyage = voyage_at_sea()
+    _ = voyage.passes_for_all()
+    scenarios.move_clock(lifetime + 1m)
+    voyage.officer = account.signed_in("admin")
+    expect not voyage.crew().trainees.any(it => it.has_pass)
+    expect voyage.passes_for_all().passes.size == 4
+  })
+}
+
+test "if a pass is used just as everyone's are replaced, the trainee is left one way in" {
+  play_at_sea(() => {
+    voyage = voyage_at_sea()
+    pass = voyage.pass_for("Ann")
+    simulate(only: [], () => {
+      replies = tasks.map_index(2, i => match i {
+        0 => anonymous().post_call(Server.gangway.board(pass.code, "a-password"))
+        else => voyage.officer.post_call(Server.passes.make_all(voyage.id, true))
+      })
+
+      ann = voyage.member("Ann")
+      expect replies[1].status() == 200 and ann.has_pass == ann.is_invited
+      expect ann.is_invited == (replies[0].status() != 200)
+    })
+  })
+}
+
+// ## Old shipmates
+
+const old_shipmate = "You sailed with them as a trainee, so another officer has to do that."
+
+test "an old shipmate makes nobody's pass, and no pass opens an officer's account" {
+  play_at_sea(() => {
+    (first, second) = (open_voyage_at_sea(), empty_voyage("Second voyage"))
+    first.set_role("Di", each(:officer, :admin))
+    second.add("Fore Watch", "Cy cy@example.com")
+    (di, cy_id) = (first.trainee("Di"), first.id_of("Cy"))
+    for agrees in [false, true] {
+      expect di.send(Server.passes.make_one(first.id, cy_id, agrees)) fails e
+        and e.kind is :forbidden
+      expect di.send(Server.passes.make_one(second.id, cy_id, agrees)) fails e
+        and e.message == old_shipmate
+    }
+
+    expect first.trainee("Cy").send(Server.account.me()).name == "Cy"
+    pass = second.pass_for("Cy", may_end_password: true)
+    batch = di.send(Server.passes.make_all(second.id, true))
+    expect batch.passes.is_empty() and batch.skipped.map(it => it.reason) == [old_shipmate]
+
+    second.move("Cy", none)
+    first.set_role("Cy", :officer)
+    expect not pass_works(pass.code)
+    expect first.pass_for("Cy", may_end_password: true) fails e
+      and e.message.starts_with("They're an officer now")
+    first.set_role("Cy", :trainee)
+    expect not pass_works(pass.code)
   })
 }

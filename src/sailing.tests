@@ -10,7 +10,7 @@ import ./account { mailed_code, signed_in }
 import ./book
 import ./crew { Berth, Crew, CrewMember }
 import ./gangway
-import ./passes { Pass }
+import ./passes { Batch, Pass }
 import ./people
 import ./reset
 import ./review { ReadNote, Tray }
@@ -195,6 +195,23 @@ pub fn voyage_at_sea() -> Sailing {
 
 pub fn Sailing.pass_for(self, name: Str, may_end_password: Bool = false) -> Pass {
   copy @officer.send(Server.passes.make_one(@id, @id_of(name), may_end_password)).passes[0]
+}
+
+pub fn Sailing.passes_for_all(self, replaces_working: Bool = false) -> Batch {
+  @officer.send(Server.passes.make_all(@id, replaces_working))
+}
+
+// The same four have each used a pass and written about the other three, and the book is open.
+pub fn open_voyage_at_sea() -> Sailing {
+  var voyage = voyage_at_sea()
+  for pass in voyage.passes_for_all().passes {
+    voyage.clients[pass.trainee.name] = board_with(pass.code)
+  }
+
+  everyone = voyage.clients.keys()
+  for about in everyone { voyage.fill(about, everyone.filter(it => it != about)) }
+  voyage.open_book()
+  voyage
 }
 
 // Uses a pass, and returns the client that it signs in.
