@@ -1,4 +1,5 @@
 import tasks
+import test_tabs { css, open_tab }
 import server/scenarios { anonymous, day, kill, move_clock, start }
 import ./account { signed_in }
 import ./gangway
@@ -74,5 +75,69 @@ test "if two people use one pass at once, only one gets in" {
         expect anonymous().post_call(signing_in).status() == reply.status()
       }
     })
+  })
+}
+
+// ## Through the page
+
+fn board_by_form(tab: test_tabs.BrowserTab, code: Str, password: Str) {
+  tab.type("The code on your pass", code)
+  tab.type("Choose a password", password)
+  tab.click(test_tabs.role(:button, "Come aboard"))
+}
+
+fn sign_in_as(tab: test_tabs.BrowserTab, name: Str) {
+  tab.type("Email or sign-in name", name)
+  tab.type("Password", "a-password")
+  tab.click("Sign in")
+}
+
+const desk_heading = "Kind words before Falmouth"
+
+test "a trainee comes aboard by their pass, and later signs in by the name on it" with test_tabs {
+  play_at_sea(() => {
+    (pass, tab) = (voyage_at_sea().pass_for("Ann"), open_tab("/"))
+    tab.click("I have a boarding pass")
+    board_by_form(tab, "K7QM-2X9D-HT4B-C8WN", "a-password")
+    expect tab.is_visible(bad_code)
+    typed = pass.code.lower_ascii().replace("-", " ")
+    board_by_form(tab, typed, "short")
+    expect tab.has_text(css("form"), "8 characters") and not tab.is_visible(bad_code)
+    board_by_form(tab, typed, "a-password")
+    expect tab.is_visible(desk_heading)
+
+    for step in ["Your account", "Sign out"] { tab.click(step) }
+    sign_in_as(tab, "{pass.signs_in_as.upper_ascii()} ")
+    expect tab.is_visible(desk_heading)
+  })
+}
+
+test "if the reply is lost, the trainee is told to sign in with the password that they chose"
+    with test_tabs {
+  play_at_sea(() => {
+    (pass, tab) = (voyage_at_sea().pass_for("Ann"), open_tab("/"))
+    tab.click("I have a boarding pass")
+    tab.set_network(:lost_reply(1))
+    for _ in 0..2 {
+      board_by_form(tab, pass.code, "a-password")
+      scenarios.wait(1m)
+    }
+
+    expect tab.is_visible(bad_code)
+    tab.click("Sign in with a password")
+    sign_in_as(tab, pass.signs_in_as)
+    expect tab.is_visible(desk_heading)
+  })
+}
+
+test "someone whom a pass has signed out can use it where they are" with test_tabs {
+  play_at_sea(() => {
+    voyage = voyage_at_sea()
+    tab = board_with(voyage.pass_for("Ann").code).open_tab("/")
+    pass = voyage.pass_for("Ann", may_end_password: true)
+    scenarios.wait(1m)
+    tab.click("I have a boarding pass")
+    board_by_form(tab, pass.code, "another-password")
+    expect tab.is_visible(desk_heading)
   })
 }

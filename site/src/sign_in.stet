@@ -1,5 +1,7 @@
 // Signing in, which loads the page afresh at the same address.
+import icons { Icon }
 import ../../src/account
+import ../../src/gangway
 import ./layout { Field }
 import ./signal_flags { SignalFlags }
 
@@ -18,6 +20,36 @@ pub view Welcome() {
 }
 
 view SignInForm() {
+  var has_pass = false
+
+  if @has_pass {
+    <PassForm on.back={@has_pass = false}/>
+  } else {
+    <PasswordForm on.use_pass={@has_pass = true}/>
+  }
+}
+
+view PassForm(on.back) {
+  <form class="card sign-in" on.submit={await Server.gangway.board(form)}>
+    <h2>"Your boarding pass"</h2>
+    <Field
+      label="The code on your pass"
+      name="code"
+      placeholder="XXXX-XXXX-XXXX-XXXX"
+      autocapitalize="characters"
+      spellcheck="false"
+      required
+      autocomplete="one-time-code"
+      autofocus
+    />
+    <Field label="Choose a password" name="password" type="password" required autocomplete="new-password"/>
+    <button class="primary">"Come aboard"</button>
+    <button type="button" class="link" on.click={on.back()}>"Sign in with a password"</button>
+    <small class="muted">"Keep your pass, since it says what you sign in as."</small>
+  </form>
+}
+
+view PasswordForm(on.use_pass) {
   <form class="card sign-in" on.submit={await Server.account.sign_in(form)}>
     <h2>"Come aboard"</h2>
     <Field
@@ -37,10 +69,14 @@ view SignInForm() {
       autocomplete="current-password"
     />
     <button class="primary">"Sign in"</button>
+    <button type="button" on.click={on.use_pass()}>
+      <Icon name={icons.ticket}/>
+      "I have a boarding pass"
+    </button>
     // This loads a new page, so that SignInAgain doesn't stay over it.
     <a href="/forgot-password" rel="external">"Forgot your password?"</a>
     <small class="muted">
-      "New here? An officer adds you to the voyage, and we email you a link."
+      "New here? An officer adds you to the voyage, and you get a link by email or a boarding pass."
     </small>
   </form>
 }
