@@ -3,7 +3,6 @@ import server/access_test { Customer }
 import server/scenarios { TestClient, anonymous }
 import server/two_worlds
 import ./account { signed_in }
-import ./gangway
 import ./main { play }
 import ./pages
 import ./people { invited }

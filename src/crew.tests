@@ -237,14 +237,15 @@ test "an officer adds, renames and removes watches" with test_tabs {
   })
 }
 
-test "once the book is open, an officer can only correct a name" with test_tabs {
+test "once the book is open, an officer can correct a name, but not change the crew"
+    with test_tabs {
   play(() => {
     voyage = ready_voyage()
     voyage.open_book()
     tab = voyage.officer.open_tab("/voyages/{voyage.id}/crew")
     expect not tab.is_visible("Add a watch") and not tab.is_visible("Add trainees to Fore Watch")
     tab.click("Options for Bo")
-    expect tab.texts(css("[role=menuitem]")) == ["Correct their name"]
+    expect tab.texts(css("[role=menuitem]")) == ["Correct their name", "Make a boarding pass"]
     tab.click("Correct their name")
     tab.type("What their shipmates call them", "Beau")
     tab.click("Save")

@@ -1,4 +1,4 @@
-// An officer puts the trainees in their watches.
+// An officer puts the trainees in their watches, and makes their boarding passes.
 import avatar { Avatar }
 import calls { Edit }
 import icons { Icon }
@@ -6,34 +6,65 @@ import widgets/dialog
 import widgets/menus { Menu, MenuItem }
 import widgets/toasts
 import ../../src/crew { Berth, Crew, CrewMember, Watch }
+import ../../src/passes { Batch }
+import ../../src/voyages
 import ../../src/watches
 import ./crew_dialogs { AddTrainees, AddWatch, CorrectAddress, RenameTrainee, RenameWatch }
 import ./officer_layout { OfficerLayout }
+import ./pass_dialogs { ReplacePasses, make_pass }
+import ./pass_sheet { PassSheet }
 
 view CrewScreen(id: Text) at "/voyages/{id}/crew" in OfficerLayout {
   live company = await Server.crew.list(id)
-  live ashore = @company.trainees.filter(trainee => trainee.berth.watch_id is none)
+  live heading = await Server.voyages.heading(id)
+  var new_passes: Batch? = none
+
+  if @new_passes is some(batch) {
+    <PassSheet batch={batch} details={@heading.details} on.close={@new_passes = none}/>
+  } else {
+    <CrewList id={id} company={@company} on.passes={@new_passes = value}/>
+  }
+}
+
+view CrewList(id: Str, company: Crew, on.passes: Batch) {
+  live ashore = company.trainees.filter(trainee => trainee.berth.watch_id is none)
+  live holders = company.trainees.filter(it => it.has_pass and it.berth.watch_id is not none)
   var is_adding = false
+  var is_replacing = false
+
+  fn make_passes() {
+    if @holders.is_empty() {
+      batch = await Server.passes.make_all(id, false)
+      await on.passes(batch)
+    } else {
+      @is_replacing = true
+    }
+  }
 
   <title>"Crew"</title>
   <header>
     <hgroup>
       <h1>"Crew"</h1>
-      if @company.is_settled {
+      if company.is_settled {
         <p>
-          "The book is open, so the crew is settled. You can still correct a name or an address."
+          "The book is open, so the crew is settled. You can still correct a name or an address, or make a pass."
         </p>
       } else {
         <p>"Everyone here gets a page, whether or not they sign in."</p>
       }
     </hgroup>
-    if not @company.is_settled {
+    if company.trainees.any(it => it.is_invited and it.berth.watch_id is not none) {
+      <button on.click={await make_passes()}>
+        <Icon name={icons.ticket}/>"Make passes for everyone"
+      </button>
+    }
+    if not company.is_settled {
       <button on.click={@is_adding = true}><Icon name={icons.plus}/>"Add a watch"</button>
     }
   </header>
   <div class="watches">
-    for watch in @company.watches {
-      <WatchCard voyage_id={id} watch={watch} company={@company}/>
+    for watch in company.watches {
+      <WatchCard voyage_id={id} watch={watch} company={company} on.passes={on.passes(value)}/>
     }
   </div>
   if not @ashore.is_empty() {
@@ -41,15 +72,28 @@ view CrewScreen(id: Text) at "/voyages/{id}/crew" in OfficerLayout {
       <h2>"Taken off the voyage"</h2>
       <ul class="list">
         for trainee in @ashore {
-          <TraineeRow voyage_id={id} trainee={trainee} company={@company}/>
+          <TraineeRow
+            voyage_id={id}
+            trainee={trainee}
+            company={company}
+            on.passes={on.passes(value)}
+          />
         }
       </ul>
     </section>
   }
+  if @is_replacing {
+    <ReplacePasses
+      voyage_id={id}
+      holders={@holders.map(it => Text(it.berth.name))}
+      on.made={on.passes(value)}
+      on.close={@is_replacing = false}
+    />
+  }
   if @is_adding { <AddWatch voyage_id={id} on.close={@is_adding = false}/> }
 }
 
-view WatchCard(voyage_id: Str, watch: Watch, company: Crew) {
+view WatchCard(voyage_id: Str, watch: Watch, company: Crew, on.passes: Batch) {
   live trainees = company.trainees.filter(trainee => trainee.berth.watch_id == watch.id)
   var is_adding = false
   var is_renaming = false
@@ -72,7 +116,12 @@ view WatchCard(voyage_id: Str, watch: Watch, company: Crew) {
     if @trainees.is_empty() { <p class="empty">"Nobody is in this watch yet."</p> }
     <ul class="list">
       for trainee in @trainees {
-        <TraineeRow voyage_id={voyage_id} trainee={trainee} company={company}/>
+        <TraineeRow
+          voyage_id={voyage_id}
+          trainee={trainee}
+          company={company}
+          on.passes={on.passes(value)}
+        />
       }
     </ul>
     if not company.is_settled {
@@ -95,7 +144,7 @@ view WatchCard(voyage_id: Str, watch: Watch, company: Crew) {
   }
 }
 
-view TraineeRow(voyage_id: Str, trainee: CrewMember, company: Crew) {
+view TraineeRow(voyage_id: Str, trainee: CrewMember, company: Crew, on.passes: Batch) {
   live name = trainee.berth.name
   live is_aboard = trainee.berth.watch_id is not none
   var is_renaming = false
@@ -119,6 +168,11 @@ view TraineeRow(voyage_id: Str, trainee: CrewMember, company: Crew) {
     }
   }
 
+  fn give_pass() {
+    batch = await make_pass(voyage_id, trainee.id, @name) else return
+    await on.passes(batch)
+  }
+
   fn invite_again() {
     await Server.crew.invite_again(voyage_id, trainee.id)
     toasts.show("A new link is on its way to {trainee.email}.", kind: :success)
@@ -133,10 +187,13 @@ view TraineeRow(voyage_id: Str, trainee: CrewMember, company: Crew) {
         if trainee.signs_in_as != trainee.email { " · no email address" }
       </small>
       if trainee.is_invited and @is_aboard {
-        <small><span class="warning">
-          if trainee.has_had_password { "Has no password" } else { "Hasn't signed in yet" }
-        </span></small>
+        <small>
+          <span class="warning">
+            if trainee.has_had_password { "Has no password" } else { "Hasn't signed in yet" }
+          </span>
+        </small>
       }
+      if trainee.has_pass { <small class="has-pass">"Has a working pass"</small> }
     </div>
     <Menu
       class="ghost icon"
@@ -160,6 +217,9 @@ view TraineeRow(voyage_id: Str, trainee: CrewMember, company: Crew) {
         if trainee.is_invited and trainee.email != "" {
           <MenuItem on.click={await invite_again()}>"Invite again"</MenuItem>
         }
+        <MenuItem on.click={await give_pass()}>
+          if trainee.has_pass { "Replace their pass" } else { "Make a boarding pass" }
+        </MenuItem>
         if not company.is_settled {
           <MenuItem class="danger" on.click={await take_off()}>"Take off the voyage"</MenuItem>
         }

@@ -42,7 +42,13 @@ view PassForm(on.back) {
       autocomplete="one-time-code"
       autofocus
     />
-    <Field label="Choose a password" name="password" type="password" required autocomplete="new-password"/>
+    <Field
+      label="Choose a password"
+      name="password"
+      type="password"
+      required
+      autocomplete="new-password"
+    />
     <button class="primary">"Come aboard"</button>
     <button type="button" class="link" on.click={on.back()}>"Sign in with a password"</button>
     <small class="muted">"Keep your pass, since it says what you sign in as."</small>

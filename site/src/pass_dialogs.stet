@@ -1,0 +1,38 @@
+// What the crew screen asks before it makes boarding passes.
+import widgets/dialog
+import ../../src/passes { Batch }
+import ./layout { DialogButtons }
+
+// Returns none if the officer won't end the trainee's password. The server says whether there is
+// one, since the screen may be behind.
+pub fn make_pass(voyage_id: Text, id: Text, name: Text) -> Batch? {
+  await Server.passes.make_one(voyage_id, id, false) catch refusal {
+    if refusal.code != "has_password" { fail refusal }
+    agrees = await dialog.confirm(
+      "End {name}'s password?",
+      detail: "{name} has a password. A pass will end it, and sign them out everywhere. Their account will show that you did this.",
+      accept: "End it, and make a pass",
+      is_destructive: true,
+    )
+
+    if not agrees { return none }
+    await Server.passes.make_one(voyage_id, id, true)
+  }
+}
+
+pub view ReplacePasses(voyage_id: Str, holders: [Text], on.made: Batch, on.close) {
+  <dialog.Dialog aria-label="Passes for everyone" on.close={on.close()}>
+    <form
+      on.submit={
+        batch = await Server.passes.make_all(voyage_id, form)
+        await on.made(batch)
+      }
+    >
+      <h2>"Passes for everyone who has no password"</h2>
+      <p>"Already holding a working pass: {holders.join(", ")}."</p>
+      <label><input name="replaces_working" type="checkbox"/> "Replace those too"</label>
+      <p class="muted">"A pass that's replaced stops working."</p>
+      <DialogButtons accept="Make them" on.cancel={on.close()}/>
+    </form>
+  </dialog.Dialog>
+}

@@ -1,0 +1,125 @@
+// An officer makes and prints boarding passes from the crew screen.
+import test_tabs { BrowserTab, css }
+import server/scenarios { start, wait }
+import ./account
+import ./main { play_at_sea }
+import ./people
+import ./sailing { Sailing, board_with, open_voyage_at_sea, pass_works, voyage_at_sea }
+
+with scenarios, test_tabs
+
+const for_everyone = "Make passes for everyone"
+
+fn crew_screen(voyage: Sailing) -> BrowserTab {
+  voyage.officer.open_tab("/voyages/{voyage.id}/crew")
+}
+
+fn names_on_passes(tab: BrowserTab) -> List<Text> { tab.texts(css(".pass h2")) }
+
+fn codes(tab: BrowserTab) -> List<Text> { tab.texts(css(".pass .code")) }
+
+fn holders(tab: BrowserTab) -> List<Text> { tab.texts(css("li:has(.has-pass) .name")) }
+
+test "passes come by watch and then name, and say all that their trainees need, just once" {
+  site_url: Text? = each(none, "http://halcyon.lan:8080")
+  play_at_sea(() => {
+    if site_url is some(url) { start(["SITE_URL={url}"]) }
+    voyage = voyage_at_sea()
+    voyage.add_names("Mizzen Watch", "abe")
+    tab = crew_screen(voyage)
+    tab.click(for_everyone)
+    expect names_on_passes(tab) == ["Ann", "Bo", "Cy", "Di", "abe"]
+    expect tab.texts(css(".watch-name"))[1..3] == ["Fore Watch", "Main Watch"]
+    expect tab.count(css(".pass"), showing: "Biscay Crossing · Halcyon") == 5
+    expect tab.texts(css(".sign-in-name"))[2] == "cy@example.com"
+
+    [address, code, name, expires] =
+      tab.texts(css("[aria-label=\"Bo's pass\"] dd")) else panic("a pass has four facts")
+    expect if site_url is some(url) { address == url } else { address.starts_with("http") }
+    expect name == voyage.member("Bo").signs_in_as and expires.starts_with("Mar 31, 2027, 9:00")
+    tab.reload()
+    expect codes(tab).is_empty() and not tab.screen().contains(code) and holders(tab).size == 5
+    expect board_with(code).send(Server.account.me()).name == "Bo"
+  })
+}
+
+test "an officer chooses whether to replace working passes, and only the passes are printed" {
+  play_at_sea(() => {
+    voyage = voyage_at_sea()
+    (_, bos) = (board_with(voyage.pass_for("Ann").code), voyage.pass_for("Bo"))
+    voyage.officer.send(Server.people.set_disabled(voyage.id_of("Di"), true))
+    tab = crew_screen(voyage)
+    tab.click(for_everyone)
+    expect tab.is_visible("Already holding a working pass: Bo.")
+    tab.click("Make them")
+    expect names_on_passes(tab) == ["Cy"]
+    expect tab.texts(css(".alert"))
+      == ["Di was skipped. Their account has been disabled. Enable it under People first."]
+    tab.click("Back to the crew")
+    expect holders(tab) == ["Bo", "Cy"]
+
+    for step in ["Add trainees to Mizzen Watch", "They have no email address"] { tab.click(step) }
+    tab.type("Names", "Ed")
+    for step in ["Add them", for_everyone, "Replace those too", "Make them"] { tab.click(step) }
+    expect names_on_passes(tab) == ["Bo", "Cy", "Ed"] and not pass_works(bos.code)
+    messages = ["Di was", "Nothing was mailed", "Print", "Back to", "Details", "Your account"]
+    expect messages.filter(words => not tab.screen().contains(words)) == []
+    tab.set_printing(true)
+    expect messages.filter(words => tab.screen().contains(words)) == [] and codes(tab).size == 3
+  })
+}
+
+test "an officer is warned of a password that was chosen since their screen was drawn" {
+  agrees = each(false, true)
+  play_at_sea(() => {
+    voyage = voyage_at_sea()
+    (pass, tab) = (voyage.pass_for("Cy"), crew_screen(voyage))
+    tab.click("Options for Cy")
+    cy = board_with(pass.code)
+    expect holders(tab) == ["Cy"]  // The screen takes two seconds to catch up.
+    tab.click("Replace their pass")
+    expect tab.is_visible("End Cy's password?") and cy.send(Server.account.me()).name == "Cy"
+    if agrees {
+      tab.click("End it, and make a pass")
+      expect cy.send(Server.account.me()) fails e and e.kind is :signed_out
+      expect names_on_passes(tab) == ["Cy"] and pass_works(codes(tab)[0])
+    } else {
+      tab.click("Cancel")
+      expect codes(tab).is_empty()
+        and account.signed_in("cy").send(Server.account.me()).name == "Cy"
+    }
+  })
+}
+
+test "a pass can be made once the book is open, and a refusal says why" {
+  play_at_sea(() => {
+    voyage = open_voyage_at_sea()
+    voyage.set_role("Di", :officer)
+    tab = crew_screen(voyage)
+    expect not tab.is_visible(for_everyone)
+    for step in ["Options for Di", "Make a boarding pass"] { tab.click(step) }
+    expect tab.has_text(css("body"), "They're an officer now, so they can't have a pass.")
+    for step in ["Options for Ann", "Make a boarding pass", "End it, and make a pass"] {
+      tab.click(step)
+    }
+
+    tab.set_printing(true)
+    expect names_on_passes(tab) == ["Ann"] and not tab.screen().contains("officer")
+  })
+}
+
+test "passes whose reply is lost are made just once, and can be replaced" {
+  play_at_sea(() => {
+    tab = crew_screen(voyage_at_sea())
+    tab.set_network(:lost_reply(1))
+    tab.click(for_everyone)
+    wait(1m)
+    expect tab.screen().contains("the server's reply was lost")
+    tab.set_printing(true)
+    expect not tab.screen().contains("reply was lost")
+    tab.set_printing(false)
+    expect holders(tab).size == 4 and scenarios.stored_rows("pass_records").size == 4
+    for step in [for_everyone, "Replace those too", "Make them"] { tab.click(step) }
+    expect codes(tab).count(code => pass_works(code)) == 4
+  })
+}
