@@ -96,11 +96,11 @@ pub spec fn are_shipmates(db: State, one_id: Str, other_id: Str) -> Bool {
 }
 
 // An account reaches its pages on every voyage, so it isn't enough to be an officer of one of them.
-pub fn check_is_no_shipmate(db: State, tx: Tx, trainee_id: Str) {
-  claim succeeds == not are_shipmates(db, tx.user_id, trainee_id)
+pub fn check_is_no_shipmate(db: State, user_id: Str, trainee_id: Str) {
+  claim succeeds == not are_shipmates(db, user_id, trainee_id)
 
   for voyage_id in db.voyages.all().keys() {
-    if db.trainees.has((voyage_id, tx.user_id)) and db.trainees.has((voyage_id, trainee_id)) {
+    if db.trainees.has((voyage_id, user_id)) and db.trainees.has((voyage_id, trainee_id)) {
       fail calls.forbidden("You sailed with them as a trainee, so another officer has to do that.")
     }
   }

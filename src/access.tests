@@ -12,6 +12,8 @@ import ./sailing { Sailing, board_with, empty_voyage, pass_works, ready_voyage, 
 import ./writing
 import ./crew
 import ./book
+import ./passes
+import ./pass_records
 
 // The crew's passes go on working if the officer who made them leaves.
 const using_a_pass = "/_calls/gangway/board"
@@ -54,6 +56,7 @@ fn ask_about(voyage: Sailing, asker: Str, about: Str) {
   (client, about_id) = (voyage.trainee(asker), voyage.id_of(about))
   _ = client.post_call(Server.writing.note(voyage.id, about_id))
   _ = client.post_call(Server.pages.one(voyage.id, about_id))
+  _ = client.post_call(Server.pass_records.of_trainee(voyage.id, about_id))
   for tray in review.Tray.all { _ = client.post_call(Server.review.notes(voyage.id, tray)) }
 }
 
@@ -151,6 +154,7 @@ test "being an officer of another voyage tells Ann nothing about notes on her ow
     )
     if is_taken_off { voyage.move("Ann", none) }
     try_withdrawing(voyage, "Ann")
+    ask_about(voyage, "Ann", "Ann")
     ask_shortfall(voyage, [voyage.trainee("Ann")], "Bo", "Ann")
   })
 }
@@ -180,6 +184,28 @@ test "only staff can tell what a member's email address is" with scenarios {
   })
 }
 
+test "Ann can't tell whether a shipmate has been made a pass" with scenarios {
+  set_time_limit(5m)
+
+  // Otherwise the test would hand her a code that only one of the worlds has made.
+  two_worlds.run(play, except: ["POST /_calls/gangway/board"], worlds => {
+    var voyage = empty_voyage()
+    voyage.board("Fore Watch", ["Ann"])
+    voyage.add_names("Fore Watch", "Bo")  // If he had a password, the test would let Ann try it.
+    (outsiders, bo_id) = ([voyage.trainee("Ann"), anonymous()], voyage.id_of("Bo"))
+    _ = worlds.secretly(
+      owner: voyage.officer,
+      outsiders: outsiders,
+      () => voyage.officer.post_call(Server.passes.make_one(voyage.id, bo_id, true)),
+    )
+    for outsider in outsiders {
+      _ = outsider.post_call(Server.pass_records.of_trainee(voyage.id, bo_id))
+    }
+
+    ask_shortfall(voyage, outsiders, "Ann", "Bo")
+  })
+}
+
 // ## The set-up
 
 // List what a lower role may use after `except`, so that a route that's added later is refused too.
@@ -199,6 +225,9 @@ fn set_up_users(name: Str, opens_book: Bool) -> Customer {
   crew: List<Text> = [name, "b-{name}", "c-{name}", "d-{name}"]
   voyage.board("Fore Watch", crew[..2])
   voyage.board("Main Watch", crew[2..])
+  _ = voyage.pass_for(name, may_end_password: true)
+  expect pass_works(voyage.pass_for(name).code)
+  voyage.clients[name] = signed_in(name)
   ((signed_out, old_id), admin) = (invited("old-{name}"), signed_in("admin"))
   expect signed_out.post("/_calls/sign_out", "").status() == 204
   ((clerk, _), (leaver, leaver_id)) =
@@ -215,8 +244,6 @@ fn set_up_users(name: Str, opens_book: Bool) -> Customer {
   var next = empty_voyage("The next {name} voyage")
   next.clients = voyage.clients
   next.add("Fore Watch", crew.map(it => "{it} {it}@example.com").join("\n"))
-  next.add_names("Main Watch", "e-{name}")
-  expect pass_works(next.pass_for("e-{name}", may_end_password: true).code)
   for about in crew[1..] { next.write(name, about) }
   next.withdraw(name, crew[1])
   next.send_back(name, crew[2])
@@ -232,6 +259,7 @@ fn set_up_users(name: Str, opens_book: Bool) -> Customer {
       "/_calls/review/*",
       "/_calls/book/*",
       "/_calls/pages/* except /_calls/pages/mine",
+      "/_calls/pass_records/* except /_calls/pass_records/mine",
       "/_calls/passes/*",
       "/_calls/progress/*",
     ],

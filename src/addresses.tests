@@ -71,7 +71,8 @@ test "a mistyped address is corrected, and only the new link leads to the traine
       and e.message == "They've already chosen a password, so their address can't be changed."
     tab.reload()
     tab.click("Options for Flo")
-    expect tab.texts(css("[role=menuitem]")) == ["Correct their name", "Make a boarding pass"]
+    expect tab.texts(css("[role=menuitem]"))
+      == ["Correct their name", "Make a boarding pass", "See their passes"]
   })
 }
 

@@ -66,7 +66,7 @@ export query list(user: User, now: Now, voyage_id: Text) -> Crew {
   }
 }
 
-fn saved_trainee(db: State, voyage_id: Str, id: Str) -> Trainee {
+pub fn saved_trainee(db: State, voyage_id: Str, id: Str) -> Trainee {
   db.trainees.get((voyage_id, id)) else fail calls.not_found("They aren't on this voyage.")
 }
 
@@ -256,7 +256,7 @@ pub fn change_address(
 
   claim if succeeds { db.working_passes.row(id) is none }
 
-  access.check_is_no_shipmate(db, tx, id)
+  access.check_is_no_shipmate(db, tx.user_id, id)
   account = tx.members.get(id) else fail calls.not_found("Their invitation has been withdrawn.")
   if passes.has_had_password(db, account) {
     fail calls.invalid("They've already chosen a password, so their address can't be changed.")

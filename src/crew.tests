@@ -245,7 +245,8 @@ test "once the book is open, an officer can correct a name, but not change the c
     tab = voyage.officer.open_tab("/voyages/{voyage.id}/crew")
     expect not tab.is_visible("Add a watch") and not tab.is_visible("Add trainees to Fore Watch")
     tab.click("Options for Bo")
-    expect tab.texts(css("[role=menuitem]")) == ["Correct their name", "Make a boarding pass"]
+    expect tab.texts(css("[role=menuitem]"))
+      == ["Correct their name", "Make a boarding pass", "See their passes"]
     tab.click("Correct their name")
     tab.type("What their shipmates call them", "Beau")
     tab.click("Save")

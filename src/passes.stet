@@ -74,7 +74,7 @@ AllPasses is backend.Change {
 
 // Returns their account, or fails with the reason that the caller can't make their pass.
 fn account_for_pass(db: State, tx: Tx, id: Str) -> members.Member {
-  access.check_is_no_shipmate(db, tx, id)
+  access.check_is_no_shipmate(db, tx.user_id, id)
   account = tx.members.get(id) else fail calls.not_found("Their invitation has been withdrawn.")
   if account.disabled {
     fail calls.invalid("Their account has been disabled. Enable it under People first.")

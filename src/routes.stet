@@ -7,6 +7,7 @@ import ./book
 import ./crew
 import ./gangway
 import ./pages
+import ./pass_records
 import ./passes
 import ./people
 import ./progress
@@ -30,6 +31,7 @@ pub fn add(edit router: backend.Router) {
   crew.add_routes(edit router)
   gangway.add_routes(edit router)
   pages.add_routes(edit router)
+  pass_records.add_routes(edit router)
   passes.add_routes(edit router)
   people.add_routes(edit router)
   progress.add_routes(edit router)

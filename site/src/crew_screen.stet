@@ -6,12 +6,13 @@ import widgets/dialog
 import widgets/menus { Menu, MenuItem }
 import widgets/toasts
 import ../../src/crew { Berth, Crew, CrewMember, Watch }
+import ../../src/pass_records { ListedPass }
 import ../../src/passes { Batch }
 import ../../src/voyages
 import ../../src/watches
 import ./crew_dialogs { AddTrainees, AddWatch, CorrectAddress, RenameTrainee, RenameWatch }
 import ./officer_layout { OfficerLayout }
-import ./pass_dialogs { ReplacePasses, make_pass }
+import ./pass_dialogs { ReplacePasses, TheirPasses, make_pass }
 import ./pass_sheet { PassSheet }
 
 view CrewScreen(id: Text) at "/voyages/{id}/crew" in OfficerLayout {
@@ -149,6 +150,7 @@ view TraineeRow(voyage_id: Str, trainee: CrewMember, company: Crew, on.passes: B
   live is_aboard = trainee.berth.watch_id is not none
   var is_renaming = false
   var is_readdressing = false
+  var record: List<ListedPass>? = none
 
   fn move_to(watch_id: Text?) {
     change = Edit.of(trainee.berth, Berth { ..trainee.berth, watch_id })
@@ -195,11 +197,7 @@ view TraineeRow(voyage_id: Str, trainee: CrewMember, company: Crew, on.passes: B
       }
       if trainee.has_pass { <small class="has-pass">"Has a working pass"</small> }
     </div>
-    <Menu
-      class="ghost icon"
-      aria-label="Options for {@name}"
-      disabled={company.is_settled and not @is_aboard and not trainee.is_invited}
-    >
+    <Menu class="ghost icon" aria-label="Options for {@name}">
       view label() { <Icon name={icons.ellipsis}/> }
       for watch in company.watches
           if not company.is_settled and watch.id != trainee.berth.watch_id {
@@ -220,9 +218,12 @@ view TraineeRow(voyage_id: Str, trainee: CrewMember, company: Crew, on.passes: B
         <MenuItem on.click={await give_pass()}>
           if trainee.has_pass { "Replace their pass" } else { "Make a boarding pass" }
         </MenuItem>
-        if not company.is_settled {
-          <MenuItem class="danger" on.click={await take_off()}>"Take off the voyage"</MenuItem>
-        }
+      }
+      <MenuItem on.click={@record = await Server.pass_records.of_trainee(voyage_id, trainee.id)}>
+        "See their passes"
+      </MenuItem>
+      if @is_aboard and not company.is_settled {
+        <MenuItem class="danger" on.click={await take_off()}>"Take off the voyage"</MenuItem>
       }
     </Menu>
     if @is_renaming {
@@ -235,6 +236,9 @@ view TraineeRow(voyage_id: Str, trainee: CrewMember, company: Crew, on.passes: B
         has_mail={company.has_mail}
         on.close={@is_readdressing = false}
       />
+    }
+    if @record is some(listed) {
+      <TheirPasses name={@name} passes={listed} on.close={@record = none}/>
     }
   </li>
 }

@@ -63,6 +63,9 @@ pub view Frame(me: Me, links: view(), children: view()) {
           <span class="wide-only">{me.name}</span>
         }
         <menus.MenuLink href="/account">"Change password"</menus.MenuLink>
+        if me.role is :trainee {
+          <menus.MenuLink href="/account#passes">"Your boarding passes"</menus.MenuLink>
+        }
         <menus.MenuItem on.click={Server.sign_out("/")}>"Sign out"</menus.MenuItem>
       </menus.Menu>
     </header>

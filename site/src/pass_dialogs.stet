@@ -1,7 +1,9 @@
-// What the crew screen asks before it makes boarding passes.
+// The crew screen's dialogs about boarding passes.
 import widgets/dialog
+import ../../src/pass_records { ListedPass }
 import ../../src/passes { Batch }
 import ./layout { DialogButtons }
+import ./pass_list { PassList }
 
 // Returns none if the officer won't end the trainee's password. The server says whether there is
 // one, since the screen may be behind.
@@ -33,6 +35,16 @@ pub view ReplacePasses(voyage_id: Str, holders: [Text], on.made: Batch, on.close
       <label><input name="replaces_working" type="checkbox"/> "Replace those too"</label>
       <p class="muted">"A pass that's replaced stops working."</p>
       <DialogButtons accept="Make them" on.cancel={on.close()}/>
+    </form>
+  </dialog.Dialog>
+}
+
+pub view TheirPasses(name: Str, passes: [ListedPass], on.close) {
+  <dialog.Dialog aria-label="Their passes" on.close={on.close()}>
+    <form on.submit={on.close()}>
+      <h2>"Passes made for {name}"</h2>
+      <PassList passes={passes}/>
+      <footer><button>"Close"</button></footer>
     </form>
   </dialog.Dialog>
 }
