@@ -51,7 +51,7 @@ export query list(user: User, now: Now, voyage_id: Text) -> Crew {
       email: account.map(sign_in_names.address_of) else "",
       signs_in_as: account?.name else "",
       is_invited: account?.invited == true,
-      has_had_password: account is some(found) and passes.has_had_password(db, found),
+      has_had_password: passes.has_had_password(db, database.members(), key.1),
       has_pass: passes.has_working_pass(db, key.1, now),
     })
   }
@@ -249,6 +249,7 @@ pub fn change_address(
   claim before members.set_name(_, member_id, _, _, _) {
     (old tx).members.get(member_id) is some(member)
       and member.invited
+      and not passes.has_lost_password(old db, member_id)
       and not member.disabled
       and member.role < Role.officer.rank()
       and not access.are_shipmates(old db, (old tx).user_id, member_id)
@@ -258,7 +259,7 @@ pub fn change_address(
 
   access.check_is_no_shipmate(db, tx.user_id, id)
   account = tx.members.get(id) else fail calls.not_found("Their invitation has been withdrawn.")
-  if passes.has_had_password(db, account) {
+  if passes.has_had_password(db, tx.members, id) {
     fail calls.invalid("They've already chosen a password, so their address can't be changed.")
   }
 

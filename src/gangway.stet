@@ -19,15 +19,20 @@ export mutation board(edit session: Session, code: Text, password: Password) by 
   backend.sign_in(edit session, name, password, database)
 }
 
-// The account that a code opens. Every other code gets the same refusal.
-fn holder(db: State, accounts: members.Members, code_hash: Str, now: Moment) -> members.Member {
+// The account that a code opens, with its id. Every other code gets the same refusal.
+fn holder(
+  db: State,
+  accounts: members.Members,
+  code_hash: Str,
+  now: Moment,
+) -> (Text, members.Member) {
   if db.working_passes.find(it => it.code_hash, code_hash) is some((id, pass))
       and now < pass.expires
       and accounts.get(id) is some(account)
       and account.invited
       and not account.disabled
       and account.role < Role.officer.rank() {
-    return account
+    return (id, account)
   }
 
   fail calls.invalid(
@@ -43,11 +48,28 @@ pub fn use_pass(
   code_hash: Str,
   password: members.PasswordHash,
 ) -> Text {
-  account = holder(db, tx.members, code_hash, tx.now)
-  db.working_passes.remove(account.id)
-  members.set_password(edit tx, account.id, password, members.allowed_by_app(), database)
+  // A pass only opens the account that it was made for, in time, and never an officer's.
+  claim before members.set_password(_, id, _, _, _) {
+    old db.working_passes.row(id) is some(pass)
+      and pass.code_hash == code_hash
+      and (old tx).now < pass.expires
+      and (old tx).members.get(id) is some(member)
+      and member.role < Role.officer.rank()
+      and not member.disabled
+  }
+
+  // It works once.
+  claim if succeeds {
+    every id: Text { db.working_passes.row(id)?.code_hash != code_hash }
+  }
+
+  claim identical(db, State { ..old db, working_passes: db.working_passes })
+
+  (holder_id, account) = holder(db, tx.members, code_hash, tx.now)
+  db.working_passes.remove(holder_id)
+  members.set_password(edit tx, holder_id, password, members.allowed_by_app(), database)
 
   // That leaves an address unconfirmed, and then they couldn't be added to another voyage by it.
-  members.confirm_address(edit tx, account.id, account.name, members.allowed_by_app(), database)
+  members.confirm_address(edit tx, holder_id, account.name, members.allowed_by_app(), database)
   account.name
 }

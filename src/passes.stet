@@ -35,6 +35,9 @@ data OnePass { voyage_id: Text, id: Text, may_end_password: Bool, site_url: Text
 
 OnePass is backend.Change {
   fn save(self, staff: Staff, edit db: State, edit tx: Tx) -> Batch {
+    claim identical(db.notes, old db.notes)
+    claim before make(_, _, _, _, agreed) { agreed == @may_end_password }
+
     _ = access.acting_officer(db, tx, @voyage_id)
     trainee = roster.shipmate(db, @voyage_id, @id)
     pass = make(edit db, edit tx, staff, trainee, @may_end_password)
@@ -55,9 +58,26 @@ data AllPasses { voyage_id: Text, replaces_working: Bool, site_url: Text? }
 
 AllPasses is backend.Change {
   fn save(self, staff: Staff, edit db: State, edit tx: Tx) -> Batch {
+    claim identical(db.notes, old db.notes)
+    claim before make(_, _, _, _, agreed) { not agreed }
+
     _ = access.acting_officer(db, tx, @voyage_id)
     var batch = Batch { site_url: @site_url }
     for trainee in roster.aboard(db, @voyage_id) {
+      // What the rules on passes need to know of those that have been made so far.
+      invariant every key: (Text, Text) {
+        db.pass_records.row(key) == old db.pass_records.row(key)
+          or (old db.pass_records.row(key) is none
+            and not access.are_shipmates(old db, tx.user_id, key.0))
+      }
+
+      invariant every id: Text {
+        if db.working_passes.row(id) is some(pass) and old db.working_passes.row(id) != pass {
+          db.pass_records.row((id, pass.record_id)) is not none
+            and old db.pass_records.row((id, pass.record_id)) is none
+        }
+      }
+
       if tx.members.get(trainee.id)?.invited == false { continue }
       if has_working_pass(db, trainee.id, tx.now) and not @replaces_working { continue }
       _ = account_for_pass(db, tx, trainee.id) catch refusal {
@@ -95,6 +115,27 @@ pub fn make(
   trainee: Shipmate,
   may_end_password: Bool,
 ) -> Pass {
+  claim if succeeds {
+    (old tx).members.get(trainee.id) is some(member)
+      and member.role < Role.officer.rank()
+      and not member.disabled
+      and not access.are_shipmates(old db, (old tx).user_id, trainee.id)
+  }
+
+  // It only ends this trainee's password, and only if the officer has agreed.
+  claim before members.set_password(_, id, _, _, _) { id == trainee.id and may_end_password }
+
+  // The printed code is filed under the trainee whose name is beside it, for 30 days, and its
+  // record says whether they had a password.
+  claim if succeeds {
+    result.trainee == trainee
+      and db.working_passes.row(trainee.id) is some(saved)
+      and saved.code_hash == pass_codes.hash(result.code)
+      and saved.expires == (old tx).now + 24h * 30
+      and db.pass_records.row((trainee.id, saved.record_id)) is some(record)
+      and record.ended_password == ((old tx).members.get(trainee.id)?.invited == false)
+  }
+
   account = account_for_pass(db, tx, trainee.id)
   has_password = not account.invited
   if has_password and not may_end_password {
@@ -133,8 +174,17 @@ pub fn has_working_pass(db: State, id: Str, now: Moment) -> Bool {
   db.working_passes.get(id) is some(pass) and now < pass.expires
 }
 
+pub spec fn has_lost_password(db: State, id: Str) -> Bool {
+  any record_id: Text { db.pass_records.row((id, record_id))?.ended_password == true }
+}
+
 // Only a pass takes a password away, so the record remembers any that the account no longer has.
-pub fn has_had_password(db: State, account: members.Member) -> Bool {
-  not account.invited
-    or db.pass_records.all().under(account.id).values().any(record => record.ended_password)
+pub fn has_had_password(db: State, accounts: members.Members, id: Str) -> Bool {
+  claim result == (accounts.get(id)?.invited == false or has_lost_password(db, id))
+
+  accounts.get(id)?.invited == false
+    or db.pass_records.all()
+      .under(id)
+      .keys()
+      .any(key => db.pass_records.get((id, key.1))?.ended_password == true)
 }

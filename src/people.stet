@@ -59,7 +59,7 @@ export query list(staff: Staff) -> List<Person> {
     name: account.name_of(database.state(), member.id),
     email: member.name,
     role: roles.with_rank(member.role),
-    is_invited: not passes.has_had_password(database.state(), member),
+    is_invited: not passes.has_had_password(database.state(), database.members(), member.id),
     is_disabled: member.disabled,
     may_change: member.role < staff.role
       or (member.role == staff.role and staff.role >= Role.admin.rank() and member.id != staff.id),
@@ -129,7 +129,11 @@ export mutation withdraw(staff: Staff, edit db: State, edit tx: Tx, id: Text) {
     every voyage_id: Text { not has_page(old db, voyage_id, id) }
   }
 
-  if tx.members.get(id) is some(member) and passes.has_had_password(db, member) {
+  claim if succeeds {
+    (old tx).members.get(id)?.invited != false and not passes.has_lost_password(old db, id)
+  }
+
+  if passes.has_had_password(db, tx.members, id) {
     fail calls.invalid(
       "They've had a password, so their account can't be withdrawn. Disable it instead."
     )
