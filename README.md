@@ -9,15 +9,25 @@ It needs Stet, and Node 22.15 or later.
 
     ADMIN_EMAIL=you@example.com ADMIN_PASSWORD='a long password' stet run --watch
 
-Sign in at http://127.0.0.1:8081, start a voyage, and add at least two trainees to each of two watches. With no mail settings, each invitation's link is printed in the terminal. The server also starts with no settings at all, but then nobody can sign in.
+Sign in at http://127.0.0.1:8081, start a voyage, and add at least two trainees to each of two watches. With no mail settings, trainees sign in by boarding passes, and an officer's invitation is printed in the terminal. Add SMTP=log to have the trainees' printed there too. The server also starts with no settings at all, but then nobody can sign in.
 
     stet prove                # proves the claims
     stet test --scripts       # runs the tests, and the scripts in test/, which need Python 3 and Chromium
 
+## Sailing with no mail
+1. Run the server on the ship's network, with the settings under "Putting it online", but no SMTP or MAIL_FROM. Set SITE_URL to the address that trainees will type, such as http://192.168.1.10:8080. Without it, a pass shows the address in its maker's browser, and 127.0.0.1 is no use to anyone else.
+2. Officers are only invited by mail, so do that before you sail. At sea, starting the server with a new ADMIN_EMAIL adds another admin.
+3. Add the trainees. For any who have no address, or share one, tick "They have no email address" and give just their names. The app chooses their sign-in names.
+4. On the crew screen, press "Make passes for everyone", and print at once, since codes are shown just once. If the sheets or the server's reply are lost, make them again and tick "Replace those too".
+5. Within 30 days, each trainee presses "I have a boarding pass" on the sign-in screen, types their code and chooses a password.
+6. If someone forgets their password, choose "Make a boarding pass" in their menu. The crew screen also shows what each trainee signs in as.
+
 ## Limits
+- **An officer could use a pass themselves,** and so write as that trainee. They can't hide having made it: the trainee's account screen and the crew screen list every pass, with who made it, when, and whether it ended a password. That list doesn't say who used a pass, and every admin added by ADMIN_EMAIL is called Admin there. A pass goes on working if its maker is disabled, so replace any that you don't trust.
+- **A trainee who has no address can only be given one until they first choose a password.** After that their account can't be promoted, or added to another voyage.
 - **An admin is trusted.** They can invite a second address of their own as an officer, and read every note. That's why nobody can be promoted while they're aboard a shut book, but anyone who already was keeps their role.
-- **Officers are trusted to enter the right address,** since whoever gets an invitation can read that trainee's page. They can correct it from the crew screen until a password has been chosen. If a stranger has already signed in, they can only disable the account and print the page.
-- **A pasted list has one name column and one address column.** A line with more is refused, even if that's a first name and a surname, so join those first. Put a name that has a comma in double quotes. Whatever shares the name's column is part of the name that shipmates see.
+- **Officers are trusted to enter the right address,** since whoever gets an invitation can read that trainee's page. They can correct it from the crew screen until a password has been chosen. If a stranger has already signed in, a pass signs them out, but their mailbox could reset the next password. So disable the account and print the page.
+- **A pasted list has one name column and one address column.** A line with more is refused, even if that's a first name and a surname, so join those first. Put a name that has a comma in double quotes. A list with no addresses has just the name column. Whatever shares the name's column is part of the name that shipmates see.
 
 ## What's proved
 **What's saved.** These hold for every change that the server can make, and are also checked as each is saved:
@@ -27,6 +37,8 @@ Sign in at http://127.0.0.1:8081, start a voyage, and add at least two trainees 
 - Only an officer approves a note or sends it back, and a note whose words change is waiting again. Nobody else but its writer can undo that decision.
 - Only officers change a voyage or its crew, and never one that they were a trainee on.
 - An officer's or admin's account is never added to a voyage, or put back aboard one.
+- Every pass is saved along with a new record, so one that has ended can't come back. A record has its maker's account and the time, and is never changed or removed.
+- A pass's maker is an officer who hasn't been a trainee on any of that trainee's voyages. A voyage that has been deleted no longer counts.
 
 **Who reads a note.** Only one function can look inside a saved note. It gives the saved words, verdict and advice to just these people:
 - Its writer, while they're aboard.
@@ -40,15 +52,23 @@ Sign in at http://127.0.0.1:8081, start a voyage, and add at least two trainees 
 - The desk only suggests shipmates whom the writer hasn't written about. If there's one, it suggests somebody, and the first has the fewest notes that are waiting or approved.
 - An officer's decision is only saved if the note still has the words that their screen sent with it. Deciding, sending or withdrawing changes that one note and no other.
 - A note is sent back with advice, and only one call writes that. It only leaves an open page short if the officer's screen sent, as agreed to, just what that page then lacks.
-- Only one function changes a role, and it never raises that of someone who is aboard a voyage whose book is shut.
-- Only one function changes an address. It never changes that of an account that has a password, is disabled or is an officer's, or at the request of someone who has been a trainee on any of its voyages. Correcting an address changes no name, watch or note.
-- An officer can always open a book that's ready. A voyage that has notes is never deleted, and nor is the account of a trainee who is aboard or has notes about them.
+- Only one function changes a role, and it never raises that of someone who is aboard a voyage whose book is shut, or who has no address.
+- Only one function changes an address. It never changes that of an account that has a password or has had one ended by a pass, is disabled or is an officer's, or at the request of someone who has been a trainee on any of its voyages. Correcting an address changes no name, watch or note.
+- An officer can always open a book that's ready. A voyage that has notes is never deleted, and nor is the account of a trainee who is aboard or has notes about them, or has a password, or has had one ended by a pass.
+
+**Boarding passes.**
+- Only one function sets a password by a pass. It only does so for the account that the code is filed under, before the pass expires, and never for an officer's, an admin's or one that's disabled. That code then opens nothing.
+- A new code is filed for 30 days under the trainee whose name is sent with it, and never under an officer or a disabled account. Its record says whether they had a password.
+- Making a pass ends nobody else's password, and only ends its trainee's if the officer's screen sent their agreement. Making passes for everyone never ends one.
+- Making or using a pass changes no note.
+- The functions that invite, disable, promote and correct an address each leave that account with no working pass.
+- A trainee who asks is sent all of their own record. Anyone else who is sent it is an officer who was never their shipmate.
 
 **Where the proofs stop.**
-- They end at the server's replies. That the screens show those, send back what the officer read, and only agree to a short page once the officer has, is only tested.
+- They end at the server's replies. That the screens show those, send back what the officer read, and only agree to a short page or to ending a password once the officer has, is only tested.
 - They take Stet's store and accounts on trust, and know a person by their account, so an admin who invites a second address of their own counts as two people. Nor can they tell whose mailbox an address is. They say nothing of a call that panics, or of how long one takes.
 - The rules on open pages are about each change. They aren't checked on data that another release has saved, and an agreement to a short page isn't saved.
-- "What a trainee can tell" covers the calls that src/privacy.stet makes. It leaves out the calls about crews, watches, accounts and a voyage's details. For a trainee who has been promoted, it also leaves out their list of voyages, and their calls as an officer of another voyage. Tests compare those replies with a note and without one.
+- "What a trainee can tell" covers the calls that src/privacy.stet makes. It leaves out the calls about crews, watches, accounts, passes and a voyage's details. For a trainee who has been promoted, it also leaves out their list of voyages, and their calls as an officer of another voyage. Tests compare those replies with a note and without one, though not a promoted trainee's use of a pass.
 
 ## What's checked as it runs
 - Only an officer sets someone else's name. That's checked at each change, and isn't proved.
@@ -60,17 +80,23 @@ Sign in at http://127.0.0.1:8081, start a voyage, and add at least two trainees 
 - How a tie between suggestions is broken, and which two follow the first.
 - What's in an officer's trays, and the counts that they're shown. In Chromium, made-up changes check that no card moves under a press.
 - That a fair correction of an address is accepted, that the new address gets a link, and that every earlier link stops working, on made-up histories.
+- That a fair pass is made and accepted, who gets one when they're made for everyone, and that every other code gets the same refusal. A second model plays made-up histories of passes and links.
+- That a code's case, spaces and hyphens don't matter, and that no code is logged or saved.
+- That making a pass ends every earlier link, even one that's waiting to be mailed, and that ending a password signs its trainee out.
+- That the record has its maker's name, and that no other call shows it to a shipmate.
+- That someone who has no address is never mailed, and gets a sign-in name of their own.
+- That 48 passes print in order, whole, and with nothing else, on A4 and on Letter. That's only tried in Chromium.
 - That a pasted name comes from just one column, on made-up rows.
 - That the officers' screens name the short pages, and that no printout or trainee's screen does.
 - That no two trainees or watches have names that read the same.
 - That every export refuses a visitor or a trainee who may not use it, and who may change an account.
-- Every screen, accounts and invitations, lost replies, a restart, and six races in a few orders each.
+- Every screen, accounts and invitations, lost replies, a restart, and eight races in a few orders each.
 - A crew of 48 who all write about each other, on the built server.
 
 Whoever runs the server can read the notes in its data folder.
 
 ## Finding your way
-Start with src/state.stet for the data, src/rules.stet and src/readiness.stet for the rules, and src/access.stet for who may see what. src/privacy.stet proves that secrets are kept, with the lemmas in src/proofs/. The other files in src/ export what the screens in site/src/ call. The tests' voyage is in src/sailing.tests.
+Start with src/state.stet for the data, src/rules.stet and src/readiness.stet for the rules, and src/access.stet for who may see what. src/privacy.stet proves that secrets are kept, with the lemmas in src/proofs/. src/passes.stet makes boarding passes, and src/gangway.stet takes them. The other files in src/ export what the screens in site/src/ call. The tests' voyage is in src/sailing.tests.
 
 The page uses Stet's look, data tables, dialogs, menus, tabs, toasts, avatars and icons. It leaves out extra/sortable for the watches, since that's for putting rows in order, and a watch has no order. A menu moves a trainee instead.
 
@@ -80,4 +106,4 @@ For a hosting service, run `stet release --verify --target x86_64-linux-gnu` and
 - STET_BEHIND_PROXY=https says that a proxy in front of it handles TLS. With no proxy, as on a local network, set it to `none`. Passwords and cookies then travel unencrypted.
 - DATA is the folder that it saves in, which has to be on a disk that lasts. After the first start, set DATA_THERE=1, so that it won't start empty if that disk is missing. Back it up with `out/backup --from FOLDER --to NEW_FOLDER`, and never with cp.
 - ADMIN_EMAIL and ADMIN_PASSWORD add an admin. Use an address that's yours, since its mail can reset the password. Any admin can demote or disable the others. If no admin can sign in, a new address adds another.
-- SMTP is the mail relay's HOST:PORT, and SMTP_LOGIN is user:password@HOST if it needs a login. MAIL_FROM is the sender's address, and SITE_URL is where a mail's links lead. Invitations and forgotten passwords go by mail, so if the ship has no connection at sea, add the crew and have them sign in before it sails.
+- SMTP is the mail relay's HOST:PORT, and SMTP_LOGIN is user:password@HOST if it needs a login. MAIL_FROM is the sender's address, and SITE_URL is where a mail's links lead. Invitations and forgotten passwords go by mail, so if the ship has no connection at sea, see "Sailing with no mail".

@@ -1,4 +1,4 @@
-// Signing in, and a user's own account. Nobody joins by themselves, since an officer invites them.
+// Signing in, and a user's own account. Nobody joins by themselves, since an officer adds them.
 import smtp
 import unicode
 import server/backend { Password, Session, User }

@@ -3,8 +3,8 @@
 // always left.
 //
 // Nothing here sets a password or an address, since whoever can do that can sign in as anyone, and
-// read what's private to them. People choose their own passwords, by a link that's mailed to them.
-// Until a trainee has, `crew.correct_address` can send that link elsewhere.
+// read what's private to them. People choose their own passwords, by a mailed link or a boarding
+// pass. Until a trainee has, `crew.correct_address` can send that link elsewhere.
 import calls
 import error
 import logging
