@@ -54,7 +54,12 @@ main .alert { max-width: none; margin-block: 1rem }
 .banner .primary { background: #f2c230; border-color: #f2c230; color: #1b1d22 }
 .banner .primary:disabled { opacity: 1; background: rgb(255 255 255 / .14); border-color: transparent; color: #c9d4e5 }
 
-@media print { .screen-only, .shell > header { display: none } }
+@media print {
+  .screen-only, .shell > header { display: none }
+
+  /* Otherwise a full last sheet of passes would be followed by a blank one. */
+  main:has(.passes) { padding-block: 0 }
+}
 
 .welcome {
   display: grid;
