@@ -202,6 +202,7 @@ test "Ann can't tell whether a shipmate has been made a pass" with scenarios {
       _ = outsider.post_call(Server.pass_records.of_trainee(voyage.id, bo_id))
     }
 
+    try_withdrawing(voyage, "Ann")
     ask_shortfall(voyage, outsiders, "Ann", "Bo")
   })
 }
