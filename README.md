@@ -80,7 +80,7 @@ Sign in at http://127.0.0.1:8081, start a voyage, and add at least two trainees 
 - How a tie between suggestions is broken, and which two follow the first.
 - What's in an officer's trays, and the counts that they're shown. In Chromium, made-up changes check that no card moves under a press.
 - That a fair correction of an address is accepted, that the new address gets a link, and that every earlier link stops working, on made-up histories.
-- That a fair pass is made and accepted, who gets one when they're made for everyone, and that every other code gets the same refusal. A second model plays made-up histories of passes and links.
+- That a fair pass is made, is accepted and signs in its own trainee, who gets one when they're made for everyone, and that every other code gets the same refusal. A second model plays made-up histories of passes and links.
 - That a code's case, spaces and hyphens don't matter, and that no code is logged or saved.
 - That making a pass ends every earlier link, even one that's waiting to be mailed, and that ending a password signs its trainee out.
 - That the record has its maker's name, and that no other call shows it to a shipmate.
