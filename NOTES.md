@@ -1,7 +1,7 @@
 # Notes
 
 ## Open questions
-- Should a pass end when the officer who made it is disabled or demoted? The ticket doesn't list that, and it would shut out a crew whose officer has left, so the pass goes on working. But that officer could have kept a code. Replacing the working passes ends it.
+- Is it all right that the line on the Write screen leaves out the reader's own page? The ticket counts every page, but then a trainee could watch the number fall and tell that someone had written about them, which a rule below forbids. So in its first case Di and Flo see 1 where the others see 2, and someone whose page is the last to need notes is told that enough has been written about their shipmates. Counting their page would mean giving up that rule.
 
 ## Rules that must always hold
 
@@ -43,6 +43,11 @@
 ### Suggestions
 - The shipmate who is suggested first has the fewest notes, of those that the writer hasn't written about.
 
+### The line that says how much is left
+- It never names anyone, or says how many notes a page has.
+- It changes nothing about who is suggested, or when the book can open.
+- It never counts the reader's own page.
+
 ## Other rules
 - Officers don't write notes. The "three different people" are trainees on the same voyage.
 - A watch of one, or a crew of three, keeps the book shut. The officer is told why, and can move people between watches.
@@ -50,6 +55,9 @@
 - For suggestions, a note that's waiting counts, and one that was sent back doesn't. A tie goes to the page that lacks a note from the writer's side (their own watch, or another). After that it's different for each writer, so that they don't all pick the same person.
 - Two more shipmates are offered after the first. For those, a page that the writer could help to complete comes before one that they couldn't.
 - Trainees are never shown how many notes anyone has.
+- While the book is shut, a trainee's Write screen has one line that says how many of their shipmates' pages still need notes, with no total or percentage. It keeps up without a reload, and stays once they've written about everyone. There's no line once the book is open, or if they have no shipmates.
+- For that line, a page needs notes until it has them from three different shipmates, including one in its own watch and one outside it. Notes count as they do for suggestions. Only trainees who are aboard have pages or notes that count, whether or not they've signed in.
+- When none of those pages needs notes, the line says that enough has been written about their shipmates for now, and that more notes are welcome. It doesn't promise that the book will open.
 - An officer who sends a note back says why, in up to 300 characters, and only its writer and the officers see that. The writer can send it again, and an officer can still approve it.
 - An officer can send back any note in an open book. If its page would then be short, even one that already is, they're told whose it is and what it will lack, and have to agree. If it would lack something else by the time that they do, nothing changes, and they're asked again.
 - While pages of an open book are short, the officers' book screen and both print screens name them all. That isn't printed.
@@ -70,6 +78,7 @@
 - A pass shows the trainee's name, watch and voyage, the site's address, what they sign in as, its code, and when it expires. Passes print in the crew screen's order of watches, and then by name.
 - A code's case, spaces and hyphens don't matter. Wrong, used and ended codes get the same refusal, and a password that's refused doesn't use up the pass.
 - A pass also ends if its account is withdrawn. Being taken off a voyage doesn't end it, and being added to another only does if that mails an invitation.
+- A pass goes on working if the officer who made it is disabled or demoted.
 - Once a pass has been made, "Forgot your password?" mails its trainee nothing until they have a password or are invited again.
 - The record gives each pass's maker by the name that they had then, when it was made, and whether it ended a password.
 - No two trainees aboard have the same name, and no two watches do. Case, extra spaces and characters that can't be seen don't make a name different.
