@@ -23,7 +23,7 @@ Sign in at http://127.0.0.1:8081, start a voyage, and add at least two trainees 
 6. If someone forgets their password, choose "Make a boarding pass" in their menu. The crew screen also shows what each trainee signs in as.
 
 ## Limits
-- **An officer could use a pass themselves,** and so write as that trainee. They can't hide having made it: the trainee's account screen and the crew screen list every pass, with who made it, when, and whether it ended a password. That list doesn't say who used a pass, and every admin added by ADMIN_EMAIL is called Admin there. A pass goes on working if its maker is disabled, so replace any that you don't trust.
+- **An officer could use a pass themselves,** and so write as that trainee. They can't hide having made it: the trainee's account screen and the crew screen list every pass, with who made it, when, and whether it ended a password. That list doesn't say who used a pass, and every admin added by ADMIN_EMAIL is called Admin there. A pass goes on working if its maker is disabled or demoted, so replace any that you don't trust.
 - **A trainee who has no address can only be given one until they first choose a password.** After that their account can't be promoted, or added to another voyage.
 - **An admin is trusted.** They can invite a second address of their own as an officer, and read every note. That's why nobody can be promoted while they're aboard a shut book, but anyone who already was keeps their role.
 - **Officers are trusted to enter the right address,** since whoever gets an invitation can read that trainee's page. They can correct it from the crew screen until a password has been chosen. If a stranger has already signed in, a pass signs them out, but their mailbox could reset the next password. So disable the account and print the page.
@@ -81,6 +81,7 @@ Sign in at http://127.0.0.1:8081, start a voyage, and add at least two trainees 
 - What's in an officer's trays, and the counts that they're shown. In Chromium, made-up changes check that no card moves under a press.
 - That a fair correction of an address is accepted, that the new address gets a link, and that every earlier link stops working, on made-up histories.
 - That a fair pass is made, is accepted and signs in its own trainee, who gets one when they're made for everyone, and that every other code gets the same refusal. A second model plays made-up histories of passes and links.
+- That a pass goes on working once its maker is disabled or demoted.
 - That a code's case, spaces and hyphens don't matter, and that no code is logged or saved.
 - That making a pass ends every earlier link, even one that's waiting to be mailed, and that ending a password signs its trainee out.
 - That the record has its maker's name, and that no other call shows it to a shipmate.

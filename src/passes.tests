@@ -85,6 +85,23 @@ test "a pass ends for good, even if what ended it is undone" {
   })
 }
 
+test "a pass goes on working once its maker is disabled or demoted" {
+  is_disabled = each(true, false)
+  play(() => {
+    (voyage, (maker, maker_id)) = (voyage_at_sea(), people.invited("mate", :officer))
+    making = Server.passes.make_one(voyage.id, voyage.id_of("Ann"), false)
+    code = copy maker.send(making).passes[0].code
+    if is_disabled {
+      voyage.officer.send(Server.people.set_disabled(maker_id, true))
+    } else {
+      voyage.officer.send(Server.people.set_role(maker_id, :trainee))
+    }
+
+    expect maker.post_call(making).status() == if is_disabled { 401 } else { 403 }
+    expect board_with(code).send(Server.account.me()).name == "Ann"
+  })
+}
+
 test "a pass ends every earlier link, even one that's waiting to be mailed" {
   (relay, delay) = (each(scenarios.PeerResponse.ok, :down, :slow(20s)), each(0s, 5s, 1m))
   play(() => {
