@@ -63,8 +63,8 @@ fn Model.writers(self, about: Person, marks: [Mark]) -> List<Person> {
   @aboard().filter(writer => @mark(writer, about) is some(mark) and marks.has(mark))
 }
 
-fn Model.is_complete(self, about: Person) -> Bool {
-  writers = @writers(about, [:approved])
+fn Model.is_complete(self, about: Person, marks: [Mark] = [:approved]) -> Bool {
+  writers = @writers(about, marks)
   inside = writers.count(writer => @watches.get(writer) == @watches.get(about))
   writers.size >= 3 and 0 < inside < writers.size
 }
@@ -86,6 +86,12 @@ fn Model.is_ready(self) -> Bool {
 
 fn Model.are_shipmates(self, one: Person, other: Person) -> Bool {
   one != other and @watches.has(one) and @watches.has(other)
+}
+
+fn Model.pages_left(self, reader: Person) -> Int? {
+  shipmates = Person.all.filter(it => @are_shipmates(reader, it))
+  if @is_open or shipmates.is_empty() { return none }
+  shipmates.count(it => not @is_complete(it, marks: [:waiting, :approved]))
 }
 
 fn Model.may_change(self, writer: Person, about: Person) -> Bool {
@@ -268,6 +274,13 @@ fn Pair.check_desk(self, person: Person) {
   if offered.first() is some(first) { expect counts.get(first) == counts.values().min() }
 }
 
+fn Pair.check_pages_left(self) {
+  for person in @model.aboard() {
+    desk = @voyage.trainee(person.label).send(Server.writing.desk(@voyage.id))
+    expect desk.pages_left == @model.pages_left(person)
+  }
+}
+
 fn Pair.check_trainees(self) {
   for person in Person.all {
     client = @voyage.trainee(person.label)
@@ -354,7 +367,10 @@ test "the server does what a plain model does" (
 
     for (which, step) in steps {
       play_on(edit pairs, Int(which), step)
-      for pair in pairs { pair.check_progress() }
+      for pair in pairs {
+        pair.check_progress()
+        pair.check_pages_left()
+      }
     }
 
     for pair in pairs { pair.check_trainees() }

@@ -4,6 +4,7 @@ import calls { Edit, Seen }
 import server/backend { User }
 import server/private_rows { Private }
 import ./access { Status, Trainee }
+import ./pages_left
 import ./roster { Shipmate }
 import ./state { Note, NoteKey, State }
 import ./suggestions
@@ -86,11 +87,13 @@ export mutation withdraw(
 // A shipmate, and what's become of the caller's note about them.
 pub data Entry { shipmate: Shipmate, status: Status? }
 
+// `pages_left` is none once the book is open, or if the caller has no shipmates.
 pub data Desk {
   details: state.VoyageDetails,
   is_open: Bool,
   me: Shipmate,
   suggested: List<Shipmate>,
+  pages_left: Size?,
   entries: List<Entry>,
 }
 
@@ -116,6 +119,11 @@ export query desk(user: User, db: State, voyage_id: Text) -> Desk {
     is_open: writer.voyage.is_open,
     me,
     suggested: suggestions.for_writer(db, voyage_id, crew, me),
+    pages_left: if writer.voyage.is_open or shipmates.is_empty() {
+      none
+    } else {
+      pages_left.for_writer(db, voyage_id, crew, writer.id)
+    },
     entries: shipmates.map(shipmate => Entry {
       shipmate,
       status: access.read_note(db, user, key_of(writer, shipmate.id))?.status,
