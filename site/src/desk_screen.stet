@@ -14,6 +14,9 @@ view DeskScreen(id: Text) at "/aboard/{id}" in TraineeLayout {
 
   <title>"Write"</title>
   <h1>"Kind words before {@desk.details.port_name}"</h1>
+  if @desk.pages_left is some(pages) {
+    <p class="pages-left" role="status">{how_much_is_left(pages)}</p>
+  }
   for entry in @sent_back key entry.shipmate.id {
     <p class="alert warning">
       <span>
@@ -63,6 +66,13 @@ view DeskScreen(id: Text) at "/aboard/{id}" in TraineeLayout {
       </div>
     </section>
   }
+}
+
+// Each speaks only of shipmates, since the reader's own page isn't counted.
+table how_much_is_left(pages: Size) -> Text {
+  0 => "Enough has been written about your shipmates for now. More notes are always welcome."
+  1 => "Among your shipmates, 1 page still needs notes."
+  else => "Among your shipmates, {pages} pages still need notes."
 }
 
 fn watches_of(entries: [Entry]) -> List<Text> {
