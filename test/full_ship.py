@@ -85,6 +85,10 @@ def follow_every_suggestion(trainee, voyage):
         trainee.call("writing/send", voyage_id=voyage, about_id=about["id"], change=change)
 
 
+def pages_left(trainees, voyage):
+    return {trainee.call("writing/desk", voyage_id=voyage).get("pages_left") for trainee in trainees}
+
+
 def empty_a_page(officer, voyage, name):
     for note in officer.call("review/notes", voyage_id=voyage, tray="approved"):
         if note["about"]["name"] == name:
@@ -98,10 +102,12 @@ def sail():
     details = {"title": "Full ship", "ship": "Halcyon", "port_name": "Cork", "arrives": "2027-03-04"}
     voyage = officer.call("voyages/create", details=details)
     trainees = board(officer, voyage)
+    assert pages_left(trainees, voyage) == {TRAINEES - 1}
     with ThreadPoolExecutor(8) as pool:
         list(pool.map(lambda trainee: follow_every_suggestion(trainee, voyage), trainees))
         notes = officer.call("review/notes", voyage_id=voyage, tray="waiting")
         assert len(notes) == TRAINEES * (TRAINEES - 1)
+        assert pages_left(trainees, voyage) == {0}
         list(pool.map(lambda note: officer.call("review/approve", voyage_id=voyage, seen=note), notes))
 
     assert officer.call("progress/of_book", voyage_id=voyage)["is_ready"]
@@ -114,6 +120,7 @@ def sail():
 
     empty_a_page(officer, voyage, "Trainee 0")
     assert trainees[0].call("pages/mine", voyage_id=voyage)["notes"] == []
+    assert pages_left(trainees, voyage) == {None}
     pages = officer.call("progress/of_book", voyage_id=voyage)["pages"]
     assert [page["trainee"]["name"] for page in pages if any(page["gaps"].values())] == ["Trainee 0"]
 
