@@ -7,6 +7,7 @@ import server/backend { User }
 import ../share/gaps { Gaps }
 import ./book
 import ./pages
+import ./pages_left
 import ./people
 import ./progress
 import ./review { ReadNote, Tray }
@@ -89,12 +90,13 @@ pub fn desk_keeps_secret(db: State, secret: Secret, user: User, voyage_id: Text)
   (other, key) = (with_secret(db, secret), secret.key)
   if not is_hidden(db, other, user, key) { return proof_only(true) }
 
-  // The brief wants suggestions to follow how many notes the user's shipmates have.
+  // Suggestions and the number of pages left have to follow the notes about the user's shipmates.
   is_about_shipmate = key.0 == voyage_id and key.1 != user.id
   if is_about_shipmate and counts(db, key) != counts(other, key) { return proof_only(true) }
 
   proof if roster.find(db, voyage_id, user.id) is some(me) {
     suggestions.are_the_same(db, other, key, voyage_id, roster.aboard(db, voyage_id), me)
+    pages_left.is_the_same(db, other, key, voyage_id, roster.aboard(db, voyage_id), user.id)
   }
 
   before = outcome(() => writing.desk(user, db, voyage_id))

@@ -100,7 +100,7 @@ fn candidates(db: State, voyage_id: Str, crew: [Shipmate], writer: Shipmate) -> 
 }
 
 // A note that's waiting counts, or everyone would be sent to the same page until an officer came.
-fn is_counted(db: State, key: NoteKey) -> Bool {
+pub fn is_counted(db: State, key: NoteKey) -> Bool {
   db.notes.read(key, note => note.verdict is not :sent_back(_)) == true
 }
 

@@ -5,6 +5,7 @@ import server/backend { User }
 import server/private_rows { Private }
 import ./access { Status, Trainee }
 import ./pages_left
+import ./readiness
 import ./roster { Shipmate }
 import ./state { Note, NoteKey, State }
 import ./suggestions
@@ -110,10 +111,31 @@ export query desk(user: User, db: State, voyage_id: Text) -> Desk {
     )
   }
 
+  claim if succeeds {
+    aboard = roster.aboard(db, voyage_id)
+    if db.is_open(voyage_id) or (every it in aboard { it.id == user.id }) {
+      result.pages_left is none
+    } else {
+      result.pages_left is some(pages)
+        and pages == aboard.count(it => {
+          it.id != user.id and not pages_left.has_enough(db, voyage_id, aboard, it)
+        })
+    }
+  }
+
+  // Nobody is urged to write more for a book that's ready to open.
+  claim if succeeds and readiness.is_full_book(db, voyage_id) { (result.pages_left else 0) == 0 }
+
   writer = access.trainee(db, user, voyage_id)
   crew = roster.aboard(db, voyage_id)
   me = roster.shipmate(db, voyage_id, writer.id)
   shipmates = crew.filter(it => it.id != writer.id)
+  proof if readiness.is_full_book(db, voyage_id) {
+    prove every it in crew { pages_left.has_enough(db, voyage_id, crew, it) } by {
+      pages_left.full_page_has_enough(db, voyage_id, crew, it)
+    }
+  }
+
   Desk {
     details: writer.voyage.details,
     is_open: writer.voyage.is_open,

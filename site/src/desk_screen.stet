@@ -70,8 +70,8 @@ view DeskScreen(id: Text) at "/aboard/{id}" in TraineeLayout {
 
 // Each speaks only of shipmates, since the reader's own page isn't counted.
 table how_much_is_left(pages: Size) -> Text {
-  0 => "Enough has been written about your shipmates for now. More notes are always welcome."
-  1 => "Among your shipmates, 1 page still needs notes."
+  0    => "Enough has been written about your shipmates for now. More notes are always welcome."
+  1    => "Among your shipmates, 1 page still needs notes."
   else => "Among your shipmates, {pages} pages still need notes."
 }
 
