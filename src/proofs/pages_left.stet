@@ -20,14 +20,6 @@ pub proof fn is_the_same(
   prove every about in crew {
     about.id == writer_id
       or needs_notes(one, voyage_id, crew, about) == needs_notes(other, voyage_id, crew, about)
-  } by {
-    if about.id != writer_id {
-      filter_same(
-        crew,
-        it => suggestions.is_counted(one, (voyage_id, about.id, it.id)),
-        it => suggestions.is_counted(other, (voyage_id, about.id, it.id)),
-      )
-    }
   }
 }
 
@@ -41,18 +33,4 @@ pub proof fn full_page_has_enough(db: State, voyage_id: Str, crew: [Shipmate], a
   }
 
   claim has_enough(db, voyage_id, crew, about)
-
-  writers = crew.filter(it => {
-    db.notes.row((voyage_id, about.id, it.id))?.verdict is some(:waiting | :approved)
-  })
-
-  prove every id: Text {
-    if readiness.has_note(db, voyage_id, about.id, id) {
-      any it in writers {
-        it.id == id and readiness.watch(db, voyage_id, id) == it.watch_id
-      }
-    }
-  }
-
-  prove writers.size >= 3
 }
