@@ -1,6 +1,6 @@
 # Kind Words Before Port
 
-An end-of-voyage appreciation book for sail trainees. An officer puts the trainees in their watches, and each trainee writes about what their shipmates did well. The app steers them toward whoever has the fewest notes. An officer approves each note, and opens the book once nobody's page is short. Each trainee then has a page of their own to read and print.
+An end-of-voyage appreciation book for sail trainees. An officer puts the trainees in their watches, and each trainee writes about what their shipmates did well. The app steers them toward whoever has the fewest notes, and says how many of their shipmates' pages still need some. An officer approves each note, and opens the book once nobody's page is short. Each trainee then has a page of their own to read and print.
 
 NOTES.md has the rules.
 
@@ -27,6 +27,7 @@ Sign in at http://127.0.0.1:8081, start a voyage, and add at least two trainees 
 - **A trainee who has no address can only be given one until they first choose a password.** After that their account can't be promoted, or added to another voyage.
 - **An admin is trusted.** They can invite a second address of their own as an officer, and read every note. That's why nobody can be promoted while they're aboard a shut book, but anyone who already was keeps their role.
 - **Officers are trusted to enter the right address,** since whoever gets an invitation can read that trainee's page. They can correct it from the crew screen until a password has been chosen. If a stranger has already signed in, a pass signs them out, but their mailbox could reset the next password. So disable the account and print the page.
+- **The number on the Write screen leaves out the reader's own page,** so that it tells them nothing about their own notes. Two trainees can therefore see numbers that differ by one, and if they compare screens, the one with the lower number can work out that their page still needs notes. Only the officers' book screen says whether the book can open.
 - **A pasted list has one name column and one address column.** A line with more is refused, even if that's a first name and a surname, so join those first. Put a name that has a comma in double quotes. A list with no addresses has just the name column. Whatever shares the name's column is part of the name that shipmates see.
 
 ## What's proved
@@ -45,11 +46,12 @@ Sign in at http://127.0.0.1:8081, start a voyage, and add at least two trainees 
 - The trainee that it's about, while they're aboard, once it's approved and the book is open.
 - The voyage's officers. Someone who has been its trainee is never one, even if they were taken off and then promoted.
 
-**What a trainee can tell.** Take any note that a trainee may not read. Whether it exists, what it says and what an officer made of it make no difference to their page, their desk, their list of voyages, or what they're told when they read, send or withdraw a note. There's one exception, which the brief asks for: suggestions follow whether a note about a *shipmate* counts, so a trainee who watches theirs can sometimes tell that a shipmate has gained or lost one. The officers' calls for trays, counts, pages, what a page would lack, decisions, opening and deleting refuse them, in words that don't depend on any note.
+**What a trainee can tell.** Take any note that a trainee may not read. Whether it exists, what it says and what an officer made of it make no difference to their page, their desk, their list of voyages, or what they're told when they read, send or withdraw a note. There's one exception, which the owner asks for: suggestions and the number of pages that need notes follow whether a note about a *shipmate* counts, so a trainee who watches those can sometimes tell that a shipmate has gained or lost one. The officers' calls for trays, counts, pages, what a page would lack, decisions, opening and deleting refuse them, in words that don't depend on any note.
 
 **What's sent and done.**
 - Once the book is open, a trainee who asks gets their own page. It has each approved note about them from a shipmate who is aboard, once, in its writer's words and with their name and watch, and no other note. So a page that has enough notes is never sent short. The pages that an officer prints have the same notes, and leave out nobody.
 - The desk only suggests shipmates whom the writer hasn't written about. If there's one, it suggests somebody, and the first has the fewest notes that are waiting or approved.
+- While the book is shut, the desk says how many of the writer's shipmates lack notes from three people who are aboard, including one in their own watch and one outside it. Notes that are waiting or approved count. That number is 0 whenever the book is ready to open. None is sent once it's open, or to someone who has no shipmates.
 - An officer's decision is only saved if the note still has the words that their screen sent with it. Deciding, sending or withdrawing changes that one note and no other.
 - A note is sent back with advice, and only one call writes that. It only leaves an open page short if the officer's screen sent, as agreed to, just what that page then lacks.
 - Only one function changes a role, and it never raises that of someone who is aboard a voyage whose book is shut, or who has no address.
@@ -78,6 +80,7 @@ Sign in at http://127.0.0.1:8081, start a voyage, and add at least two trainees 
 - That a fair note, decision, or change of crew or role is accepted, and that a refusal says why. A plain model plays made-up steps on two voyages with the same trainees, from a blank book to an open one.
 - That an officer who agrees can send back any note of an open book, and is told rightly what its page will lack. The model checks both.
 - How a tie between suggestions is broken, and which two follow the first.
+- That the Write screen's line has that number and no name, keeps up without a reload, and fits on a phone with the "Write a note" button.
 - What's in an officer's trays, and the counts that they're shown. In Chromium, made-up changes check that no card moves under a press.
 - That a fair correction of an address is accepted, that the new address gets a link, and that every earlier link stops working, on made-up histories.
 - That a fair pass is made, is accepted and signs in its own trainee, who gets one when they're made for everyone, and that every other code gets the same refusal. A second model plays made-up histories of passes and links.
