@@ -31,46 +31,58 @@ Sign in at http://127.0.0.1:8081, start a voyage, and add at least two trainees 
 - **A pasted list has one name column and one address column.** A line with more is refused, even if that's a first name and a surname, so join those first. Put a name that has a comma in double quotes. A list with no addresses has just the name column. Whatever shares the name's column is part of the name that shipmates see.
 
 ## What's proved
+These rules are about the server. "Where the proofs stop", below, has the gaps that they share.
+
 **What's saved.** These hold for every change that the server can make, and are also checked as each is saved:
 - The book only opens when it has trainees, and each has approved notes from three different shipmates, including one in their own watch and one outside it.
-- An open book stays open with the same crew. A note only leaves one of its pages when an officer sends it back, even a note that the page could spare, and that's the only way for a page to fall short.
+- An open book stays open, with the same crew. A note only leaves one of its pages when an officer sends it back, and that's the only way for a page to fall short.
 - Only its writer can write, change or withdraw a note, and it's about another trainee who is aboard.
-- Only an officer approves a note or sends it back, and a note whose words change is waiting again. Nobody else but its writer can undo that decision.
+- Only an officer approves a note or sends it back, and only an officer or its writer can undo that. A note whose words change has to be approved again.
 - Only officers change a voyage or its crew, and never one that they were a trainee on.
 - An officer's or admin's account is never added to a voyage, or put back aboard one.
-- Every pass is saved along with a new record, so one that has ended can't come back. A record has its maker's account and the time, and is never changed or removed.
-- A pass's maker is an officer who hasn't been a trainee on any of that trainee's voyages. A voyage that has been deleted no longer counts.
+- Every pass is saved with a new record of who made it and when. That record is never changed or removed.
+- Only an officer makes a pass, and never for someone whom they've been a trainee with.
 
-**Who reads a note.** Only one function can look inside a saved note. It gives the saved words, verdict and advice to just these people:
+**Who reads a note.** Only these people get a note's words, or an officer's advice on it:
 - Its writer, while they're aboard.
 - The trainee that it's about, while they're aboard, once it's approved and the book is open.
 - The voyage's officers. Someone who has been its trainee is never one, even if they were taken off and then promoted.
 
-**What a trainee can tell.** Take any note that a trainee may not read. Whether it exists, what it says and what an officer made of it make no difference to their page, their desk, their list of voyages, or what they're told when they read, send or withdraw a note. There's one exception, which the owner asks for: suggestions and the number of pages that need notes follow whether a note about a *shipmate* counts, so a trainee who watches those can sometimes tell that a shipmate has gained or lost one. The officers' calls for trays, counts, pages, what a page would lack, decisions, opening and deleting refuse them, in words that don't depend on any note.
+**What a trainee can tell.** Take any note that a trainee may not read:
+- It makes no difference to their page, their list of voyages, or what they're told when they read, send or withdraw a note of their own.
+- If it's about them, it makes no difference to their Write screen either.
+- If it's about a shipmate, their Write screen can depend on just one thing: whether it counts, by being waiting or approved. The suggestions and the number of pages left need that, so a watchful trainee can sometimes tell that a shipmate has gained or lost a note. That the screen gives away no more, such as who wrote it or how many a shipmate has, isn't proved.
+- If they try an officer's call about notes or the book, they're refused in words that don't depend on it.
 
-**What's sent and done.**
-- Once the book is open, a trainee who asks gets their own page. It has each approved note about them from a shipmate who is aboard, once, in its writer's words and with their name and watch, and no other note. So a page that has enough notes is never sent short. The pages that an officer prints have the same notes, and leave out nobody.
-- The desk only suggests shipmates whom the writer hasn't written about. If there's one, it suggests somebody, and the first has the fewest notes that are waiting or approved.
-- While the book is shut, the desk says how many of the writer's shipmates lack notes from three people who are aboard, including one in their own watch and one outside it. Notes that are waiting or approved count. That number is 0 whenever the book is ready to open. None is sent once it's open, or to someone who has no shipmates.
-- An officer's decision is only saved if the note still has the words that their screen sent with it. Deciding, sending or withdrawing changes that one note and no other.
-- A note is sent back with advice, and only one call writes that. It only leaves an open page short if the officer's screen sent, as agreed to, just what that page then lacks.
-- Only one function changes a role, and it never raises that of someone who is aboard a voyage whose book is shut, or who has no address.
-- Only one function changes an address. It never changes that of an account that has a password or has had one ended by a pass, is disabled or is an officer's, or at the request of someone who has been a trainee on any of its voyages. Correcting an address changes no name, watch or note.
-- An officer can always open a book that's ready. A voyage that has notes is never deleted, and nor is the account of a trainee who is aboard or has notes about them, or has a password, or has had one ended by a pass.
+**Pages and suggestions.**
+- Once the book is open, each trainee gets their own page. It has each approved note about them from a shipmate who is aboard, once, in its writer's words and with their name and watch, and no other note. The pages that an officer prints have the same notes, and leave out nobody.
+- The Write screen only suggests shipmates whom the writer hasn't written about, and always suggests one if there are any. Of those, the first has the fewest notes that are waiting or approved.
+- While the book is shut, it says how many of the writer's shipmates still need notes. That goes by the rule for opening the book, except that waiting notes count too, so it's 0 whenever the book is ready. There's no number once the book is open, or for someone who has no shipmates.
+
+**What officers do.**
+- A decision on a note is only saved if the note still has the words that the officer's screen sent with it. Deciding on a note, like sending or withdrawing one, changes no other.
+- Sending a note back only leaves an open page short if the officer has agreed to what the page will lack.
+- An officer can always open a book that's ready, and can't delete a voyage that has notes.
+- Nobody's role is raised while they're aboard a voyage whose book is shut, or if they have no address.
+- An address is never changed if its account has ever had a password, is disabled or is an officer's, nor by someone who has been a trainee with its owner. Correcting one changes no name, watch or note.
+- An account is never removed if it has ever had a password, is aboard a voyage or has notes about it.
 
 **Boarding passes.**
-- Only one function sets a password by a pass. It only does so for the account that the code is filed under, before the pass expires, and never for an officer's, an admin's or one that's disabled. That code then opens nothing.
-- A new code is filed for 30 days under the trainee whose name is sent with it, and never under an officer or a disabled account. Its record says whether they had a password.
-- Making a pass ends nobody else's password, and only ends its trainee's if the officer's screen sent their agreement. Making passes for everyone never ends one.
+- A pass only sets the password of the account that it was made for, once, within 30 days. It's never made or used for an officer, an admin or a disabled account.
+- Making a pass ends nobody's password but its trainee's, and its record says whether it did. Making passes for everyone never ends one.
+- Making one pass only ends a password if the officer has agreed. The proof starts from the trainee and the answer that it's handed. That those are the ones in the officer's request is only tested.
 - Making or using a pass changes no note.
-- The functions that invite, disable, promote and correct an address each leave that account with no working pass.
-- A trainee who asks is sent all of their own record. Anyone else who is sent it is an officer who was never their shipmate.
+- Inviting, disabling or promoting someone, or correcting their address, leaves them with no working pass.
+- A trainee can always get their whole record. The officers' call for it refuses anyone who isn't an officer, or who has been a trainee with them.
 
 **Where the proofs stop.**
 - They end at the server's replies. That the screens show those, send back what the officer read, and only agree to a short page or to ending a password once the officer has, is only tested.
-- They take Stet's store and accounts on trust, and know a person by their account, so an admin who invites a second address of their own counts as two people. Nor can they tell whose mailbox an address is. They say nothing of a call that panics, or of how long one takes.
+- They know a person by their account, and can't tell whose mailbox an address is. So an admin who invites a second address of their own counts as two people, and two trainees who are added by one address, on different voyages, count as one.
+- They say nothing of a pass's code itself. That a wrong or ended code doesn't match a working one is only tested, and that codes are hard to guess rests on their 80 random bits.
+- "Has been a trainee with" leaves out any voyage that has been deleted.
+- They take Stet's store and accounts on trust, and say nothing of a call that panics, or of how long one takes.
 - The rules on open pages are about each change. They aren't checked on data that another release has saved, and an agreement to a short page isn't saved.
-- "What a trainee can tell" covers the calls that src/privacy.stet makes. It leaves out the calls about crews, watches, accounts, passes and a voyage's details. For a trainee who has been promoted, it also leaves out their list of voyages, and their calls as an officer of another voyage. Tests compare those replies with a note and without one, though not a promoted trainee's use of a pass.
+- "What a trainee can tell" leaves out the calls about crews, watches, accounts, passes and a voyage's details. For a trainee who has been promoted, it also leaves out their list of voyages, and their calls as an officer of another voyage. Tests compare those replies with a note and without one, though not a promoted trainee's use of a pass.
 
 ## What's checked as it runs
 - Only an officer sets someone else's name. That's checked at each change, and isn't proved.
@@ -87,7 +99,7 @@ Sign in at http://127.0.0.1:8081, start a voyage, and add at least two trainees 
 - That a pass goes on working once its maker is disabled or demoted.
 - That a code's case, spaces and hyphens don't matter, and that no code is logged or saved.
 - That making a pass ends every earlier link, even one that's waiting to be mailed, and that ending a password signs its trainee out.
-- That the record has its maker's name, and that no other call shows it to a shipmate.
+- That the record has its maker's name, and that no other call tells a trainee of a shipmate's passes. A shipmate who has been promoted can tell from another voyage's crew screen that there's a working pass, or that one has ended a password (REVIEWS.md).
 - That someone who has no address is never mailed, and gets a sign-in name of their own.
 - That 48 passes print in order, whole, and with nothing else, on A4 and on Letter. That's only tried in Chromium.
 - That a pasted name comes from just one column, on made-up rows.
