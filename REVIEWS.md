@@ -34,3 +34,44 @@ I saw each of these happen. The first three aren't under README.md's Limits.
 7. **Two trainees who compare Write screens learn about their own pages.** With only Ann's page complete, she saw 4 and the others 3. This is the open question in NOTES.md.
 
 A disabled officer's pass still worked, as you've decided that it should.
+
+## 2027-01-09, of a4b2b1a
+A second look at the same code, where the review above didn't go. Three bugs: two in whom the app suggests, and a small one in the officers' trays. None loses a note or shows one to the wrong person.
+
+### What I tried
+I used the built server by its calls and in Chromium. Apart from what's listed below, all of this behaved:
+- **Suggestions:** crews of 12 and 24 who follow them until the book is ready, one at a time and all together.
+- **Unsent words:** a reload, a closed tab, Send while offline, two devices on one note, one shipmate on two voyages, and someone else signing in over a draft.
+- **Losing access:** being demoted or disabled with a screen open, signing out offline or in another tab, and the Back button afterwards.
+- **Mail:** a relay that refuses, defers or stalls on 10 of 100 invitations, a kill with mail waiting, incomplete settings, and mail that's only set up later.
+- **Accounts:** 100 passes used at once, an officer acting on other officers, 27 awkward names, and a restart with a disabled admin's ADMIN_EMAIL.
+- **An upgrade** from 5bfbdbd, before passes, with its notes, sessions and an unused invitation.
+- **Screens:** the officers' at 360 pixels wide, printing in dark mode, a note of 90 lines, and time zones a day apart.
+
+I didn't try backups or `stet deploy`.
+
+### Bugs
+**1. When shipmates are tied, a whole watch is sent to the same person.**
+- Input: Ann, Bo and Cy are in Fore Watch, and Di, Ed and Flo are in Main Watch. Ann writes about Bo, Bo about Cy, and Cy about Ann. The three then look at their Write screens.
+- Right answer: they aren't all sent to one person, since Di, Ed and Flo each have no notes. NOTES.md says of such a tie that "it's different for each writer, so that they don't all pick the same person".
+- What it did: all three were told to write next about Di, and then Ed or Flo.
+- It comes about by itself when a crew sits down together. With three watches of eight, I had all 24 look, and then all write about their first suggestion. The first round went to 24 different people, but every later one went to just three. After two rounds, three trainees had nine notes and the rest had one. After three notes each, 6 of the 24 pages were ready, against 23 when they took turns. The book took nine rounds.
+
+**2. "Or write about" leaves out a page that the writer would complete, for two that they can't bring any nearer.**
+- Input: Ann, Bo, Cy, Di and Ed are in Fore Watch, and Flo, Gus and Hal are in Main Watch. Di and Ed each write about Bo and Cy. Flo and Gus write about Hal. Flo, Gus and Hal write about Di. Ann writes about Ed, Flo and Gus. All are approved, and Ann opens her Write screen.
+- Right answer: Hal, and then Di. The officer's screen says that Di needs "1 note from their own watch", which Ann's would be. Bo and Cy each need "1 note from another watch", and still would after Ann's. NOTES.md says that "a page that the writer could help to complete comes before one that they couldn't".
+- What it did: Hal, and then "Or write about Bo or Cy". Di wasn't offered.
+
+**3. Renaming a watch makes a tray say that its notes have left, and show them twice.**
+- Input: three notes are waiting, and two are by or about someone in Fore Watch. An officer presses Send back on Ann's note for Bo, and types their advice. Meanwhile Fore Watch is renamed Port Watch. They press Send it back.
+- Right answer: each note keeps its one card, and isn't said to have left. In NOTES.md, it's new or changed words that get a card at the end, and these notes are still waiting with the same words.
+- What it did: both cards said "No longer in this tray" and lost their buttons, and both notes came again at the end. The dialog said "This note is no longer in the tray", and sending it back was refused. The officer has to find the second card, and enter their advice again.
+
+### For the owner to decide
+I saw each of these happen, and none is under README.md's Limits.
+1. **A sibling can inherit a whole page, and the book opens on it.** Al was taken off, and `Mia al@example.com` was added to the same voyage. With no warning, Al vanished from "Taken off the voyage", the notes about him became Mia's page, and his own were signed Mia. The book opened, though nobody had written about her. This is the first question above, within one voyage. Should adding someone who was taken off, under another name, ask first?
+2. **The one page that holds the book shut isn't put first.** A crew of 24 took turns to write about their first suggestion. After 72 notes, one page lacked only a note from its own watch. It was offered in the small "Or write about" line, but the book wasn't ready until note 226. That's the rule of fewest notes first. Should a page that the writer can complete come before pages that are complete already?
+3. **A note that was sent back can come again unchanged, and look new.** Its writer just pressed Send. The waiting card had no sign of the refusal, and the advice was gone, so another officer could approve it unaware. Should the card say so?
+4. **Only the first sheet of a printed page has its trainee's name.** Seven notes of two lines each already take two sheets. "Print them all" gave 24 sheets for eight trainees, and 16 didn't say whose they were. If the pile is shuffled, someone is handed a shipmate's notes. Should every sheet have the name?
+5. **One tap throws away unprinted passes.** On a tablet 820 pixels wide, "Back to the crew" appears just where "Make passes for everyone" was. A quick double tap is ignored, but a second tap after 0.7 s closed the sheet, and the passes had to be replaced. Should leaving it ask first?
+6. **A promoted trainee can disable or enable their old shipmates.** Pa was taken off a shut book and made an officer. He ended Tia's pass by disabling and enabling her, and let Qu back in after the admin had disabled him. Neither the crew screen nor the book screen shows that a trainee is disabled. Should this be refused, as making a shipmate's pass is?
