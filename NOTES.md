@@ -1,7 +1,7 @@
 # Notes
 
 ## Open questions
-- Is it all right that the line on the Write screen leaves out the reader's own page? The ticket counts every page, but then a trainee could watch the number fall and tell that someone had written about them, which a rule below forbids. So in its first case Di and Flo see 1 where the others see 2, and someone whose page is the last to need notes is told that enough has been written about their shipmates. Counting their page would mean giving up that rule.
+There are none.
 
 ## Rules that must always hold
 
