@@ -103,6 +103,25 @@ fn save_berth(edit db: State, tx: Tx, voyage_id: Str, id: Str, berth: Berth) {
   db.trainees.put((voyage_id, id), Trainee { name: berth.name, watch_id: berth.watch_id })
 }
 
+// What an officer is asked about, on one line. It may be a nickname, or it may be a sibling.
+fn question(address: Str, known_as: Str, entered: Str) -> Text {
+  "{address} is {known_as}'s account, but you've entered {entered}.".replace("\n", " ")
+}
+
+// Nobody has come aboard on an account that had another name, unless the officer agreed to that.
+spec fn keeps_names(before: State, after: State, tx: Tx, voyage_id: Str, agreed: [Text]) -> Bool {
+  every id: Text {
+    listed = before.trainees.row((voyage_id, id))
+    old_name = if listed is some(it) { some(it.name) } else { before.names.row(id) }
+    if old_name is some(known_as) and after.trainees.row((voyage_id, id)) is some(trainee) {
+      listed == trainee
+        or names.are_alike(known_as, trainee.name)
+        or (tx.members.get(id) is some(account)
+          and agreed.has(question(account.name, known_as, trainee.name)))
+    }
+  }
+}
+
 // Adds everyone in the list to a watch, or nobody if any of them is refused. Checking the mail
 // settings needs a port, so Boarding's `save` is the transaction.
 export mutation add(
@@ -111,20 +130,24 @@ export mutation add(
   watch_id: Text,
   list: Text,
   names_only: Bool = false,
+  agreed: Text = "",
 ) -> After<Boarding, ()> {
   newcomers = crew_list.read(list, names_only: names_only)
-  After(Boarding { voyage_id, watch_id, newcomers, has_mail: account_mail.is_set_up() })
+  After(Boarding { voyage_id, watch_id, newcomers, agreed: agreed.lines().map(it => Text(it)), has_mail: account_mail.is_set_up() })
 }
 
 data Boarding {
   voyage_id: Text,
   watch_id: Text,
   newcomers: List<crew_list.Newcomer>,
+  agreed: List<Text>,
   has_mail: Bool,
 }
 
 Boarding is backend.Change {
   fn save(self, staff: Staff, edit db: State, edit tx: Tx) {
+    claim if succeeds { keeps_names(old db, db, tx, @voyage_id, @agreed) }
+
     _ = access.acting_officer(db, tx, @voyage_id)
 
     // The accounts are settled first, so that each role is checked as it will be saved.

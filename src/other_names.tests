@@ -1,12 +1,15 @@
 // An officer adds a trainee by an address whose account has another name.
+import calls { Edit }
 import test_tabs { BrowserTab, css }
 import server/scenarios { checkpoint, wait }
 import ./account { signed_in }
+import ./crew { Berth }
 import ./main { play }
 import ./pages
 import ./people
 import ./progress
 import ./sailing { Sailing, empty_voyage, ready_voyage }
+import ./state { UserName }
 import ./writing
 
 with scenarios, test_tabs
@@ -78,5 +81,101 @@ test "an officer is asked before someone gets the notes about a trainee who was 
     tab.click("Add trainees to Fore Watch")
     enter(tab, "Mia al@example.com")
     expect question(tab) == "" and tab.is_visible("al@example.com is already aboard, as Al.")
+  })
+}
+
+// ## Every kind of line
+
+// What the address was before. If it has an account, that's called Ann under People.
+table Past          | known_as: Text? {
+  unknown           | none
+  on_another_voyage | "Ann"
+  renamed_elsewhere | "Ann"
+  taken_off         | "Ann"
+  renamed_and_off   | "Bo"
+}
+
+table Name | typed: Str  | reads_as: Str {
+  ann      | "Ann"       | "Ann"
+  loud_ann | "AN\u{ad}N" | "Ann"
+  bo       | "Bo"        | "Bo"
+}
+
+// What the officer has said yes to.
+type Answer = nothing | this_line | another_entry | another_old_name | another_account
+
+// What follows it in the list.
+type NextLine = nothing | agreed | not_agreed | refused
+
+fn give_past(voyage: Sailing, address: Str, past: Past) {
+  if past is :unknown { return }
+  earlier = if past is :taken_off | :renamed_and_off { copy voyage } else { empty_voyage() }
+  earlier.add("Main Watch", "Ann {address}")
+  ann = earlier.member("Ann")
+  name: UserName = if past is :renamed_elsewhere | :renamed_and_off { "Bo" } else { "Ann" }
+  berth = Berth { name, watch_id: if earlier.id == voyage.id { none } else { ann.berth.watch_id } }
+  _ = earlier.officer.send(Server.crew.update(earlier.id, ann.id, Edit.of(ann.berth, berth)))
+}
+
+fn about(address: Str, known_as: Str, entered: Str) -> Text {
+  "{address} is {known_as}'s account, but you've entered {entered}."
+}
+
+fn agreed_to(answer: Answer, address: Str, known_as: Str, entered: Str) -> Text {
+  match answer {
+    :nothing => ""
+    :this_line => about(address, known_as, entered)
+    :another_entry => about(address, known_as, "Zed")
+    :another_old_name => about(address, "Zed", entered)
+    :another_account => about("z{address}", known_as, entered)
+  }
+}
+
+fn try_list(address: Str, past: Past, name: Name, answer: Answer, next_line: NextLine) {
+  voyage = empty_voyage()
+  give_past(voyage, address, past)
+  var list = "{name.typed}, {address}", agreed = "", questions = List<Text>()
+  var needs_asking = next_line is :not_agreed
+  if past.known_as is some(known_as) and known_as != name.reads_as {
+    questions.push(about(address, known_as, name.typed))
+    agreed = agreed_to(answer, address, known_as, name.typed)
+    if answer is not :this_line { needs_asking = true }
+  }
+
+  if next_line is :agreed | :not_agreed {
+    list.add("\nMia, cy@example.com")
+    questions.push(about("cy@example.com", "Cy", "Mia"))
+  }
+
+  if next_line is :agreed { agreed.add("\n{about("cy@example.com", "Cy", "Mia")}") }
+  if next_line is :refused { list.add("\n{name.typed}, twin@example.com") }
+
+  before = voyage.crew()
+  if next_line is :refused {
+    expect voyage.add("Fore Watch", list, agreed: agreed) fails e
+      and e.message.starts_with("Someone called")
+  } else if needs_asking {
+    expect voyage.add("Fore Watch", list, agreed: agreed) fails e
+      and e.code == "other_name"
+      and e.message == questions.join("\n")
+  } else {
+    voyage.add("Fore Watch", list, agreed: agreed)
+    expect voyage.member(name.typed).email == address
+    return
+  }
+
+  expect voyage.crew() == before
+}
+
+test "an account only comes aboard under another name if the officer agreed to just that" {
+  set_time_limit(2m)
+  (past, next_line) = (each(Past.all), each(NextLine.all))
+  play(() => {
+    empty_voyage().add("Fore Watch", "Cy cy@example.com")
+    for name in Name.all {
+      for answer in Answer.all {
+        try_list("{name.name}-{answer.name}@example.com", past, name, answer, next_line)
+      }
+    }
   })
 }

@@ -53,8 +53,8 @@ pub fn Sailing.board(edit self, watch: Str, names: [Str]) {
 
 fn login_of(name: Str) -> Text { name.cut(' ').0.lower_ascii() }
 
-pub fn Sailing.add(self, watch: Str, list: Str) {
-  @officer.send(Server.crew.add(@id, @watch_id(watch), list))
+pub fn Sailing.add(self, watch: Str, list: Str, agreed: Str = "") {
+  @officer.send(Server.crew.add(@id, @watch_id(watch), list, agreed: agreed))
 }
 
 // Adds trainees who have no address.
