@@ -12,6 +12,7 @@ There are none.
 - **An admin** is an officer who also decides who the officers are.
 - Someone who has been a trainee on a voyage is never its officer, even if they're promoted later.
 - Nobody's role is raised, by any route, while they're aboard a voyage whose book is shut. An officer's or admin's account is never added to a voyage, or put back aboard one.
+- Nobody is added to a voyage on an account that has another name, unless an officer agreed to that.
 - A trainee who has no address is never mailed or promoted.
 - An account that has ever had a password is never withdrawn, and its address never changes. Correcting an address never loses a note or shows it to a shipmate. Nobody who has been a trainee on any of a trainee's voyages may correct theirs.
 
@@ -65,6 +66,8 @@ There are none.
 - No card moves while an officer has a tray on their screen. New or changed words get a card at the end, and a note that leaves the tray keeps its place, without its buttons, until they next open that tray.
 - Notes that are waiting don't hold the book shut. Trainees can still write after it opens, and a late note joins the page once it's approved. A writer can't change or withdraw a note that's in the open book.
 - An officer adds a trainee by name and email address, which invites them if they have no password and the site can send mail. Up to 100 can be pasted in at once, and if any line is refused, nobody is added. A trainee needs a page whether or not they ever sign in.
+- If a line's address has an account under another name, nobody is added or mailed until the officer agrees that it's the same person. That goes by their name on this voyage if they were taken off it, or else under People, and names are compared as for those aboard. Agreeing doesn't change the name under People.
+- The officer is asked once for the list, with each such address and both its names, and only if nothing else would refuse it. They're told that it's one account, with all its pages and notes, and to add a different person by name alone. Agreeing covers only those lines, so they're asked again if a name has changed meanwhile. Cancelling keeps what was typed.
 - With "They have no email address" ticked, each line is a name alone, and one with an @ is refused. Each gets a new account, even if they've sailed before, and a sign-in name such as sam4821. That stays the same if their name is corrected.
 - If the mail settings are missing or incomplete, adding a trainee or correcting an address invites nobody, then or later. The officer is told that nothing was mailed, and to print passes.
 - A refusal to raise a role names the voyage, or the earliest started if there are several. Someone who is already both promoted and aboard keeps their role and their watch, and can be moved or lowered. Once they're taken off, they can't be put back until they're a trainee again.

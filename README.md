@@ -27,6 +27,7 @@ Sign in at http://127.0.0.1:8081, start a voyage, and add at least two trainees 
 - **A trainee who has no address can only be given one until they first choose a password.** After that their account can't be promoted, or added to another voyage.
 - **An admin is trusted.** They can invite a second address of their own as an officer, and read every note. That's why nobody can be promoted while they're aboard a shut book, but anyone who already was keeps their role.
 - **Officers are trusted to enter the right address,** since whoever gets an invitation can read that trainee's page. They can correct it from the crew screen until a password has been chosen. If a stranger has already signed in, a pass signs them out, but their mailbox could reset the next password. So disable the account and print the page.
+- **A shared address is only noticed by its name.** If an address already has an account under another name, the officer is asked whether it's the same person. Two people who have the same name and address get one account, with no question, and so does anyone whom the officer wrongly agrees to. A nickname is asked about on each new voyage, and so is a corrected name, since neither changes the name under People. Nothing is asked when a name is corrected, so don't use that to give one trainee's place to another.
 - **The number on the Write screen leaves out the reader's own page,** so that it tells them nothing about their own notes. Two trainees can therefore see numbers that differ by one, and if they compare screens, the one with the lower number can work out that their page still needs notes. Only the officers' book screen says whether the book can open.
 - **A pasted list has one name column and one address column.** A line with more is refused, even if that's a first name and a surname, so join those first. Put a name that has a comma in double quotes. A list with no addresses has just the name column. Whatever shares the name's column is part of the name that shipmates see.
 
@@ -62,6 +63,7 @@ These rules are about the server. "Where the proofs stop", below, has the gaps t
 **What officers do.**
 - A decision on a note is only saved if the note still has the words that the officer's screen sent with it. Deciding on a note, like sending or withdrawing one, changes no other.
 - Sending a note back only leaves an open page short if the officer has agreed to what the page will lack.
+- Adding trainees never brings an account aboard under a name that reads differently from the one that it had, unless the officer's request agrees to that address and both names. Which names read the same is only tested.
 - An officer can always open a book that's ready, and can't delete a voyage that has notes.
 - Nobody's role is raised while they're aboard a voyage whose book is shut, or if they have no address.
 - An address is never changed if its account has ever had a password, is disabled or is an officer's, nor by someone who has been a trainee with its owner. Correcting one changes no name, watch or note.
@@ -76,8 +78,8 @@ These rules are about the server. "Where the proofs stop", below, has the gaps t
 - A trainee can always get their whole record. The officers' call for it refuses anyone who isn't an officer, or who has been a trainee with them.
 
 **Where the proofs stop.**
-- They end at the server's replies. That the screens show those, send back what the officer read, and only agree to a short page or to ending a password once the officer has, is only tested.
-- They know a person by their account, and can't tell whose mailbox an address is. So an admin who invites a second address of their own counts as two people, and two trainees who are added by one address, on different voyages, count as one.
+- They end at the server's replies. That the screens show those, send back what the officer read, and only agree to a short page, another name or ending a password once the officer has, is only tested.
+- They know a person by their account, and can't tell whose mailbox an address is. So an admin who invites a second address of their own counts as two people, and two trainees who are added by one address count as one, if their names are the same or an officer agrees.
 - They say nothing of a pass's code itself. That a wrong or ended code doesn't match a working one is only tested, and that codes are hard to guess rests on their 80 random bits.
 - "Has been a trainee with" leaves out any voyage that has been deleted.
 - They take Stet's store and accounts on trust, and say nothing of a call that panics, or of how long one takes.
@@ -102,6 +104,7 @@ These rules are about the server. "Where the proofs stop", below, has the gaps t
 - That the record has its maker's name, and that no other call tells a trainee of a shipmate's passes. A shipmate who has been promoted can tell from another voyage's crew screen that there's a working pass, or that one has ended a password (REVIEWS.md).
 - That someone who has no address is never mailed, and gets a sign-in name of their own.
 - That 48 passes print in order, whole, and with nothing else, on A4 and on Letter. That's only tried in Chromium.
+- That an officer is asked about just the addresses that have another name, and only when nothing else refuses the list.
 - That a pasted name comes from just one column, on made-up rows.
 - That the officers' screens name the short pages, and that no printout or trainee's screen does.
 - That no two trainees or watches have names that read the same.

@@ -81,3 +81,6 @@ main .alert { max-width: none; margin-block: 1rem }
 .sign-in-again[open] { display: grid; gap: 1rem }
 .sign-in-again > .row { order: -1 }
 .sign-in-again::backdrop { background: var(--background) }
+
+/* A question may have a line for each thing that it asks about. */
+[role="alertdialog"] p { white-space: pre-line; overflow-wrap: anywhere }

@@ -122,8 +122,18 @@ spec fn keeps_names(before: State, after: State, tx: Tx, voyage_id: Str, agreed:
   }
 }
 
-// Adds everyone in the list to a watch, or nobody if any of them is refused. Checking the mail
-// settings needs a port, so Boarding's `save` is the transaction.
+// This is none if the account is new, or already goes by that name. Someone who was taken off goes
+// by their name on this voyage, since the notes about them were written to that.
+fn question_for(db: State, tx: Tx, voyage_id: Str, id: Str, entered: Str) -> Text? {
+  known_as = db.trainees.get((voyage_id, id))?.name else try db.names.get(id)
+  if names.are_alike(known_as, entered) { return none }
+  question((try tx.members.get(id)).name, known_as, entered)
+}
+
+// Adds everyone in the list to a watch, or nobody if any of them is refused. If an address has an
+// account under another name, the refusal has the code "other_name", and the officer agrees by
+// sending its message back. Checking the mail settings needs a port, so Boarding's `save` is the
+// transaction.
 export mutation add(
   _: Staff,
   voyage_id: Text,
@@ -133,7 +143,13 @@ export mutation add(
   agreed: Text = "",
 ) -> After<Boarding, ()> {
   newcomers = crew_list.read(list, names_only: names_only)
-  After(Boarding { voyage_id, watch_id, newcomers, agreed: agreed.lines().map(it => Text(it)), has_mail: account_mail.is_set_up() })
+  After(Boarding {
+    voyage_id,
+    watch_id,
+    newcomers,
+    agreed: agreed.lines().map(it => Text(it)),
+    has_mail: account_mail.is_set_up(),
+  })
 }
 
 data Boarding {
@@ -156,7 +172,17 @@ Boarding is backend.Change {
       none => add_account(edit tx, sign_in_names.make_up(tx.members, newcomer.name))
     })
 
+    by_line =
+      List.filled_by(ids.size, i => question_for(db, tx, @voyage_id, ids[i], @newcomers[i].name))
+    questions = by_line.filter_map(it => it)
     for i, newcomer in @newcomers {
+      invariant every id: Text {
+        db.trainees.row((@voyage_id, id)) == old db.trainees.row((@voyage_id, id))
+          or (tx.members.get(id) is not none and any j in 0..i {
+            ids[j] == id and db.trainees.row((@voyage_id, id))?.name == @newcomers[j].name
+          })
+      }
+
       id = ids[i]
       if newcomer.address is some(address)
           and db.trainees.get((@voyage_id, id)) is some(trainee)
@@ -166,6 +192,11 @@ Boarding is backend.Change {
 
       if not db.names.has(id) { db.names.put(id, newcomer.name) }
       save_berth(edit db, tx, @voyage_id, id, Berth { name: newcomer.name, watch_id: @watch_id })
+    }
+
+    // This comes last, so that nobody is asked about a list that would be refused anyway.
+    if not questions.all(it => @agreed.has(it)) {
+      fail calls.invalid(questions.join("\n")).with_code("other_name")
     }
   }
 }

@@ -24,7 +24,8 @@ test "a trainee sees a voyage only while they're aboard" {
 test "someone who has sailed before keeps their account, and gets no invitation" {
   play(() => {
     (first, second, since) = (set_sail(), empty_voyage("Second voyage"), checkpoint())
-    second.add("Main Watch", "Annie ANN@example.com")
+    agreed = "ann@example.com is Ann's account, but you've entered Annie."
+    second.add("Main Watch", "Annie ANN@example.com", agreed: agreed)
     wait(1m)
     expect since.outgoing_calls("MAIL").is_empty()
     expect second.id_of("Annie") == first.id_of("Ann")

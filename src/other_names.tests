@@ -84,6 +84,50 @@ test "an officer is asked before someone gets the notes about a trainee who was 
   })
 }
 
+test "one question covers the list, and is asked again if a name changes before the answer" {
+  play(() => {
+    voyage = empty_voyage()
+    voyage.add("Main Watch", "Al al@example.com\nBo bo@example.com")
+    for name in ["Al", "Bo"] { voyage.move(name, none) }
+    tab = start_adding(voyage)
+    enter(tab, "Mia al@example.com\nJo bo@example.com")
+    expect question(tab).contains("al@example.com is Al's account, but you've entered Mia.")
+    expect question(tab).contains("bo@example.com is Bo's account, but you've entered Jo.")
+
+    bo = voyage.member("Bo")
+    change = Edit.of(bo.berth, Berth { ..bo.berth, name: "Kit\nMarr" })
+    _ = voyage.officer.send(Server.crew.update(voyage.id, bo.id, change))
+    tab.click("Yes, add them")
+    expect question(tab).contains("bo@example.com is Kit Marr's account, but you've entered Jo.")
+    expect voyage.crew().trainees.all(it => it.berth.watch_id is none)
+    tab.click("Yes, add them")
+    expect tab.texts(css(".watch .name")) == ["Jo", "Mia"]
+  })
+}
+
+// A hundred lines, with the longest names and nearly the longest addresses.
+fn longest_list(letter: Str) -> Text {
+  domain = "{"d".repeat(60)}.".repeat(3)
+  lines = List.filled_by(100, n => {
+    "{letter.repeat(98)}{n.zero_pad(2)} {"a".repeat(62)}{n.zero_pad(2)}@{domain}com"
+  })
+
+  lines.join("\n")
+}
+
+test "the longest list is asked about in full, and can be agreed to" {
+  set_time_limit(2m)
+  play(() => {
+    empty_voyage().add("Fore Watch", longest_list("𠀀"))
+    tab = start_adding(empty_voyage("Second voyage"))
+    tab.paste(box, longest_list("𠀁"))
+    tab.click("Add them")
+    expect question(tab).split('@').list().size == 101
+    tab.click("Yes, add them")
+    expect tab.count(css(".watch .name")) == 100
+  })
+}
+
 // ## Every kind of line
 
 // What the address was before. If it has an account, that's called Ann under People.

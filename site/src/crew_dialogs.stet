@@ -1,5 +1,6 @@
 // The crew screen's forms.
 import editing { Draft }
+import widgets/dialog
 import widgets/dialog { Dialog }
 import widgets/toasts
 import ../../src/crew { CrewMember, Watch }
@@ -10,13 +11,38 @@ fn say_nothing_was_mailed() {
   toasts.show("Nothing was mailed. Print boarding passes, so that they can sign in.", duration: 15s)
 }
 
+// `question` has a line for each address whose account has another name.
+fn agrees_to(question: Str) -> Bool {
+  await dialog.confirm(
+    if question.has('\n') { "Are these the same people?" } else { "Is this the same person?" },
+    detail: "{question}\n\nAn address is one account, with all its pages and notes. For a different person, cancel, tick “They have no email address”, and add them by name alone.",
+    accept: "Yes, add them",
+    is_destructive: true,
+  )
+}
+
+// Returns false if the officer cancels. They're asked again if a name changes before they agree.
+fn add_trainees(voyage_id: Text, watch_id: Text, list: Text, names_only: Bool) -> Bool {
+  var agreed = ""
+  loop {
+    await Server.crew.add(voyage_id, watch_id, list, names_only, agreed) catch refusal {
+      if refusal.code != "other_name" { fail refusal }
+      if not await agrees_to(refusal.message) { return false }
+      agreed = refusal.message
+      continue
+    }
+
+    return true
+  }
+}
+
 pub view AddTrainees(voyage_id: Str, watch: Watch, has_mail: Bool, on.close) {
   var names_only = false
 
   <Dialog aria-label="New trainees" on.close={on.close()}>
     <form
       on.submit={
-        await Server.crew.add(voyage_id, watch.id, form)
+        if not await add_trainees(voyage_id, watch.id, form) { return }
         if @names_only or not has_mail { say_nothing_was_mailed() }
         on.close()
       }
