@@ -1,6 +1,9 @@
+import test_tabs { css }
 import server/scenarios
 import ./main { play }
-import ./sailing { Sailing, set_sail }
+import ./progress
+import ./review
+import ./sailing { Sailing, empty_voyage, set_sail }
 import ./writing
 
 with scenarios
@@ -76,5 +79,46 @@ test "an approved note counts, and one that was sent back doesn't" {
     expect suggested(voyage, "Ann") == ["Di", "Ed", "Bo"]
     voyage.send_back("Ed", "Cy")
     expect suggested(voyage, "Ann") == ["Cy", "Di", "Ed"]
+  })
+}
+
+// ## Writing together
+
+test "a watch whose shipmates are tied is spread over them, however often they look"
+    with test_tabs {
+  play(() => {
+    var voyage = set_sail()
+    voyage.board("Main Watch", ["Flo"])
+    for (writer, about) in [("Ann", "Bo"), ("Bo", "Cy"), ("Cy", "Ann")] {
+      voyage.write(writer, about)
+    }
+
+    firsts = ["Ann", "Bo", "Cy"].map(writer => {
+      tab = voyage.trainee(writer).open_tab("/aboard/{voyage.id}")
+      shown = tab.texts(css(".suggestion h2, .others a"))
+      tab.reload()
+      expect tab.texts(css(".suggestion h2, .others a")) == shown and shown.size == 3
+      copy shown[0]
+    })
+
+    expect firsts.sorted() == ["Di", "Ed", "Flo"]
+  })
+}
+
+test "three watches of eight who all write at once fill the book in five rounds" {
+  set_time_limit(2m)
+  play(() => {
+    var voyage = empty_voyage(), reached = List<Int>()
+    for watch in ["Fore", "Main", "Mizzen"] {
+      for n in 0..8 { voyage.board("{watch} Watch", ["{watch}{n}"]) }
+    }
+
+    while not voyage.officer.send(Server.progress.of_book(voyage.id)).is_ready {
+      firsts = voyage.clients.keys().map(writer => (copy writer, copy suggested(voyage, writer)[0]))
+      reached.push(Set.of(firsts.map(it => copy it.1)).size)
+      for (writer, about) in firsts { voyage.fill(about, [writer]) }
+    }
+
+    expect reached[0] == 24 and reached[1] >= 16 and reached.size <= 5
   })
 }
