@@ -1,9 +1,13 @@
 import test_tabs { css }
+import server/private_rows { Private }
 import server/scenarios
 import ./main { play }
 import ./progress
+import ./readiness
 import ./review
+import ./roster
 import ./sailing { Sailing, empty_voyage, set_sail }
+import ./state { Note, Trainee, Verdict }
 import ./writing
 
 with scenarios
@@ -121,4 +125,60 @@ test "three watches of eight who all write at once fill the book in five rounds"
 
     expect reached[0] == 24 and reached[1] >= 16 and reached.size <= 5
   })
+}
+
+// ## Crews of every shape
+
+// Voyage "v", with a watch of each size.
+fn crew_of(sizes: [Int]) -> State {
+  var db = State {}
+  for watch, size in sizes {
+    for n in 0..size {
+      name = state.UserName.of("{watch}-{n.zero_pad(2)}") else panic("that's a fair name")
+      db.trainees.put(("v", name), Trainee { name, watch_id: "{watch}" })
+    }
+  }
+
+  db
+}
+
+fn put_note(edit db: State, writer: Shipmate, about: Shipmate, verdict: Verdict = :approved) {
+  db.notes.put(("v", about.id, writer.id), Note { words: Private(writer.id, "Thanks"), verdict })
+}
+
+// Returns how many different people each round went to, until the book was ready.
+fn write_in_rounds(sizes: [Int]) -> List<Int> {
+  var db = crew_of(sizes)
+  crew = roster.aboard(db, "v")
+  var reached = List<Int>()
+  while not readiness.is_ready(db, "v") {
+    firsts = crew.map(writer => copy for_writer(db, "v", crew, writer)[0])
+    reached.push(Set.of(firsts.map(it => copy it.id)).size)
+    for i, writer in crew { put_note(edit db, writer, firsts[i]) }
+  }
+
+  reached
+}
+
+test "a crew that writes in rounds fills the book in six, whatever its size" {
+  set_time_limit(2m)
+  (watches, size, step) = (each(2, 3, 4), each(2, 3, 5, 8, 11, 16), each(0, 1))
+  sizes = List.filled_by(watches, i => size + step * [0, 2, 1, 0][i])
+  reached = write_in_rounds(sizes)
+  expect reached[0] == sizes.sum() and reached.size <= 6
+}
+
+expect write_in_rounds([7, 9, 8]).size <= 6
+
+test "a watch is spread evenly over any number of tied shipmates, wherever it is in the roster" {
+  (writers, tied, is_first) = (each(2..9), each(1..9), each(true, false))
+  var db = crew_of(if is_first { [writers, tied] } else { [tied, writers] })
+  crew = roster.aboard(db, "v")
+  watch = crew.filter(it => (it.watch_id == "0") == is_first)
+  for i, writer in watch { put_note(edit db, writer, watch[(i + 1) % writers]) }
+
+  firsts = watch.map(writer => copy for_writer(db, "v", crew, writer)[0])
+  shares = crew.filter(it => not watch.has(it)).map(about => firsts.count(it => it == about))
+  expect shares.sum() == writers
+    and shares.all(it => writers / tied <= it <= writers.ceil_div(tied))
 }
