@@ -43,6 +43,7 @@ There are none.
 
 ### Suggestions
 - The shipmate who is suggested first has the fewest notes, of those that the writer hasn't written about.
+- No suggestion depends on a note about its reader.
 
 ### The line that says how much is left
 - It never names anyone, or says how many notes a page has.
@@ -53,7 +54,7 @@ There are none.
 - Officers don't write notes. The "three different people" are trainees on the same voyage.
 - A watch of one, or a crew of three, keeps the book shut. The officer is told why, and can move people between watches.
 - A trainee writes one note about each shipmate, of up to 1,000 characters. It's signed with their name and watch.
-- For suggestions, a note that's waiting counts, and one that was sent back doesn't. A tie goes to the page that lacks a note from the writer's side (their own watch, or another). After that it's different for each writer, so that they don't all pick the same person.
+- For suggestions, a note that's waiting counts, and one that was sent back doesn't. A tie goes to the page that lacks a note from the writer's side (their own watch, or another). After that, writers are spread over those who are tied, going by their places in the crew, so that a watch that writes together isn't sent to one person. Looking again doesn't change a suggestion, though a shipmate's note can.
 - Two more shipmates are offered after the first. For those, a page that the writer could help to complete comes before one that they couldn't.
 - Trainees are never shown how many notes anyone has.
 - While the book is shut, a trainee's Write screen has one line that says how many of their shipmates' pages still need notes, with no total or percentage. It keeps up without a reload, and stays once they've written about everyone. There's no line once the book is open, or if they have no shipmates.

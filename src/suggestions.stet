@@ -50,10 +50,39 @@ pub spec fn favors_the_overlooked(
 pub fn for_writer(db: State, voyage_id: Str, crew: [Shipmate], writer: Shipmate) -> List<Shipmate> {
   claim favors_the_overlooked(db, voyage_id, crew, writer.id, result)
 
-  choose(candidates(db, voyage_id, crew, writer))
+  choose(spread(candidates(db, voyage_id, crew, writer), in_turn(crew, writer.id)))
+}
+
+fn Candidate.standing(self) -> (Size, Bool) { (@notes, @needs_their_side) }
+
+// Orders each group who are tied. If every writer began with the next of them in the roster, a
+// whole watch would reach the same one. So a writer skips one of the tied for each shipmate whom
+// they passed on the way there. That takes nothing from the notes but who is tied.
+fn spread(all: [Candidate], shipmates: [Shipmate]) -> List<Candidate> {
+  claim every it in result { all.has(it) }
+  claim every it in all { result.has(it) }
+
+  var ordered = List<Candidate>()
+  for nearest in all {
+    if ordered.any(it => it.standing() == nearest.standing()) { continue }
+    tied = all.filter(it => it.standing() == nearest.standing())
+    passed = shipmates.find(nearest.shipmate) else panic("a candidate is a shipmate")
+    start = passed % tied.size
+    ordered.append(tied[start..] + tied[..start])
+  }
+
+  ordered
 }
 
 fn choose(all: [Candidate]) -> List<Shipmate> {
+  claim every it in result {
+    any one in all { one.shipmate == it }
+  }
+
+  claim all.is_empty() or any first in all {
+    result.first() == first.shipmate and every other in all { first.notes <= other.notes }
+  }
+
   first = most_overlooked(all) else return []
   others = runners_up(all.filter(it => it.shipmate.id != first.shipmate.id))
   [first.shipmate] + others.map(it => copy it.shipmate)
@@ -83,8 +112,8 @@ fn runners_up(rest: [Candidate]) -> List<Candidate> {
   sorted
 }
 
-// These start with whoever follows the writer in the roster. Ties keep that order, so a crew that
-// all sits down at once is each sent to someone different.
+// These start with whoever follows the writer in the roster, so in a blank book everyone is sent to
+// someone different.
 fn in_turn(crew: [Shipmate], writer_id: Str) -> List<Shipmate> {
   claim every it in result { crew.has(it) and it.id != writer_id }
   claim every it in crew { it.id == writer_id or result.has(it) }

@@ -61,7 +61,7 @@ test "a full page that lacks the writer's side is offered before pages that are 
     }
 
     for writer in ["Di", "Ed", "Flo", "Gus"] { voyage.write(writer, "Cy") }
-    expect suggested(voyage, "Ann") == ["Bo", "Cy", "Di"]
+    expect suggested(voyage, "Ann") == ["Bo", "Cy", "Flo"]
   })
 }
 
@@ -69,7 +69,7 @@ test "someone who is off the voyage isn't suggested, and their notes don't count
   play(() => {
     voyage = set_sail()
     voyage.write("Ed", "Bo")
-    expect suggested(voyage, "Ann") == ["Cy", "Di", "Ed"]
+    expect suggested(voyage, "Ann") == ["Di", "Ed", "Cy"]
     voyage.move("Ed", none)
     expect suggested(voyage, "Ann") == ["Bo", "Cy", "Di"]
   })
@@ -82,7 +82,7 @@ test "an approved note counts, and one that was sent back doesn't" {
     voyage.write("Ed", "Cy")
     expect suggested(voyage, "Ann") == ["Di", "Ed", "Bo"]
     voyage.send_back("Ed", "Cy")
-    expect suggested(voyage, "Ann") == ["Cy", "Di", "Ed"]
+    expect suggested(voyage, "Ann") == ["Di", "Ed", "Cy"]
   })
 }
 
@@ -106,6 +106,15 @@ test "a watch whose shipmates are tied is spread over them, however often they l
     })
 
     expect firsts.sorted() == ["Di", "Ed", "Flo"]
+  })
+}
+
+test "in a blank book, a shipmate's note doesn't change whom anyone else is sent to" {
+  play(() => {
+    voyage = set_sail()
+    voyage.write("Ann", "Bo")
+    expect ["Bo", "Cy", "Di", "Ed"].map(name => copy suggested(voyage, name)[0])
+      == ["Cy", "Di", "Ed", "Ann"]
   })
 }
 

@@ -67,21 +67,21 @@ test "a trainee follows the suggestion, and is then sent to someone else" with t
     voyage = set_sail()
     voyage.write("Cy", "Bo")
     tab = voyage.trainee("Ann").open_tab("/")
-    expect tab.texts(css(".suggestion h2")) == ["Cy"]
-    expect tab.texts(css(".others")) == ["Or write about Di or Ed"]
+    expect tab.texts(css(".suggestion h2")) == ["Di"]
+    expect tab.texts(css(".others")) == ["Or write about Ed or Cy"]
     expect tab.texts(css(".watch h3")) == ["Fore Watch (yours)", "Main Watch"]
     expect tab.texts(css(".shipmate .name")) == ["Bo", "Cy", "Di", "Ed"]
 
     tab.click("Write a note")
-    tab.type("Dear Cy,", "You took the helm in the rain.")
+    tab.type("Dear Di,", "You took the helm in the rain.")
     expect tab.is_visible("30 of 1,000")
     tab.click("Send")
-    expect voyage.note("Ann", "Cy").text == "You took the helm in the rain."
-    expect tab.texts(css(".suggestion h2")) == ["Di"]
+    expect voyage.note("Ann", "Di").text == "You took the helm in the rain."
+    expect tab.texts(css(".suggestion h2")) == ["Ed"]
     expect tab.is_visible("You've written about 1 of 4")
-    expect tab.texts(css(".shipmate:has(.badge) .name")) == ["Cy"]
+    expect tab.texts(css(".shipmate:has(.badge) .name")) == ["Di"]
 
-    for about in ["Bo", "Di", "Ed"] { voyage.write("Ann", about) }
+    for about in ["Bo", "Cy", "Ed"] { voyage.write("Ann", about) }
     wait(2s)
     expect tab.is_visible("You've written about everyone")
   })
