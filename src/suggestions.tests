@@ -65,6 +65,25 @@ test "a full page that lacks the writer's side is offered before pages that are 
   })
 }
 
+test "a page that the writer would complete is offered before those that they wouldn't help"
+    with test_tabs {
+  play(() => {
+    var voyage = empty_voyage()
+    voyage.board("Fore Watch", ["Ann", "Bo", "Cy", "Di", "Ed"])
+    voyage.board("Main Watch", ["Flo", "Gus", "Hal"])
+    for about in ["Bo", "Cy"] { voyage.fill(about, ["Di", "Ed"]) }
+    voyage.fill("Hal", ["Flo", "Gus"])
+    voyage.fill("Di", ["Flo", "Gus", "Hal"])
+    for about in ["Ed", "Flo", "Gus"] { voyage.fill(about, ["Ann"]) }
+    tab = voyage.trainee("Ann").open_tab("/aboard/{voyage.id}")
+    expect tab.texts(css(".suggestion h2, .others a")) is ["Hal", "Di", "Bo" | "Cy"]
+
+    voyage.withdraw("Ed", "Bo")
+    tab.reload()
+    expect tab.texts(css(".suggestion h2, .others a")) == ["Bo", "Hal", "Di"]
+  })
+}
+
 test "someone who is off the voyage isn't suggested, and their notes don't count" {
   play(() => {
     voyage = set_sail()
