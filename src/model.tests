@@ -11,6 +11,7 @@ import ./review
 import ./roles { Role }
 import ./sailing { Sailing, empty_voyage, set_sail }
 import ./state { NoteText }
+import ./suggestions { further_notes }
 import ./writing
 import ./access
 import ./voyages
@@ -92,6 +93,17 @@ fn Model.pages_left(self, reader: Person) -> Int? {
   shipmates = Person.all.filter(it => @are_shipmates(reader, it))
   if @is_open or shipmates.is_empty() { return none }
   shipmates.count(it => not @is_complete(it, marks: [:waiting, :approved]))
+}
+
+// Those who follow the first suggestion are offered from the least of these.
+fn Model.rank(self, writer: Person, about: Person) -> (Bool, Int) {
+  writers = @writers(about, [:waiting, :approved])
+  (@needs(about, writers + [writer]) >= @needs(about, writers), writers.size)
+}
+
+fn Model.needs(self, about: Person, writers: [Person]) -> Int {
+  inside = writers.count(it => @watches.get(it) == @watches.get(about))
+  further_notes(inside, writers.size - inside)
 }
 
 fn Model.may_change(self, writer: Person, about: Person) -> Bool {
@@ -271,7 +283,11 @@ fn Pair.check_desk(self, person: Person) {
   offered = desk.suggested.map(it => copy it.id)
   expect offered.size == min(3, unwritten.size) and Set.of(offered).size == offered.size
   expect offered.all(id => counts.has(id))
-  if offered.first() is some(first) { expect counts.get(first) == counts.values().min() }
+  first = offered.first() else return
+  expect counts.get(first) == counts.values().min()
+
+  ranks = Map.of(unwritten.filter(it => @id(it) != first), it => (@id(it), @model.rank(person, it)))
+  expect offered[1..].filter_map(id => ranks.get(id)) == ranks.values().sorted()[..offered.size - 1]
 }
 
 fn Pair.check_pages_left(self) {

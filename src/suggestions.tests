@@ -210,3 +210,63 @@ test "a watch is spread evenly over any number of tied shipmates, wherever it is
   expect shares.sum() == writers
     and shares.all(it => writers / tied <= it <= writers.ceil_div(tied))
 }
+
+// A page's notes from its own watch and from the other, and whether it's in the writer's watch.
+data Page { inside: Int, outside: Int, is_watchmate: Bool }
+
+fn any_page() -> Page {
+  Page { inside: each(0..=3), outside: each(0..=3), is_watchmate: each(true, false) }
+}
+
+// The least number of further notes that would complete a page, found by trying them.
+pub fn further_notes(inside: Int, outside: Int) -> Int {
+  var least = 3
+  for more_inside in 0..=3 {
+    for more_outside in 0..=3 {
+      (ins, outs) = (inside + more_inside, outside + more_outside)
+      if ins > 0 and outs > 0 and ins + outs >= 3 { least = min(least, more_inside + more_outside) }
+    }
+  }
+
+  least
+}
+
+fn Page.is_helped(self) -> Bool {
+  after = if @is_watchmate {
+    further_notes(@inside + 1, @outside)
+  } else {
+    further_notes(@inside, @outside + 1)
+  }
+
+  after < further_notes(@inside, @outside)
+}
+
+test "of any two pages after the first, one that's helped leads, and then one with fewer notes" {
+  pages = [any_page(), any_page()]
+  var db = crew_of([6, 6])
+  crew = roster.aboard(db, "v")
+  (writer, blank) = (copy crew[0], copy crew[6])
+  owners = List.filled_by(2, i => copy crew[if pages[i].is_watchmate { 1 + i } else { 7 + i }])
+  for about in crew[1..] {
+    if about != blank and not owners.has(about) { put_note(edit db, writer, about) }
+  }
+
+  for i, page in pages {
+    (own, other) = if page.is_watchmate { (3, 9) } else { (9, 3) }
+    for it in crew[own..][..page.inside] + crew[other..][..page.outside] {
+      put_note(edit db, it, owners[i])
+    }
+  }
+
+  ranks = for_writer(db, "v", crew, writer).map(it => {
+    page = if owners.find(it) is some(i) {
+      pages[i]
+    } else {
+      Page { inside: 0, outside: 0, is_watchmate: false }
+    }
+
+    (not page.is_helped(), page.inside + page.outside)
+  })
+
+  expect ranks.size == 3 and ranks == ranks.sorted()
+}
