@@ -55,7 +55,7 @@ There are none.
 - A watch of one, or a crew of three, keeps the book shut. The officer is told why, and can move people between watches.
 - A trainee writes one note about each shipmate, of up to 1,000 characters. It's signed with their name and watch.
 - For suggestions, a note that's waiting counts, and one that was sent back doesn't. A tie goes to the page that lacks a note from the writer's side (their own watch, or another). After that, writers are spread over those who are tied, going by their places in the crew, so that a watch that writes together isn't sent to one person. Looking again doesn't change a suggestion, though a shipmate's note can.
-- Two more shipmates are offered after the first. For those, a page that the writer could help to complete comes before one that they couldn't.
+- Two more shipmates are offered after the first. Pages that the writer's note would help come first, and then those with the fewest notes, with ties broken as for the first. A note helps a page if it lowers the least number of further notes that the page needs.
 - Trainees are never shown how many notes anyone has.
 - While the book is shut, a trainee's Write screen has one line that says how many of their shipmates' pages still need notes, with no total or percentage. It keeps up without a reload, and stays once they've written about everyone. There's no line once the book is open, or if they have no shipmates.
 - For that line, a page needs notes until it has them from three different shipmates, including one in its own watch and one outside it. Notes count as they do for suggestions. Only trainees who are aboard have pages or notes that count, whether or not they've signed in.

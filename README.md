@@ -94,7 +94,7 @@ These rules are about the server. "Where the proofs stop", below, has the gaps t
 - That a fair note, decision, or change of crew or role is accepted, and that a refusal says why. A plain model plays made-up steps on two voyages with the same trainees, from a blank book to an open one.
 - That an officer who agrees can send back any note of an open book, and is told rightly what its page will lack. The model checks both.
 - How a tie between suggestions is broken. Crews of 4 to 67 who all write at once, each about their first suggestion, fill the book within six rounds.
-- Which two suggestions follow the first.
+- That the two who follow the first suggestion are those whom the writer's note would help, and then those with the fewest notes.
 - That the Write screen's line has that number and no name, keeps up without a reload, and fits on a phone with the "Write a note" button.
 - What's in an officer's trays, and the counts that they're shown. In Chromium, made-up changes check that no card moves under a press.
 - That a fair correction of an address is accepted, that the new address gets a link, and that every earlier link stops working, on made-up histories.

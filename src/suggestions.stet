@@ -7,7 +7,8 @@ import ./state { NoteKey, State }
 
 // A shipmate whom the writer hasn't written about. `needs_their_side` says that the page has no
 // note yet from the writer's side, whether that's the shipmate's own watch or the others.
-data Candidate { shipmate: Shipmate, notes: Size, is_short: Bool, needs_their_side: Bool }
+// `is_helped` says that it would need fewer further notes once it had the writer's.
+data Candidate { shipmate: Shipmate, notes: Size, is_helped: Bool, needs_their_side: Bool }
 
 // ## The rule
 
@@ -104,10 +105,7 @@ fn most_overlooked(all: [Candidate]) -> Candidate? {
 fn runners_up(rest: [Candidate]) -> List<Candidate> {
   claim every it in result { rest.has(it) }
 
-  var sorted = rest.sorted_by(it => {
-    (not (it.is_short or it.needs_their_side), it.notes, not it.needs_their_side)
-  })
-
+  var sorted = rest.sorted_by(it => (not it.is_helped, it.notes, not it.needs_their_side))
   sorted.truncate(2)
   sorted
 }
@@ -159,7 +157,7 @@ fn candidate(
   Candidate {
     shipmate,
     notes: watches.size,
-    is_short: lacks.notes > 0,
+    is_helped: lacks.after_note(is_watchmate).notes_needed() < lacks.notes_needed(),
     needs_their_side: if is_watchmate { lacks.own_watch } else { lacks.other_watch },
   }
 }

@@ -4,7 +4,6 @@ import server/scenarios
 import ./main { play }
 import ./progress
 import ./readiness
-import ./review
 import ./roster
 import ./sailing { Sailing, empty_voyage, set_sail }
 import ./state { Note, Trainee, Verdict }

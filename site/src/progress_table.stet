@@ -22,7 +22,7 @@ fn Row.new(page: PageProgress) -> Row {
     id: page.trainee.id,
     name: page.trainee.name,
     watch: page.trainee.watch,
-    notes_needed: notes_needed(page.gaps),
+    notes_needed: page.gaps.notes_needed(),
     needs: describe(page.gaps),
     approved: page.approved,
     waiting: page.waiting,
@@ -30,13 +30,8 @@ fn Row.new(page: PageProgress) -> Row {
   }
 }
 
-// A page with three notes still needs another if they're all from one side.
-fn notes_needed(gaps: Gaps) -> Int {
-  max(gaps.notes, if gaps.is_empty() { 0 } else { 1 })
-}
-
 fn describe(gaps: Gaps) -> Text {
-  match (notes_needed(gaps), gaps.own_watch, gaps.other_watch) {
+  match (gaps.notes_needed(), gaps.own_watch, gaps.other_watch) {
     (0, _, _) => "Ready"
     (count, true, true) => "{count} notes, from their watch and another"
     (1, true, false) => "1 note from their own watch"
