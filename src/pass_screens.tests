@@ -4,7 +4,9 @@ import server/scenarios { start, wait }
 import ./account
 import ./main { play_at_sea }
 import ./people
-import ./sailing { Sailing, board_with, open_voyage_at_sea, pass_works, voyage_at_sea }
+import ./sailing {
+  Sailing, board_with, empty_voyage, open_voyage_at_sea, pass_works, voyage_at_sea,
+}
 
 with scenarios, test_tabs
 
@@ -121,5 +123,46 @@ test "passes whose reply is lost are made just once, and can be replaced" {
     expect holders(tab).size == 4 and scenarios.stored_rows("pass_records").size == 4
     for step in [for_everyone, "Replace those too", "Make them"] { tab.click(step) }
     expect codes(tab).count(code => pass_works(code)) == 4
+  })
+}
+
+// ## Asking again before the answer has come
+
+// The screen may hold off a press.
+fn try_pressing(tab: BrowserTab, steps: [Str]) {
+  for step in steps {
+    if not tab.is_visible(step) or tab.is_disabled(step) { return }
+    tab.click(step)
+  }
+}
+
+fn three_aboard() -> Sailing {
+  voyage = empty_voyage()
+  voyage.add_names("Fore Watch", "Ann\nBo\nCy")
+  voyage
+}
+
+test "passes for everyone stay on the sheet, if one more is tried for while offline" {
+  play_at_sea(() => {
+    tab = crew_screen(three_aboard())
+    tab.set_network(:offline)
+    tab.click(for_everyone)
+    try_pressing(tab, ["Options for Bo", "Make a boarding pass"])
+    tab.set_network(:ok)
+    wait(1m)
+    expect names_on_passes(tab) == ["Ann", "Bo", "Cy"] and codes(tab).all(code => pass_works(code))
+  })
+}
+
+test "a pass stays on the sheet, if another is tried for while its reply is on the way" {
+  play_at_sea(() => {
+    voyage = three_aboard()
+    tab = crew_screen(voyage)
+    tab.set_network(:late_reply(2s))
+    for step in ["Options for Ann", "Make a boarding pass"] { tab.click(step) }
+    try_pressing(tab, ["Options for Bo", "Make a boarding pass"])
+    wait(1m)
+    holding = voyage.crew().trainees.filter(it => it.has_pass).map(it => copy it.berth.name)
+    expect holding.has("Ann") and names_on_passes(tab) == holding
   })
 }
