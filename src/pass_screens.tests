@@ -1,8 +1,10 @@
 // An officer makes and prints boarding passes from the crew screen.
+import test_server { NetworkMode }
 import test_tabs { BrowserTab, css }
 import server/scenarios { start, wait }
 import ./account
 import ./main { play_at_sea }
+import ./pass_records
 import ./people
 import ./sailing {
   Sailing, board_with, empty_voyage, open_voyage_at_sea, pass_works, voyage_at_sea,
@@ -164,5 +166,53 @@ test "a pass stays on the sheet, if another is tried for while its reply is on t
     wait(1m)
     holding = voyage.crew().trainees.filter(it => it.has_pass).map(it => copy it.berth.name)
     expect holding.has("Ann") and names_on_passes(tab) == holding
+  })
+}
+
+// Cy has a password.
+type Press = everyone | one(Text) | another_screen
+
+fn press(tab: BrowserTab, choice: Press) {
+  match choice {
+    :everyone => try_pressing(tab, [for_everyone, "Replace those too", "Make them"])
+    :one(name) => {
+      try_pressing(tab, ["Options for {name}"])
+      for item in ["Make a boarding pass", "Replace their pass"] { try_pressing(tab, [item]) }
+    }
+    :another_screen => try_pressing(tab, ["Details"])
+  }
+
+  // Any dialog or menu is put away, to free the screen for the next press.
+  if not tab.is_visible("End Cy's password?") { tab.press("escape") }
+}
+
+fn passes_made(voyage: Sailing, name: Str) -> Int {
+  voyage.officer.send(Server.pass_records.of_trainee(voyage.id, voyage.id_of(name))).size
+}
+
+test "whatever is pressed while passes are on their way, none is lost without a warning" {
+  set_time_limit(2m)
+  delay = each(NetworkMode.offline, :late_request(2s), :late_reply(2s))
+  bo_has_pass = each(false, true)
+  first = each(Press.everyone, :one("Ann"), :one("Cy"))
+  second = each(Press.everyone, :one("Ann"), :one("Bo"), :one("Cy"), :another_screen)
+  play_at_sea(() => {
+    (voyage, names) = (three_aboard(), ["Ann", "Bo", "Cy"])
+    _ = board_with(voyage.pass_for("Cy").code)
+    if bo_has_pass { _ = voyage.pass_for("Bo") }
+    (tab, before) = (crew_screen(voyage), Map.of(names, it => (Text(it), passes_made(voyage, it))))
+    if first == :one("Cy") { press(tab, first) }
+    tab.set_network(delay)
+    if first == :one("Cy") { tab.click("End it, and make a pass") } else { press(tab, first) }
+    press(tab, second)
+    wait(1s)
+    tab.set_network(:ok)
+    wait(1m)
+    try_pressing(tab, ["End it, and make a pass"])
+
+    served = names.filter(it => before.get(it) != passes_made(voyage, it)).map(it => Text(it))
+    was_warned = second is :another_screen and tab.browser_messages().size == 1
+    expect not served.is_empty() and (was_warned or names_on_passes(tab) == served)
+    expect codes(tab).all(code => pass_works(code))
   })
 }
