@@ -77,6 +77,7 @@ There are none.
 - A correction is refused, with the reason, if the address is invalid or has an account, even the trainee's own, or if their account is disabled, has ever had a password or is an officer's.
 - An invitation can't be withdrawn while its trainee is aboard a voyage or has notes about them, nor by someone who was their shipmate. It can be sent again, and disabling the account ends its link.
 - From the crew screen, with the book shut or open, an officer makes a pass for one trainee aboard, or for everyone aboard who has no password. For everyone, working passes are only replaced if the officer chooses that.
+- Every pass that an officer asks for stays on the sheet until they leave it. While one request for passes is unanswered, the buttons for another are off, and they're asked before they leave the crew screen.
 - A pass is refused, with the reason, if the account is disabled or an officer's, or its maker has been a trainee with them. Making passes for everyone skips those, and names them on screen only. A voyage that has been deleted no longer counts.
 - A pass for a trainee who has a password ends it, and signs them out everywhere. The officer is warned first, going by the account as it is then, and not by what their screen showed.
 - A pass shows the trainee's name, watch and voyage, the site's address, what they sign in as, its code, and when it expires. Passes print in the crew screen's order of watches, and then by name.

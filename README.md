@@ -99,6 +99,7 @@ These rules are about the server. "Where the proofs stop", below, has the gaps t
 - What's in an officer's trays, and the counts that they're shown. In Chromium, made-up changes check that no card moves under a press.
 - That a fair correction of an address is accepted, that the new address gets a link, and that every earlier link stops working, on made-up histories.
 - That a fair pass is made, is accepted and signs in its own trainee, who gets one when they're made for everyone, and that every other code gets the same refusal. A second model plays made-up histories of passes and links.
+- That every pass that's asked for reaches the sheet, whatever is pressed while the connection is slow or down.
 - That a pass goes on working once its maker is disabled or demoted.
 - That a code's case, spaces and hyphens don't matter, and that no code is logged or saved.
 - That making a pass ends every earlier link, even one that's waiting to be mailed, and that ending a password signs its trainee out.

@@ -169,6 +169,24 @@ test "a pass stays on the sheet, if another is tried for while its reply is on t
   })
 }
 
+test "passes can be asked for again once a request has been refused or given up on" {
+  play_at_sea(() => {
+    voyage = three_aboard()
+    voyage.officer.send(Server.people.set_disabled(voyage.id_of("Cy"), true))
+    tab = crew_screen(voyage)
+    for step in ["Options for Cy", "Make a boarding pass"] { tab.click(step) }
+    tab.set_network(:offline)
+    tab.click(for_everyone)
+    wait(1m)
+    tab.set_network(:ok)
+    wait(1m)
+    tab.click(for_everyone)
+    expect names_on_passes(tab) == ["Ann", "Bo"]
+    tab.click("Details")
+    expect tab.browser_messages().is_empty()
+  })
+}
+
 // Cy has a password.
 type Press = everyone | one(Text) | another_screen
 
@@ -182,7 +200,7 @@ fn press(tab: BrowserTab, choice: Press) {
     :another_screen => try_pressing(tab, ["Details"])
   }
 
-  // Any dialog or menu is put away, to free the screen for the next press.
+  // Any dialog or menu is put away if it can be, to free the screen for the next press.
   if not tab.is_visible("End Cy's password?") { tab.press("escape") }
 }
 
@@ -204,7 +222,7 @@ test "whatever is pressed while passes are on their way, none is lost without a 
     if first == :one("Cy") { press(tab, first) }
     tab.set_network(delay)
     if first == :one("Cy") { tab.click("End it, and make a pass") } else { press(tab, first) }
-    press(tab, second)
+    if tab.count(css("dialog[open]")) == 0 { press(tab, second) }
     wait(1s)
     tab.set_network(:ok)
     wait(1m)

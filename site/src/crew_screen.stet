@@ -2,6 +2,7 @@
 import avatar { Avatar }
 import calls { Edit }
 import icons { Icon }
+import router
 import widgets/dialog
 import widgets/menus { Menu, MenuItem }
 import widgets/toasts
@@ -12,6 +13,7 @@ import ../../src/voyages
 import ../../src/watches
 import ./crew_dialogs { AddTrainees, AddWatch, CorrectAddress, RenameTrainee, RenameWatch }
 import ./officer_layout { OfficerLayout }
+import ./pass_dialogs
 import ./pass_dialogs { ReplacePasses, TheirPasses, make_pass }
 import ./pass_sheet { PassSheet }
 
@@ -19,6 +21,12 @@ view CrewScreen(id: Text) at "/voyages/{id}/crew" in OfficerLayout {
   live company = await Server.crew.list(id)
   live heading = await Server.voyages.heading(id)
   var new_passes: Batch? = none
+
+  task wait_for_passes {
+    run while pass_dialogs.is_waiting
+
+    await router.ask_before_leaving("Passes are on their way. Leave, and lose their codes?")
+  }
 
   if @new_passes is some(batch) {
     <PassSheet batch={batch} details={@heading.details} on.close={@new_passes = none}/>
@@ -55,7 +63,7 @@ view CrewList(id: Str, company: Crew, on.passes: Batch) {
       }
     </hgroup>
     if company.trainees.any(it => it.is_invited and it.berth.watch_id is not none) {
-      <button on.click={await make_passes()}>
+      <button disabled={pass_dialogs.is_waiting} on.click={await make_passes()}>
         <Icon name={icons.ticket}/>"Make passes for everyone"
       </button>
     }
@@ -215,7 +223,7 @@ view TraineeRow(voyage_id: Str, trainee: CrewMember, company: Crew, on.passes: B
         if trainee.is_invited and trainee.email != "" {
           <MenuItem on.click={await invite_again()}>"Invite again"</MenuItem>
         }
-        <MenuItem on.click={await give_pass()}>
+        <MenuItem disabled={pass_dialogs.is_waiting} on.click={await give_pass()}>
           if trainee.has_pass { "Replace their pass" } else { "Make a boarding pass" }
         </MenuItem>
       }

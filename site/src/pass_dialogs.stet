@@ -5,6 +5,11 @@ import ../../src/passes { Batch }
 import ./layout { DialogButtons }
 import ./pass_list { PassList }
 
+// The sheet shows one reply, and a code can't be fetched again. So nothing else may ask for passes
+// while this is true.
+pub live is_waiting =
+  not Server.passes.make_one.pending.is_empty() or not Server.passes.make_all.pending.is_empty()
+
 // Returns none if the officer won't end the trainee's password. The server says whether there is
 // one, since the screen may be behind.
 pub fn make_pass(voyage_id: Text, id: Text, name: Text) -> Batch? {
