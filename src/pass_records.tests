@@ -1,9 +1,11 @@
 import test_tabs { css }
 import server/scenarios { kill, move_clock, start }
+import ./crew { Crew }
 import ./main { play, play_at_sea }
 import ./pass_records
-import ./people { invited }
-import ./sailing { Sailing, board_with, empty_voyage, open_voyage_at_sea, voyage_at_sea }
+import ./passes { Batch }
+import ./people { Person, invited }
+import ./sailing { Sailing, board_with, details, empty_voyage, open_voyage_at_sea, voyage_at_sea }
 import ./voyages
 
 with scenarios, test_tabs
@@ -59,5 +61,34 @@ test "a shipmate never sees the record, even as an officer of another voyage" {
         expect first.trainee(name).send(asking) fails e and e.kind is :forbidden
       }
     }
+  })
+}
+
+// All that Di's screens show of the voyage and its people, and what making passes tells her.
+fn seen_by_di(voyage: Sailing) -> (List<Text>, Crew, List<Person>, Batch) {
+  screens = ["/voyages/{voyage.id}/crew", "/people"].map(path => {
+    tab = voyage.officer.open_tab(path)
+    if tab.is_visible("Options for Cy") { tab.click("Options for Cy") }
+    shown = tab.screen()
+    tab.close()
+    shown
+  })
+
+  (screens, voyage.crew(), voyage.officer.send(Server.people.list()), voyage.passes_for_all())
+}
+
+test "a promoted shipmate's screens don't change when a pass ends someone's password" {
+  play_at_sea(() => {
+    first = open_voyage_at_sea()
+    first.set_role("Di", :officer)
+    di = first.trainee("Di")
+    second = Sailing { id: di.send(Server.voyages.create(details("Second voyage"))), officer: di }
+    second.add("Fore Watch", "Cy cy@example.com")
+    before = seen_by_di(second)
+    _ = first.pass_for("Cy", may_end_password: true)
+    expect seen_by_di(second) == before
+
+    office = first.officer.open_tab("/voyages/{second.id}/crew")
+    expect office.is_visible("Has a working pass") and office.is_visible("Has no password")
   })
 }
