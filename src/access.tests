@@ -207,6 +207,51 @@ test "Ann can't tell whether a shipmate has been made a pass" with scenarios {
   })
 }
 
+// The test would hand her Bo's own code, link or password, which a pass changes.
+const ways_in: [Str] = [
+  "POST /_calls/gangway/board",
+  "POST /_calls/reset/set_password",
+  "POST /_calls/account/sign_in",
+]
+
+test "being Bo's officer on another voyage tells his old shipmate nothing about his passes"
+    with scenarios {
+  set_time_limit(5m)
+  (role, has_password) = (each(Role.officer, :admin), each(false, true))
+  two_worlds.run(play, except: ways_in, worlds => {
+    var first = empty_voyage()
+    first.board("Fore Watch", ["Ann"])
+    line = "Bo bo@example.com"
+    if has_password { first.board("Fore Watch", ["Bo"]) } else { first.add("Fore Watch", line) }
+    first.move("Ann", none)
+    first.set_role("Ann", role)
+    (second, third) = (empty_voyage("Second voyage"), empty_voyage("Third voyage"))
+    second.add("Fore Watch", line)
+    (ann, bo_id, watch_id) = (first.trainee("Ann"), first.id_of("Bo"), third.watch_id("Fore Watch"))
+    _ = worlds.secretly(
+      owner: first.officer,
+      outsiders: [ann],
+      () => first.officer.post_call(Server.passes.make_one(first.id, bo_id, true)),
+    )
+
+    // These need several inputs to agree. Those that might end the pass come last.
+    _ = ann.post_call(Server.crew.list(second.id))
+    _ = ann.post_call(Server.pass_records.of_trainee(second.id, bo_id))
+    for choice in [false, true] {
+      _ = ann.post_call(Server.passes.make_all(second.id, choice))
+      _ = ann.post_call(Server.passes.make_one(second.id, bo_id, choice))
+    }
+
+    change = Edit.of(Text("bo@example.com"), Text("bo@example.org"))
+    _ = ann.post_call(Server.crew.correct_address(second.id, bo_id, change))
+    _ = ann.post_call(Server.people.withdraw(bo_id))
+    _ = ann.post_call(Server.crew.invite_again(second.id, bo_id))
+    _ = ann.post_call(Server.people.invite("Bo", "BO@example.com", :trainee))
+    _ = ann.post_call(Server.crew.add(third.id, watch_id, line))
+    try_withdrawing(first, "Ann")
+  })
+}
+
 // ## The set-up
 
 // List what a lower role may use after `except`, so that a route that's added later is refused too.
