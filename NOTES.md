@@ -22,6 +22,7 @@ There are none.
 - Making a pass ends every earlier link, even one that's waiting to be mailed. It only ends a password if the officer has agreed to that.
 - Every pass is recorded as it's made, and nothing changes or removes that record while the account exists. Its trainee and their officers see it, and their shipmates never do, even once promoted.
 - Nobody who has been a trainee with someone can make their pass.
+- Nothing that a former shipmate is shown or told reveals a trainee's passes. They may know whether that trainee has ever had a password, and nothing more.
 - Making or using a pass changes no note.
 - A code is shown once, and is never saved or logged.
 
@@ -79,6 +80,7 @@ There are none.
 - From the crew screen, with the book shut or open, an officer makes a pass for one trainee aboard, or for everyone aboard who has no password. For everyone, working passes are only replaced if the officer chooses that.
 - Every pass that an officer asks for stays on the sheet until they leave it. While one request for passes is unanswered, the buttons for another are off, and they're asked before they leave the crew screen.
 - A pass is refused, with the reason, if the account is disabled or an officer's, or its maker has been a trainee with them. Making passes for everyone skips those, and names them on screen only. A voyage that has been deleted no longer counts.
+- To an officer who has been a trainee with someone, they never seem to hold a pass, and they seem to have a password if they've ever had one. That goes for the crew screen, for inviting them again, and for whether making passes for everyone names them as skipped.
 - A pass for a trainee who has a password ends it, and signs them out everywhere. The officer is warned first, going by the account as it is then, and not by what their screen showed.
 - A pass shows the trainee's name, watch and voyage, the site's address, what they sign in as, its code, and when it expires. Passes print in the crew screen's order of watches, and then by name.
 - A code's case, spaces and hyphens don't matter. Wrong, used and ended codes get the same refusal, and a password that's refused doesn't use up the pass.

@@ -103,7 +103,7 @@ These rules are about the server. "Where the proofs stop", below, has the gaps t
 - That a pass goes on working once its maker is disabled or demoted.
 - That a code's case, spaces and hyphens don't matter, and that no code is logged or saved.
 - That making a pass ends every earlier link, even one that's waiting to be mailed, and that ending a password signs its trainee out.
-- That the record has its maker's name, and that no other call tells a trainee of a shipmate's passes. A shipmate who has been promoted can tell from another voyage's crew screen that there's a working pass, or that one has ended a password (REVIEWS.md).
+- That the record has its maker's name, and that no other call tells a trainee of a shipmate's passes. That includes a shipmate who has become an officer or an admin, and has them aboard another voyage. All their replies are compared with a pass and without one.
 - That someone who has no address is never mailed, and gets a sign-in name of their own.
 - That 48 passes print in order, whole, and with nothing else, on A4 and on Letter. That's only tried in Chromium.
 - That an officer is asked about just the addresses that have another name, and only when nothing else refuses the list.

@@ -95,14 +95,20 @@ pub spec fn are_shipmates(db: State, one_id: Str, other_id: Str) -> Bool {
   }
 }
 
+pub fn have_sailed_together(db: State, one_id: Str, other_id: Str) -> Bool {
+  claim result == are_shipmates(db, one_id, other_id)
+
+  db.voyages.all().keys().any(voyage_id => {
+    db.trainees.has((voyage_id, one_id)) and db.trainees.has((voyage_id, other_id))
+  })
+}
+
 // An account reaches its pages on every voyage, so it isn't enough to be an officer of one of them.
 pub fn check_is_no_shipmate(db: State, user_id: Str, trainee_id: Str) {
   claim succeeds == not are_shipmates(db, user_id, trainee_id)
 
-  for voyage_id in db.voyages.all().keys() {
-    if db.trainees.has((voyage_id, user_id)) and db.trainees.has((voyage_id, trainee_id)) {
-      fail calls.forbidden("You sailed with them as a trainee, so another officer has to do that.")
-    }
+  if have_sailed_together(db, user_id, trainee_id) {
+    fail calls.forbidden("You sailed with them as a trainee, so another officer has to do that.")
   }
 }
 

@@ -45,14 +45,15 @@ export query list(user: User, now: Now, voyage_id: Text) -> Crew {
   var trainees = List<CrewMember>()
   for (key, trainee) in db.trainees.all().under(voyage_id).to_list() {
     account = database.members().get(key.1)
+    known = passes.ways_in(db, database.members(), user.id, key.1, now)
     trainees.push(CrewMember {
       id: key.1,
       berth: Berth(trainee),
       email: account.map(sign_in_names.address_of) else "",
       signs_in_as: account?.name else "",
-      is_invited: account?.invited == true,
+      is_invited: account is not none and not known.has_password,
       has_had_password: passes.has_had_password(db, database.members(), key.1),
-      has_pass: passes.has_working_pass(db, key.1, now),
+      has_pass: known.has_pass,
     })
   }
 
@@ -254,7 +255,7 @@ Reminder is backend.Change {
     _ = access.acting_officer(db, tx, @voyage_id)
     _ = saved_trainee(db, @voyage_id, @id)
     account = tx.members.get(@id) else fail calls.not_found("Their account has been deleted.")
-    if not account.invited {
+    if passes.ways_in(db, tx.members, tx.user_id, @id, tx.now).has_password {
       fail calls.invalid("They've already accepted their invitation.")
     }
 

@@ -78,8 +78,8 @@ AllPasses is backend.Change {
         }
       }
 
-      if tx.members.get(trainee.id)?.invited == false { continue }
-      if has_working_pass(db, trainee.id, tx.now) and not @replaces_working { continue }
+      known = ways_in(db, tx.members, tx.user_id, trainee.id, tx.now)
+      if known.has_password or (known.has_pass and not @replaces_working) { continue }
       _ = account_for_pass(db, tx, trainee.id) catch refusal {
         batch.skipped.push(Skipped { id: trainee.id, name: trainee.name, reason: refusal.message })
         continue
@@ -170,8 +170,31 @@ pub fn make(
   Pass { trainee, signs_in_as: account.name, code, expires }
 }
 
-pub fn has_working_pass(db: State, id: Str, now: Moment) -> Bool {
-  db.working_passes.get(id) is some(pass) and now < pass.expires
+pub data WaysIn { has_password: Bool, has_pass: Bool }
+
+// What an officer may know of how someone signs in. Every reply that depends on that goes by this,
+// since only a pass takes a password away.
+pub fn ways_in(
+  db: State,
+  accounts: members.Members,
+  officer_id: Str,
+  id: Str,
+  now: Moment,
+) -> WaysIn {
+  // An old shipmate learns whether they've ever had a password, and nothing more.
+  claim if access.are_shipmates(db, officer_id, id) {
+    not result.has_pass
+      and result.has_password == (accounts.get(id)?.invited == false or has_lost_password(db, id))
+  }
+
+  if access.have_sailed_together(db, officer_id, id) {
+    return WaysIn { has_password: has_had_password(db, accounts, id), has_pass: false }
+  }
+
+  WaysIn {
+    has_password: accounts.get(id)?.invited == false,
+    has_pass: db.working_passes.get(id) is some(pass) and now < pass.expires,
+  }
 }
 
 pub spec fn has_lost_password(db: State, id: Str) -> Bool {

@@ -283,7 +283,7 @@ test "an old shipmate makes nobody's pass, and no pass opens an officer's accoun
     expect first.trainee("Cy").send(Server.account.me()).name == "Cy"
     pass = second.pass_for("Cy", may_end_password: true)
     batch = di.send(Server.passes.make_all(second.id, true))
-    expect batch.passes.is_empty() and batch.skipped.map(it => it.reason) == [old_shipmate]
+    expect batch.passes.is_empty() and batch.skipped.is_empty()
 
     second.move("Cy", none)
     first.set_role("Cy", :officer)
@@ -292,5 +292,22 @@ test "an old shipmate makes nobody's pass, and no pass opens an officer's accoun
       and e.message.starts_with("They're an officer now")
     first.set_role("Cy", :trainee)
     expect not pass_works(pass.code)
+  })
+}
+
+test "an old shipmate is told of skipping anyone who has never had a password, pass or no pass" {
+  has_pass = each(false, true)
+  play_at_sea(() => {
+    (first, second) = (voyage_at_sea(), empty_voyage("Second voyage"))
+    di = board_with(first.pass_for("Di").code)
+    first.move("Di", none)
+    first.set_role("Di", :officer)
+    second.add("Fore Watch", "Cy cy@example.com\nZed zed@example.com")
+    if has_pass { _ = first.pass_for("Cy") }
+    batch = di.send(Server.passes.make_all(second.id, false))
+    expect names_on(batch) == ["Zed"]
+    expect batch.skipped.map(it => "{it.name}: {it.reason}") == ["Cy: {old_shipmate}"]
+    expect di.send(Server.crew.list(second.id)).trainees.map(it => (it.is_invited, it.has_pass))
+      == [(true, false), (true, true)]
   })
 }

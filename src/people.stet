@@ -83,6 +83,12 @@ Invitation is backend.Change {
       fail calls.invalid("That isn't a valid name or email address.").with_code("bad_name")
     }
 
+    // The library refuses this too, but not once a pass has ended the password.
+    if tx.members.by_name(@email) is some(member)
+        and passes.ways_in(db, tx.members, tx.user_id, member.id, tx.now).has_password {
+      fail calls.invalid("That name or email address already has an account.").with_code("taken")
+    }
+
     id = send_invitation(edit db, edit tx, staff, @email)
     give_role(edit db, edit tx, staff, id, @role)
     db.names.put(id, @name)
