@@ -63,7 +63,7 @@ These rules are about the server. "Where the proofs stop", below, has the gaps t
 **What officers do.**
 - A decision on a note is only saved if the note still has the words that the officer's screen sent with it. Deciding on a note, like sending or withdrawing one, changes no other.
 - Sending a note back only leaves an open page short if the officer has agreed to what the page will lack.
-- Adding trainees never brings an account aboard under a name that reads differently from the one that it had, unless the officer's request agrees to that address and both names. Which names read the same is only tested.
+- Adding trainees never brings an account aboard under a name that reads differently from the one that it had, unless the officer's request agrees to the question about it. That the question gives the address and both names, and which names read the same, are only tested.
 - An officer can always open a book that's ready, and can't delete a voyage that has notes.
 - Nobody's role is raised while they're aboard a voyage whose book is shut, or if they have no address.
 - An address is never changed if its account has ever had a password, is disabled or is an officer's, nor by someone who has been a trainee with its owner. Correcting one changes no name, watch or note.
@@ -93,7 +93,7 @@ These rules are about the server. "Where the proofs stop", below, has the gaps t
 ## What's only tested
 - That a fair note, decision, or change of crew or role is accepted, and that a refusal says why. A plain model plays made-up steps on two voyages with the same trainees, from a blank book to an open one.
 - That an officer who agrees can send back any note of an open book, and is told rightly what its page will lack. The model checks both.
-- How a tie between suggestions is broken. Crews of 4 to 67 who all write at once, each about their first suggestion, fill the book within six rounds.
+- How a tie between suggestions is broken. Three dozen crews, of 4 to 67 trainees who all write at once about their first suggestions, each fill the book within six rounds.
 - That the two who follow the first suggestion are those whom the writer's note would help, and then those with the fewest notes.
 - That the Write screen's line has that number and no name, keeps up without a reload, and fits on a phone with the "Write a note" button.
 - What's in an officer's trays, and the counts that they're shown. In Chromium, made-up changes check that no card moves under a press.
