@@ -282,14 +282,12 @@ fn set_up_users(name: Str, opens_book: Bool) -> Customer {
   // Nobody in the crew can be promoted, so the test needs to be shown someone who can.
   for role in [Role.officer, :admin, :trainee] { admin.send(Server.people.set_role(old_id, role)) }
   if opens_book {
-    for about in crew { voyage.fill(about, crew.filter(it => it != about)) }
+    voyage.fill_from_everyone()
     voyage.open_book()
   }
 
   // They sail again, so that there are notes that can still be changed.
-  var next = empty_voyage("The next {name} voyage")
-  next.clients = voyage.clients
-  next.add("Fore Watch", crew.map(it => "{it} {it}@example.com").join("\n"))
+  next = voyage.sail_again("The next {name} voyage", crew)
   for about in crew[1..] { next.write(name, about) }
   next.withdraw(name, crew[1])
   next.send_back(name, crew[2])

@@ -1,5 +1,4 @@
 // An officer corrects a trainee's email address.
-import calls { Edit }
 import tasks
 import test_tabs { BrowserTab, css }
 import server/scenarios { anonymous, as_user, checkpoint, move_clock, set_peer, wait }
@@ -29,13 +28,6 @@ fn correct_by_form(tab: BrowserTab, address: Str) {
   tab.click("Save and invite")
 }
 
-fn correction(voyage: Sailing, address: Str) -> calls.ExportCall<Text> {
-  flo = voyage.member("Flo")
-  Server.crew.correct_address(voyage.id, flo.id, Edit.of(flo.email, Text(address)))
-}
-
-fn correct(voyage: Sailing, address: Str) { _ = voyage.officer.send(correction(voyage, address)) }
-
 fn words_on_page(address: Str, voyage: Sailing) -> List<Text> {
   client =
     as_user("flo").with_login(anonymous().post_call(Server.account.sign_in(address, "a-password")))
@@ -49,7 +41,7 @@ test "a mistyped address is corrected, and only the new link leads to the traine
   play(() => {
     (voyage, first_code) = voyage_with_flo()
     voyage.open_book()
-    (tab, since) = (voyage.officer.open_tab("/voyages/{voyage.id}/crew"), checkpoint())
+    (tab, since) = (voyage.crew_screen(), checkpoint())
     correct_by_form(tab, "ann@example.com")
     expect tab.has_text(css("dialog"), "ann@example.com already has an account.")
     tab.type("Their email", "flo@")
@@ -67,7 +59,7 @@ test "a mistyped address is corrected, and only the new link leads to the traine
     expect link_works(mailed_code("flo", since))
     expect words_on_page("flo@example.com", voyage) == flos_notes
 
-    expect correct(voyage, "flo@example.org") fails e
+    expect voyage.correct_address("Flo", "flo@example.org") fails e
       and e.message == "They've already chosen a password, so their address can't be changed."
     tab.reload()
     tab.click("Options for Flo")
@@ -87,8 +79,8 @@ test "an old shipmate can't correct an address from any voyage, even if either w
     next.add("Fore Watch", "Flo, {mistyped}")
     (ed, latest_code) = (voyage.trainee("Ed"), code_mailed_to(mistyped, since))
 
-    expect ed.send(correction(voyage, "ed2@example.com")) fails e and e.kind is :forbidden
-    expect ed.send(correction(next, "ed2@example.com")) fails e
+    expect ed.send(voyage.correction("Flo", "ed2@example.com")) fails e and e.kind is :forbidden
+    expect ed.send(next.correction("Flo", "ed2@example.com")) fails e
       and e.message == "You sailed with them as a trainee, so another officer has to do that."
     expect link_works(latest_code)
   })
@@ -107,8 +99,8 @@ test "an address that's invalid or in use is refused, and the link still works" 
   play(() => {
     (voyage, code) = voyage_with_flo()
     voyage.add("Main Watch", "Gus, gus@example.com")
-    voyage.officer.send(Server.people.set_disabled(voyage.id_of("Gus"), true))
-    expect correct(voyage, address) fails e and e.message == refusal
+    voyage.set_disabled("Gus", true)
+    expect voyage.correct_address("Flo", address) fails e and e.message == refusal
     expect link_works(code)
   })
 }
@@ -116,13 +108,13 @@ test "an address that's invalid or in use is refused, and the link still works" 
 test "an account that's disabled, or is now an officer's, keeps its address" {
   play(() => {
     (voyage, _) = voyage_with_flo()
-    voyage.officer.send(Server.people.set_disabled(voyage.id_of("Flo"), true))
-    expect correct(voyage, "flo@example.com") fails e
+    voyage.set_disabled("Flo", true)
+    expect voyage.correct_address("Flo", "flo@example.com") fails e
       and e.message == "Their account has been disabled. Enable it under People first."
-    voyage.officer.send(Server.people.set_disabled(voyage.id_of("Flo"), false))
+    voyage.set_disabled("Flo", false)
     voyage.open_book()
     voyage.set_role("Flo", :officer)
-    expect correct(voyage, "flo@example.com") fails e
+    expect voyage.correct_address("Flo", "flo@example.com") fails e
       and e.message == "They're an officer now, so their address can't be changed."
     expect voyage.member("Flo").email == mistyped
   })
@@ -136,7 +128,7 @@ test "any officer corrects an expired invitation, for every voyage that its trai
     voyage.open_book()
     move_clock(200h)  // An invitation lasts a week.
     ((mate, _), since) = (invited("mate", :officer), checkpoint())
-    correct_by_form(mate.open_tab("/voyages/{next.id}/crew"), "flo@example.com")
+    correct_by_form(next.run_by(mate).crew_screen(), "flo@example.com")
     expect link_works(mailed_code("flo", since))
     expect words_on_page("flo@example.com", voyage) == flos_notes
     next.add("Main Watch", "Flo, flo@example.com")
@@ -150,7 +142,7 @@ test "an invitation that's still waiting to be mailed never goes to the old addr
     set_peer("smtp", :down)
     voyage.add("Fore Watch", "Flo, {mistyped}")
     wait(1m)
-    correct(voyage, "flo@example.com")
+    voyage.correct_address("Flo", "flo@example.com")
     since = checkpoint()
     set_peer("smtp", :ok)
     wait(10m)
@@ -162,8 +154,8 @@ test "an invitation that's still waiting to be mailed never goes to the old addr
 test "an officer whose screen is behind can't undo another's correction" {
   play(() => {
     (voyage, _) = voyage_with_flo()
-    late = correction(voyage, "flo@example.org")
-    correct(voyage, "flo@example.com")
+    late = voyage.correction("Flo", "flo@example.org")
+    voyage.correct_address("Flo", "flo@example.com")
     expect voyage.officer.send(late) fails e and e.code == "changed_elsewhere"
   })
 }
@@ -171,7 +163,7 @@ test "an officer whose screen is behind can't undo another's correction" {
 test "if a stranger uses the link just as the address is corrected, only one of those happens" {
   play(() => {
     (voyage, code) = voyage_with_flo()
-    correcting = correction(voyage, "flo@example.com")
+    correcting = voyage.correction("Flo", "flo@example.com")
     simulate(only: [], () => {
       replies = tasks.map_index(2, i => match i {
         0 => voyage.officer.post_call(correcting)
@@ -203,7 +195,7 @@ test "a link only works if it went to the address that the trainee has had ever 
   play(() => {
     (voyage, first_code) = voyage_with_flo()
     if opens_first { voyage.open_book() }
-    (flo, tab) = (voyage.member("Flo"), voyage.officer.open_tab("/voyages/{voyage.id}/crew"))
+    (flo, tab) = (voyage.member("Flo"), voyage.crew_screen())
     var mailbox = Mailbox.first, has_password = false
     var codes: List<Text> = [first_code], earlier_codes = List<Text>()
     for step in steps[..] + [Step.accept] {

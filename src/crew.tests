@@ -116,9 +116,7 @@ test "a second space doesn't make a name different" {
   play(() => {
     voyage = empty_voyage()
     voyage.add("Fore Watch", "Ann Lee ann@example.com\nAnnie Lee annie@example.com")
-    annie = voyage.member("Annie Lee")
-    renaming = Edit.of(annie.berth, Berth { ..annie.berth, name: "Ann  Lee" })
-    expect voyage.officer.send(Server.crew.update(voyage.id, annie.id, renaming)) fails e
+    expect voyage.rename("Annie Lee", "Ann  Lee") fails e
       and e.message == "Someone called Ann Lee is already aboard. Add a surname or a nickname."
   })
 }
@@ -150,12 +148,10 @@ test "no way of naming a trainee or a watch takes a name that reads as another's
   play(() => {
     voyage = empty_voyage()
     voyage.add("Fore Watch", "Main Watch ann@example.com\nMainwatch bo@example.com")
-    (officer, bo) = (copy voyage.officer, voyage.member("Mainwatch"))
+    officer = copy voyage.officer
     taken = "Someone called Main Watch is already aboard. Add a surname or a nickname."
     expect voyage.add("Fore Watch", "\"{twin}\", cy@example.com") fails e and e.message == taken
-    renaming = Edit.of(bo.berth, Berth { ..bo.berth, name: twin })
-    expect officer.send(Server.crew.update(voyage.id, bo.id, renaming)) fails e
-      and e.message == taken
+    expect voyage.rename("Mainwatch", twin) fails e and e.message == taken
 
     (fore_id, in_use) =
       (voyage.watch_id("Fore Watch"), "There's already a watch called Main Watch.")
@@ -184,7 +180,7 @@ fn names_in(watch: Str) -> Text { css("[aria-label='{watch}'] .name") }
 test "an officer pastes in a watch, and invites one of them again" with test_tabs {
   play(() => {
     voyage = empty_voyage()
-    tab = voyage.officer.open_tab("/voyages/{voyage.id}/crew")
+    tab = voyage.crew_screen()
     tab.click("Add trainees to Main Watch")
     tab.type("Names and email addresses", "Zoë, zoe@example.com\nAnn")
     tab.click("Add them")
@@ -208,7 +204,7 @@ test "an officer pastes in a watch, and invites one of them again" with test_tab
 test "an officer moves a trainee, renames them, takes them off and puts them back" with test_tabs {
   play(() => {
     voyage = set_sail()
-    tab = voyage.officer.open_tab("/voyages/{voyage.id}/crew")
+    tab = voyage.crew_screen()
     for step in ["Options for Bo", "Move to Main Watch", "Options for Bo", "Correct their name"] {
       tab.click(step)
     }
@@ -228,7 +224,7 @@ test "an officer moves a trainee, renames them, takes them off and puts them bac
 test "an officer adds, renames and removes watches" with test_tabs {
   play(() => {
     voyage = empty_voyage()
-    tab = voyage.officer.open_tab("/voyages/{voyage.id}/crew")
+    tab = voyage.crew_screen()
     tab.click("Add a watch")
     tab.type("Name", "Galley")
     for step in ["Add it", "Options for Fore Watch", "Rename the watch"] { tab.click(step) }
@@ -243,7 +239,7 @@ test "once the book is open, an officer can correct a name, but not change the c
   play(() => {
     voyage = ready_voyage()
     voyage.open_book()
-    tab = voyage.officer.open_tab("/voyages/{voyage.id}/crew")
+    tab = voyage.crew_screen()
     expect not tab.is_visible("Add a watch") and not tab.is_visible("Add trainees to Fore Watch")
     tab.click("Options for Bo")
     expect tab.texts(css("[role=menuitem]"))

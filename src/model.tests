@@ -349,10 +349,7 @@ fn steps_to(start: Start) -> List<Step> {
 
 fn two_voyages() -> [Pair; 2] {
   first = set_sail()
-  var second = empty_voyage("Second voyage")
-  second.clients = first.clients
-  second.add("Fore Watch", "Ann ann@example.com\nDi di@example.com")
-  second.add("Main Watch", "Bo bo@example.com\nCy cy@example.com\nEd ed@example.com")
+  second = first.sail_again("Second voyage", ["Ann", "Di"], main: ["Bo", "Cy", "Ed"])
   [Pair(first, [:ann, :bo, :cy]), Pair(second, [:ann, :di])]
 }
 

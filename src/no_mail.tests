@@ -15,7 +15,7 @@ const nothing_mailed = "Nothing was mailed. Print boarding passes, so that they 
 test "with no mail settings, an officer adds a trainee and corrects their address, and is told so" {
   play_at_sea(() => {
     (voyage, since) = (empty_voyage(), checkpoint())
-    tab = voyage.officer.open_tab("/voyages/{voyage.id}/crew")
+    tab = voyage.crew_screen()
     tab.click("Add trainees to Main Watch")
     tab.type("Names and email addresses", "Cy, cy@exmaple.com")
     tab.click("Add them")

@@ -1,15 +1,12 @@
 // An officer adds a trainee by an address whose account has another name.
-import calls { Edit }
 import test_tabs { BrowserTab, css }
 import server/scenarios { checkpoint, wait }
 import ./account { signed_in }
-import ./crew { Berth }
 import ./main { play }
 import ./pages
 import ./people
 import ./progress
 import ./sailing { Sailing, empty_voyage, ready_voyage }
-import ./state { UserName }
 import ./writing
 
 with scenarios, test_tabs
@@ -17,7 +14,7 @@ with scenarios, test_tabs
 const box = "Names and email addresses"
 
 fn start_adding(voyage: Sailing) -> BrowserTab {
-  tab = voyage.officer.open_tab("/voyages/{voyage.id}/crew")
+  tab = voyage.crew_screen()
   tab.click("Add trainees to Fore Watch")
   tab
 }
@@ -62,10 +59,9 @@ test "an officer is asked before a family's address gives one child the other's 
 test "an officer is asked before someone gets the notes about a trainee who was taken off" {
   play(() => {
     var voyage = empty_voyage()
-    everyone = ["Al", "Bo", "Di", "Ed"]
-    voyage.board("Fore Watch", everyone[..2])
-    voyage.board("Main Watch", everyone[2..])
-    for about in everyone { voyage.fill(about, everyone.filter(it => it != about)) }
+    voyage.board("Fore Watch", ["Al", "Bo"])
+    voyage.board("Main Watch", ["Di", "Ed"])
+    voyage.fill_from_everyone()
     voyage.move("Al", none)
 
     tab = start_adding(voyage)
@@ -94,9 +90,7 @@ test "one question covers the list, and is asked again if a name changes before 
     expect question(tab).contains("al@example.com is Al's account, but you've entered Mia.")
     expect question(tab).contains("bo@example.com is Bo's account, but you've entered Jo.")
 
-    bo = voyage.member("Bo")
-    change = Edit.of(bo.berth, Berth { ..bo.berth, name: "Kit\nMarr" })
-    _ = voyage.officer.send(Server.crew.update(voyage.id, bo.id, change))
+    voyage.rename("Bo", "Kit\nMarr")
     tab.click("Yes, add them")
     expect question(tab).contains("bo@example.com is Kit Marr's account, but you've entered Jo.")
     expect voyage.crew().trainees.all(it => it.berth.watch_id is none)
@@ -155,10 +149,8 @@ fn give_past(voyage: Sailing, address: Str, past: Past) {
   if past is :unknown { return }
   earlier = if past is :taken_off | :renamed_and_off { copy voyage } else { empty_voyage() }
   earlier.add("Main Watch", "Ann {address}")
-  ann = earlier.member("Ann")
-  name: UserName = if past is :renamed_elsewhere | :renamed_and_off { "Bo" } else { "Ann" }
-  berth = Berth { name, watch_id: if earlier.id == voyage.id { none } else { ann.berth.watch_id } }
-  _ = earlier.officer.send(Server.crew.update(earlier.id, ann.id, Edit.of(ann.berth, berth)))
+  if earlier.id == voyage.id { earlier.move("Ann", none) }
+  if past is :renamed_elsewhere | :renamed_and_off { earlier.rename("Ann", "Bo") }
 }
 
 fn about(address: Str, known_as: Str, entered: Str) -> Text {

@@ -11,10 +11,9 @@ with scenarios
 // Di or Flo, and every other note has been written and approved.
 fn two_pages_to_go() -> Sailing {
   var voyage = empty_voyage()
-  everyone = ["Ann", "Bo", "Cy", "Di", "Ed", "Flo"]
-  voyage.board("Fore Watch", everyone[..4])
-  voyage.board("Main Watch", everyone[4..])
-  for about in ["Ann", "Bo", "Cy", "Ed"] { voyage.fill(about, everyone.filter(it => it != about)) }
+  voyage.board("Fore Watch", ["Ann", "Bo", "Cy", "Di"])
+  voyage.board("Main Watch", ["Ed", "Flo"])
+  voyage.fill_from_everyone(left_blank: ["Di", "Flo"])
   voyage
 }
 
@@ -152,9 +151,7 @@ test "the line follows who is aboard and in which watch, signed in or not" with 
 test "someone with no shipmates has no line, and each voyage has its own" with test_tabs {
   play(() => {
     first = two_pages_to_go()
-    var second = empty_voyage("Second voyage")
-    second.clients = first.clients
-    second.add("Fore Watch", "Bo bo@example.com")
+    second = first.sail_again("Second voyage", ["Bo"])
     bo = write_screen(second, "Bo")
     expect line(bo) is none
 

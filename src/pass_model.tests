@@ -1,12 +1,10 @@
 // Plays made-up histories of two trainees' accounts against the real server, and compares each step
 // with a plain model of the rules for boarding passes. The model shares no code with the server.
-import calls { Edit }
 import server/scenarios { checkpoint, day, kill, move_clock, start, wait }
 import ./account { code_in, link_works, signed_in }
 import ./crew
 import ./main { play_at_sea, with_mail }
 import ./pass_records
-import ./people
 import ./sailing { Sailing, board_with, empty_voyage, pass_works }
 
 table Person | label: Str {
@@ -118,13 +116,12 @@ fn History.perform(edit self, person: Person, step: Step) {
     }
     :correct_address => {
       @corrections += 1
-      change = Edit.of(member.email, "box{@corrections}@example.com")
-      _ = @voyage.officer.send(Server.crew.correct_address(@voyage.id, member.id, change))
+      @voyage.correct_address(person.label, "box{@corrections}@example.com")
       @accounts[at].has_address = true
       @accounts[at].end_codes()
     }
     :set_disabled(is_disabled) => {
-      @voyage.officer.send(Server.people.set_disabled(member.id, is_disabled))
+      @voyage.set_disabled(person.label, is_disabled)
       @accounts[at].is_disabled = is_disabled
       if is_disabled { @accounts[at].end_codes() }
     }

@@ -15,7 +15,7 @@ test "a trainee and their officers see who made each pass, when, and whether it 
     (voyage, (mate, mate_id)) = (voyage_at_sea(), invited("mate", :officer))
     _ = board_with(voyage.pass_for("Cy").code)
     move_clock(2h)
-    as_mate = Sailing { ..voyage, officer: mate }
+    as_mate = voyage.run_by(mate)
     expect as_mate.pass_for("Cy") fails e and e.code == "has_password"
     cy = board_with(as_mate.pass_for("Cy", may_end_password: true).code)
     voyage.move("Cy", none)
@@ -24,7 +24,7 @@ test "a trainee and their officers see who made each pass, when, and whether it 
       "Made by mate Mar 1, 2027, 11:00 AM Ended a password",
     ]
 
-    office = voyage.officer.open_tab("/voyages/{voyage.id}/crew")
+    office = voyage.crew_screen()
     for step in ["Options for Cy", "See their passes"] { office.click(step) }
     expect office.texts(css(".pass-record li")) == expected
     for step in ["Close", "Options for Di", "See their passes"] { office.click(step) }
@@ -52,9 +52,9 @@ test "passes for everyone add nothing to the record of someone who gets none" {
 
 test "a shipmate never sees the record, even as an officer of another voyage" {
   play_at_sea(() => {
-    (first, second) = (open_voyage_at_sea(), empty_voyage("Second voyage"))
+    first = open_voyage_at_sea()
     first.set_role("Di", each(:officer, :admin))
-    second.add("Fore Watch", "Cy cy@example.com")
+    second = first.sail_again("Second voyage", ["Cy"])
     for voyage_id in [copy first.id, copy second.id] {
       asking = Server.pass_records.of_trainee(voyage_id, first.id_of("Cy"))
       for name in ["Ann", "Di"] {
@@ -66,8 +66,7 @@ test "a shipmate never sees the record, even as an officer of another voyage" {
 
 // All that Di's screens show of the voyage and its people, and what making passes tells her.
 fn seen_by_di(voyage: Sailing) -> (List<Text>, Crew, List<Person>, Batch) {
-  screens = ["/voyages/{voyage.id}/crew", "/people"].map(path => {
-    tab = voyage.officer.open_tab(path)
+  screens = [voyage.crew_screen(), voyage.officer.open_tab("/people")].map(tab => {
     if tab.is_visible("Options for Cy") { tab.click("Options for Cy") }
     shown = tab.screen()
     tab.close()
@@ -88,7 +87,7 @@ test "a promoted shipmate's screens don't change when a pass ends someone's pass
     _ = first.pass_for("Cy", may_end_password: true)
     expect seen_by_di(second) == before
 
-    office = first.officer.open_tab("/voyages/{second.id}/crew")
+    office = second.run_by(first.officer).crew_screen()
     expect office.is_visible("Has a working pass") and office.is_visible("Has no password")
   })
 }

@@ -5,7 +5,6 @@ import server/scenarios { start, wait }
 import ./account
 import ./main { play_at_sea }
 import ./pass_records
-import ./people
 import ./sailing {
   Sailing, board_with, empty_voyage, open_voyage_at_sea, pass_works, voyage_at_sea,
 }
@@ -13,10 +12,6 @@ import ./sailing {
 with scenarios, test_tabs
 
 const for_everyone = "Make passes for everyone"
-
-fn crew_screen(voyage: Sailing) -> BrowserTab {
-  voyage.officer.open_tab("/voyages/{voyage.id}/crew")
-}
 
 fn names_on_passes(tab: BrowserTab) -> List<Text> { tab.texts(css(".pass h2")) }
 
@@ -30,7 +25,7 @@ test "passes come by watch and then name, and say all that their trainees need, 
     if site_url is some(url) { start(["SITE_URL={url}"]) }
     voyage = voyage_at_sea()
     voyage.add_names("Mizzen Watch", "abe")
-    tab = crew_screen(voyage)
+    tab = voyage.crew_screen()
     tab.click(for_everyone)
     expect names_on_passes(tab) == ["Ann", "Bo", "Cy", "Di", "abe"]
     expect tab.texts(css(".watch-name"))[1..3] == ["Fore Watch", "Main Watch"]
@@ -51,8 +46,8 @@ test "an officer chooses whether to replace working passes, and only the passes 
   play_at_sea(() => {
     voyage = voyage_at_sea()
     (_, bos) = (board_with(voyage.pass_for("Ann").code), voyage.pass_for("Bo"))
-    voyage.officer.send(Server.people.set_disabled(voyage.id_of("Di"), true))
-    tab = crew_screen(voyage)
+    voyage.set_disabled("Di", true)
+    tab = voyage.crew_screen()
     tab.click(for_everyone)
     expect tab.is_visible("Already holding a working pass: Bo.")
     tab.click("Make them")
@@ -77,7 +72,7 @@ test "an officer is warned of a password that was chosen since their screen was 
   agrees = each(false, true)
   play_at_sea(() => {
     voyage = voyage_at_sea()
-    (pass, tab) = (voyage.pass_for("Cy"), crew_screen(voyage))
+    (pass, tab) = (voyage.pass_for("Cy"), voyage.crew_screen())
     tab.click("Options for Cy")
     cy = board_with(pass.code)
     expect holders(tab) == ["Cy"]  // The screen takes two seconds to catch up.
@@ -99,7 +94,7 @@ test "a pass can be made once the book is open, and a refusal says why" {
   play_at_sea(() => {
     voyage = open_voyage_at_sea()
     voyage.set_role("Di", :officer)
-    tab = crew_screen(voyage)
+    tab = voyage.crew_screen()
     expect not tab.is_visible(for_everyone)
     for step in ["Options for Di", "Make a boarding pass"] { tab.click(step) }
     expect tab.has_text(css("body"), "They're an officer now, so they can't have a pass.")
@@ -114,7 +109,7 @@ test "a pass can be made once the book is open, and a refusal says why" {
 
 test "passes whose reply is lost are made just once, and can be replaced" {
   play_at_sea(() => {
-    tab = crew_screen(voyage_at_sea())
+    tab = voyage_at_sea().crew_screen()
     tab.set_network(:lost_reply(1))
     tab.click(for_everyone)
     wait(1m)
@@ -146,7 +141,7 @@ fn three_aboard() -> Sailing {
 
 test "passes for everyone stay on the sheet, if one more is tried for while offline" {
   play_at_sea(() => {
-    tab = crew_screen(three_aboard())
+    tab = three_aboard().crew_screen()
     tab.set_network(:offline)
     tab.click(for_everyone)
     try_pressing(tab, ["Options for Bo", "Make a boarding pass"])
@@ -159,7 +154,7 @@ test "passes for everyone stay on the sheet, if one more is tried for while offl
 test "a pass stays on the sheet, if another is tried for while its reply is on the way" {
   play_at_sea(() => {
     voyage = three_aboard()
-    tab = crew_screen(voyage)
+    tab = voyage.crew_screen()
     tab.set_network(:late_reply(2s))
     for step in ["Options for Ann", "Make a boarding pass"] { tab.click(step) }
     try_pressing(tab, ["Options for Bo", "Make a boarding pass"])
@@ -172,8 +167,8 @@ test "a pass stays on the sheet, if another is tried for while its reply is on t
 test "passes can be asked for again once a request has been refused or given up on" {
   play_at_sea(() => {
     voyage = three_aboard()
-    voyage.officer.send(Server.people.set_disabled(voyage.id_of("Cy"), true))
-    tab = crew_screen(voyage)
+    voyage.set_disabled("Cy", true)
+    tab = voyage.crew_screen()
     for step in ["Options for Cy", "Make a boarding pass"] { tab.click(step) }
     tab.set_network(:offline)
     tab.click(for_everyone)
@@ -218,7 +213,7 @@ test "whatever is pressed while passes are on their way, none is lost without a 
     (voyage, names) = (three_aboard(), ["Ann", "Bo", "Cy"])
     _ = board_with(voyage.pass_for("Cy").code)
     if bo_has_pass { _ = voyage.pass_for("Bo") }
-    (tab, before) = (crew_screen(voyage), Map.of(names, it => (Text(it), passes_made(voyage, it))))
+    (tab, before) = (voyage.crew_screen(), Map.of(names, it => (Text(it), passes_made(voyage, it))))
     if first == :one("Cy") { press(tab, first) }
     tab.set_network(delay)
     if first == :one("Cy") { tab.click("End it, and make a pass") } else { press(tab, first) }

@@ -1,4 +1,3 @@
-import calls { Edit }
 import tasks
 import server/scenarios { anonymous, checkpoint, count_writes_containing, set_peer, wait }
 import ./account { code_in, link_works, mailed_code }
@@ -28,7 +27,7 @@ test "a code is never saved or logged" {
 test "a pass is refused, with the reason, for someone who is disabled, an officer or ashore" {
   play_at_sea(() => {
     voyage = voyage_at_sea()
-    voyage.officer.send(Server.people.set_disabled(voyage.id_of("Ann"), true))
+    voyage.set_disabled("Ann", true)
     voyage.move("Bo", none)
     voyage.promote_as_of_old("Cy", each(:officer, :admin))
     expect voyage.pass_for("Ann") fails e
@@ -62,7 +61,7 @@ test "a pass ends for good, even if what ended it is undone" {
       :invited_from_people => officer.send(Server.people.invite("Cy", "CY@example.com", :trainee))
       :added_to_a_voyage => empty_voyage("Next voyage").add("Fore Watch", "Cy cy@example.com")
       :disabled => {
-        for is_off in [true, false] { officer.send(Server.people.set_disabled(id, is_off)) }
+        for is_off in [true, false] { voyage.set_disabled("Cy", is_off) }
       }
       :promoted => {
         voyage.move("Cy", none)
@@ -70,8 +69,7 @@ test "a pass ends for good, even if what ended it is undone" {
       }
       :address_corrected => {
         for address in ["cy@example.org", "cy@example.com"] {
-          change = Edit.of(voyage.member("Cy").email, Text(address))
-          _ = officer.send(Server.crew.correct_address(voyage.id, id, change))
+          voyage.correct_address("Cy", address)
         }
       }
       :withdrawn => {
@@ -153,8 +151,7 @@ test "a pass only ends a password by agreement, and the account is still never m
 
     expect anonymous().send(Server.account.sign_in("cy@example.com", "a-password")) fails e
       and e.message == "Those details don't match an account."
-    change = Edit.of(Text("cy@example.com"), Text("cy@example.org"))
-    expect officer.send(Server.crew.correct_address(voyage.id, id, change)) fails e
+    expect voyage.correct_address("Cy", "cy@example.org") fails e
       and e.message.starts_with("They've already chosen a password")
     voyage.move("Cy", none)
     expect officer.send(Server.people.withdraw(id)) fails e
@@ -220,7 +217,7 @@ test "passes for everyone spare passwords, skip the disabled, and only replace o
   play_at_sea(() => {
     voyage = voyage_at_sea()
     (ann, bos) = (board_with(voyage.pass_for("Ann").code), voyage.pass_for("Bo"))
-    voyage.officer.send(Server.people.set_disabled(voyage.id_of("Di"), true))
+    voyage.set_disabled("Di", true)
     first = voyage.passes_for_all()
     expect names_on(first) == ["Cy"]
     expect first.skipped.map(it => "{it.name}: {it.reason}")
@@ -269,9 +266,9 @@ const old_shipmate = "You sailed with them as a trainee, so another officer has 
 
 test "an old shipmate makes nobody's pass, and no pass opens an officer's account" {
   play_at_sea(() => {
-    (first, second) = (open_voyage_at_sea(), empty_voyage("Second voyage"))
+    first = open_voyage_at_sea()
     first.set_role("Di", each(:officer, :admin))
-    second.add("Fore Watch", "Cy cy@example.com")
+    second = first.sail_again("Second voyage", ["Cy"])
     (di, cy_id) = (first.trainee("Di"), first.id_of("Cy"))
     for agrees in [false, true] {
       expect di.send(Server.passes.make_one(first.id, cy_id, agrees)) fails e

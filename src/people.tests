@@ -123,7 +123,7 @@ test "disabling an account ends the link in its invitation" with scenarios {
     (voyage, since) = (empty_voyage(), checkpoint())
     voyage.add("Fore Watch", "Jo jo@example.com")
     code = mailed_code("jo", since)
-    voyage.officer.send(Server.people.set_disabled(voyage.id_of("Jo"), true))
+    voyage.set_disabled("Jo", true)
     expect anonymous().send(Server.reset.set_password(code, "a-password")) fails e
       and e.code == "bad-link"
   })

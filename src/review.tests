@@ -89,9 +89,8 @@ test "a trainee can't read the trays or decide on a note, even once they're prom
 
 test "an officer of one voyage can't use it to decide on a note of their old one" {
   play(() => {
-    var voyage = set_sail(), next = empty_voyage("Next voyage")
-    next.clients = voyage.clients
-    next.add("Fore Watch", "Bo bo@example.com\nCy cy@example.com")
+    voyage = set_sail()
+    next = voyage.sail_again("Next voyage", ["Bo", "Cy"])
     voyage.write("Bo", "Cy", "On the first voyage")
     next.write("Bo", "Cy", "On the next voyage")
     voyage.promote_as_of_old("Ann")

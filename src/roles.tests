@@ -50,7 +50,7 @@ test "someone who is promoted ashore can't be put back until they're a trainee a
     voyage.set_role("Ed", each(:officer, :admin))
     refusal = "ed@example.com is an officer, and can't be a trainee too."
     expect voyage.move("Ed", "Main Watch") fails e and e.message == refusal
-    tab = voyage.officer.open_tab("/voyages/{voyage.id}/crew")
+    tab = voyage.crew_screen()
     for step in ["Options for Ed", "Put back in Main Watch"] { tab.click(step) }
     expect tab.has_text(css("body"), refusal)
 
@@ -61,9 +61,9 @@ test "someone who is promoted ashore can't be put back until they're a trainee a
 
 test "the refusal names the voyage whose book is shut, and an open book is no obstacle" {
   play(() => {
-    (voyage, next) = (full_voyage(), empty_voyage("Next voyage"))
+    voyage = full_voyage()
     voyage.open_book()
-    next.add("Fore Watch", "Ed ed@example.com")
+    next = voyage.sail_again("Next voyage", ["Ed"])
     expect voyage.set_role("Ed", :officer) fails e
       and e.message.starts_with("They're aboard Next voyage,")
     next.move("Ed", none)

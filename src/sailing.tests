@@ -1,5 +1,6 @@
 // A voyage for scenes to start from.
-import calls { Edit, Seen }
+import calls { Edit, ExportCall, Seen }
+import test_tabs { BrowserTab }
 import time
 import server/members
 import server/rules
@@ -15,7 +16,7 @@ import ./people
 import ./reset
 import ./review { ReadNote, Tray }
 import ./roles { Role }
-import ./state { database, NoteText }
+import ./state { database, NoteText, UserName }
 import ./voyages { Details }
 import ./writing { OwnNote }
 
@@ -44,7 +45,7 @@ pub fn set_sail() -> Sailing {
 // Adds trainees who have no account yet. Each then chooses a password and signs in.
 pub fn Sailing.board(edit self, watch: Str, names: [Str]) {
   since = checkpoint()
-  @add(watch, names.map(name => "{name} {login_of(name)}@example.com").join("\n"))
+  @add(watch, list_of(names))
   for name in names {
     anonymous().send(Server.reset.set_password(mailed_code(login_of(name), since), "a-password"))
     @clients[name] = signed_in(login_of(name))
@@ -52,6 +53,21 @@ pub fn Sailing.board(edit self, watch: Str, names: [Str]) {
 }
 
 fn login_of(name: Str) -> Text { name.cut(' ').0.lower_ascii() }
+
+fn list_of(names: [Str]) -> Text {
+  names.map(name => "{name} {login_of(name)}@example.com").join("\n")
+}
+
+// Another voyage, with some of the same trainees in its Fore and Main watches. They stay signed in.
+pub fn Sailing.sail_again(self, title: Str, fore: [Str], main: [Str] = []) -> Sailing {
+  next = Sailing { ..empty_voyage(title), clients: @clients }
+  next.add("Fore Watch", list_of(fore))
+  if not main.is_empty() { next.add("Main Watch", list_of(main)) }
+  next
+}
+
+// The same voyage, with someone else making the officer's calls.
+pub fn Sailing.run_by(self, officer: TestClient) -> Sailing { Sailing { ..self, officer } }
 
 pub fn Sailing.add(self, watch: Str, list: Str, agreed: Str = "") {
   @officer.send(Server.crew.add(@id, @watch_id(watch), list, agreed: agreed))
@@ -68,6 +84,8 @@ pub fn Sailing.trainee(self, name: Str) -> TestClient {
 
 pub fn Sailing.crew(self) -> Crew { @officer.send(Server.crew.list(@id)) }
 
+pub fn Sailing.crew_screen(self) -> BrowserTab { @officer.open_tab("/voyages/{@id}/crew") }
+
 pub fn Sailing.member(self, name: Str) -> CrewMember {
   copy (@crew().trainees.first_where(it => it.berth.name == name) else panic("no such trainee"))
 }
@@ -83,6 +101,25 @@ pub fn Sailing.move(self, name: Str, watch: Str?) {
   CrewMember { id, berth, .. } = @member(name)
   moved = Berth { ..berth, watch_id: watch.map(it => @watch_id(it)) }
   _ = @officer.send(Server.crew.update(@id, id, Edit.of(berth, moved)))
+}
+
+pub fn Sailing.rename(self, name: Str, new_name: UserName) {
+  CrewMember { id, berth, .. } = @member(name)
+  _ = @officer.send(Server.crew.update(@id, id, Edit.of(berth, Berth { ..berth, name: new_name })))
+}
+
+// The call is made from the address that they have now, and can be sent later or by anyone.
+pub fn Sailing.correction(self, name: Str, address: Str) -> ExportCall<Text> {
+  CrewMember { id, email, .. } = @member(name)
+  Server.crew.correct_address(@id, id, Edit.of(email, Text(address)))
+}
+
+pub fn Sailing.correct_address(self, name: Str, address: Str) {
+  _ = @officer.send(@correction(name, address))
+}
+
+pub fn Sailing.set_disabled(self, name: Str, is_disabled: Bool) {
+  @officer.send(Server.people.set_disabled(@id_of(name), is_disabled))
 }
 
 pub fn Sailing.set_role(self, name: Str, role: Role) {
@@ -153,6 +190,14 @@ pub fn Sailing.fill(self, about: Str, writers: [Str]) {
   }
 }
 
+// Gives each trainee who has signed in an approved note from all the others.
+pub fn Sailing.fill_from_everyone(self, left_blank: [Text] = []) {
+  everyone = @clients.keys()
+  for about in everyone {
+    if not left_blank.has(about) { @fill(about, everyone.filter(it => it != about)) }
+  }
+}
+
 // Gives everyone but Ann just enough notes.
 pub fn Sailing.fill_all_but_anns(self) {
   @fill("Bo", ["Ann", "Cy", "Di"])
@@ -173,10 +218,9 @@ pub fn ready_voyage() -> Sailing {
 // all four shipmates, and the book is shut.
 pub fn full_voyage() -> Sailing {
   var voyage = empty_voyage()
-  everyone = ["Ann", "Bo", "Cy", "Di", "Ed"]
-  voyage.board("Fore Watch", everyone[..2])
-  voyage.board("Main Watch", everyone[2..])
-  for about in everyone { voyage.fill(about, everyone.filter(it => it != about)) }
+  voyage.board("Fore Watch", ["Ann", "Bo"])
+  voyage.board("Main Watch", ["Cy", "Di", "Ed"])
+  voyage.fill_from_everyone()
   voyage
 }
 
@@ -208,8 +252,7 @@ pub fn open_voyage_at_sea() -> Sailing {
     voyage.clients[pass.trainee.name] = board_with(pass.code)
   }
 
-  everyone = voyage.clients.keys()
-  for about in everyone { voyage.fill(about, everyone.filter(it => it != about)) }
+  voyage.fill_from_everyone()
   voyage.open_book()
   voyage
 }

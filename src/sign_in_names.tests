@@ -27,7 +27,7 @@ test "with the box ticked, each line is a name alone" with scenarios, test_tabs 
   play_at_sea(() => {
     voyage = empty_voyage()
     voyage.add_names("Fore Watch", "Ann\nBo")
-    tab = voyage.officer.open_tab("/voyages/{voyage.id}/crew")
+    tab = voyage.crew_screen()
     tab.click("Add trainees to Main Watch")
     tab.type("Names and email addresses", "Jo Lee")
     tab.click("Add them")

@@ -51,8 +51,8 @@ test "a trainee can't start a voyage" with scenarios {
 
 test "a voyage can be deleted only while it has no notes" with scenarios, test_tabs {
   play(() => {
-    (voyage, other) = (set_sail(), empty_voyage("Another voyage"))
-    other.add("Fore Watch", "Ann ann@example.com")
+    voyage = set_sail()
+    other = voyage.sail_again("Another voyage", ["Ann"])
     tab = voyage.officer.open_tab("/voyages/{voyage.id}/details")
     voyage.write("Ann", "Bo")
     scenarios.wait(2s)
