@@ -8,7 +8,9 @@ import ./pages
 import ./people { invited }
 import ./review
 import ./roles { Role }
-import ./sailing { Sailing, board_with, empty_voyage, pass_works, ready_voyage, set_sail }
+import ./sailing {
+  Sailing, board_with, empty_voyage, pass_works, voyage_with_just_enough_notes, set_sail,
+}
 import ./writing
 import ./crew
 import ./book
@@ -116,7 +118,7 @@ test "once the book is open, Ann can't tell what's on Bo's page, even if she's p
     with scenarios {
   set_time_limit(5m)
   two_worlds.run(play, worlds => {
-    voyage = ready_voyage()
+    voyage = voyage_with_just_enough_notes()
     voyage.promote_as_of_old("Ann")
     ed = voyage.trainee("Ed")
     (first, second) =

@@ -33,13 +33,13 @@ pub fn link_works(code: Str) -> Bool {
 }
 
 // The settings in `play` add an admin, who is `signed_in("admin")`.
-pub fn signed_in(name: Str) -> TestClient {
-  signing_in = Server.account.sign_in("{name}@example.com", "a-password")
+pub fn signed_in(name: Str, address: Str? = none) -> TestClient {
+  signing_in = Server.account.sign_in(address else "{name}@example.com", "a-password")
   as_user(name).with_login(anonymous().post_call(signing_in))
 }
 
-pub fn sign_in_by_form(tab: BrowserTab, name: Str, password: Str) {
-  tab.type("Email or sign-in name", "{name}@example.com")
+pub fn sign_in_by_form(tab: BrowserTab, signs_in_as: Str, password: Str = "a-password") {
+  tab.type("Email or sign-in name", signs_in_as)
   tab.type("Password", password)
   tab.click("Sign in")
 }
@@ -47,9 +47,9 @@ pub fn sign_in_by_form(tab: BrowserTab, name: Str, password: Str) {
 test "signing in takes the right password, which its owner can change" with scenarios, test_tabs {
   play(() => {
     (_, tab) = (invited("ann"), open_tab("/"))
-    sign_in_by_form(tab, "ann", "a-wrong-one")
+    sign_in_by_form(tab, "ann@example.com", "a-wrong-one")
     expect tab.is_visible("Those details don't match an account.")
-    sign_in_by_form(tab, "ann", "a-password")
+    sign_in_by_form(tab, "ann@example.com")
     tab.visit("/account")
     tab.type("Current password", "a-password")
     tab.type("New password", "another-password")

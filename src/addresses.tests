@@ -1,14 +1,14 @@
 // An officer corrects a trainee's email address.
 import tasks
 import test_tabs { BrowserTab, css }
-import server/scenarios { anonymous, as_user, checkpoint, move_clock, set_peer, wait }
-import ./account { code_mailed_to, link_works, mailed_code }
+import server/scenarios { anonymous, checkpoint, move_clock, set_peer, wait }
+import ./account { code_mailed_to, link_works, mailed_code, signed_in }
 import ./crew { CrewMember }
 import ./main { play }
-import ./pages
+import ./pages { Page }
 import ./people { invited }
 import ./reset
-import ./sailing { Sailing, empty_voyage, full_voyage }
+import ./sailing { Sailing, empty_voyage, voyage_with_every_note }
 
 with scenarios, test_tabs
 
@@ -16,7 +16,7 @@ const mistyped = "flo@exmaple.com"
 
 // Flo hasn't signed in, and has notes from Ann, Bo and Cy. Returns the code in her invitation too.
 fn voyage_with_flo() -> (Sailing, Text) {
-  (voyage, since) = (full_voyage(), checkpoint())
+  (voyage, since) = (voyage_with_every_note(), checkpoint())
   voyage.add("Fore Watch", "Flo, {mistyped}")
   voyage.fill("Flo", ["Ann", "Bo", "Cy"])
   (voyage, code_mailed_to(mistyped, since))
@@ -28,12 +28,7 @@ fn correct_by_form(tab: BrowserTab, address: Str) {
   tab.click("Save and invite")
 }
 
-fn words_on_page(address: Str, voyage: Sailing) -> List<Text> {
-  client =
-    as_user("flo").with_login(anonymous().post_call(Server.account.sign_in(address, "a-password")))
-  page = client.send(Server.pages.mine(voyage.id)) else panic("the book is open")
-  page.notes.map(note => copy note.text)
-}
+fn words_on(page: Page) -> List<Text> { page.notes.map(note => copy note.text) }
 
 const flos_notes: List<Text> = ["Ann thanks Flo.", "Bo thanks Flo.", "Cy thanks Flo."]
 
@@ -57,7 +52,7 @@ test "a mistyped address is corrected, and only the new link leads to the traine
     wait(1m)
     expect since.outgoing_calls("MAIL {mistyped}").is_empty()
     expect link_works(mailed_code("flo", since))
-    expect words_on_page("flo@example.com", voyage) == flos_notes
+    expect words_on(voyage.page_of(signed_in("flo"))) == flos_notes
 
     expect voyage.correct_address("Flo", "flo@example.org") fails e
       and e.message == "They've already chosen a password, so their address can't be changed."
@@ -130,7 +125,7 @@ test "any officer corrects an expired invitation, for every voyage that its trai
     ((mate, _), since) = (invited("mate", :officer), checkpoint())
     correct_by_form(next.run_by(mate).crew_screen(), "flo@example.com")
     expect link_works(mailed_code("flo", since))
-    expect words_on_page("flo@example.com", voyage) == flos_notes
+    expect words_on(voyage.page_of(signed_in("flo"))) == flos_notes
     next.add("Main Watch", "Flo, flo@example.com")
     expect next.id_of("Flo") == voyage.id_of("Flo")
   })
@@ -232,6 +227,6 @@ test "a link only works if it went to the address that the trainee has had ever 
     }
 
     voyage.open_book()
-    expect words_on_page(mailbox.address, voyage) == flos_notes
+    expect words_on(voyage.page_of(signed_in("flo", mailbox.address))) == flos_notes
   })
 }

@@ -2,7 +2,7 @@ import calls { Seen }
 import tasks
 import server/scenarios
 import ./main { play }
-import ./sailing { Sailing, empty_voyage, ready_voyage, set_sail }
+import ./sailing { Sailing, empty_voyage, voyage_with_just_enough_notes, set_sail }
 import ./watches
 import ./writing
 
@@ -42,7 +42,7 @@ test "three notes aren't enough if they're all from one side" {
 
 test "a book that was ready isn't, once a page has lost what it needs" {
   play(() => {
-    voyage = ready_voyage()
+    voyage = voyage_with_just_enough_notes()
     match each(0..6) {
       0 => voyage.write("Di", "Ann", "New words, which nobody has approved")
       1 => voyage.withdraw("Di", "Ann")
@@ -59,14 +59,14 @@ test "a book that was ready isn't, once a page has lost what it needs" {
 test "a book with no trainees doesn't open, and a trainee can't open one" {
   play(() => {
     expect stays_shut(empty_voyage("Nobody aboard"))
-    voyage = ready_voyage()
+    voyage = voyage_with_just_enough_notes()
     expect voyage.trainee("Ann").send(Server.book.open(voyage.id)) fails e and e.kind is :forbidden
   })
 }
 
 test "if a note is withdrawn just as the book opens, only one of those happens" {
   play(() => {
-    voyage = ready_voyage()
+    voyage = voyage_with_just_enough_notes()
     withdrawal = Server.writing.withdraw(voyage.id, voyage.id_of("Ann"), Seen.of("Di thanks Ann."))
     simulate(only: [], () => {
       replies = tasks.map_index(2, i => match i {
@@ -81,7 +81,7 @@ test "if a note is withdrawn just as the book opens, only one of those happens" 
 
 test "an open book keeps its crew and its notes" {
   play(() => {
-    voyage = ready_voyage()
+    voyage = voyage_with_just_enough_notes()
     voyage.open_book()
     voyage.open_book()  // A second officer's press does no harm.
     settled = "The book is open, so the crew and their watches can't change."
@@ -99,7 +99,7 @@ test "an open book keeps its crew and its notes" {
 
 test "a note comes out of an open book with no agreement once a late one has replaced it" {
   play(() => {
-    voyage = ready_voyage()
+    voyage = voyage_with_just_enough_notes()
     voyage.open_book()
     expect voyage.send_back("Di", "Ann", :approved) fails e
       and e.message.starts_with("Ann's page would fall short without this note.")
@@ -111,7 +111,7 @@ test "a note comes out of an open book with no agreement once a late one has rep
 
 test "a writer can't take back a note that the open page could spare, but can one that's waiting" {
   play(() => {
-    voyage = ready_voyage()
+    voyage = voyage_with_just_enough_notes()
     voyage.fill("Ann", ["Ed"])
     voyage.open_book()
     given = "The book is open, and this note now belongs to Ann."

@@ -3,7 +3,7 @@ import server/scenarios { anonymous, checkpoint, move_clock, wait }
 import ./account { mailed_code }
 import ./main { play }
 import ./people { invited }
-import ./sailing { empty_voyage, ready_voyage, set_sail }
+import ./sailing { empty_voyage, voyage_with_just_enough_notes, set_sail }
 import ./voyages
 import ./reset
 
@@ -237,7 +237,7 @@ test "an officer adds, renames and removes watches" with test_tabs {
 test "once the book is open, an officer can correct a name, but not change the crew"
     with test_tabs {
   play(() => {
-    voyage = ready_voyage()
+    voyage = voyage_with_just_enough_notes()
     voyage.open_book()
     tab = voyage.crew_screen()
     expect not tab.is_visible("Add a watch") and not tab.is_visible("Add trainees to Fore Watch")

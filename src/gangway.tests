@@ -1,7 +1,7 @@
 import tasks
 import test_tabs { css, open_tab }
 import server/scenarios { anonymous, day, kill, move_clock, start }
-import ./account { signed_in }
+import ./account { sign_in_by_form }
 import ./gangway
 import ./main { play_at_sea }
 import ./sailing { bad_code, board_with, empty_voyage, pass_works, voyage_at_sea }
@@ -86,12 +86,6 @@ fn board_by_form(tab: test_tabs.BrowserTab, code: Str, password: Str) {
   tab.click(test_tabs.role(:button, "Come aboard"))
 }
 
-fn sign_in_as(tab: test_tabs.BrowserTab, name: Str) {
-  tab.type("Email or sign-in name", name)
-  tab.type("Password", "a-password")
-  tab.click("Sign in")
-}
-
 const desk_heading = "Kind words before Falmouth"
 
 test "a trainee comes aboard by their pass, and later signs in by the name on it" with test_tabs {
@@ -107,7 +101,7 @@ test "a trainee comes aboard by their pass, and later signs in by the name on it
     expect tab.is_visible(desk_heading)
 
     for step in ["Your account", "Sign out"] { tab.click(step) }
-    sign_in_as(tab, "{pass.signs_in_as.upper_ascii()} ")
+    sign_in_by_form(tab, "{pass.signs_in_as.upper_ascii()} ")
     expect tab.is_visible(desk_heading)
   })
 }
@@ -125,7 +119,7 @@ test "if the reply is lost, the trainee is told to sign in with the password tha
 
     expect tab.is_visible(bad_code)
     tab.click("Sign in with a password")
-    sign_in_as(tab, pass.signs_in_as)
+    sign_in_by_form(tab, pass.signs_in_as)
     expect tab.is_visible(desk_heading)
   })
 }

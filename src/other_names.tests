@@ -6,7 +6,7 @@ import ./main { play }
 import ./pages
 import ./people
 import ./progress
-import ./sailing { Sailing, empty_voyage, ready_voyage }
+import ./sailing { Sailing, empty_voyage, voyage_with_just_enough_notes }
 import ./writing
 
 with scenarios, test_tabs
@@ -29,7 +29,7 @@ fn question(tab: BrowserTab) -> Text { tab.texts(css("[role=alertdialog]")).join
 
 test "an officer is asked before a family's address gives one child the other's account" {
   play(() => {
-    (first, second) = (ready_voyage(), empty_voyage("Second voyage"))
+    (first, second) = (voyage_with_just_enough_notes(), empty_voyage("Second voyage"))
     first.open_book()
     old_page = first.trainee("Ann").send(Server.pages.mine(first.id))
     (tab, since) = (start_adding(second), checkpoint())

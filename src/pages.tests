@@ -1,7 +1,7 @@
 import test_tabs { css }
 import server/scenarios { becomes_true, kill, start }
 import ./main { play }
-import ./sailing { ready_voyage }
+import ./sailing { voyage_with_just_enough_notes }
 import ./people
 import ./voyages
 import ./writing
@@ -12,7 +12,7 @@ with scenarios
 test "a page unseals as the book opens, with only the approved notes about its trainee"
     with test_tabs {
   play(() => {
-    var voyage = ready_voyage()
+    var voyage = voyage_with_just_enough_notes()
     voyage.board("Main Watch", ["Flo", "Gus"])
     voyage.fill("Flo", ["Bo", "Di", "Ed"])
     voyage.fill("Ann", ["Gus"])
@@ -39,7 +39,7 @@ test "a page unseals as the book opens, with only the approved notes about its t
 
 test "once the book is open, a writer can reread their note but not change it" with test_tabs {
   play(() => {
-    voyage = ready_voyage()
+    voyage = voyage_with_just_enough_notes()
     voyage.open_book()
     tab = voyage.trainee("Bo").open_tab("/")
     expect tab.is_visible("Read your page")
@@ -50,7 +50,7 @@ test "once the book is open, a writer can reread their note but not change it" w
 
 test "a trainee can't open another's page by its address" with test_tabs {
   play(() => {
-    voyage = ready_voyage()
+    voyage = voyage_with_just_enough_notes()
     voyage.open_book()
     (ann, bo_id) = (voyage.trainee("Ann"), voyage.id_of("Bo"))
     expect ann.send(Server.pages.one(voyage.id, bo_id)) fails e and e.kind is :forbidden
@@ -63,7 +63,7 @@ test "a trainee can't open another's page by its address" with test_tabs {
 
 test "someone who was taken off a voyage reads nothing in its open book, even once promoted" {
   play(() => {
-    var voyage = ready_voyage()
+    var voyage = voyage_with_just_enough_notes()
     voyage.board("Main Watch", ["Flo"])
     voyage.fill("Flo", ["Ann", "Bo", "Di"])
     voyage.write("Flo", "Ann")
@@ -82,7 +82,7 @@ test "someone who was taken off a voyage reads nothing in its open book, even on
 
 test "an officer previews one page, and prints them all" with test_tabs {
   play(() => {
-    voyage = ready_voyage()
+    voyage = voyage_with_just_enough_notes()
     tab = voyage.officer.open_tab("/voyages/{voyage.id}/pages/{voyage.id_of("Di")}")
     expect tab.texts(css("blockquote")) == ["Ann thanks Di.", "Bo thanks Di.", "Ed thanks Di."]
     tab.visit("/voyages/{voyage.id}/pages")
@@ -94,7 +94,7 @@ test "an officer previews one page, and prints them all" with test_tabs {
 
 test "an open book outlasts a crash, and the arrival date opens nothing" {
   play(() => {
-    voyage = ready_voyage()
+    voyage = voyage_with_just_enough_notes()
     scenarios.move_clock(120h)
     expect voyage.trainee("Ann").send(Server.pages.mine(voyage.id)) is none
     voyage.open_book()

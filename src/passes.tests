@@ -3,7 +3,6 @@ import server/scenarios { anonymous, checkpoint, count_writes_containing, set_pe
 import ./account { code_in, link_works, mailed_code }
 import ./crew
 import ./main { play, play_at_sea }
-import ./pages
 import ./passes
 import ./people
 import ./reset
@@ -207,7 +206,7 @@ test "a whole voyage is sailed from passes" {
     voyage = open_voyage_at_sea()
     expect voyage.clients.keys() == ["Ann", "Bo", "Cy", "Di"]
     for name, client in voyage.clients {
-      page = client.send(Server.pages.mine(voyage.id)) else panic("the book is open")
+      page = voyage.page_of(client)
       expect page.trainee.name == name and page.notes.size == 3
     }
   })

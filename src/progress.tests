@@ -1,7 +1,7 @@
 import test_tabs { BrowserTab, css }
 import server/scenarios { wait }
 import ./main { play }
-import ./sailing { empty_voyage, ready_voyage, set_sail }
+import ./sailing { empty_voyage, voyage_with_just_enough_notes, set_sail }
 
 with scenarios, test_tabs
 
@@ -59,7 +59,7 @@ test "an officer is told when the crew itself keeps the book shut" {
 
 test "the book stays shut if a note goes while the officer is being asked" {
   play(() => {
-    voyage = ready_voyage()
+    voyage = voyage_with_just_enough_notes()
     tab = voyage.officer.open_tab("/voyages/{voyage.id}")
     tab.click("Open the book")
     voyage.withdraw("Di", "Ann")

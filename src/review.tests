@@ -4,7 +4,7 @@ import test_tabs { css }
 import server/scenarios { wait }
 import ./main { play }
 import ./people { invited }
-import ./sailing { empty_voyage, ready_voyage, set_sail }
+import ./sailing { empty_voyage, voyage_with_just_enough_notes, set_sail }
 import ./writing
 import ./pages
 
@@ -232,7 +232,7 @@ test "an officer is only promised secrecy for a note that its trainee can't have
     with test_tabs {
   (is_open, tray) = (each(false, true), each(Tray.waiting, :approved))
   play(() => {
-    voyage = ready_voyage()
+    voyage = voyage_with_just_enough_notes()
     voyage.write("Ed", "Ann")
     if tray is :approved { voyage.approve("Ed", "Ann") }
     if is_open { voyage.open_book() }

@@ -6,7 +6,7 @@ import server/scenarios { start }
 import ./crew
 import ./main { play }
 import ./people
-import ./sailing { Sailing, empty_voyage, full_voyage }
+import ./sailing { Sailing, empty_voyage, voyage_with_every_note }
 
 with scenarios
 
@@ -21,7 +21,7 @@ fn role_of(voyage: Sailing, name: Str) -> Role {
 test "a trainee isn't made an officer or an admin while their book is shut" with test_tabs {
   role: Role = each(:officer, :admin)
   play(() => {
-    voyage = full_voyage()
+    voyage = voyage_with_every_note()
     tab = voyage.officer.open_tab("/people")
     tab.click("Options for ed@example.com")
     tab.click("Make {role.name}")
@@ -34,7 +34,7 @@ test "a trainee isn't made an officer or an admin while their book is shut" with
 test "nor is one who hasn't signed in, by inviting them again" {
   (role, address) = (each(Role.officer, :admin), each("flo@example.com", "FLO@example.com"))
   play(() => {
-    voyage = full_voyage()
+    voyage = voyage_with_every_note()
     voyage.add("Fore Watch", "Flo, flo@example.com")
     expect voyage.officer.send(Server.people.invite("Flo", address, role)) fails e
       and e.message == still_aboard
@@ -45,7 +45,7 @@ test "nor is one who hasn't signed in, by inviting them again" {
 test "someone who is promoted ashore can't be put back until they're a trainee again"
     with test_tabs {
   play(() => {
-    voyage = full_voyage()
+    voyage = voyage_with_every_note()
     voyage.move("Ed", none)
     voyage.set_role("Ed", each(:officer, :admin))
     refusal = "ed@example.com is an officer, and can't be a trainee too."
@@ -61,7 +61,7 @@ test "someone who is promoted ashore can't be put back until they're a trainee a
 
 test "the refusal names the voyage whose book is shut, and an open book is no obstacle" {
   play(() => {
-    voyage = full_voyage()
+    voyage = voyage_with_every_note()
     voyage.open_book()
     next = voyage.sail_again("Next voyage", ["Ed"])
     expect voyage.set_role("Ed", :officer) fails e
@@ -74,7 +74,7 @@ test "the refusal names the voyage whose book is shut, and an open book is no ob
 
 test "someone who was already promoted keeps their role and watch, and can only be lowered" {
   play(() => {
-    voyage = full_voyage()
+    voyage = voyage_with_every_note()
     voyage.promote_as_of_old("Ed", :admin)
     voyage.move("Ed", "Fore Watch")
     expect role_of(voyage, "Ed") is :admin
@@ -89,7 +89,7 @@ test "someone who was already promoted keeps their role and watch, and can only 
 
 test "naming a trainee as the server's admin doesn't promote them" {
   play(() => {
-    voyage = full_voyage()
+    voyage = voyage_with_every_note()
     start(["ADMIN_EMAIL=ed@example.com"])
     expect role_of(voyage, "Ed") is :trainee
   })
@@ -97,7 +97,7 @@ test "naming a trainee as the server's admin doesn't promote them" {
 
 test "if someone is promoted just as they're put back, only one of those happens" {
   play(() => {
-    voyage = full_voyage()
+    voyage = voyage_with_every_note()
     ed = voyage.member("Ed")
     voyage.move("Ed", none)
     putting_back = Edit.of(voyage.member("Ed").berth, ed.berth)

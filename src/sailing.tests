@@ -11,6 +11,7 @@ import ./account { mailed_code, signed_in }
 import ./book
 import ./crew { Berth, Crew, CrewMember }
 import ./gangway
+import ./pages { Page }
 import ./passes { Batch, Pass }
 import ./people
 import ./reset
@@ -206,8 +207,9 @@ pub fn Sailing.fill_all_but_anns(self) {
   @fill("Ed", ["Ann", "Cy", "Di"])
 }
 
-// A voyage whose book is ready to open. Ann's notes are from Bo, Cy and Di.
-pub fn ready_voyage() -> Sailing {
+// The crew of `set_sail`. The book is ready to open, but no page can spare a note. Ann's are from
+// Bo, Cy and Di.
+pub fn voyage_with_just_enough_notes() -> Sailing {
   voyage = set_sail()
   voyage.fill_all_but_anns()
   voyage.fill("Ann", ["Bo", "Cy", "Di"])
@@ -216,7 +218,7 @@ pub fn ready_voyage() -> Sailing {
 
 // Ann and Bo are in Fore Watch, and Cy, Di and Ed are in Main Watch. Each has an approved note from
 // all four shipmates, and the book is shut.
-pub fn full_voyage() -> Sailing {
+pub fn voyage_with_every_note() -> Sailing {
   var voyage = empty_voyage()
   voyage.board("Fore Watch", ["Ann", "Bo"])
   voyage.board("Main Watch", ["Cy", "Di", "Ed"])
@@ -225,6 +227,10 @@ pub fn full_voyage() -> Sailing {
 }
 
 pub fn Sailing.open_book(self) { @officer.send(Server.book.open(@id)) }
+
+pub fn Sailing.page_of(self, reader: TestClient) -> Page {
+  reader.send(Server.pages.mine(@id)) else panic("the book is open")
+}
 
 // ## Boarding passes
 

@@ -7,19 +7,18 @@ import ./main { play }
 import ./pages
 import ./people { invited }
 import ./review
-import ./sailing { Sailing, full_voyage, set_sail }
+import ./sailing { Sailing, voyage_with_every_note, set_sail }
 
 with scenarios, test_tabs
 
 fn open_voyage() -> Sailing {
-  voyage = full_voyage()
+  voyage = voyage_with_every_note()
   voyage.open_book()
   voyage
 }
 
 fn writers_on_page(voyage: Sailing, name: Str) -> List<Text> {
-  page = voyage.trainee(name).send(Server.pages.mine(voyage.id)) else panic("the book is open")
-  page.notes.map(note => copy note.writer.name)
+  voyage.page_of(voyage.trainee(name)).notes.map(note => copy note.writer.name)
 }
 
 fn start_sending_back(tab: BrowserTab, voyage: Sailing, writer: Str, about: Str) {

@@ -4,7 +4,7 @@ import server/scenarios
 import ./account { signed_in }
 import ./main { play }
 import ./people { invited }
-import ./sailing { details, empty_voyage, ready_voyage, set_sail }
+import ./sailing { details, empty_voyage, voyage_with_just_enough_notes, set_sail }
 
 test "an officer starts a voyage, and the latest to arrive is listed first"
     with scenarios, test_tabs {
@@ -71,7 +71,7 @@ test "a voyage can be deleted only while it has no notes" with scenarios, test_t
 test "the list shows an officer which books are open, and any late notes"
     with scenarios, test_tabs {
   play(() => {
-    voyage = ready_voyage()
+    voyage = voyage_with_just_enough_notes()
     voyage.open_book()
     voyage.write("Ed", "Ann")
     _ = voyage.officer.send(Server.voyages.create(details("Summer Isles", arrives: "2027-07-01")))
