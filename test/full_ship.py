@@ -1,56 +1,11 @@
 #!/usr/bin/env python3
 """Sails a large crew on the built server, in which everyone writes the longest note about everyone."""
-import http.client
-import json
-import os
 import re
-import subprocess
-import time
-import uuid
 from concurrent.futures import ThreadPoolExecutor
 
+from harness import PASSWORD, Client, eventually, running_server, signed_in, start_voyage
+
 TRAINEES = 48
-PASSWORD = "fair winds and following seas"
-PORT = int(os.environ["PORT"])
-
-
-class Client:
-    def __init__(self):
-        self.cookie = ""
-
-    def call(self, export, **arguments):
-        headers = {
-            "Content-Type": "application/json",
-            "Cookie": self.cookie,
-            "Idempotency-Key": str(uuid.uuid4()),
-            "Origin": os.environ["URL"],
-        }
-        connection = http.client.HTTPConnection("127.0.0.1", PORT, timeout=60)
-        connection.request("POST", f"/_calls/{export}", json.dumps(arguments), headers)
-        reply = connection.getresponse()
-        body = reply.read()
-        connection.close()
-        assert reply.status < 300, f"{export}: {reply.status} {body}"
-        self.cookie = reply.getheader("Set-Cookie", self.cookie).split(";")[0]
-        return json.loads(body) if body else None
-
-
-def signed_in(email):
-    client = Client()
-    client.call("account/sign_in", email=email, password=PASSWORD)
-    return client
-
-
-def eventually(attempt):
-    """Retries while the server starts or sends its mail."""
-    deadline = time.monotonic() + 60
-    while True:
-        try:
-            return attempt()
-        except (AssertionError, ConnectionError):
-            if time.monotonic() > deadline:
-                raise
-            time.sleep(0.2)
 
 
 def mailed_codes(count):
@@ -97,10 +52,8 @@ def empty_a_page(officer, voyage, name):
             officer.call("review/send_back", voyage_id=voyage, seen=note, advice="é" * 300, agreed=lack)
 
 
-def sail():
-    officer = eventually(lambda: signed_in("admin@example.com"))
-    details = {"title": "Full ship", "ship": "Halcyon", "port_name": "Cork", "arrives": "2027-03-04"}
-    voyage = officer.call("voyages/create", details=details)
+def sail(officer):
+    voyage = start_voyage(officer)
     trainees = board(officer, voyage)
     assert pages_left(trainees, voyage) == {TRAINEES - 1}
     with ThreadPoolExecutor(8) as pool:
@@ -125,11 +78,5 @@ def sail():
     assert [page["trainee"]["name"] for page in pages if any(page["gaps"].values())] == ["Trainee 0"]
 
 
-settings = {"ADMIN_EMAIL": "admin@example.com", "ADMIN_PASSWORD": PASSWORD, "SMTP": "log"}
-with open("server.log", "w") as log:
-    server = subprocess.Popen(os.environ["PROGRAM"], env=os.environ | settings, stdout=log, stderr=log)
-try:
-    sail()
-finally:
-    server.terminate()
-    server.wait()
+with running_server(SMTP="log") as admin:
+    sail(admin)

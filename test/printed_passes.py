@@ -2,38 +2,17 @@
 """Prints passes for a crew of 48 from the built server, which has no mail, and reads the PDFs."""
 import base64
 import json
-import os
 import pathlib
 import re
 import shutil
 import subprocess
-import time
-import urllib.request
-import uuid
 import zlib
 
+from harness import PASSWORD, URL, Client, eventually, running_server, start_voyage
+
 TRAINEES = 48
-PASSWORD = "fair winds and following seas"
-URL = os.environ["URL"].rstrip("/")
 PAPER_INCHES = {"A4": (8.27, 11.69), "Letter": (8.5, 11)}
 CODE = r"(?:[2-9A-Z]{4}-){3}[2-9A-Z]{4}"
-
-
-class Client:
-    def __init__(self):
-        self.cookie = ""
-
-    def call(self, export, **arguments):
-        headers = {
-            "Content-Type": "application/json",
-            "Cookie": self.cookie,
-            "Idempotency-Key": str(uuid.uuid4()),
-            "Origin": URL,
-        }
-        request = urllib.request.Request(f"{URL}/_calls/{export}", json.dumps(arguments).encode(), headers)
-        with urllib.request.build_opener(urllib.request.ProxyHandler({})).open(request, timeout=60) as reply:
-            self.cookie = reply.getheader("Set-Cookie", self.cookie).split(";")[0]
-            return json.load(reply)
 
 
 class Browser:
@@ -65,18 +44,6 @@ class Browser:
         text = self.run("document.body?.innerText") or ""
         assert words in text, text
         return text
-
-
-def eventually(attempt):
-    """Retries while the server starts or the page loads."""
-    deadline = time.monotonic() + 60
-    while True:
-        try:
-            return attempt()
-        except (AssertionError, OSError):
-            if time.monotonic() > deadline:
-                raise
-            time.sleep(0.2)
 
 
 def sheets_of(pdf):
@@ -130,11 +97,8 @@ def make_passes(browser):
     return re.findall(CODE, browser.text_with("Back to the crew"))
 
 
-def print_passes(browser):
-    officer = Client()
-    eventually(lambda: officer.call("account/sign_in", email="admin@example.com", password=PASSWORD))
-    details = {"title": "Full ship", "ship": "Halcyon", "port_name": "Cork", "arrives": "2027-03-04"}
-    voyage = officer.call("voyages/create", details=details)
+def print_passes(officer, browser):
+    voyage = start_voyage(officer)
     names = [f"Trainee {n:02}" for n in range(TRAINEES)]
     names[31] = "W" * 100
     for i, watch in enumerate(officer.call("crew/list", voyage_id=voyage)["watches"]):
@@ -159,17 +123,13 @@ def print_passes(browser):
     return codes
 
 
-settings = {"ADMIN_EMAIL": "admin@example.com", "ADMIN_PASSWORD": PASSWORD, "DATA": "data"}
-with open("server.log", "w") as log:
-    processes = [subprocess.Popen(os.environ["PROGRAM"], env=os.environ | settings, stdout=log, stderr=log)]
-try:
+with running_server(DATA="data") as admin:
     chromium = Browser()
-    processes.append(chromium.process)
-    used_codes = print_passes(chromium)
-finally:
-    for process in reversed(processes):
-        process.terminate()
-        process.wait()
+    try:
+        used_codes = print_passes(admin, chromium)
+    finally:
+        chromium.process.terminate()
+        chromium.process.wait()
 
 files = [pathlib.Path("server.log"), *pathlib.Path("data").rglob("*")]
 written = b"".join(file.read_bytes() for file in files if file.is_file()).upper().replace(b"-", b"")
