@@ -8,7 +8,7 @@ import ./main { play }
 import ./pages { Page }
 import ./people { invited }
 import ./reset
-import ./sailing { Sailing, empty_voyage, voyage_with_every_note }
+import ./sailing { Sailing, empty_voyage, open_voyage_of_four, voyage_with_every_note }
 
 with scenarios, test_tabs
 
@@ -112,6 +112,33 @@ test "an account that's disabled, or is now an officer's, keeps its address" {
     expect voyage.correct_address("Flo", "flo@example.com") fails e
       and e.message == "They're an officer now, so their address can't be changed."
     expect voyage.member("Flo").email == mistyped
+  })
+}
+
+test "a disabled officer is refused a pass or an address as disabled, and a berth as an officer" {
+  play(() => {
+    (voyage, _) = voyage_with_flo()
+    voyage.correct_address("Flo", "flo@example.com")
+    voyage.open_book()
+    voyage.set_role("Flo", :officer)
+    voyage.set_disabled("Flo", true)
+    disabled = "Their account has been disabled. Enable it under People first."
+    expect voyage.pass_for("Flo") fails e and e.message == disabled
+    expect voyage.correct_address("Flo", "flo@example.org") fails e and e.message == disabled
+    officer = "flo@example.com is an officer, and can't be a trainee too."
+    expect voyage.sail_again("Next voyage", ["Flo"]) fails e and e.message == officer
+    expect voyage.officer.send(Server.crew.invite_again(voyage.id, voyage.id_of("Flo"))) fails e
+      and e.message == officer
+  })
+}
+
+test "having had a password is the reason that's given, even if the account is disabled too" {
+  play(() => {
+    voyage = open_voyage_of_four()
+    if each(false, true) { _ = voyage.pass_for("Ann", may_end_password: true) }
+    voyage.set_disabled("Ann", true)
+    expect voyage.correct_address("Ann", "ann@example.org") fails e
+      and e.message == "They've already chosen a password, so their address can't be changed."
   })
 }
 

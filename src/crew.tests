@@ -3,7 +3,7 @@ import server/scenarios { anonymous, checkpoint, move_clock, wait }
 import ./account { mailed_code }
 import ./main { play }
 import ./people { invited }
-import ./sailing { empty_voyage, voyage_with_just_enough_notes, set_sail }
+import ./sailing { empty_voyage, open_voyage_of_four, voyage_with_just_enough_notes, set_sail }
 import ./voyages
 import ./reset
 
@@ -82,6 +82,22 @@ test "an account that's disabled can't be brought aboard" {
     voyage.officer.send(Server.people.set_disabled(flo_id, true))
     expect voyage.add("Main Watch", "Flo flo@example.com") fails e
       and e.message == "flo@example.com has been disabled. Enable it under People first."
+  })
+}
+
+test "a disabled account is refused before someone who is aboard, and a question comes last" {
+  play(() => {
+    first = open_voyage_of_four()
+    first.set_disabled("Di", true)
+    second = first.sail_again("Second voyage", ["Bo"])
+    lines = ["Mia ann@example.com", "Bo bo@example.com", "Di di@example.com"]
+    expect second.add("Fore Watch", lines.join("\n")) fails e
+      and e.message == "di@example.com has been disabled. Enable it under People first."
+    expect second.add("Fore Watch", lines[..2].join("\n")) fails e
+      and e.message == "bo@example.com is already aboard, as Bo."
+    expect second.add("Fore Watch", lines[0]) fails e
+      and e.code == "other_name"
+      and e.message == "ann@example.com is Ann's account, but you've entered Mia."
   })
 }
 

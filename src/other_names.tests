@@ -6,7 +6,7 @@ import ./main { play }
 import ./pages
 import ./people
 import ./progress
-import ./sailing { Sailing, empty_voyage, voyage_with_just_enough_notes }
+import ./sailing { Sailing, empty_voyage, open_voyage_of_four, voyage_with_just_enough_notes }
 import ./writing
 
 with scenarios, test_tabs
@@ -96,6 +96,33 @@ test "one question covers the list, and is asked again if a name changes before 
     expect voyage.crew().trainees.all(it => it.berth.watch_id is none)
     tab.click("Yes, add them")
     expect tab.texts(css(".watch .name")) == ["Jo", "Mia"]
+  })
+}
+
+test "nobody is asked about a name for a book that's open" {
+  play(() => {
+    empty_voyage("Shut voyage").add("Fore Watch", "Zed zed@example.com")
+    expect open_voyage_of_four().add("Fore Watch", "Kit zed@example.com") fails e
+      and e.message == "The book is open, so the crew and their watches can't change."
+      and e.code is none
+  })
+}
+
+test "agreeing to a nickname doesn't rename the account, so it's asked about on each voyage" {
+  play(() => {
+    first = empty_voyage()
+    first.add("Fore Watch", "Ann ann@example.com")
+    asked = about("ann@example.com", "Ann", "Annie")
+    empty_voyage("Second voyage").add("Fore Watch", "Annie ann@example.com", agreed: asked)
+    expect first.officer.send(Server.people.list()).map(it => copy it.name).sorted()
+      == ["Admin", "Ann"]
+
+    third = empty_voyage("Third voyage")
+    expect third.add("Fore Watch", "Annie ann@example.com") fails e
+      and e.code == "other_name"
+      and e.message == asked
+    third.add("Fore Watch", "Ann ann@example.com")
+    expect third.id_of("Ann") == first.id_of("Ann")
   })
 }
 

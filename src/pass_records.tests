@@ -5,7 +5,7 @@ import ./main { play, play_at_sea }
 import ./pass_records
 import ./passes { Batch }
 import ./people { Person, invited }
-import ./sailing { Sailing, board_with, details, empty_voyage, open_voyage_at_sea, voyage_at_sea }
+import ./sailing { Sailing, board_with, empty_voyage, open_voyage_at_sea, voyage_at_sea }
 import ./voyages
 
 with scenarios, test_tabs
@@ -80,8 +80,7 @@ test "a promoted shipmate's screens don't change when a pass ends someone's pass
   play_at_sea(() => {
     first = open_voyage_at_sea()
     first.set_role("Di", :officer)
-    di = first.trainee("Di")
-    second = Sailing { id: di.send(Server.voyages.create(details("Second voyage"))), officer: di }
+    second = empty_voyage("Second voyage", started_by: first.trainee("Di"))
     second.add("Fore Watch", "Cy cy@example.com")
     before = seen_by_di(second)
     _ = first.pass_for("Cy", may_end_password: true)

@@ -66,6 +66,19 @@ test "an officer can't change another's role by inviting them again, or withdraw
   })
 }
 
+test "inviting an officer at an address that has no password renames and promotes its account"
+    with scenarios {
+  play(() => {
+    voyage = empty_voyage()
+    voyage.add("Fore Watch", "Cy cy@example.com")
+    voyage.move("Cy", none)
+    voyage.officer.send(Server.people.invite("Pat", "cy@example.com", :officer))
+    listed = voyage.officer.send(Server.people.list()).filter(it => it.email == "cy@example.com")
+    expect listed.map(it => (copy it.id, copy it.name, it.role))
+      == [(voyage.id_of("Cy"), "Pat", :officer)]
+  })
+}
+
 test "an admin can disable another, even the first, but not themselves" with scenarios {
   play(() => {
     ((ann, ann_id), first) = (invited("ann", :admin), signed_in("admin"))

@@ -30,8 +30,8 @@ pub fn details(title: Str, arrives: Str = "2027-03-04") -> Details {
 pub data Sailing { id: Text, officer: TestClient, clients: Map<Text, TestClient> = Map() }
 
 // A voyage that has the usual three watches, and nobody in them.
-pub fn empty_voyage(title: Str = "Biscay Crossing") -> Sailing {
-  officer = signed_in("admin")
+pub fn empty_voyage(title: Str = "Biscay Crossing", started_by: TestClient? = none) -> Sailing {
+  officer = started_by else signed_in("admin")
   Sailing { id: officer.send(Server.voyages.create(details(title))), officer }
 }
 
@@ -227,6 +227,17 @@ pub fn voyage_with_every_note() -> Sailing {
 }
 
 pub fn Sailing.open_book(self) { @officer.send(Server.book.open(@id)) }
+
+// Ann and Bo are in Fore Watch, and Di and Ed are in Main Watch. Each has a password, and has
+// written about the other three.
+pub fn open_voyage_of_four() -> Sailing {
+  var voyage = empty_voyage()
+  voyage.board("Fore Watch", ["Ann", "Bo"])
+  voyage.board("Main Watch", ["Di", "Ed"])
+  voyage.fill_from_everyone()
+  voyage.open_book()
+  voyage
+}
 
 pub fn Sailing.page_of(self, reader: TestClient) -> Page {
   reader.send(Server.pages.mine(@id)) else panic("the book is open")

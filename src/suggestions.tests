@@ -124,6 +124,9 @@ test "a watch whose shipmates are tied is spread over them, however often they l
     })
 
     expect firsts.sorted() == ["Di", "Ed", "Flo"]
+    expect suggested(voyage, "Ann") == ["Flo", "Di", "Ed"]
+    expect suggested(voyage, "Bo") == ["Ed", "Flo", "Di"]
+    expect suggested(voyage, "Cy") == ["Di", "Ed", "Flo"]
   })
 }
 
