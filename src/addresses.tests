@@ -194,7 +194,7 @@ test "if a stranger uses the link just as the address is corrected, only one of 
 
       expect replies.count(reply => reply.status() == 200) == 1
       flo = voyage.member("Flo")
-      expect flo.is_invited == (flo.email != mistyped)
+      expect flo.password == if flo.email == mistyped { :chosen } else { :never_chosen }
     })
   })
 }
@@ -248,8 +248,7 @@ test "a link only works if it went to the address that the trainee has had ever 
         ..flo,
         email: mailbox.address,
         signs_in_as: mailbox.address,
-        is_invited: not has_password,
-        has_had_password: has_password,
+        password: if has_password { :chosen } else { :never_chosen },
       }
     }
 

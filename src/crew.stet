@@ -9,13 +9,13 @@ import ./access
 import ./account_mail
 import ./crew_list
 import ./names
-import ./passes
 import ./people
 import ./roles { Role }
 import ./roster
 import ./sign_in_names
 import ./state { database, State, Trainee }
 import ./watches
+import ./ways_in { PasswordState }
 
 // What an officer can change about a trainee. They have no watch once they're off the voyage.
 pub data Berth { name: state.UserName, watch_id: Text? }
@@ -28,8 +28,7 @@ pub data CrewMember {
   berth: Berth,
   email: Text,
   signs_in_as: Text,
-  is_invited: Bool,
-  has_had_password: Bool,
+  password: PasswordState,
   has_pass: Bool,
 }
 
@@ -45,14 +44,13 @@ export query list(user: User, now: Now, voyage_id: Text) -> Crew {
   var trainees = List<CrewMember>()
   for (key, trainee) in db.trainees.all().under(voyage_id).to_list() {
     account = database.members().get(key.1)
-    known = passes.ways_in(db, database.members(), user.id, key.1, now)
+    known = ways_in.known_to(db, database.members(), user.id, key.1, now)
     trainees.push(CrewMember {
       id: key.1,
       berth: Berth(trainee),
       email: account.map(sign_in_names.address_of) else "",
       signs_in_as: account?.name else "",
-      is_invited: account is not none and not known.has_password,
-      has_had_password: passes.has_had_password(db, database.members(), key.1),
+      password: known.password,
       has_pass: known.has_pass,
     })
   }
@@ -255,7 +253,7 @@ Reminder is backend.Change {
     _ = access.acting_officer(db, tx, @voyage_id)
     _ = saved_trainee(db, @voyage_id, @id)
     account = tx.members.get(@id) else fail calls.not_found("Their account has been deleted.")
-    if passes.ways_in(db, tx.members, tx.user_id, @id, tx.now).has_password {
+    if ways_in.known_to(db, tx.members, tx.user_id, @id, tx.now).password is :chosen {
       fail calls.invalid("They've already accepted their invitation.")
     }
 
@@ -304,7 +302,7 @@ pub fn change_address(
   claim before members.set_name(_, member_id, _, _, _) {
     (old tx).members.get(member_id) is some(member)
       and member.invited
-      and not passes.has_lost_password(old db, member_id)
+      and not ways_in.has_lost_password(old db, member_id)
       and not member.disabled
       and member.role < Role.officer.rank()
       and not access.are_shipmates(old db, (old tx).user_id, member_id)
@@ -314,7 +312,7 @@ pub fn change_address(
 
   access.check_is_no_shipmate(db, tx.user_id, id)
   account = tx.members.get(id) else fail calls.not_found("Their invitation has been withdrawn.")
-  if passes.has_had_password(db, tx.members, id) {
+  if ways_in.has_had_password(db, tx.members, id) {
     fail calls.invalid("They've already chosen a password, so their address can't be changed.")
   }
 

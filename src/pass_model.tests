@@ -167,7 +167,13 @@ fn History.check(edit self) {
     (model, shown) = (copy @accounts[Int(person)], @voyage.member(person.label))
     if model.pass is some(code) { @passes.add(code) }
     if model.link is some(code) { @links.add(code) }
-    expect shown.has_pass == (model.pass is not none) and shown.is_invited != model.has_password
+    expect shown.has_pass == (model.pass is not none)
+    expect shown.password == match (model.has_password, model.had_password) {
+      (true, _) => :chosen
+      (false, true) => :ended
+      (false, false) => :never_chosen
+    }
+
     listed = @voyage.officer.send(Server.pass_records.of_trainee(@voyage.id, shown.id))
     expect listed.map(it => it.ended_password) == model.record
   }

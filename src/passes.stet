@@ -10,6 +10,7 @@ import ./pass_codes
 import ./roles { Role }
 import ./roster { Shipmate }
 import ./state { database, PassRecord, State, WorkingPass }
+import ./ways_in
 
 const lifetime = 720h  // 30 days
 
@@ -78,8 +79,8 @@ AllPasses is backend.Change {
         }
       }
 
-      known = ways_in(db, tx.members, tx.user_id, trainee.id, tx.now)
-      if known.has_password or (known.has_pass and not @replaces_working) { continue }
+      known = ways_in.known_to(db, tx.members, tx.user_id, trainee.id, tx.now)
+      if known.password is :chosen or (known.has_pass and not @replaces_working) { continue }
       _ = account_for_pass(db, tx, trainee.id) catch refusal {
         batch.skipped.push(Skipped { id: trainee.id, name: trainee.name, reason: refusal.message })
         continue
@@ -168,46 +169,4 @@ pub fn make(
 
   tx.mark_response_secret()  // Otherwise the reply would be saved, with the code in it.
   Pass { trainee, signs_in_as: account.name, code, expires }
-}
-
-pub data WaysIn { has_password: Bool, has_pass: Bool }
-
-// What an officer may know of how someone signs in. Every reply that depends on that goes by this,
-// since only a pass takes a password away.
-pub fn ways_in(
-  db: State,
-  accounts: members.Members,
-  officer_id: Str,
-  id: Str,
-  now: Moment,
-) -> WaysIn {
-  // An old shipmate learns whether they've ever had a password, and nothing more.
-  claim if access.are_shipmates(db, officer_id, id) {
-    not result.has_pass
-      and result.has_password == (accounts.get(id)?.invited == false or has_lost_password(db, id))
-  }
-
-  if access.have_sailed_together(db, officer_id, id) {
-    return WaysIn { has_password: has_had_password(db, accounts, id), has_pass: false }
-  }
-
-  WaysIn {
-    has_password: accounts.get(id)?.invited == false,
-    has_pass: db.working_passes.get(id) is some(pass) and now < pass.expires,
-  }
-}
-
-pub spec fn has_lost_password(db: State, id: Str) -> Bool {
-  any record_id: Text { db.pass_records.row((id, record_id))?.ended_password == true }
-}
-
-// Only a pass takes a password away, so the record remembers any that the account no longer has.
-pub fn has_had_password(db: State, accounts: members.Members, id: Str) -> Bool {
-  claim result == (accounts.get(id)?.invited == false or has_lost_password(db, id))
-
-  accounts.get(id)?.invited == false
-    or db.pass_records.all()
-      .under(id)
-      .keys()
-      .any(key => db.pass_records.get((id, key.1))?.ended_password == true)
 }

@@ -253,8 +253,8 @@ test "if a pass is used just as everyone's are replaced, the trainee is left one
       })
 
       ann = voyage.member("Ann")
-      expect replies[1].status() == 200 and ann.has_pass == ann.is_invited
-      expect ann.is_invited == (replies[0].status() != 200)
+      expect replies[1].status() == 200 and ann.has_pass == (replies[0].status() != 200)
+      expect ann.password == if ann.has_pass { :never_chosen } else { :chosen }
     })
   })
 }
@@ -303,7 +303,7 @@ test "an old shipmate is told of skipping anyone who has never had a password, p
     batch = di.send(Server.passes.make_all(second.id, false))
     expect names_on(batch) == ["Zed"]
     expect batch.skipped.map(it => "{it.name}: {it.reason}") == ["Cy: {old_shipmate}"]
-    expect di.send(Server.crew.list(second.id)).trainees.map(it => (it.is_invited, it.has_pass))
-      == [(true, false), (true, true)]
+    expect di.send(Server.crew.list(second.id)).trainees.map(it => (it.password, it.has_pass))
+      == [(:never_chosen, false), (:never_chosen, true)]
   })
 }

@@ -15,11 +15,11 @@ import ./access
 import ./account
 import ./account { UserName }
 import ./account_mail
-import ./passes
 import ./roles
 import ./roles { Role }
 import ./sign_in_names
 import ./state { database, State }
+import ./ways_in
 
 // If the role went to whoever joined first, a stranger could take over a new server. If no admin
 // can sign in, a new ADMIN_EMAIL adds another, who can then disable the old ones.
@@ -48,7 +48,7 @@ pub data Person {
   name: Text,
   email: Text,
   role: Role,
-  is_invited: Bool,
+  has_had_password: Bool,
   is_disabled: Bool,
   may_change: Bool,
 }
@@ -59,7 +59,7 @@ export query list(staff: Staff) -> List<Person> {
     name: account.name_of(database.state(), member.id),
     email: member.name,
     role: roles.with_rank(member.role),
-    is_invited: not passes.has_had_password(database.state(), database.members(), member.id),
+    has_had_password: ways_in.has_had_password(database.state(), database.members(), member.id),
     is_disabled: member.disabled,
     may_change: member.role < staff.role
       or (member.role == staff.role and staff.role >= Role.admin.rank() and member.id != staff.id),
@@ -85,7 +85,7 @@ Invitation is backend.Change {
 
     // The library refuses this too, but not once a pass has ended the password.
     if tx.members.by_name(@email) is some(member)
-        and passes.ways_in(db, tx.members, tx.user_id, member.id, tx.now).has_password {
+        and ways_in.known_to(db, tx.members, tx.user_id, member.id, tx.now).password is :chosen {
       fail calls.invalid("That name or email address already has an account.").with_code("taken")
     }
 
@@ -136,10 +136,10 @@ export mutation withdraw(staff: Staff, edit db: State, edit tx: Tx, id: Text) {
   }
 
   claim if succeeds {
-    (old tx).members.get(id)?.invited != false and not passes.has_lost_password(old db, id)
+    (old tx).members.get(id)?.invited != false and not ways_in.has_lost_password(old db, id)
   }
 
-  if passes.has_had_password(db, tx.members, id) {
+  if ways_in.has_had_password(db, tx.members, id) {
     fail calls.invalid(
       "They've had a password, so their account can't be withdrawn. Disable it instead."
     )

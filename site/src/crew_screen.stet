@@ -11,6 +11,7 @@ import ../../src/pass_records { ListedPass }
 import ../../src/passes { Batch }
 import ../../src/voyages
 import ../../src/watches
+import ../../src/ways_in { PasswordState }
 import ./crew_dialogs { AddTrainees, AddWatch, CorrectAddress, RenameTrainee, RenameWatch }
 import ./officer_layout { OfficerLayout }
 import ./pass_dialogs
@@ -62,7 +63,9 @@ view CrewList(id: Str, company: Crew, on.passes: Batch) {
         <p>"Everyone here gets a page, whether or not they sign in."</p>
       }
     </hgroup>
-    if company.trainees.any(it => it.is_invited and it.berth.watch_id is not none) {
+    if company.trainees.any(
+      it => it.berth.watch_id is not none and it.password is :never_chosen | :ended
+    ) {
       <button disabled={pass_dialogs.is_waiting} on.click={await make_passes()}>
         <Icon name={icons.ticket}/>"Make passes for everyone"
       </button>
@@ -153,6 +156,12 @@ view WatchCard(voyage_id: Str, watch: Watch, company: Crew, on.passes: Batch) {
   }
 }
 
+table password_warning(password: PasswordState) -> Str? {
+  :never_chosen          => "Hasn't signed in yet"
+  :ended                 => "Has no password"
+  :chosen or :no_account => none
+}
+
 view TraineeRow(voyage_id: Str, trainee: CrewMember, company: Crew, on.passes: Batch) {
   live name = trainee.berth.name
   live is_aboard = trainee.berth.watch_id is not none
@@ -196,12 +205,8 @@ view TraineeRow(voyage_id: Str, trainee: CrewMember, company: Crew, on.passes: B
         {trainee.signs_in_as}
         if trainee.signs_in_as != trainee.email { " · no email address" }
       </small>
-      if trainee.is_invited and @is_aboard {
-        <small>
-          <span class="warning">
-            if trainee.has_had_password { "Has no password" } else { "Hasn't signed in yet" }
-          </span>
-        </small>
+      if @is_aboard and password_warning(trainee.password) is some(warning) {
+        <small><span class="warning">{warning}</span></small>
       }
       if trainee.has_pass { <small class="has-pass">"Has a working pass"</small> }
     </div>
@@ -216,11 +221,11 @@ view TraineeRow(voyage_id: Str, trainee: CrewMember, company: Crew, on.passes: B
       if @is_aboard {
         <MenuItem on.click={@is_renaming = true}>"Correct their name"</MenuItem>
       }
-      if trainee.is_invited and not trainee.has_had_password {
+      if trainee.password is :never_chosen {
         <MenuItem on.click={@is_readdressing = true}>"Correct their address"</MenuItem>
       }
       if @is_aboard {
-        if trainee.is_invited and trainee.email != "" {
+        if trainee.email != "" and trainee.password is :never_chosen | :ended {
           <MenuItem on.click={await invite_again()}>"Invite again"</MenuItem>
         }
         <MenuItem disabled={pass_dialogs.is_waiting} on.click={await give_pass()}>

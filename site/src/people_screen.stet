@@ -14,10 +14,10 @@ data Row { person: Person, standing: Text }
 
 Row is fields.Fields
 
-table standing(is_disabled: Bool, is_invited: Bool) -> Str {
+table standing(is_disabled: Bool, has_had_password: Bool) -> Str {
   true  | _     => "Disabled"
-  false | true  => "Invited"
-  false | false => "Active"
+  false | false => "Invited"
+  false | true  => "Active"
 }
 
 view PeopleScreen() at "/people" in ShipLayout {
@@ -54,7 +54,7 @@ view PeopleTable(everyone: [Person], is_admin: Bool) {
 
   live rows = everyone.map(person => Row {
     person,
-    standing: standing(person.is_disabled, person.is_invited),
+    standing: standing(person.is_disabled, person.has_had_password),
   })
 
   live table = data_table.table(
@@ -96,7 +96,7 @@ view PersonMenu(person: Person, is_admin: Bool) {
     <MenuItem on.click={await Server.people.set_disabled(person.id, not person.is_disabled)}>
       if person.is_disabled { "Enable" } else { "Disable" }
     </MenuItem>
-    if person.is_invited {
+    if not person.has_had_password {
       <MenuItem on.click={await Server.people.withdraw(person.id)}>
         "Withdraw the invitation"
       </MenuItem>
