@@ -25,7 +25,7 @@ fn enter(tab: BrowserTab, list: Str) {
 }
 
 // All that's said in any question that's open.
-fn question(tab: BrowserTab) -> Text { tab.texts(css("[role=alertdialog]")).join(" ") }
+fn open_question(tab: BrowserTab) -> Text { tab.texts(css("[role=alertdialog]")).join(" ") }
 
 test "an officer is asked before a family's address gives one child the other's account" {
   play(() => {
@@ -35,7 +35,7 @@ test "an officer is asked before a family's address gives one child the other's 
     (tab, since) = (start_adding(second), checkpoint())
     others = "BO, bo@example.com\nZed, zed@example.com"
     enter(tab, "Mia, ann@example.com\n{others}")
-    asked = question(tab)
+    asked = open_question(tab)
     expect asked.contains("ann@example.com is Ann's account, but you've entered Mia.")
     expect asked.contains("one account, with all its pages and notes")
     expect asked.contains("add them by name alone") and asked.split('@').list().size == 2
@@ -47,7 +47,8 @@ test "an officer is asked before a family's address gives one child the other's 
     expect tab.value(box) == "Mia, ann@example.com\n{others}"
 
     enter(tab, "Annie, ann@example.com\n{others}")
-    expect question(tab).contains("ann@example.com is Ann's account, but you've entered Annie.")
+    expect open_question(tab)
+      .contains("ann@example.com is Ann's account, but you've entered Annie.")
     tab.click("Yes, add them")
     expect tab.texts(css(".watch .name")) == ["Annie", "BO", "Zed"] and not tab.is_visible(box)
     annie = signed_in("ann")
@@ -66,17 +67,18 @@ test "an officer is asked before someone gets the notes about a trainee who was 
 
     tab = start_adding(voyage)
     enter(tab, "Mia al@example.com")
-    expect question(tab).contains("al@example.com is Al's account, but you've entered Mia.")
+    expect open_question(tab).contains("al@example.com is Al's account, but you've entered Mia.")
     tab.click(css("[role=alertdialog] button", text: "Cancel"))
     expect tab.texts(css(".ashore .name")) == ["Al"]
     expect voyage.open_book() fails e and e.kind is :invalid
 
     enter(tab, "Al al@example.com")
-    expect question(tab) == "" and voyage.officer.send(Server.progress.of_book(voyage.id)).is_ready
+    expect open_question(tab) == ""
+      and voyage.officer.send(Server.progress.of_book(voyage.id)).is_ready
 
     tab.click("Add trainees to Fore Watch")
     enter(tab, "Mia al@example.com")
-    expect question(tab) == "" and tab.is_visible("al@example.com is already aboard, as Al.")
+    expect open_question(tab) == "" and tab.is_visible("al@example.com is already aboard, as Al.")
   })
 }
 
@@ -87,12 +89,13 @@ test "one question covers the list, and is asked again if a name changes before 
     for name in ["Al", "Bo"] { voyage.move(name, none) }
     tab = start_adding(voyage)
     enter(tab, "Mia al@example.com\nJo bo@example.com")
-    expect question(tab).contains("al@example.com is Al's account, but you've entered Mia.")
-    expect question(tab).contains("bo@example.com is Bo's account, but you've entered Jo.")
+    expect open_question(tab).contains("al@example.com is Al's account, but you've entered Mia.")
+    expect open_question(tab).contains("bo@example.com is Bo's account, but you've entered Jo.")
 
     voyage.rename("Bo", "Kit\nMarr")
     tab.click("Yes, add them")
-    expect question(tab).contains("bo@example.com is Kit Marr's account, but you've entered Jo.")
+    expect open_question(tab)
+      .contains("bo@example.com is Kit Marr's account, but you've entered Jo.")
     expect voyage.crew().trainees.all(it => it.berth.watch_id is none)
     tab.click("Yes, add them")
     expect tab.texts(css(".watch .name")) == ["Jo", "Mia"]
@@ -143,7 +146,7 @@ test "the longest list is asked about in full, and can be agreed to" {
     tab = start_adding(empty_voyage("Second voyage"))
     tab.paste(box, longest_list("𠀁"))
     tab.click("Add them")
-    expect question(tab).split('@').list().size == 101
+    expect open_question(tab).split('@').list().size == 101
     tab.click("Yes, add them")
     expect tab.count(css(".watch .name")) == 100
   })

@@ -1,7 +1,7 @@
 // An officer could use a pass themselves, so its trainee can see every one that was made for them.
 import server/backend { User }
 import ./access
-import ./crew
+import ./berths
 import ./state { State }
 
 pub data ListedPass { key id: Text, maker: Text, made_at: Moment, ended_password: Bool }
@@ -44,7 +44,7 @@ export query of_trainee(user: User, db: State, voyage_id: Text, id: Text) -> Lis
   }
 
   _ = access.officer(db, user, voyage_id)
-  _ = crew.saved_trainee(db, voyage_id, id)
+  _ = berths.saved_trainee(db, voyage_id, id)
   access.check_is_no_shipmate(db, user.id, id)
   list(db, id)
 }

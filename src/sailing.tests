@@ -8,8 +8,9 @@ import server/saved_state
 import server/scenarios { TestClient, anonymous, as_user, checkpoint, kill, main_host, start }
 import ../share/gaps { Gaps }
 import ./account { mailed_code, signed_in }
+import ./berths { Berth }
 import ./book
-import ./crew { Berth, Crew, CrewMember }
+import ./crew { Crew, CrewMember }
 import ./gangway
 import ./pages { Page }
 import ./passes { Batch, Pass }

@@ -6,7 +6,8 @@ import router
 import widgets/dialog
 import widgets/menus { Menu, MenuItem }
 import widgets/toasts
-import ../../src/crew { Berth, Crew, CrewMember, Watch }
+import ../../src/berths { Berth }
+import ../../src/crew { Crew, CrewMember, Watch }
 import ../../src/pass_records { ListedPass }
 import ../../src/passes { Batch }
 import ../../src/voyages
