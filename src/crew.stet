@@ -1,20 +1,19 @@
 // An officer says who the trainees are, and which watch each is in.
+//
+// Checking the mail settings needs a port, which a transaction can't use. So each export that may
+// send mail returns `After`, with a transaction that has a file of its own.
 import calls { Edit }
-import email { Email }
 import unicode
 import server/backend { After, Now, Staff, Tx, User }
-import server/members
-import server/password_reset
 import ./access
 import ./account_mail
 import ./additions { Addition }
+import ./addresses { Correction }
 import ./berths
 import ./berths { Berth }
 import ./crew_list
 import ./other_names
 import ./reminders { Reminder }
-import ./roles { Role }
-import ./roster
 import ./sign_in_names
 import ./state { database, State }
 import ./watches
@@ -65,8 +64,7 @@ export query list(user: User, now: Now, voyage_id: Text) -> Crew {
 
 // Adds everyone in the list to a watch, or nobody if any of them is refused. If an address has an
 // account under another name, the refusal has the code "other_name", and the officer agrees by
-// sending its message back. Checking the mail settings needs a port, so Addition's `save` is the
-// transaction.
+// sending its message back.
 export mutation add(
   _: Staff,
   voyage_id: Text,
@@ -115,65 +113,4 @@ export mutation correct_address(
   change: Edit<Text>,
 ) -> After<Correction, Text> {
   After(Correction { voyage_id, id, change, has_mail: account_mail.is_set_up() })
-}
-
-data Correction { voyage_id: Text, id: Text, change: Edit<Text>, has_mail: Bool }
-
-Correction is backend.Change {
-  fn save(self, staff: Staff, edit db: State, edit tx: Tx) -> Text {
-    claim identical(db, State { ..old db, working_passes: db.working_passes })
-    claim db.working_passes.differs_only_at(old db.working_passes, @id)
-
-    _ = access.acting_officer(db, tx, @voyage_id)
-    _ = berths.saved_trainee(db, @voyage_id, @id)
-    address = change_address(edit db, edit tx, staff, @id, @change)
-    if @has_mail { password_reset.queue_code(edit tx, @id, database) }
-    address
-  }
-}
-
-// Whoever changes an address can sign in as its owner, so every change of one comes through here.
-pub fn change_address(
-  edit db: State,
-  edit tx: Tx,
-  staff: Staff,
-  id: Str,
-  change: Edit<Text>,
-) -> Text {
-  claim before members.set_name(_, member_id, _, _, _) {
-    (old tx).members.get(member_id) is some(member)
-      and member.invited
-      and not ways_in.has_lost_password(old db, member_id)
-      and not member.disabled
-      and member.role < Role.officer.rank()
-      and not access.are_shipmates(old db, (old tx).user_id, member_id)
-  }
-
-  claim if succeeds { db.working_passes.row(id) is none }
-
-  access.check_is_no_shipmate(db, tx.user_id, id)
-  account = tx.members.get(id) else fail calls.not_found("Their invitation has been withdrawn.")
-  if ways_in.has_had_password(db, tx.members, id) {
-    fail calls.invalid("They've already chosen a password, so their address can't be changed.")
-  }
-
-  if account.disabled {
-    fail calls.invalid("Their account has been disabled. Enable it under People first.")
-  }
-
-  if account.role >= Role.officer.rank() {
-    fail calls.invalid("They're an officer now, so their address can't be changed.")
-  }
-
-  address = Text(unicode.trim(change.over(sign_in_names.address_of(account))))
-  if Email.read(address) is none { fail calls.invalid("“{address}” isn't an email address.") }
-  if tx.members.by_name(address) is not none {
-    fail calls.invalid("{address} already has an account.")
-  }
-
-  // A new name ends every earlier link, even one that's still waiting to be mailed.
-  members.set_name(edit tx, id, address, members.as_staff(staff), database)
-  members.confirm_address(edit tx, id, address, members.as_staff(staff), database)
-  db.working_passes.remove(id)
-  address
 }

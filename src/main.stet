@@ -15,7 +15,7 @@ import server/password_reset
 import server/private_rows
 import server/saved_state
 import ./access
-import ./crew
+import ./addresses
 import ./gangway
 import ./passes
 import ./people
@@ -38,7 +38,7 @@ claim never uses members.delete_account
 claim never uses private_rows.Private.new except [review.send_back, writing.send]
 
 // Only this one changes an address, and it's proved to spare any account that has had a password.
-claim never uses members.set_name except [crew.change_address]
+claim never uses members.set_name except [addresses.change_address]
 claim never uses members.change_name
 
 // Only a boarding pass sets or ends someone's password for them.

@@ -81,7 +81,7 @@ AllPasses is backend.Change {
 
       known = ways_in.known_to(db, tx.members, tx.user_id, trainee.id, tx.now)
       if known.password is :chosen or (known.has_pass and not @replaces_working) { continue }
-      _ = account_for_pass(db, tx, trainee.id) catch refusal {
+      _ = ways_in.account_for(db, tx, trainee.id, :pass) catch refusal {
         batch.skipped.push(Skipped { id: trainee.id, name: trainee.name, reason: refusal.message })
         continue
       }
@@ -91,21 +91,6 @@ AllPasses is backend.Change {
 
     batch
   }
-}
-
-// Returns their account, or fails with the reason that the caller can't make their pass.
-fn account_for_pass(db: State, tx: Tx, id: Str) -> members.Member {
-  access.check_is_no_shipmate(db, tx.user_id, id)
-  account = tx.members.get(id) else fail calls.not_found("Their invitation has been withdrawn.")
-  if account.disabled {
-    fail calls.invalid("Their account has been disabled. Enable it under People first.")
-  }
-
-  if account.role >= Role.officer.rank() {
-    fail calls.invalid("They're an officer now, so they can't have a pass.")
-  }
-
-  account
 }
 
 // Whoever makes a pass can sign in as its trainee, so every pass is made here.
@@ -137,7 +122,7 @@ pub fn make(
       and record.ended_password == ((old tx).members.get(trainee.id)?.invited == false)
   }
 
-  account = account_for_pass(db, tx, trainee.id)
+  account = ways_in.account_for(db, tx, trainee.id, :pass)
   has_password = not account.invited
   if has_password and not may_end_password {
     fail calls.invalid("A pass would end {trainee.name}'s password.").with_code("has_password")

@@ -1,6 +1,9 @@
-// How someone gets into their account, and how much of that an officer may know.
+// How someone gets into their account, and how much of that an officer may know or change.
+import calls
+import server/backend { Tx }
 import server/members
 import ./access
+import ./roles { Role }
 import ./state { State }
 
 pub type PasswordState =
@@ -56,4 +59,29 @@ pub fn known_to(
   }
 
   WaysIn { password, has_pass: db.working_passes.get(id) is some(pass) and now < pass.expires }
+}
+
+// An officer could use either of these to sign in as the trainee.
+pub type NewWayIn = pass | new_address
+
+// Returns their account, or fails with the reason that the caller can't give them this way in.
+pub fn account_for(db: State, tx: Tx, id: Str, way: NewWayIn) -> members.Member {
+  access.check_is_no_shipmate(db, tx.user_id, id)
+  account = tx.members.get(id) else fail calls.not_found("Their invitation has been withdrawn.")
+  if way is :new_address and has_had_password(db, tx.members, id) {
+    fail calls.invalid("They've already chosen a password, so their address can't be changed.")
+  }
+
+  if account.disabled {
+    fail calls.invalid("Their account has been disabled. Enable it under People first.")
+  }
+
+  if account.role >= Role.officer.rank() {
+    fail calls.invalid(match way {
+      :pass => "They're an officer now, so they can't have a pass."
+      :new_address => "They're an officer now, so their address can't be changed."
+    })
+  }
+
+  account
 }
