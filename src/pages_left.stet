@@ -2,10 +2,10 @@
 part proofs/pages_left
 
 import ../share/gaps
+import ./counted_notes
 import ./readiness
 import ./roster { Shipmate }
 import ./state { NoteKey, State }
-import ./suggestions
 
 // ## The rule
 
@@ -34,6 +34,6 @@ pub fn for_writer(db: State, voyage_id: Str, crew: [Shipmate], writer_id: Str) -
 fn needs_notes(db: State, voyage_id: Str, crew: [Shipmate], about: Shipmate) -> Bool {
   claim result == not has_enough(db, voyage_id, crew, about)
 
-  watches = suggestions.watches_of_writers(db, voyage_id, crew, about.id)
+  watches = counted_notes.watches_of_writers(db, voyage_id, crew, about.id)
   not gaps.of(about.watch_id, watches).is_empty()
 }

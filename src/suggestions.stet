@@ -2,6 +2,7 @@
 part proofs/suggestions
 
 import ../share/gaps
+import ./counted_notes
 import ./roster { Shipmate }
 import ./state { NoteKey, State }
 
@@ -126,21 +127,6 @@ fn candidates(db: State, voyage_id: Str, crew: [Shipmate], writer: Shipmate) -> 
     .map(it => candidate(db, voyage_id, crew, it, writer.watch_id))
 }
 
-// A note that's waiting counts, or everyone would be sent to the same page until an officer came.
-pub fn is_counted(db: State, key: NoteKey) -> Bool {
-  db.notes.read(key, note => note.verdict is not :sent_back(_)) == true
-}
-
-// The watch of each of the crew whose note about them counts.
-pub fn watches_of_writers(
-  db: State,
-  voyage_id: Str,
-  crew: [Shipmate],
-  about_id: Str,
-) -> List<Text?> {
-  crew.filter(it => is_counted(db, (voyage_id, about_id, it.id))).map(it => some(copy it.watch_id))
-}
-
 fn candidate(
   db: State,
   voyage_id: Str,
@@ -151,7 +137,7 @@ fn candidate(
   claim result.shipmate == shipmate
     and result.notes == notes_about(db, voyage_id, crew, shipmate.id)
 
-  watches = watches_of_writers(db, voyage_id, crew, shipmate.id)
+  watches = counted_notes.watches_of_writers(db, voyage_id, crew, shipmate.id)
   lacks = gaps.of(shipmate.watch_id, watches)
   is_watchmate = shipmate.watch_id == writers_watch
   Candidate {

@@ -13,7 +13,7 @@ pub proof fn is_the_same(
   require state.differ_only_at(one, other, key)
   require key.0 != voyage_id
     or key.1 == writer_id
-    or suggestions.is_counted(one, key) == suggestions.is_counted(other, key)
+    or counted_notes.is_counted(one, key) == counted_notes.is_counted(other, key)
 
   claim for_writer(one, voyage_id, crew, writer_id) == for_writer(other, voyage_id, crew, writer_id)
 

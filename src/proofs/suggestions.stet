@@ -11,7 +11,9 @@ pub proof fn are_the_same(
   writer: Shipmate,
 ) {
   require state.differ_only_at(one, other, key) and key.2 != writer.id
-  require key.0 != voyage_id or key.1 == writer.id or is_counted(one, key) == is_counted(other, key)
+  require key.0 != voyage_id
+    or key.1 == writer.id
+    or counted_notes.is_counted(one, key) == counted_notes.is_counted(other, key)
 
   claim identical(
     for_writer(one, voyage_id, crew, writer),
@@ -52,7 +54,7 @@ proof fn candidate_is_the_same(
   require state.differ_only_at(one, other, key)
   require key.0 != voyage_id
     or key.1 != shipmate.id
-    or is_counted(one, key) == is_counted(other, key)
+    or counted_notes.is_counted(one, key) == counted_notes.is_counted(other, key)
 
   claim identical(
     candidate(one, voyage_id, crew, shipmate, watch_id),
@@ -61,7 +63,7 @@ proof fn candidate_is_the_same(
 
   filter_same(
     crew,
-    it => is_counted(one, (voyage_id, shipmate.id, it.id)),
-    it => is_counted(other, (voyage_id, shipmate.id, it.id)),
+    it => counted_notes.is_counted(one, (voyage_id, shipmate.id, it.id)),
+    it => counted_notes.is_counted(other, (voyage_id, shipmate.id, it.id)),
   )
 }
