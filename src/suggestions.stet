@@ -6,11 +6,6 @@ import ./counted_notes
 import ./roster { Shipmate }
 import ./state { NoteKey, State }
 
-// A shipmate whom the writer hasn't written about. `needs_their_side` says that the page has no
-// note yet from the writer's side, whether that's the shipmate's own watch or the others.
-// `is_helped` says that it would need fewer further notes once it had the writer's.
-data Candidate { shipmate: Shipmate, notes: Size, is_helped: Bool, needs_their_side: Bool }
-
 // ## The rule
 
 spec fn is_unwritten(db: State, voyage_id: Str, writer_id: Str, about_id: Str) -> Bool {
@@ -47,35 +42,32 @@ pub spec fn favors_the_overlooked(
 
 // ## The code
 
+// A shipmate whom the writer hasn't written about.
+data Candidate {
+  shipmate: Shipmate,
+  notes: Size,
+
+  // The page has no note yet from the writer's side, whether that's its own watch or the others.
+  needs_their_side: Bool,
+
+  // The page would need fewer further notes once it had the writer's.
+  is_helped: Bool,
+
+  // How many shipmates the writer passes to reach them, going down the roster and round again.
+  distance: Int,
+}
+
 // The first has the fewest notes, and up to two more follow. The counts stay on the server, so that
 // nobody is known as the one with no notes.
 pub fn for_writer(db: State, voyage_id: Str, crew: [Shipmate], writer: Shipmate) -> List<Shipmate> {
   claim favors_the_overlooked(db, voyage_id, crew, writer.id, result)
 
-  choose(spread(candidates(db, voyage_id, crew, writer), in_turn(crew, writer.id)))
+  unwritten =
+    crew.filter(it => it.id != writer.id and not db.notes.has((voyage_id, it.id, writer.id)))
+  choose(unwritten.map(it => candidate(db, voyage_id, crew, it, writer)))
 }
 
-fn Candidate.standing(self) -> (Size, Bool) { (@notes, @needs_their_side) }
-
-// Orders each group who are tied. If every writer began with the next of them in the roster, a
-// whole watch would reach the same one. So a writer skips one of the tied for each shipmate whom
-// they passed on the way there. That takes nothing from the notes but who is tied.
-fn spread(all: [Candidate], shipmates: [Shipmate]) -> List<Candidate> {
-  claim every it in result { all.has(it) }
-  claim every it in all { result.has(it) }
-
-  var ordered = List<Candidate>()
-  for nearest in all {
-    if ordered.any(it => it.standing() == nearest.standing()) { continue }
-    tied = all.filter(it => it.standing() == nearest.standing())
-    passed = shipmates.find(nearest.shipmate) else panic("a candidate is a shipmate")
-    start = passed % tied.size
-    ordered.append(tied[start..] + tied[..start])
-  }
-
-  ordered
-}
-
+// The whole order of suggestions is here. It doesn't depend on the order of `all`.
 fn choose(all: [Candidate]) -> List<Shipmate> {
   claim every it in result {
     any one in all { one.shipmate == it }
@@ -85,46 +77,26 @@ fn choose(all: [Candidate]) -> List<Shipmate> {
     result.first() == first.shipmate and every other in all { first.notes <= other.notes }
   }
 
-  first = most_overlooked(all) else return []
-  others = runners_up(all.filter(it => it.shipmate.id != first.shipmate.id))
+  ranked = all.sorted_by(it => (it.notes, not it.needs_their_side, it.turn_in_tie(all)))
+  first = ranked.first() else return []
+
+  // A page can have plenty of notes and still hold the book shut, if they're all from one side. So
+  // after the first, those that the writer would help move ahead, and otherwise keep their order.
+  var others = ranked[1..].sorted_by(it => not it.is_helped)
+  others.truncate(2)
   [first.shipmate] + others.map(it => copy it.shipmate)
 }
 
-fn most_overlooked(all: [Candidate]) -> Candidate? {
-  claim (result is none) == all.is_empty()
-  claim if result is some(first) {
-    all.has(first) and every other in all { first.notes <= other.notes }
-  }
+// Those who are tied take turns by their distance, so in a blank book everyone is sent to someone
+// different. But if every writer began with the nearest, a whole watch would reach the same one. So
+// a writer skips one of the tied for each shipmate whom they pass on the way to the nearest.
+fn Candidate.turn_in_tie(self, all: [Candidate]) -> Int {
+  distances = all.filter_map(it => {
+    if it.notes == @notes and it.needs_their_side == @needs_their_side { it.distance } else { none }
+  })
 
-  fewest = try all.map(it => it.notes).min()
-  tied = all.filter(it => it.notes == fewest)
-  tied.first_where(it => it.needs_their_side) else tied.first()
-}
-
-// A page can have plenty of notes and still hold the book shut, if they're all from one side. Going
-// by the count alone would offer it last.
-fn runners_up(rest: [Candidate]) -> List<Candidate> {
-  claim every it in result { rest.has(it) }
-
-  var sorted = rest.sorted_by(it => (not it.is_helped, it.notes, not it.needs_their_side))
-  sorted.truncate(2)
-  sorted
-}
-
-// These start with whoever follows the writer in the roster, so in a blank book everyone is sent to
-// someone different.
-fn in_turn(crew: [Shipmate], writer_id: Str) -> List<Shipmate> {
-  claim every it in result { crew.has(it) and it.id != writer_id }
-  claim every it in crew { it.id == writer_id or result.has(it) }
-
-  place = crew.find_where(it => it.id == writer_id) else panic("the writer is aboard")
-  (crew[place..] + crew[..place]).filter(it => it.id != writer_id)
-}
-
-fn candidates(db: State, voyage_id: Str, crew: [Shipmate], writer: Shipmate) -> List<Candidate> {
-  in_turn(crew, writer.id)
-    .filter(it => not db.notes.has((voyage_id, it.id, writer.id)))
-    .map(it => candidate(db, voyage_id, crew, it, writer.watch_id))
+  skipped = distances.min() else panic("a candidate is tied with itself")
+  (distances.count(it => it < @distance) - skipped).floor_mod(distances.size)
 }
 
 fn candidate(
@@ -132,18 +104,23 @@ fn candidate(
   voyage_id: Str,
   crew: [Shipmate],
   shipmate: Shipmate,
-  writers_watch: Str,
+  writer: Shipmate,
 ) -> Candidate {
   claim result.shipmate == shipmate
     and result.notes == notes_about(db, voyage_id, crew, shipmate.id)
 
   watches = counted_notes.watches_of_writers(db, voyage_id, crew, shipmate.id)
   lacks = gaps.of(shipmate.watch_id, watches)
-  is_watchmate = shipmate.watch_id == writers_watch
+  is_watchmate = shipmate.watch_id == writer.watch_id
   Candidate {
     shipmate,
     notes: watches.size,
-    is_helped: lacks.after_note(is_watchmate).notes_needed() < lacks.notes_needed(),
     needs_their_side: if is_watchmate { lacks.own_watch } else { lacks.other_watch },
+    is_helped: lacks.after_note(is_watchmate).notes_needed() < lacks.notes_needed(),
+    distance: (place_in(crew, shipmate) - place_in(crew, writer) - 1).floor_mod(crew.size),
   }
+}
+
+fn place_in(crew: [Shipmate], trainee: Shipmate) -> Int {
+  crew.find_where(it => it.id == trainee.id) else panic("they're aboard")
 }

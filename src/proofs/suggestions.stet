@@ -20,25 +20,21 @@ pub proof fn are_the_same(
     for_writer(other, voyage_id, crew, writer),
   )
 
-  rest = in_turn(crew, writer.id)
-  prove every it in rest {
+  unwritten =
+    crew.filter(it => it.id != writer.id and not one.notes.has((voyage_id, it.id, writer.id)))
+  prove every it in unwritten {
     identical(
-      candidate(one, voyage_id, crew, it, writer.watch_id),
-      candidate(other, voyage_id, crew, it, writer.watch_id),
+      candidate(one, voyage_id, crew, it, writer),
+      candidate(other, voyage_id, crew, it, writer),
     )
   } by {
-    candidate_is_the_same(one, other, key, voyage_id, crew, it, writer.watch_id)
+    candidate_is_the_same(one, other, key, voyage_id, crew, it, writer)
   }
 
-  unwritten = rest.filter(it => not one.notes.has((voyage_id, it.id, writer.id)))
   map_same(
     unwritten,
-    it => candidate(one, voyage_id, crew, it, writer.watch_id),
-    it => candidate(other, voyage_id, crew, it, writer.watch_id),
-  )
-  prove identical(
-    candidates(one, voyage_id, crew, writer),
-    candidates(other, voyage_id, crew, writer),
+    it => candidate(one, voyage_id, crew, it, writer),
+    it => candidate(other, voyage_id, crew, it, writer),
   )
 }
 
@@ -49,7 +45,7 @@ proof fn candidate_is_the_same(
   voyage_id: Str,
   crew: [Shipmate],
   shipmate: Shipmate,
-  watch_id: Str,
+  writer: Shipmate,
 ) {
   require state.differ_only_at(one, other, key)
   require key.0 != voyage_id
@@ -57,8 +53,8 @@ proof fn candidate_is_the_same(
     or counted_notes.is_counted(one, key) == counted_notes.is_counted(other, key)
 
   claim identical(
-    candidate(one, voyage_id, crew, shipmate, watch_id),
-    candidate(other, voyage_id, crew, shipmate, watch_id),
+    candidate(one, voyage_id, crew, shipmate, writer),
+    candidate(other, voyage_id, crew, shipmate, writer),
   )
 
   filter_same(
