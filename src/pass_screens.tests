@@ -182,6 +182,22 @@ test "passes can be asked for again once a request has been refused or given up 
   })
 }
 
+test "codes don't outlast the crew screen, even if they come after it has been left" {
+  is_late = each(false, true)
+  play_at_sea(() => {
+    tab = three_aboard().crew_screen()
+    tab.set_allowed(:dialogs, true)  // The officer agrees to leave.
+    if is_late { tab.set_network(:late_reply(2s)) }
+    tab.click(for_everyone)
+    tab.set_network(:ok)
+    tab.click("Details")
+    wait(1m)
+    expect tab.address().ends_with("/details")
+    tab.click("Crew")
+    expect codes(tab).is_empty() and holders(tab) == ["Ann", "Bo", "Cy"]
+  })
+}
+
 // Cy has a password.
 type Press = everyone | one(Text) | another_screen
 

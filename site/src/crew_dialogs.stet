@@ -1,11 +1,13 @@
-// The crew screen's forms.
+// The crew screen's dialogs.
 import editing { Draft }
 import widgets/dialog
 import widgets/dialog { Dialog }
 import widgets/toasts
 import ../../src/crew { CrewMember, Watch }
+import ../../src/pass_records { ListedPass }
 import ../../src/watches
 import ./layout { DialogButtons, Field }
+import ./pass_list { PassList }
 
 fn say_nothing_was_mailed() {
   toasts.show("Nothing was mailed. Print boarding passes, so that they can sign in.", duration: 15s)
@@ -78,7 +80,36 @@ pub view AddTrainees(voyage_id: Str, watch: Watch, has_mail: Bool, on.close) {
   </Dialog>
 }
 
-pub view RenameTrainee(voyage_id: Str, trainee: CrewMember, on.close) {
+// Which of a trainee's dialogs are open. Their record may arrive while another is being typed in.
+pub data OpenDialogs {
+  is_renaming: Bool = false,
+  is_readdressing: Bool = false,
+  record: List<ListedPass>? = none,
+}
+
+pub view TraineeDialogs(
+  voyage_id: Str,
+  trainee: CrewMember,
+  has_mail: Bool,
+  edit open: OpenDialogs,
+) {
+  if @open.is_renaming {
+    <RenameTrainee voyage_id={voyage_id} trainee={trainee} on.close={@open.is_renaming = false}/>
+  }
+  if @open.is_readdressing {
+    <CorrectAddress
+      voyage_id={voyage_id}
+      trainee={trainee}
+      has_mail={has_mail}
+      on.close={@open.is_readdressing = false}
+    />
+  }
+  if @open.record is some(listed) {
+    <TheirPasses name={trainee.berth.name} passes={listed} on.close={@open.record = none}/>
+  }
+}
+
+view RenameTrainee(voyage_id: Str, trainee: CrewMember, on.close) {
   var draft = Draft.of(trainee.berth)
 
   <Dialog aria-label="Correct a name" on.close={on.close()}>
@@ -97,7 +128,7 @@ pub view RenameTrainee(voyage_id: Str, trainee: CrewMember, on.close) {
   </Dialog>
 }
 
-pub view CorrectAddress(voyage_id: Str, trainee: CrewMember, has_mail: Bool, on.close) {
+view CorrectAddress(voyage_id: Str, trainee: CrewMember, has_mail: Bool, on.close) {
   var draft = Draft.of(trainee.email)
 
   <Dialog aria-label="Correct an address" on.close={on.close()}>
@@ -132,6 +163,16 @@ pub view CorrectAddress(voyage_id: Str, trainee: CrewMember, has_mail: Bool, on.
         accept={if has_mail { "Save and invite" } else { "Save" }}
         on.cancel={on.close()}
       />
+    </form>
+  </Dialog>
+}
+
+view TheirPasses(name: Str, passes: [ListedPass], on.close) {
+  <Dialog aria-label="Their passes" on.close={on.close()}>
+    <form on.submit={on.close()}>
+      <h2>"Passes made for {name}"</h2>
+      <PassList passes={passes}/>
+      <footer><button>"Close"</button></footer>
     </form>
   </Dialog>
 }

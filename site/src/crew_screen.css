@@ -5,5 +5,3 @@
   align-items: start;
 }
 ul:empty { display: none }
-li { flex-wrap: nowrap }
-li > div { min-width: 0; overflow-wrap: anywhere }

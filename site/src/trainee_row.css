@@ -1,0 +1,2 @@
+li { flex-wrap: nowrap }
+li > div { min-width: 0; overflow-wrap: anywhere }
