@@ -20,8 +20,8 @@ import ./pass_records
 // The crew's passes go on working if the officer who made them leaves.
 const using_a_pass = "/_calls/gangway/board"
 
-// These fail if a user can see or change what's another's, or use what's only for staff. They find
-// each export by themselves. If the app is meant to share something, list that in both.
+// These fail if a user can see or change what's another's, or use what's only for officers. They
+// find each export by themselves. Resetting a password and using a pass are open to anyone.
 //
 // Each leaves one route to the other. A page has nothing to show until the set-up has approved its
 // notes, and a set-up that does that stops the test from trying an approval of its own.
@@ -161,7 +161,7 @@ test "being an officer of another voyage tells Ann nothing about notes on her ow
   })
 }
 
-test "only staff can tell what a member's email address is" with scenarios {
+test "only officers can tell what a trainee's email address is" with scenarios {
   set_time_limit(5m)
   two_worlds.run(play, worlds => {
     var voyage = empty_voyage()
@@ -256,7 +256,7 @@ test "being Bo's officer on another voyage tells his old shipmate nothing about 
 
 // ## The set-up
 
-// List what a lower role may use after `except`, so that a route that's added later is refused too.
+// What an officer may use comes after `except`, so that a route that's added later is refused too.
 const only_for_admins = """
   /_calls/people/* except /_calls/people/list /_calls/people/invite /_calls/people/withdraw
   /_calls/people/set_disabled
@@ -266,8 +266,8 @@ fn set_up_writers(name: Str) -> Customer { set_up_users(name, false) }
 
 fn set_up_readers(name: Str) -> Customer { set_up_users(name, true) }
 
-// This is called for each of two users, on one server. If the test can't make an export work, it
-// prints a line to add here, and a release waits for that.
+// This is called for each of two crews, on one server. It leaves something for every export to work
+// on.
 fn set_up_users(name: Str, opens_book: Bool) -> Customer {
   var voyage = empty_voyage("The {name} voyage")
   crew: List<Text> = [name, "b-{name}", "c-{name}", "d-{name}"]

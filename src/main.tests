@@ -11,7 +11,7 @@ pub fn with_mail() -> List<Text> {
   ]
 }
 
-// Starts the server and runs a scene. Put any settings that the server needs here, as in "LIMIT=5".
+// Starts a server that has an admin and a mail relay, and runs a scene.
 pub fn play(scene: fn()) {
   scenarios.run(main, settings: admin_settings + with_mail(), scene)
 }

@@ -16,13 +16,12 @@ pub fn invited(name: Str, role: Role = :trainee) -> (TestClient, Text) {
   (signed_in(name), id_of(admin, name))
 }
 
-pub fn id_of(staff: TestClient, name: Str) -> Text {
-  everyone = staff.send(Server.people.list())
+pub fn id_of(officer: TestClient, name: Str) -> Text {
+  everyone = officer.send(Server.people.list())
   copy (everyone.first_where(it => it.email == "{name}@example.com") else panic("not listed")).id
 }
 
-test "an admin invites someone as staff, demotes them, and disables them"
-    with scenarios, test_tabs {
+test "an admin invites an officer, demotes them, and disables them" with scenarios, test_tabs {
   play(() => {
     (office, since) = (signed_in("admin").open_tab("/"), checkpoint())
     for step in ["People", "Invite an officer"] { office.click(step) }
@@ -42,7 +41,7 @@ test "an admin invites someone as staff, demotes them, and disables them"
   })
 }
 
-test "staff can't give a role, or change their equals or an admin" with scenarios {
+test "an officer can't give a role, or change their equals or an admin" with scenarios {
   play(() => {
     ((ann, _), _) = (invited("ann", :officer), invited("bo", :officer))
     inviting = Server.people.invite("cy", "cy@example.com", :officer)

@@ -1,6 +1,5 @@
 import test_tabs { css }
 import server/scenarios
-import server/scenarios
 import ./account { signed_in }
 import ./main { play }
 import ./people { invited }
