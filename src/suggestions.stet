@@ -62,9 +62,7 @@ data Candidate {
 pub fn for_writer(db: State, voyage_id: Str, crew: [Shipmate], writer: Shipmate) -> List<Shipmate> {
   claim favors_the_overlooked(db, voyage_id, crew, writer.id, result)
 
-  unwritten =
-    crew.filter(it => it.id != writer.id and not db.notes.has((voyage_id, it.id, writer.id)))
-  choose(unwritten.map(it => candidate(db, voyage_id, crew, it, writer)))
+  choose(candidates(db, voyage_id, crew, writer))
 }
 
 // The whole order of suggestions is here. It doesn't depend on the order of `all`.
@@ -97,6 +95,15 @@ fn Candidate.turn_in_tie(self, all: [Candidate]) -> Int {
 
   skipped = distances.min() else panic("a candidate is tied with itself")
   (distances.count(it => it < @distance) - skipped).floor_mod(distances.size)
+}
+
+fn candidates(db: State, voyage_id: Str, crew: [Shipmate], writer: Shipmate) -> List<Candidate> {
+  require any it in crew { it.id == writer.id }
+  claim never panics  // The proof that suggestions keep secrets needs this.
+
+  crew
+    .filter(it => it.id != writer.id and not db.notes.has((voyage_id, it.id, writer.id)))
+    .map(it => candidate(db, voyage_id, crew, it, writer))
 }
 
 fn candidate(

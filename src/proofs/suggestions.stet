@@ -11,6 +11,7 @@ pub proof fn are_the_same(
   writer: Shipmate,
 ) {
   require state.differ_only_at(one, other, key) and key.2 != writer.id
+  require any it in crew { it.id == writer.id }
   require key.0 != voyage_id
     or key.1 == writer.id
     or counted_notes.is_counted(one, key) == counted_notes.is_counted(other, key)
@@ -36,6 +37,10 @@ pub proof fn are_the_same(
     it => candidate(one, voyage_id, crew, it, writer),
     it => candidate(other, voyage_id, crew, it, writer),
   )
+  prove identical(
+    candidates(one, voyage_id, crew, writer),
+    candidates(other, voyage_id, crew, writer),
+  )
 }
 
 proof fn candidate_is_the_same(
@@ -48,6 +53,7 @@ proof fn candidate_is_the_same(
   writer: Shipmate,
 ) {
   require state.differ_only_at(one, other, key)
+  require crew.has(shipmate) and any it in crew { it.id == writer.id }
   require key.0 != voyage_id
     or key.1 != shipmate.id
     or counted_notes.is_counted(one, key) == counted_notes.is_counted(other, key)
