@@ -21,11 +21,20 @@ pub spec fn has_lost_password(db: State, id: Str) -> Bool {
 fn password_of(db: State, accounts: members.Members, id: Str) -> PasswordState {
   is_invited = accounts.get(id)?.invited
   if is_invited == false { return :chosen }
-  was_ended = db.pass_records.all()
-    .under(id)
-    .keys()
-    .any(key => db.pass_records.get((id, key.1))?.ended_password == true)
-  if was_ended { :ended } else if is_invited is none { :no_account } else { :never_chosen }
+
+  for row in db.pass_records.all().under(id) {
+    invariant every record_id: Text {
+      _rest.rows_left().has((id, record_id))
+        or db.pass_records.row((id, record_id))?.ended_password != true
+    }
+
+    if row.value().ended_password {
+      prove db.pass_records.row((id, row.key().1))?.ended_password == true
+      return :ended
+    }
+  }
+
+  if is_invited is none { :no_account } else { :never_chosen }
 }
 
 // Any officer may know this much.
