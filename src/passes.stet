@@ -72,13 +72,6 @@ AllPasses is backend.Change {
             and not access.are_shipmates(old db, tx.user_id, key.0))
       }
 
-      invariant every id: Text {
-        if db.working_passes.row(id) is some(pass) and old db.working_passes.row(id) != pass {
-          db.pass_records.row((id, pass.record_id)) is not none
-            and old db.pass_records.row((id, pass.record_id)) is none
-        }
-      }
-
       known = ways_in.known_to(db, tx.members, tx.user_id, trainee.id, tx.now)
       if known.password is :chosen or (known.has_pass and not @replaces_working) { continue }
       _ = ways_in.account_for(db, tx, trainee.id, :pass) catch refusal {

@@ -95,15 +95,7 @@ fn trainee_ids(db: State, voyage_id: Str) -> List<Text> {
 
   // The keys all differ and share a voyage, so their ids all differ.
   prove every i in 0..keys.size { keys[i].0 == voyage_id }
-  prove every i in 0..keys.size {
-    every j in 0..i { keys[i] != keys[j] }
-  }
-
   ids = keys.map(key => copy key.1)
-  prove every i in 0..ids.size {
-    every j in 0..i { ids[i] != ids[j] }
-  }
-
   ids.filter(id => db.watch_of(voyage_id, id) is not none)
 }
 

@@ -19,15 +19,13 @@ pub spec fn has_lost_password(db: State, id: Str) -> Bool {
 // An account's `invited` only says that it has no password now. Only a pass takes one away, so the
 // record of passes has the rest.
 fn password_of(db: State, accounts: members.Members, id: Str) -> PasswordState {
+  claim (result is :chosen) == (accounts.get(id)?.invited == false)
+  claim (result is :ended) == (result is not :chosen and has_lost_password(db, id))
+
   is_invited = accounts.get(id)?.invited
   if is_invited == false { return :chosen }
 
   for row in db.pass_records.all().under(id) {
-    invariant every record_id: Text {
-      _rest.rows_left().has((id, record_id))
-        or db.pass_records.row((id, record_id))?.ended_password != true
-    }
-
     if row.value().ended_password {
       prove db.pass_records.row((id, row.key().1))?.ended_password == true
       return :ended

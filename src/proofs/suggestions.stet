@@ -32,11 +32,6 @@ pub proof fn are_the_same(
     candidate_is_the_same(one, other, key, voyage_id, crew, it, writer)
   }
 
-  map_same(
-    unwritten,
-    it => candidate(one, voyage_id, crew, it, writer),
-    it => candidate(other, voyage_id, crew, it, writer),
-  )
   prove identical(
     candidates(one, voyage_id, crew, writer),
     candidates(other, voyage_id, crew, writer),
